@@ -1,0 +1,39 @@
+// Places and the wind. Distances are in meters from the spot where the player stands, with x to
+// the right, y straight ahead and z up. A bearing is in degrees to the right of straight ahead.
+import vectors { Vec2, Vec3, vec2, vec3 }
+
+pub type Place = Vec2<F64>
+pub type Vector = Vec3<F64>
+
+pub const up: Vector = vec3(0.0, 0.0, 1.0)
+
+// A distance that a rule compares is a whole number of tenths of a meter, which is also how it's
+// shown. So the page never says that 3.0 m is closer than 3.0 m.
+pub type Tenths = Int where it >= 0
+
+pub const catching_distance: Tenths = 30
+
+// Rounds up, so that anything beyond catching distance also reads as beyond it.
+pub fn in_tenths(meters: F64) -> Tenths { (meters * 10.0).ceil().to_int_clamped(0, 1_000_000) }
+
+pub fn in_meters(distance: Tenths) -> F64 { F64(distance) / 10.0 }
+
+// The place that's one meter away on a bearing.
+pub fn toward(bearing: F64) -> Place {
+  vec2(bearing.to_radians().sin(), bearing.to_radians().cos())
+}
+
+pub fn bearing_of(place: Place) -> F64 { place.x.atan2(place.y).to_degrees() }
+
+pub fn on_ground(place: Place) -> Vector { Vec3.of(place, 0.0) }
+
+// The wind comes from `bearing`, at `speed` kilometers an hour.
+pub data Wind { bearing: Int, speed: Int }
+
+pub fn meters_a_second(kilometers_an_hour: Int) -> F64 { F64(kilometers_an_hour) / 3.6 }
+
+pub fn Wind.velocity(self) -> Vector { on_ground(toward(F64(@bearing)) * -meters_a_second(@speed)) }
+
+expect in_tenths(3.0) == 30 and in_tenths(3.001) == 31
+expect bearing_of(toward(-40.0)).is_near(-40.0, 1e-9)
+expect Wind { bearing: 0, speed: 18 }.velocity().y == -5.0

@@ -1,0 +1,97 @@
+// A whole flight, from the hand to the catch or the grass. The same setup in the same wind always
+// flies the same way, which is what makes the coach's trials worth trusting.
+import math { tau }
+import ./field { Place, Tenths, Wind, catching_distance, in_tenths, up }
+import ./setup { Setup }
+import ./wing { Pose, Wing }
+
+pub const seconds_per_step = 0.02
+
+// No throw stays up for nearly this long. The limit only makes sure that the loop ends.
+const most_steps = 2000
+
+const release_height = 1.7
+const release_angle = 12.0
+const highest_catch = 1.9
+const lowest_catch = 1.0
+
+// The player can't catch the boomerang on its way out.
+const steps_before_catch = 50
+
+// `path` has a pose for every step.
+pub type Flight { pub readonly path: List<Pose> }
+  claim @path.size > 0
+
+pub fn fly(setup: Setup, wind: Wind) -> Flight {
+  (wing, air) = (Wing.of(setup), wind.velocity())
+  var pose = release(setup, wind)
+  var path: List<Pose> = [pose]
+  for step in 0..most_steps {
+    pose = wing.advance(pose, air, seconds_per_step)
+    path.push(pose)
+    if pose.position.z <= 0.0 or (step > steps_before_catch and is_moment_to_catch(pose)) { break }
+  }
+
+  Flight { path }
+}
+
+// The bearing on which the boomerang leaves the hand.
+pub fn heading(setup: Setup, wind: Wind) -> F64 { F64(wind.bearing) + F64(setup.value(:direction)) }
+
+// The throw is right-handed, so an upright boomerang's lift is to the left.
+pub fn release(setup: Setup, wind: Wind) -> Pose {
+  ahead = field.on_ground(field.toward(heading(setup, wind)))
+  left = up.cross(ahead)
+  (climb, tilt) = (release_angle.to_radians(), F64(setup.value(:tilt)).to_radians())
+  forward = ahead * climb.cos() + up * climb.sin()
+  Pose {
+    position: up * release_height,
+    velocity: forward * field.meters_a_second(setup.value(:strength)),
+    axis: left * tilt.cos() + forward.cross(left) * tilt.sin(),
+    spin: F64(setup.value(:spin)) * tau / 60.0,
+  }
+}
+
+// Once it's within reach, the player waits for as long as it's still coming nearer.
+fn is_moment_to_catch(pose: Pose) -> Bool {
+  (place, height) = (pose.position.xy(), pose.position.z)
+  is_leaving = place.dot(pose.velocity.xy()) > 0.0
+  (height <= lowest_catch or (height <= highest_catch and is_leaving))
+    and in_tenths(place.length()) <= catching_distance
+}
+
+pub fn Flight.last_pose(self) -> Pose { @path[@path.size - 1] }
+
+pub fn Flight.end(self) -> Place { @last_pose().position.xy() }
+
+// How far from the player's spot the flight ends.
+pub fn Flight.miss(self) -> Tenths { in_tenths(@end().length()) }
+
+pub fn Flight.is_caught(self) -> Bool { @miss() <= catching_distance }
+
+pub fn Flight.seconds(self) -> F64 { F64(@path.size - 1) * seconds_per_step }
+
+// The greatest distance from the player, over the ground.
+pub fn Flight.range(self) -> F64 { @greatest(pose => pose.position.xy().length()) }
+
+pub fn Flight.height(self) -> F64 { @greatest(pose => pose.position.z) }
+
+fn Flight.greatest(self, measure: fn(Pose) -> F64) -> F64 {
+  var most = 0.0
+  for pose in @path { most = max(most, measure(pose)) }
+
+  most
+}
+
+// The pose at any time, which may be between two steps. After the end, it's the last pose.
+pub fn Flight.pose_at(self, seconds: F64) -> Pose {
+  steps = max(seconds, 0.0) / seconds_per_step
+  step = steps.floor().to_int_clamped(0, @path.size - 1)
+  next = @path.get(step + 1) else return @last_pose()
+  (pose, share) = (@path[step], steps - F64(step))
+  Pose {
+    ..pose,
+    position: pose.position.mix(next.position, share),
+    axis: pose.axis.mix(next.axis, share).normalize_or_zero(),
+  }
+}

@@ -1,0 +1,72 @@
+import ./setup { Spot, setup_of }
+
+const breeze = Wind { bearing: 0, speed: 7 }
+
+fn good_throw() -> Setup { setup_of(16, 69, 84, 660) }
+
+test "a good throw goes far out, round to the left, and back to the hand" {
+  flight = fly(good_throw(), breeze)
+  expect flight.is_caught() and 20.0 < flight.range() < 30.0
+  expect flight.pose_at(1.0).position.x > 5.0 and flight.pose_at(4.0).position.x < -5.0
+  expect flight.last_pose().position.z > 0.5
+}
+
+test "a good throw flattens little by little, and ends in a hover" {
+  flight = fly(good_throw(), breeze)
+  tilts = [0.0, 1.0, 2.0, 3.0, 5.0].map(seconds => flight.pose_at(seconds).tilt())
+  for i in 1..tilts.size { expect 0.0 < tilts[i] - tilts[i - 1] < 30.0 }
+  expect flight.last_pose().tilt() > 70.0 and flight.last_pose().velocity.length() < 3.0
+}
+
+test "too flat a throw soars, and too little spin drops it" {
+  expect fly(good_throw().after(:turn(:tilt, 55)), breeze).height() > 15.0
+  dropped = fly(good_throw().after(:turn(:spin, 380)), breeze)
+  expect dropped.seconds() < 2.0 and not dropped.is_caught()
+}
+
+test "a coin carries it further, the more so the nearer it is to the tip" {
+  bare = fly(good_throw(), breeze).range()
+  ranges = [Spot.leading_root, Spot.leading_middle, Spot.leading_tip].map(
+    spot => fly(good_throw().after(:tape(spot)), breeze).range()
+  )
+  expect bare < ranges[0] < ranges[1] < ranges[2]
+}
+
+test "a coin on the trailing arm flattens it sooner than one on the leading arm" {
+  leading = fly(good_throw().after(:tape(:leading_tip)), breeze)
+  trailing = fly(good_throw().after(:tape(:trailing_tip)), breeze)
+  expect trailing.pose_at(2.0).tilt() > leading.pose_at(2.0).tilt()
+}
+
+test "direction is measured from the wind, so the whole flight swings round with it" {
+  ahead = fly(good_throw(), breeze).pose_at(3.0).position
+  swung = fly(good_throw(), Wind { ..breeze, bearing: 90 }).pose_at(3.0).position
+  expect swung.x.is_near(ahead.y, 1e-6) and swung.y.is_near(-ahead.x, 1e-6)
+}
+
+test "a stronger wind carries it behind the player" {
+  expect fly(good_throw(), Wind { ..breeze, speed: 15 }).end().y < -10.0
+}
+
+test "in still air, no throw gains energy" (changes: List<setup.Change>) {
+  var chosen = Setup()
+  for change in changes { chosen = chosen.after(change) }
+  path = fly(chosen, Wind { bearing: 0, speed: 0 }).path
+
+  // The spin is a store of energy too, so it's counted at a real boomerang's size.
+  energies = path.map(
+    pose => pose.velocity.length_squared() / 2.0
+      + 9.81 * pose.position.z
+      + 0.03 * pose.spin * pose.spin
+  )
+  expect energies[energies.size - 1] < energies[0]
+}
+
+test "even at the ends of the dials, every flight comes down within the field" {
+  coins = if each(true, false) { Spot.all.filter(_ => true) } else { List<Spot>() }
+  extreme = setup_of(each(0, 30, 60), each(-30, 120), each(60, 116), each(380, 900), coins: coins)
+  flight = fly(extreme, Wind { bearing: 0, speed: each(0, 15) })
+  expect flight.path.all(pose => pose.position.is_finite())
+  expect flight.seconds() < 25.0 and flight.range() < 100.0
+  expect flight.is_caught() or flight.last_pose().position.z <= 0.0
+}

@@ -1,0 +1,22 @@
+// Makes a setup from the four dials' values, in the order that the page shows them.
+pub fn setup_of(tilt: Int, direction: Int, strength: Int, spin: Int, coins: [Spot] = []) -> Setup {
+  var setup = Setup()
+    .after(:turn(:tilt, tilt))
+    .after(:turn(:direction, direction))
+    .after(:turn(:strength, strength))
+    .after(:turn(:spin, spin))
+  for spot in coins { setup = setup.after(:tape(spot)) }
+
+  setup
+}
+
+test "a dial stops at its ends" {
+  expect Setup().after(:turn(:tilt, 500)).value(:tilt) == 60
+  expect Setup().after(:turn(:direction, -500)).value(:direction) == -30
+}
+
+test "toggling a spot tapes a coin there, and toggling again takes it off" (spot: Spot) {
+  taped = Setup().after(Setup().toggle(spot))
+  expect taped.taped_spots() == [spot]
+  expect taped.after(taped.toggle(spot)) == Setup()
+}
