@@ -1,0 +1,60 @@
+// The days that can be played. Each has its own wind and its own markers.
+import vectors { vec2 }
+import ./field { Place, Wind }
+import ./flight { Flight }
+
+// A flight passes a marker when its shadow crosses the ring around it, at any height.
+pub const ring_radius = 2.5
+
+pub table Marker | points: Int {
+  yellow         | 10
+  orange         | 20
+  red            | 30
+  purple         | 40
+  blue           | 50
+}
+
+pub const most_points = 150
+
+claim Marker.all.sum(marker => marker.points) == most_points
+
+pub table Day | title: Str    | wind: Wind {
+  first_light | "First light" | Wind { bearing: 0, speed: 7 }
+  sea_breeze  | "Sea breeze"  | Wind { bearing: -22, speed: 9 }
+  still_noon  | "Still noon"  | Wind { bearing: 18, speed: 5 }
+  rain_coming | "Rain coming" | Wind { bearing: -8, speed: 12 }
+  golden_hour | "Golden hour" | Wind { bearing: 14, speed: 10 }
+  last_light  | "Last light"  | Wind { bearing: -14, speed: 14 }
+}
+
+// Where the markers stand, from the one that's worth least to the one that's worth most.
+table layout(day: Day) -> [(Int, Int); 5] {
+  :first_light => [(12, 13), (0, 21), (-10, 12), (21, 8), (12, 29)]
+  :sea_breeze  => [(12, 9), (-8, 18), (13, 21), (8, 29), (-2, 33)]
+  :still_noon  => [(9, 12), (22, 10), (-3, 20), (17, 20), (9, 25)]
+  :rain_coming => [(5, 13), (19, 8), (2, 28), (-15, 28), (-3, 37)]
+  :golden_hour => [(19, 9), (10, 10), (22, 24), (12, 33), (3, 34)]
+  :last_light  => [(16, 10), (12, 19), (-7, 25), (8, 33), (-17, 34)]
+}
+
+pub fn Day.place_of(self, marker: Marker) -> Place {
+  (x, y) = layout(self)[Int(marker)]
+  vec2(F64(x), F64(y))
+}
+
+// The day after this one. After the last comes the first again.
+pub fn Day.next(self) -> Day { Day.all[(Int(self) + 1) % Day.all.size] }
+
+// The step at which the flight first enters the marker's ring.
+pub fn Day.first_pass(self, flight: Flight, marker: Marker) -> Int? {
+  place = @place_of(marker)
+  flight.path.find_where(pose => (pose.position.xy() - place).length() <= ring_radius)
+}
+
+pub fn Day.is_passed(self, flight: Flight, marker: Marker) -> Bool {
+  claim result == any pose in flight.path {
+    (pose.position.xy() - @place_of(marker)).length() <= ring_radius
+  }
+
+  @first_pass(flight, marker) is not none
+}

@@ -1,0 +1,66 @@
+import ./setup { setup_of }
+
+// On the first day, this passes the yellow, orange and red markers, and is caught.
+fn good_throw() -> Setup { setup_of(16, 66, 84, 660) }
+
+fn played(day: Day, setups: [Setup]) -> Round {
+  var round = Round(day)
+  for chosen in setups { round.throw(chosen) }
+
+  round
+}
+
+test "a caught throw scores the markers that it passed" {
+  round = played(:first_light, [good_throw()])
+  expect round.throws[0].scored == [:yellow, :orange, :red] and round.score() == 60
+}
+
+test "a marker scores only once" {
+  round = played(:first_light, [good_throw(), good_throw()])
+  expect round.throws.map(throw => throw.points()) == [60, 0] and round.score() == 60
+}
+
+test "a dropped throw scores nothing, and leaves its markers for a later throw" {
+  round = played(:first_light, [setup_of(20, 66, 84, 660), good_throw()])
+  expect round.day.is_passed(round.throws[0].flight, :yellow)
+  expect round.throws.map(throw => throw.points()) == [0, 60]
+}
+
+test "a later catch doesn't score the markers that a dropped throw passed" {
+  round = played(:first_light, [setup_of(20, 66, 84, 660), setup_of(15, 97, 114, 880)])
+  expect round.day.is_passed(round.throws[0].flight, :red)
+  expect round.throws[1].flight.is_caught() and not round.has_scored(:red)
+}
+
+test "there's no fourth throw" {
+  round = played(:first_light, [Setup(), Setup(), Setup(), good_throw()])
+  expect round.is_over() and round.throws.size == 3 and round.score() == 0
+}
+
+fn perfect_set(day: Day) -> List<Setup> {
+  match day {
+    :first_light => [good_throw(), setup_of(15, 97, 114, 880)]
+    :sea_breeze => [setup_of(21, 85, 83, 810), setup_of(10, 79, 109, 820)]
+    :still_noon => [setup_of(11, 90, 101, 560), setup_of(4, 73, 114, 620), setup_of(4, 57, 96, 600)]
+    :rain_coming => [
+      setup_of(32, 98, 67, 820),
+      setup_of(1, 52, 108, 830),
+      setup_of(15, 65, 115, 790, coins: [:leading_tip]),
+    ]
+    :golden_hour => [
+      setup_of(7, 73, 111, 850),
+      setup_of(15, 79, 116, 900, coins: [:leading_middle]),
+      setup_of(0, 52, 108, 800),
+    ]
+    :last_light => [
+      setup_of(3, 51, 98, 640),
+      setup_of(2, 77, 111, 820, coins: [:leading_root]),
+      setup_of(7, 42, 116, 720, coins: [:leading_tip]),
+    ]
+  }
+}
+
+test "every day's markers can all be scored in one set" {
+  day = each(Day.all)
+  expect played(day, perfect_set(day)).score() == most_points
+}
