@@ -27,7 +27,7 @@ pub type Setup { dials: [Int; 4], coins: [Bool; 6] }
   claim every dial: Dial { dial.low <= @dials[Int(dial)] <= dial.high }
 
 // The throw that most beginners try first. It's tilted too far, as if it were a frisbee.
-pub fn Setup.new() -> Setup { Setup { dials: [38, 66, 84, 660], coins: [false; 6] } }
+pub fn Setup.new() -> Setup { Setup { dials: [38, 63, 88, 620], coins: [false; 6] } }
 
 pub fn Setup.value(self, dial: Dial) -> Int {
   claim dial.low <= result <= dial.high
