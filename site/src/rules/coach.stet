@@ -6,7 +6,7 @@ import ./setup { Change, Dial, Setup, Spot }
 
 // A throw can go straight up and fall back to the hand, but that's not the lesson. One that stays
 // within this many meters is recommended only if nothing else comes closer.
-const least_proper_range = 14.0
+pub const least_proper_range = 14.0
 
 pub data Advice { change: Change, trial: Throw }
 

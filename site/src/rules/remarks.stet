@@ -1,0 +1,128 @@
+// What the coach says. Her comments only describe a flight. A recommendation can only be worded
+// from an Advice, which comes with its trial.
+import ./coach { Advice }
+import ./days { Day, Marker, ring_radius }
+import ./field { Place, Tenths }
+import ./flight { Flight }
+import ./round { Round, Throw }
+import ./setup { Dial, Setup }
+
+pub fn meters(distance: Tenths) -> Text { "{distance / 10}.{distance % 10} m" }
+
+pub fn reading(dial: Dial, value: Int) -> Text {
+  match dial {
+    :tilt => "{value}°"
+    :direction if value < 0 => "{-value}° left"
+    :direction if value > 0 => "{value}° right"
+    :direction => "0°"
+    :strength => "{value} km/h"
+    :spin => "{value} rpm"
+  }
+}
+
+pub fn headline(flight: Flight) -> Text {
+  if flight.is_caught() { return "Caught, {meters(flight.miss())} from your spot" }
+  "Down {meters(flight.miss())} away, {whereabouts(flight.end())}"
+}
+
+const compass_points: List<Text> = [
+  "in front of you", "ahead on your right", "to your right", "behind on your right",
+  "behind you", "behind on your left", "to your left", "ahead on your left",
+]
+
+fn whereabouts(place: Place) -> Str {
+  eighths = (field.bearing_of(place) / 45.0).round().to_int_clamped(-4, 4)
+  compass_points[eighths.floor_mod(8)]
+}
+
+// The kinds of flight, and what the coach makes of each.
+pub table Shape | comment: Str {
+  hovered_home  | "Out, round, flat, and down into your hands. That's how it's done."
+  came_in_fast  | "It was still travelling when it reached you. Good hands!"
+  popped_up     | "More up than out, but it did come back."
+  dived         | "It met the grass before it could finish its turn."
+  soared        | "Its lift pointed at the sky, so it climbed when it should have turned."
+  came_close    | "So nearly. That was a proper loop, and just out of reach."
+  blew_past     | "It came round, and then the wind carried it past you."
+  fell_short    | "It turned, but came down before the wind could bring it home."
+  went_wide     | "It came round, but not to where you're standing."
+}
+
+pub fn shape_of(flight: Flight, day: Day) -> Shape {
+  if flight.is_caught() {
+    if flight.range() < coach.least_proper_range { return :popped_up }
+    return if flight.last_pose().velocity.length() < 5.0 { :hovered_home } else { :came_in_fast }
+  }
+
+  if flight.seconds() < 3.0 { return :dived }
+  if flight.height() > 0.6 * flight.range() { return :soared }
+  if flight.miss() <= 2 * field.catching_distance { return :came_close }
+  upwind = flight.end().normalize_or_zero().dot(field.toward(F64(day.wind.bearing)))
+  if upwind > 0.5 { :fell_short } else if upwind < -0.5 { :blew_past } else { :went_wide }
+}
+
+// Names markers by their points, as in "the 10, 20 and 40".
+fn listed(markers: [Marker]) -> Text {
+  names = markers.map(marker => "{marker.points}")
+  last = names.last() else return "nothing"
+  if names.size == 1 { "the {last}" } else { "the {names[..names.size - 1].join(", ")} and {last}" }
+}
+
+// What a throw did about the markers. `round` is the set that it's in.
+pub fn about_markers(throw: Throw, round: Round) -> Text {
+  passed = Marker.all.filter(marker => round.day.is_passed(throw.flight, marker))
+  if passed.is_empty() { return "It passed no flags." }
+  if not throw.flight.is_caught() {
+    return "It passed {listed(passed)}, but only a catch scores."
+  }
+
+  if throw.scored.is_empty() { return "It passed {listed(passed)}, which you already had." }
+  "That scores {listed(throw.scored)}."
+}
+
+// How near a flight came to the nearest ring that it missed and that's still to be won.
+pub fn nearest_miss(flight: Flight, round: Round) -> Text? {
+  gaps = Marker.all
+    .filter(marker => not round.has_scored(marker) and not round.day.is_passed(flight, marker))
+    .map(marker => (marker, gap_to_ring(flight, round.day.place_of(marker))))
+  (marker, gap) = try gaps.min_by(((_, distance)) => distance)
+  "You missed the ring of the {marker.points} by {meters(gap)}."
+}
+
+fn gap_to_ring(flight: Flight, center: Place) -> Tenths {
+  var nearest = F64.infinity()
+  for pose in flight.path {
+    nearest = min(nearest, (pose.position.xy() - center).length())
+  }
+
+  field.in_tenths(nearest - ring_radius)
+}
+
+table nudge(dial: Dial, is_raised: Bool) -> Str {
+  :tilt      | true  => "Lean it over more"
+  :tilt      | false => "Hold it more upright"
+  :direction | true  => "Aim further right"
+  :direction | false => "Aim further left"
+  :strength  | true  => "Throw harder"
+  :strength  | false => "Throw more gently"
+  :spin      | true  => "Give it more spin"
+  :spin      | false => "Give it less spin"
+}
+
+// `setup` is that of the throw which the advice follows.
+pub fn recommendation(advice: Advice, setup: Setup) -> Text {
+  match advice.change {
+    :turn(dial, value) => {
+      before = setup.value(dial)
+      "{nudge(dial, value > before)}: {reading(dial, value)} instead of {reading(dial, before)}."
+    }
+    :tape(spot) => "Tape a coin to the {spot.label}."
+    :peel(spot) => "Take the coin off the {spot.label}."
+  }
+}
+
+pub fn evidence(advice: Advice) -> Text {
+  flight = advice.trial.flight
+  verdict = if flight.is_caught() { "near enough to catch" } else { "closer but not a catch yet" }
+  "My trial with just that change ended {meters(flight.miss())} away, {verdict}."
+}

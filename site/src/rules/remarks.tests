@@ -1,0 +1,51 @@
+import vectors { vec2 }
+import ./setup { setup_of }
+
+expect meters(5) == "0.5 m" and meters(147) == "14.7 m"
+expect [-12, 0, 12].map(value => reading(:direction, value)) == ["12° left", "0°", "12° right"]
+
+test "a landing is described as the player would see it" {
+  expect whereabouts(vec2(1.0, 9.0)) == "in front of you"
+  expect whereabouts(vec2(-9.0, 1.0)) == "to your left"
+  expect whereabouts(vec2(6.0, -7.0)) == "behind on your right"
+  expect whereabouts(vec2(each(-1.0, 1.0), -9.0)) == "behind you"
+}
+
+fn shape(day: Day, chosen: Setup) -> Shape { shape_of(Round(day).trial(chosen).flight, day) }
+
+test "each kind of flight is recognized" {
+  expect shape(:first_light, setup_of(16, 66, 84, 660)) == :hovered_home
+  expect shape(:first_light, setup_of(16, 66, 84, 380)) == :dived
+  expect shape(:first_light, Setup()) == :soared
+  expect shape(:first_light, setup_of(20, 66, 84, 660)) == :came_close
+  expect shape(:last_light, setup_of(16, 66, 84, 660)) == :blew_past
+  expect shape(:still_noon, setup_of(20, 66, 100, 700, coins: [:leading_tip, :trailing_tip]))
+    == :fell_short
+  expect shape(:first_light, setup_of(16, 110, 84, 660)) == :went_wide
+}
+
+test "the coach says which markers scored, and why the others didn't" {
+  var round = Round(:first_light)
+  for tilt in [20, 14, 14] { round.throw(setup_of(tilt, 66, 84, 660)) }
+  expect round.throws.map(throw => about_markers(throw, round)) == [
+    "It passed the 10, 20 and 30, but only a catch scores.",
+    "That scores the 10 and 30.",
+    "It passed the 10 and 30, which you already had.",
+  ]
+  expect nearest_miss(round.throws[1].flight, round) == "You missed the ring of the 20 by 0.5 m."
+}
+
+fn worded(change: setup.Change) -> Text {
+  recommendation(
+    Advice { change, trial: Round(:first_light).trial(Setup().after(change)) },
+    Setup(),
+  )
+}
+
+test "a recommendation says which way to go, and how far" {
+  expect worded(:turn(:tilt, 12)) == "Hold it more upright: 12° instead of 38°."
+  expect worded(:turn(:direction, 90)) == "Aim further right: 90° right instead of 63° right."
+  expect worded(:turn(:strength, 70)) == "Throw more gently: 70 km/h instead of 88 km/h."
+  expect worded(:turn(:spin, 800)) == "Give it more spin: 800 rpm instead of 620 rpm."
+  expect worded(:tape(:trailing_tip)) == "Tape a coin to the tip of the trailing arm."
+}
