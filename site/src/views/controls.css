@@ -1,0 +1,27 @@
+.controls {
+  grid-area: controls;
+  display: flex;
+  flex-direction: column;
+  gap: clamp(8px, 1.8dvh, 22px);
+  padding: 16px 20px;
+  border-left: 1px solid var(--rule);
+  overflow-y: auto;
+}
+
+.dial { display: grid; grid-template-columns: 1fr auto; align-items: baseline }
+.dial label { font: 700 1.1rem var(--font-heading) }
+.dial input, .dial small { grid-column: 1 / -1 }
+.dial input { width: 100%; height: 24px; margin: 0; accent-color: var(--rust) }
+.dial small { color: var(--faint-ink); font-size: 0.75rem; line-height: 1.25 }
+.reading { font-weight: 600; font-variant-numeric: tabular-nums }
+
+.throw {
+  flex: none;
+  position: sticky;
+  bottom: 0;
+  height: 52px;
+  margin-top: auto;
+  font: 700 1.35rem var(--font-heading);
+}
+
+.throw[aria-disabled="true"] { opacity: 1; background: var(--rule); color: var(--faint-ink) }

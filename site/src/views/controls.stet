@@ -1,0 +1,52 @@
+// The dials, and the button that throws.
+import ../game
+import ../rules/remarks
+import ../rules/setup { Dial }
+
+table hint(dial: Dial) -> Str {
+  :tilt      => "From upright. More tilt climbs higher and turns tighter."
+  :direction => "From the wind. You can also drag on the field."
+  :strength  => "A harder throw rises more and stays up longer."
+  :spin      => "More spin holds a wider, steadier loop."
+}
+
+pub view Controls() {
+  <section class="controls" aria-label="Your throw">
+    for dial in Dial.all { <Slider dial={dial}/> }
+    <ThrowButton/>
+  </section>
+}
+
+view Slider(dial: Dial) {
+  live setting = game.setup.value(dial)
+  live reading = remarks.reading(dial, @setting)
+
+  <div class="dial dial-{dial.name}">
+    <label for="dial-{dial.name}">{dial.label}</label>
+    <span class="reading">{@reading}</span>
+    <input
+      id="dial-{dial.name}"
+      type="range"
+      min={dial.low}
+      max={dial.high}
+      step={dial.step}
+      aria-valuetext={@reading}
+      value={@setting}
+      on.input={game.adjust(:turn(dial, value))}
+    />
+    <small>{hint(dial)}</small>
+  </div>
+}
+
+// The button is never `disabled`, which would take the keyboard's focus from it at every throw.
+view ThrowButton() {
+  <button class="primary throw" aria-disabled={not game.can_throw} on.click={game.throw()}>
+    if game.is_flying {
+      "In the air…"
+    } else if game.round.is_over() {
+      "No throws left"
+    } else {
+      "Throw"
+    }
+  </button>
+}

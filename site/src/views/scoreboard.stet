@@ -1,0 +1,27 @@
+// The three throws of the set, and its score.
+import ../game
+import ../rules/days { most_points }
+import ../rules/remarks
+import ../rules/round { Throw, throws_in_a_set }
+
+pub view Scoreboard() {
+  <div class="scoreboard">
+    <ol aria-label="Throws">
+      for index in 0..throws_in_a_set {
+        <li class.next={index == game.round.throws.size}>
+          if game.round.throws.get(index) is some(throw) {
+            <span class.caught={throw.flight.is_caught()}>{outcome(throw)}</span>
+          } else {
+            <span>"Throw {index + 1}"</span>
+          }
+        </li>
+      }
+    </ol>
+    <p class="score"><strong>{game.round.score()}</strong>" of {most_points}"</p>
+  </div>
+}
+
+fn outcome(throw: Throw) -> Text {
+  if throw.flight.is_caught() { return "Caught +{throw.points()}" }
+  "{remarks.meters(throw.flight.miss())} off"
+}

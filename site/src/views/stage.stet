@@ -1,0 +1,18 @@
+// The field, and what's laid over it.
+import icons { Icon }
+import ../game
+import ./scoreboard { Scoreboard }
+
+pub view Stage() {
+  <section class="stage" aria-label="The field">
+    <header>
+      <h1>"The Long Way Back"</h1>
+      <Scoreboard/>
+    </header>
+    if game.is_flying {
+      <button class="skip small" on.click={game.land()}>
+        <Icon name={icons.fast_forward}/>"Skip to the landing"
+      </button>
+    }
+  </section>
+}
