@@ -21,6 +21,11 @@ pub table Spot    | label: Str                   | arm: Arm  | radius: F64 {
   trailing_tip    | "tip of the trailing arm"    | :trailing | 1.0
 }
 
+// How far along the boomerang a spot is, from -1 at the leading tip to 1 at the trailing one.
+pub fn Spot.reach(self) -> F64 {
+  if @arm == :leading { -@radius } else { @radius }
+}
+
 pub type Change = turn(dial: Dial, value: Int) | tape(Spot) | peel(Spot)
 
 pub type Setup { dials: [Int; 4], coins: [Bool; 6] }

@@ -38,7 +38,7 @@ pub fn Wing.of(setup: Setup) -> Wing {
   for spot in setup.taped_spots() {
     wing.mass += coin_mass
     wing.inertia += tip_coin_inertia * spot.radius * spot.radius
-    wing.balance += tip_coin_imbalance * spot.radius * if spot.arm == :leading { -1.0 } else { 1.0 }
+    wing.balance += tip_coin_imbalance * spot.reach()
   }
 
   wing

@@ -1,10 +1,12 @@
 // The field, and what's laid over it.
 import icons { Icon }
 import ../game
+import ./picture { Picture }
 import ./scoreboard { Scoreboard }
 
 pub view Stage() {
   <section class="stage" aria-label="The field">
+    <Picture/>
     <header>
       <h1>"The Long Way Back"</h1>
       <Scoreboard/>

@@ -1,0 +1,66 @@
+// The view of the field, from behind the player and above. The camera is always level, and its
+// picture is shifted to put the horizon high, so that upright things stay upright.
+import vectors { Vec2, vec2 }
+import ../rules/field { Vector }
+
+// A point on the canvas, in CSS pixels from its top left corner.
+pub type Pixel = Vec2<F64>
+
+// How far down the canvas the horizon and the player's feet are.
+const horizon_share = 0.36
+const feet_share = 0.87
+
+const nearest_back = 14.0
+const furthest_back = 400.0
+
+// Anything nearer to the camera than this many meters is treated as being this far from it.
+const least_depth = 1.0
+
+// The camera is `aside` meters to the right of the player, and `back` meters behind.
+pub data Camera { width: F64, height: F64, aside: F64 = 0.0, back: F64 = nearest_back }
+
+pub fn Camera.horizon(self) -> F64 { @height * horizon_share }
+
+pub fn Camera.focal_length(self) -> F64 { min(@width * 0.8, @height * 1.15) }
+
+// The camera rises as it backs away, which keeps the player's feet at the same place.
+fn Camera.altitude(self) -> F64 {
+  (feet_share - horizon_share) * @height * @back / @focal_length()
+}
+
+// The pixels that a meter takes up at a point.
+pub fn Camera.scale_at(self, point: Vector) -> F64 {
+  @focal_length() / max(point.y + @back, least_depth)
+}
+
+pub fn Camera.project(self, point: Vector) -> Pixel {
+  vec2(@width / 2.0, @horizon()) + vec2(point.x - @aside, @altitude() - point.z) * @scale_at(point)
+}
+
+pub fn Camera.shows(self, point: Vector) -> Bool {
+  pixel = @project(point)
+  0.06 < pixel.x / @width < 0.94 and 0.1 < pixel.y / @height < 0.96
+}
+
+// The nearest camera that shows all of the points.
+pub fn Camera.framing(self, points: [Vector]) -> Camera {
+  var left = 0.0, right = 0.0
+  for point in points {
+    left = min(left, point.x)
+    right = max(right, point.x)
+  }
+
+  var framed = Camera { ..self, aside: (left + right) / 2.0, back: nearest_back }
+  while framed.back < furthest_back and not points.all(point => framed.shows(point)) {
+    framed.back *= 1.03
+  }
+
+  framed
+}
+
+// Glides toward `goal`, by as much as suits the time that has passed.
+pub fn Camera.follow(edit self, goal: Camera, seconds: F64) {
+  share = 1.0 - (-1.6 * seconds).exp()
+  @aside += (goal.aside - @aside) * share
+  @back += (goal.back - @back) * share
+}
