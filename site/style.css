@@ -15,7 +15,7 @@
   --trial: #1d6a93;
 }
 
-body { margin: 0; background: var(--paper); color: var(--ink) }
+body { margin: 0 }
 
 main {
   display: grid;
@@ -23,6 +23,8 @@ main {
     "stage controls" minmax(340px, 1fr)
     "notebook controls" auto / minmax(0, 1fr) 330px;
   height: 100dvh;
+  background: var(--paper);
+  color: var(--ink);
 }
 
 @media (max-width: 860px) {

@@ -1,5 +1,5 @@
 // The state of play, and everything that the player can do to it.
-import ./rules/days { Day }
+import ./rules/days { Day, Marker }
 import ./rules/round { Round, Throw }
 import ./rules/setup { Change, Setup }
 
@@ -17,6 +17,15 @@ pub var playhead = 0.0
 
 pub live is_flying = @phase == :flying
 pub live can_throw = not @is_flying and not @round.is_over()
+
+// The throw whose flight is drawn on the field, and the markers that it has passed so far.
+pub live on_field: Throw? = if @phase == :aiming { none } else { @shown }
+pub live passed = Marker.all.filter(has_passed)
+
+fn has_passed(marker: Marker) -> Bool {
+  thrown = @on_field else return false
+  @round.day.seconds_to_pass(thrown.flight, marker) is some(seconds) and seconds <= @playhead
+}
 
 // A throw that's in the air keeps the setup that it left with.
 pub fn adjust(change: Change) {

@@ -109,8 +109,8 @@ pub fn paint_ribbon(brush: Brush, poses: [Pose]) {
       to.position - to_edge,
       from.position - from_edge,
     ])
-    opacity = max(0.85 - F64(poses.size - end) * 0.006, 0.42)
-    brush.fill("rgb(255 {190.0 + 65.0 * to.axis.z} {70.0 + 175.0 * to.axis.z} / {opacity})")
+    opacity = max(0.92 - F64(poses.size - end) * 0.004, 0.6)
+    brush.fill("rgb(255 {150.0 + 105.0 * to.axis.z} {40.0 + 205.0 * to.axis.z} / {opacity})")
   }
 
   brush.trace(poses.map(pose => pose.position))

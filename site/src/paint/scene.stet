@@ -1,16 +1,21 @@
 // One picture of the field.
-import browser
 import vectors { vec2 }
-import ../game { Phase }
+import ../game
 import ../rules/days { Marker }
 import ../rules/field { Vector, on_ground, up }
 import ../rules/round { Round, Throw }
 import ./boomerang { Disc }
 import ./brush { Brush }
+import ./landscape
+import ./light
+import ./props { Standing }
+import ../rules/flight
+
+const windsock_place = vec2(9.5, -0.5)
 
 // The camera has to keep these points in view. `flown` is the throw that's being shown, if any.
 pub fn points_of_interest(round: Round, flown: Throw?) -> List<Vector> {
-  var points: List<Vector> = [on_ground(vec2(0.0, -1.0))]
+  var points: List<Vector> = [on_ground(vec2(-4.5, -1.0)), on_ground(windsock_place)]
   for marker in Marker.all {
     for side in [-2.0, 2.0] {
       points.push(on_ground(round.day.place_of(marker) + vec2(side, 0.0)))
@@ -28,17 +33,48 @@ pub fn points_of_interest(round: Round, flown: Throw?) -> List<Vector> {
 
 // `clock` is in seconds, and moves whatever the wind moves.
 pub fn paint(brush: Brush, clock: F64) {
-  camera = brush.camera
-  brush.pen.fill_style = "#9cc8e0"
-  brush.pen.fill_rect(0, 0, camera.width, camera.height)
-  brush.pen.fill_style = "#6a9a4a"
-  brush.pen.fill_rect(0, camera.horizon(), camera.width, camera.height)
-  throw = game.shown else return
-  poses = boomerang.flown(throw.flight, game.playhead)
+  day = game.round.day
+  landscape.paint(brush, light.of(day), day.wind, clock)
+  props.paint_chalk(brush)
+  for marker in Marker.all {
+    props.paint_ring(brush, marker, day.place_of(marker), standing(marker))
+  }
+
+  if game.phase == :aiming {
+    props.paint_aim(brush, day.wind, flight.heading(game.setup, day.wind))
+  }
+
+  if game.on_field is some(throw) { paint_under_flight(brush, throw) }
+  for marker in Marker.all.sorted_by(marker => -day.place_of(marker).y) {
+    props.paint_flag(brush, marker, day.place_of(marker), standing(marker), clock)
+  }
+
+  props.paint_windsock(brush, windsock_place, day.wind, clock)
+  if game.on_field is some(throw) { paint_flight(brush, throw) }
+  landscape.paint_thistledown(brush, day.wind, clock)
+}
+
+fn standing(marker: Marker) -> Standing {
+  if game.round.has_scored(marker) { return :scored }
+  if game.is_flying and game.passed.has(marker) { :passed } else { :open }
+}
+
+fn paint_under_flight(brush: Brush, throw: Throw) {
+  day = game.round.day
+  for marker in game.passed {
+    age = game.playhead - (day.seconds_to_pass(throw.flight, marker) else continue)
+    if game.is_flying {
+      props.paint_ripple(brush, day.place_of(marker), age, props.color(marker))
+    }
+  }
+
+  boomerang.paint_track(brush, boomerang.flown(throw.flight, game.playhead))
+  boomerang.paint_shadow(brush, Disc.in_flight(throw.flight, game.playhead))
+}
+
+fn paint_flight(brush: Brush, throw: Throw) {
   disc = Disc.in_flight(throw.flight, game.playhead)
-  boomerang.paint_track(brush, poses)
-  boomerang.paint_shadow(brush, disc)
-  boomerang.paint_ribbon(brush, poses)
-  boomerang.paint_blur(brush, disc)
+  boomerang.paint_ribbon(brush, boomerang.flown(throw.flight, game.playhead))
+  if game.playhead < throw.flight.seconds() { boomerang.paint_blur(brush, disc) }
   boomerang.paint(brush, disc, throw.setup)
 }

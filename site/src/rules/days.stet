@@ -1,7 +1,7 @@
 // The days that can be played. Each has its own wind and its own markers.
 import vectors { vec2 }
 import ./field { Place, Wind }
-import ./flight { Flight }
+import ./flight { Flight, seconds_per_step }
 
 // A flight passes a marker when its shadow crosses the ring around it, at any height.
 pub const ring_radius = 2.5
@@ -45,10 +45,11 @@ pub fn Day.place_of(self, marker: Marker) -> Place {
 // The day after this one. After the last comes the first again.
 pub fn Day.next(self) -> Day { Day.all[(Int(self) + 1) % Day.all.size] }
 
-// The step at which the flight first enters the marker's ring.
-pub fn Day.first_pass(self, flight: Flight, marker: Marker) -> Int? {
+// When the flight first enters the marker's ring.
+pub fn Day.seconds_to_pass(self, flight: Flight, marker: Marker) -> F64? {
   place = @place_of(marker)
-  flight.path.find_where(pose => (pose.position.xy() - place).length() <= ring_radius)
+  step = try flight.path.find_where(pose => (pose.position.xy() - place).length() <= ring_radius)
+  F64(step) * seconds_per_step
 }
 
 pub fn Day.is_passed(self, flight: Flight, marker: Marker) -> Bool {
@@ -56,5 +57,5 @@ pub fn Day.is_passed(self, flight: Flight, marker: Marker) -> Bool {
     (pose.position.xy() - @place_of(marker)).length() <= ring_radius
   }
 
-  @first_pass(flight, marker) is not none
+  @seconds_to_pass(flight, marker) is not none
 }

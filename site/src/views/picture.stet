@@ -8,15 +8,12 @@ import ../paint/scene
 // More pixels than this cost more than they show.
 const greatest_pixel_ratio = 2.0
 
-var viewpoint = Camera { width: 1.0, height: 1.0 }
-
-live subjects =
-  scene.points_of_interest(game.round, if game.phase == :aiming { none } else { game.shown })
-
-live framed = Camera { width: @width, height: @height }.framing(@subjects)
-
 var width = 1.0
 var height = 1.0
+var viewpoint = Camera { width: 1.0, height: 1.0 }
+
+live subjects = scene.points_of_interest(game.round, game.on_field)
+live framed = Camera { width: @width, height: @height }.framing(@subjects)
 
 pub view Picture() {
   <canvas
