@@ -1,5 +1,6 @@
 // The state of play, and everything that the player can do to it.
 import ./rules/days { Day, Marker }
+import ./rules/field { Place }
 import ./rules/round { Round, Throw }
 import ./rules/setup { Change, Setup }
 
@@ -31,6 +32,12 @@ fn has_passed(marker: Marker) -> Bool {
 pub fn adjust(change: Change) {
   @setup = @setup.after(change)
   if @can_throw { @phase = :aiming }
+}
+
+// Turns the direction dial so that the throw sets off toward a place.
+pub fn aim_at(place: Place) {
+  from_wind = field.bearing_of(place) - F64(@round.day.wind.bearing)
+  adjust(:turn(:direction, from_wind.round().to_int_clamped(-360, 360)))
 }
 
 pub fn throw() {

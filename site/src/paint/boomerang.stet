@@ -26,6 +26,12 @@ pub fn Disc.in_flight(flight: Flight, seconds: F64) -> Disc {
   Disc.of(flight.pose_at(seconds), flight.path[0].spin * seconds * shown_spin)
 }
 
+// The boomerang with its trailing tip at `grip`.
+pub fn Disc.held(pose: Pose, grip: Vector) -> Disc {
+  disc = Disc.of(pose, -1.3)
+  Disc { ..disc, center: grip - (disc.point(on_arms(1.0)) - disc.center) }
+}
+
 fn Disc.point(self, place: Place) -> Vector { @center + @across * place.x + @along * place.y }
 
 // A point on the middle line of the arms, from -1 at the leading tip to 1 at the trailing one.

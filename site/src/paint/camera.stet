@@ -1,7 +1,7 @@
 // The view of the field, from behind the player and above. The camera is always level, and its
 // picture is shifted to put the horizon high, so that upright things stay upright.
 import vectors { Vec2, vec2 }
-import ../rules/field { Vector }
+import ../rules/field { Place, Vector }
 
 // A point on the canvas, in CSS pixels from its top left corner.
 pub type Pixel = Vec2<F64>
@@ -35,6 +35,12 @@ pub fn Camera.scale_at(self, point: Vector) -> F64 {
 
 pub fn Camera.project(self, point: Vector) -> Pixel {
   vec2(@width / 2.0, @horizon()) + vec2(point.x - @aside, @altitude() - point.z) * @scale_at(point)
+}
+
+// The place on the ground that's under a pixel. A pixel in the sky gives somewhere far off.
+pub fn Camera.place_under(self, pixel: Pixel) -> Place {
+  scale = max(pixel.y - @horizon(), 1.0) / @altitude()
+  vec2(@aside + (pixel.x - @width / 2.0) / scale, @focal_length() / scale - @back)
 }
 
 pub fn Camera.shows(self, point: Vector) -> Bool {

@@ -17,3 +17,9 @@ test "framing shows the player and any point of a flight" (x: Meters, y: Meters)
   framed = each(desk, Camera { width: 390.0, height: 430.0 }).framing(points)
   expect points.all(point => framed.shows(point))
 }
+
+test "the place under a pixel is the one that's drawn there" (x: Meters, y: Meters) {
+  camera = Camera { ..desk, aside: 4.0, back: 50.0 }
+  place = vec2(F64(x), F64(y))
+  expect (camera.place_under(camera.project(field.on_ground(place))) - place).length() < 1e-6
+}

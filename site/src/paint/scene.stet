@@ -4,10 +4,12 @@ import ../game
 import ../rules/days { Marker }
 import ../rules/field { Vector, on_ground, up }
 import ../rules/round { Round, Throw }
+import ../rules/setup { Setup }
 import ./boomerang { Disc }
 import ./brush { Brush }
 import ./landscape
 import ./light
+import ./people
 import ./props { Standing }
 import ../rules/flight
 
@@ -50,7 +52,7 @@ pub fn paint(brush: Brush, clock: F64) {
   }
 
   props.paint_windsock(brush, windsock_place, day.wind, clock)
-  if game.on_field is some(throw) { paint_flight(brush, throw) }
+  if game.on_field is some(throw) { paint_flight(brush, throw) } else { paint_wind_up(brush) }
   landscape.paint_thistledown(brush, day.wind, clock)
 }
 
@@ -69,12 +71,39 @@ fn paint_under_flight(brush: Brush, throw: Throw) {
   }
 
   boomerang.paint_track(brush, boomerang.flown(throw.flight, game.playhead))
-  boomerang.paint_shadow(brush, Disc.in_flight(throw.flight, game.playhead))
+  if not is_in_hand(throw) {
+    boomerang.paint_shadow(brush, Disc.in_flight(throw.flight, game.playhead))
+  }
+}
+
+fn paint_wind_up(brush: Brush) {
+  people.paint(brush, people.coach_stance(false), people.coach)
+  paint_held(brush, people.ready, game.setup)
+}
+
+// The player holds the boomerang by its trailing tip, at the tilt that it's set to.
+fn paint_held(brush: Brush, stance: people.Stance, setup: Setup) {
+  boomerang.paint(
+    brush,
+    Disc.held(flight.release(setup, game.round.day.wind), stance.grip()),
+    setup,
+  )
+  people.paint(brush, stance, people.player)
 }
 
 fn paint_flight(brush: Brush, throw: Throw) {
+  stance = people.player_stance(throw.flight, game.playhead)
   disc = Disc.in_flight(throw.flight, game.playhead)
+  is_in_front = disc.center.y > stance.place.y - 0.5
   boomerang.paint_ribbon(brush, boomerang.flown(throw.flight, game.playhead))
+  people.paint(brush, people.coach_stance(is_in_hand(throw)), people.coach)
+  if is_in_hand(throw) { return paint_held(brush, stance, throw.setup) }
+  if not is_in_front { people.paint(brush, stance, people.player) }
   if game.playhead < throw.flight.seconds() { boomerang.paint_blur(brush, disc) }
   boomerang.paint(brush, disc, throw.setup)
+  if is_in_front { people.paint(brush, stance, people.player) }
+}
+
+fn is_in_hand(throw: Throw) -> Bool {
+  throw.flight.is_caught() and game.playhead >= throw.flight.seconds()
 }

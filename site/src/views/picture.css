@@ -1,1 +1,8 @@
-canvas { position: absolute; inset: 0; width: 100%; height: 100% }
+canvas {
+  position: absolute;
+  inset: 0;
+  width: 100%;
+  height: 100%;
+  cursor: crosshair;
+  touch-action: pan-y;
+}

@@ -1,5 +1,6 @@
 // The canvas that the field is painted on.
 import browser
+import vectors { vec2 }
 import ../game
 import ../paint/brush { Brush }
 import ../paint/camera { Camera }
@@ -16,11 +17,29 @@ live subjects = scene.points_of_interest(game.round, game.on_field)
 live framed = Camera { width: @width, height: @height }.framing(@subjects)
 
 pub view Picture() {
+  var is_dragging = false
+
   <canvas
     role="img"
     aria-label="The field, seen from behind you"
     on.mount={await animate(element)}
+    on.pointerdown={
+      @is_dragging = event.button == 0
+
+      // A finger may be starting to scroll the page, so it aims only once it moves or lifts.
+      if @is_dragging and not event.touch { aim(event) }
+    }
+    on.pointermove={if @is_dragging { aim(event) }}
+    on.pointerup={
+      if @is_dragging { aim(event) }
+      @is_dragging = false
+    }
+    on.pointercancel={@is_dragging = false}
   ></canvas>
+}
+
+fn aim(event: PointerEvent) {
+  if game.can_throw { game.aim_at(@viewpoint.place_under(vec2(event.x, event.y))) }
 }
 
 fn animate(canvas: HTMLCanvasElement) {

@@ -1,8 +1,9 @@
 import test_tabs { BrowserTab, TestColor, css, wait }
 import vectors { vec3 }
-import ../player { open_field, set_dials, set_good_throw }
+import ../paint/camera { Pixel }
+import ../player { open_field, readings, set_dials, set_good_throw }
 import ../rules/field { Vector, on_ground }
-import ../rules/round { Round }
+import ../rules/round { Round, Throw }
 import ../rules/setup { setup_of }
 
 with test_tabs
@@ -14,13 +15,16 @@ fn open_still_field() -> BrowserTab {
   tab
 }
 
-// The color that's drawn at a point of the field, while a throw with this tilt is on show.
-fn color_at(tab: BrowserTab, tilt: Int, point: Vector) -> TestColor {
-  round = Round(:first_light)
+// Where a point of the field is drawn on the first day, while `flown` is on show.
+fn pixel_of(tab: BrowserTab, flown: Throw?, point: Vector) -> Pixel {
   box = tab.bounding_box(css("canvas"))
-  wanted = scene.points_of_interest(round, round.trial(setup_of(tilt, 66, 84, 660)))
-  pixel =
-    Camera { width: box.width.round(), height: box.height.round() }.framing(wanted).project(point)
+  camera = Camera { width: box.width.round(), height: box.height.round() }
+  camera.framing(scene.points_of_interest(Round(:first_light), flown)).project(point)
+}
+
+// The color at a point of the field, during the good throw with another tilt.
+fn color_at(tab: BrowserTab, tilt: Int, point: Vector) -> TestColor {
+  pixel = pixel_of(tab, Round(:first_light).trial(setup_of(tilt, 66, 84, 660)), point)
   tab.color_at(css("canvas"), pixel.x, pixel.y)
 }
 
@@ -50,4 +54,33 @@ test "the shadow's track is drawn straight below the flight" {
   wait(3s)
   beside = color_at(tab, 16, below + vec3(0.0, -0.6, 0.0))
   expect color_at(tab, 16, below).g < beside.g - 12
+}
+
+fn point_at(tab: BrowserTab, x: F64, y: F64) {
+  pixel = pixel_of(tab, none, vec3(x, y, 0.0))
+  tab.point_at(css("canvas"), pixel.x, pixel.y)
+}
+
+test "dragging on the field aims, until the pointer is let go" {
+  tab = open_still_field()
+  wait(1s)
+  point_at(tab, 6.0, 6.0)
+  tab.pointer_down()
+  expect readings(tab)[1] == "45° right"
+  point_at(tab, -4.0, 1.0)
+  expect readings(tab)[1] == "30° left"
+  point_at(tab, 8.0, 0.0)
+  tab.pointer_up()
+  point_at(tab, 6.0, 6.0)
+  expect readings(tab)[1] == "90° right"
+}
+
+test "a touch that turns into a scroll doesn't aim, and nor does a click during a flight" {
+  tab = open_still_field()
+  tab.finger_down(css("canvas"), 100.0, 300.0)
+  tab.cancel_touch()
+  point_at(tab, 6.0, 6.0)
+  tab.click("Throw")
+  tab.click(css("canvas"))
+  expect readings(tab)[1] == "63° right"
 }
