@@ -27,6 +27,16 @@ main {
   color: var(--ink);
 }
 
+.notebook {
+  grid-area: notebook;
+  display: grid;
+  grid-template-columns: 226px minmax(0, 1fr) minmax(220px, 29%);
+  gap: 20px;
+  height: 250px;
+  padding: 12px 20px 12px 12px;
+  border-top: 1px solid var(--rule);
+}
+
 @media (max-width: 860px) {
   main {
     grid-template: "stage" min(56dvh, 110vw) "controls" auto "notebook" auto / minmax(0, 1fr);

@@ -1,10 +1,12 @@
 // The Long Way Back: a field for learning to make a boomerang return.
 import ./views/controls { Controls }
+import ./views/notes { Notes }
 import ./views/stage { Stage }
 
 view Page() {
   <main class="light">
     <Stage/>
     <Controls/>
+    <section class="notebook" aria-label="The coach's notebook"><Notes/></section>
   </main>
 }

@@ -1,4 +1,5 @@
 // The state of play, and everything that the player can do to it.
+import ./rules/coach { Advice, advise }
 import ./rules/days { Day, Marker }
 import ./rules/field { Place }
 import ./rules/round { Round, Throw }
@@ -7,13 +8,22 @@ import ./rules/setup { Change, Setup }
 // After a landing, the field stays as it is until the player starts on the next throw.
 pub type Phase = aiming | flying | landed
 
+// The coach's notes on one throw. `index` is its place in the set, or none if it's left over from
+// the set before.
+pub data Review { throw: Throw, index: Int?, advice: Advice? }
+
 pub var round = Round(:first_light)
 pub var setup = Setup()
 pub var phase = Phase.aiming
+pub var review: Review? = none
 
-// The throw that's in the air or being looked at, and how many seconds of it have been shown. It
-// joins the round only when it lands, so that the score doesn't give the ending away.
-pub var shown: Throw? = none
+// The throw that's in the air. It joins the round only when it lands, so that the score doesn't
+// give the ending away.
+var in_air: Throw? = none
+
+// The throw that's in the air or under review, and how many seconds of it are shown.
+pub live shown: Throw? = if @in_air is some(thrown) { thrown } else { @review?.throw }
+pub live duration = @shown?.flight.seconds() else 0.0
 pub var playhead = 0.0
 
 pub live is_flying = @phase == :flying
@@ -30,8 +40,7 @@ fn has_passed(marker: Marker) -> Bool {
 
 // A throw that's in the air keeps the setup that it left with.
 pub fn adjust(change: Change) {
-  @setup = @setup.after(change)
-  if @can_throw { @phase = :aiming }
+  take_setup(@setup.after(change))
 }
 
 // Turns the direction dial so that the throw sets off toward a place.
@@ -42,7 +51,8 @@ pub fn aim_at(place: Place) {
 
 pub fn throw() {
   if not @can_throw { return }
-  @shown = @round.trial(@setup)
+  @in_air = @round.trial(@setup)
+  @review = none
   @playhead = 0.0
   @phase = :flying
 }
@@ -50,9 +60,8 @@ pub fn throw() {
 task fly {
   run while @is_flying
 
-  duration = @shown?.flight.seconds() else 0.0
   var last_frame = await Window.next_frame()
-  while @playhead < duration {
+  while @playhead < @duration {
     now = await Window.next_frame()
 
     // A hidden tab gets no frames, so the flight waits for the player to come back.
@@ -65,16 +74,33 @@ task fly {
 
 // Ends the flight that's in the air, whether or not it has all been shown.
 pub fn land() {
-  if not @is_flying { return }
-  thrown = @shown else return
+  thrown = @in_air.take() else return
   @round.throw(thrown.setup)
+  look_back(@round.throws.size - 1)
+}
+
+// Brings up one of the set's throws, with the coach's notes on it.
+pub fn look_back(index: Int) {
+  if @in_air is not none { return }
+  thrown = @round.throws[index]
+  @review = Review { throw: thrown, index, advice: advise(@round, thrown.setup) }
   @playhead = thrown.flight.seconds()
   @phase = :landed
 }
 
-// Begins a new set. The dials and the coins stay as they are.
+// Sets every dial and coin. Advice is taken this way, since a trial says nothing about its change
+// on top of any others that the player has made since.
+pub fn take_setup(take chosen: Setup) {
+  @setup = chosen
+  if @can_throw { @phase = :aiming }
+}
+
+// Begins a new set. The dials and the coins stay as they are. So do the coach's notes if the wind
+// is the same, but in any other wind her trial would mean nothing.
 pub fn start(day: Day) {
+  if day != @round.day { @review = none }
+  if edit @review is some(notes) { notes.index = none }
   @round = Round(day)
-  @shown = none
+  @in_air = none
   @phase = :aiming
 }

@@ -24,6 +24,7 @@ li > * {
 }
 
 .next > * { border: 1px dashed var(--faint-ink); color: var(--ink) }
+li > [aria-pressed="true"] { background: #fff; border-color: var(--rule) }
 li > .caught { color: var(--catch) }
 
 .score { margin: 0; color: var(--faint-ink); font-size: 0.8rem; white-space: nowrap }

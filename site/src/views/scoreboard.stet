@@ -10,7 +10,16 @@ pub view Scoreboard() {
       for index in 0..throws_in_a_set {
         <li class.next={index == game.round.throws.size}>
           if game.round.throws.get(index) is some(throw) {
-            <span class.caught={throw.flight.is_caught()}>{outcome(throw)}</span>
+            <button
+              class="plain"
+              class.caught={throw.flight.is_caught()}
+              aria-label="Throw {index + 1}: {outcome(throw)}"
+              aria-pressed={game.review?.index == some(index)}
+              disabled={game.is_flying}
+              on.click={game.look_back(index)}
+            >
+              {outcome(throw)}
+            </button>
           } else {
             <span>"Throw {index + 1}"</span>
           }

@@ -1,0 +1,73 @@
+// What the coach has to say.
+import ../game { Review }
+import ../rules/coach { Advice }
+import ../rules/remarks
+
+pub view Notes() {
+  <div class="notes" aria-live="polite">
+    if game.review is some(review) {
+      <Comments review={review}/>
+    } else if game.is_flying {
+      <p class="byline">"Coach"</p>
+      <h2>"Watch the shadow."</h2>
+      <p>"It's always straight below the boomerang, and it's what has to cross a flag's ring."</p>
+    } else {
+      <Welcome/>
+    }
+  </div>
+}
+
+view Welcome() {
+  <p class="byline">"Coach"</p>
+  <h2>"Never had one come back? Good."</h2>
+  <p>
+    "Send its shadow through the rings round the flags, and bring it down inside the white circle. "
+    "Each flag scores once, and only if you catch that same throw."
+  </p>
+  <p>"You have three throws in this wind. Just press Throw, and I'll tell you what I saw."</p>
+}
+
+view Comments(review: Review) {
+  flight = review.throw.flight
+
+  <p class="byline">
+    if review.index is some(index) {
+      "Coach, on throw {index + 1}"
+    } else {
+      "Coach, on your last set"
+    }
+  </p>
+  <h2 class.caught={flight.is_caught()}>{remarks.headline(flight)}</h2>
+  <p class="comment">
+    {remarks.shape_of(flight, game.round.day).comment}
+    if review.index is not none { " {remarks.about_markers(review.throw, game.round)}" }
+  </p>
+  if review.advice is some(advice) {
+    <Recommendation advice={advice} review={review}/>
+  } else if not flight.is_caught() {
+    <p class="advice">
+      "I tried one change at a time, and none came closer. So I won't suggest one."
+    </p>
+  } else {
+    if remarks.nearest_miss(flight, game.round) is some(miss) { <p class="near-miss">{miss}</p> }
+    if game.setup != review.throw.setup {
+      <button class="small" on.click={game.take_setup(review.throw.setup)}>
+        "Go back to this throw"
+      </button>
+    }
+  }
+}
+
+view Recommendation(advice: Advice, review: Review) {
+  is_taken = game.setup == advice.trial.setup
+
+  <div class="advice">
+    <p>
+      <strong>{remarks.recommendation(advice, review.throw.setup)}</strong>
+      " {remarks.evidence(advice)}"
+    </p>
+    <button class="small" aria-disabled={is_taken} on.click={game.take_setup(advice.trial.setup)}>
+      if is_taken { "All set" } else { "Set it up" }
+    </button>
+  </div>
+}

@@ -1,0 +1,41 @@
+import test_tabs { BrowserTab, css }
+import ../player { open_field, readings, score, set_dials, set_good_throw, throw_and_skip, throws }
+
+with test_tabs
+
+fn headline(tab: BrowserTab) -> Text { tab.texts(css(".notes h2")).join("") }
+
+test "the coach has no advice before a throw, and her trial comes true when it's taken" {
+  tab = open_field()
+  expect tab.count(css(".advice")) == 0
+  throw_and_skip(tab)
+  expect tab.is_visible("Hold it more upright: 12° instead of 38°.")
+  expect tab.has_text(css(".advice"), "ended 0.7 m away, near enough to catch.")
+  tab.click("Set it up")
+  expect readings(tab) == ["12°", "63° right", "88 km/h", "620 rpm"] and tab.is_visible("All set")
+  throw_and_skip(tab)
+  expect headline(tab) == "Caught, 0.7 m from your spot" and score(tab) == "60 of 150"
+  expect tab.count(css(".advice")) == 0
+}
+
+test "taking advice undoes other changes, so that the throw is the one that was tried" {
+  tab = open_field()
+  throw_and_skip(tab)
+  set_dials(tab, 12, 0, 60, 900)
+  tab.click("Set it up")
+  expect readings(tab) == ["12°", "63° right", "88 km/h", "620 rpm"]
+}
+
+test "an earlier throw can be looked at again, and its setup brought back" {
+  tab = open_field()
+  set_good_throw(tab)
+  throw_and_skip(tab)
+  set_dials(tab, 20, 66, 84, 660)
+  throw_and_skip(tab)
+  expect headline(tab) == "Down 4.0 m away, to your left"
+  tab.click("Throw 1: Caught +60")
+  expect headline(tab) == "Caught, 1.1 m from your spot"
+  expect tab.has_text(css(".comment"), "That scores the 10, 20 and 30.")
+  tab.click("Go back to this throw")
+  expect readings(tab)[0] == "16°" and throws(tab) == ["Caught +60", "4.0 m off", "Throw 3"]
+}
