@@ -30,10 +30,10 @@ main {
 .notebook {
   grid-area: notebook;
   display: grid;
-  grid-template-columns: 226px minmax(0, 1fr) minmax(220px, 29%);
+  grid-template-columns: 210px minmax(0, 1fr) minmax(220px, 29%);
   gap: 20px;
   height: 250px;
-  padding: 12px 20px 12px 12px;
+  padding: 12px 20px 6px 12px;
   border-top: 1px solid var(--rule);
 }
 

@@ -1,12 +1,16 @@
 // The Long Way Back: a field for learning to make a boomerang return.
 import ./views/controls { Controls }
 import ./views/notes { Notes }
+import ./views/plan { Plan }
 import ./views/stage { Stage }
 
 view Page() {
   <main class="light">
     <Stage/>
     <Controls/>
-    <section class="notebook" aria-label="The coach's notebook"><Notes/></section>
+    <section class="notebook" aria-label="The coach's notebook">
+      <Plan/>
+      <Notes/>
+    </section>
   </main>
 }

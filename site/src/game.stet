@@ -39,9 +39,7 @@ fn has_passed(marker: Marker) -> Bool {
 }
 
 // A throw that's in the air keeps the setup that it left with.
-pub fn adjust(change: Change) {
-  take_setup(@setup.after(change))
-}
+pub fn adjust(change: Change) { take_setup(@setup.after(change)) }
 
 // Turns the direction dial so that the throw sets off toward a place.
 pub fn aim_at(place: Place) {

@@ -1,7 +1,7 @@
 // The boomerang, its shadow and its trail.
 import vectors { vec2, vec3 }
 import ../rules/field { Place, Vector, on_ground, up }
-import ../rules/flight { Flight, seconds_per_step }
+import ../rules/flight { Flight }
 import ../rules/setup { Setup }
 import ../rules/wing { Pose }
 import ./brush { Brush }
@@ -89,11 +89,6 @@ pub fn paint_shadow(brush: Brush, disc: Disc) {
 
   brush.trace([below, disc.center])
   brush.dash("rgb(255 255 255 / 0.55)", 1.0, 3.0)
-}
-
-// The poses of the first `seconds` of a flight.
-pub fn flown(flight: Flight, seconds: F64) -> [Pose] {
-  flight.path[..=(seconds / seconds_per_step).to_int_clamped(0, flight.path.size - 1)]
 }
 
 // The line that the shadow has drawn on the grass.

@@ -70,7 +70,7 @@ fn paint_under_flight(brush: Brush, throw: Throw) {
     }
   }
 
-  boomerang.paint_track(brush, boomerang.flown(throw.flight, game.playhead))
+  boomerang.paint_track(brush, throw.flight.until(game.playhead))
   if not is_in_hand(throw) {
     boomerang.paint_shadow(brush, Disc.in_flight(throw.flight, game.playhead))
   }
@@ -95,7 +95,7 @@ fn paint_flight(brush: Brush, throw: Throw) {
   stance = people.player_stance(throw.flight, game.playhead)
   disc = Disc.in_flight(throw.flight, game.playhead)
   is_in_front = disc.center.y > stance.place.y - 0.5
-  boomerang.paint_ribbon(brush, boomerang.flown(throw.flight, game.playhead))
+  boomerang.paint_ribbon(brush, throw.flight.until(game.playhead))
   people.paint(brush, people.coach_stance(is_in_hand(throw)), people.coach)
   if is_in_hand(throw) { return paint_held(brush, stance, throw.setup) }
   if not is_in_front { people.paint(brush, stance, people.player) }

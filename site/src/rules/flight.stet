@@ -95,3 +95,8 @@ pub fn Flight.pose_at(self, seconds: F64) -> Pose {
     axis: pose.axis.mix(next.axis, share).normalize_or_zero(),
   }
 }
+
+// The poses of the first `seconds` of the flight.
+pub fn Flight.until(self, seconds: F64) -> [Pose] {
+  @path[..=(seconds / seconds_per_step).round().to_int_clamped(0, @path.size - 1)]
+}

@@ -2,7 +2,7 @@
   grid-area: controls;
   display: flex;
   flex-direction: column;
-  gap: clamp(8px, 1.8dvh, 22px);
+  gap: clamp(8px, 9dvh - 46px, 30px);
   padding: 16px 20px;
   border-left: 1px solid var(--rule);
   overflow-y: auto;

@@ -1,7 +1,8 @@
-// The dials, and the button that throws.
+// The dials, the weights, and the button that throws.
 import ../game
 import ../rules/remarks
 import ../rules/setup { Dial }
+import ./bench { Bench }
 
 table hint(dial: Dial) -> Str {
   :tilt      => "From upright. More tilt climbs higher and turns tighter."
@@ -13,6 +14,7 @@ table hint(dial: Dial) -> Str {
 pub view Controls() {
   <section class="controls" aria-label="Your throw">
     for dial in Dial.all { <Slider dial={dial}/> }
+    <Bench/>
     <ThrowButton/>
   </section>
 }
