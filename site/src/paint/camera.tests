@@ -19,7 +19,7 @@ test "framing shows the player and any point of a flight" (x: Meters, y: Meters)
 }
 
 test "the place under a pixel is the one that's drawn there" (x: Meters, y: Meters) {
-  camera = Camera { ..desk, aside: 4.0, back: 50.0 }
+  camera = Camera { ..desk, anchor: vec2(4.0, -8.0), back: 50.0 }
   place = vec2(F64(x), F64(y))
   expect (camera.place_under(camera.project(field.on_ground(place))) - place).length() < 1e-6
 }

@@ -81,7 +81,7 @@ fn paint_hills(brush: Brush, ridge: Int, tallest: F64, color: Str) {
 
 // The mower's stripes run away from the player, which gives the ground its perspective.
 fn paint_stripes(brush: Brush) {
-  near = -brush.camera.back * 0.6
+  near = brush.camera.anchor.y - brush.camera.back * 0.6
   for stripe in -24..24 {
     left = F64(stripe) * 2.0 * stripe_width + stripe_width / 2.0
     right = left + stripe_width
@@ -110,14 +110,14 @@ fn paint_trees(brush: Brush, light: Light) {
 
 // Most of the small plants are near the player, where they can be seen.
 fn planted(plant: Int) -> field.Place {
-  depth = scatter(plant, 5).powi(2)
-  vec2((scatter(plant, 6) - 0.5) * (50.0 + 90.0 * depth), depth * 60.0 - 6.0)
+  field.toward(scatter(plant, 6) * 360.0) * (2.0 + 60.0 * scatter(plant, 5).pow(1.3))
 }
 
 fn paint_tufts(brush: Brush, wind: Wind, clock: F64) {
   brush.pen.begin_path()
-  for tuft in 0..420 {
+  for tuft in 0..600 {
     foot = on_ground(planted(tuft))
+    if not brush.camera.is_facing(foot) { continue }
     ripple = 0.02 + 0.015 * (clock * 2.2 + foot.y * 0.5 + foot.x * 0.2).sin()
     base = brush.camera.project(foot)
     for blade in [-0.09, 0.0, 0.09] {
@@ -133,8 +133,9 @@ fn paint_tufts(brush: Brush, wind: Wind, clock: F64) {
 }
 
 fn paint_daisies(brush: Brush) {
-  for daisy in 1000..1130 {
+  for daisy in 1000..1200 {
     foot = on_ground(planted(daisy))
+    if not brush.camera.is_facing(foot) { continue }
     size = brush.camera.scale_at(foot) * 0.05
     color = if daisy % 3 == 0 { "rgb(255 222 90 / 0.7)" } else { "rgb(255 255 245 / 0.65)" }
     brush.oval(brush.camera.project(foot), size, size * 0.7, color)

@@ -13,7 +13,7 @@ import ./people
 import ./props { Standing }
 import ../rules/flight
 
-const windsock_place = vec2(9.5, -0.5)
+const windsock_place = vec2(12.0, -1.0)
 
 // The camera has to keep these points in view. `flown` is the throw that's being shown, if any.
 pub fn points_of_interest(round: Round, flown: Throw?) -> List<Vector> {
