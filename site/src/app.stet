@@ -2,6 +2,7 @@
 import ./views/controls { Controls }
 import ./views/notes { Notes }
 import ./views/plan { Plan }
+import ./views/replay { Replay }
 import ./views/stage { Stage }
 
 view Page() {
@@ -11,6 +12,7 @@ view Page() {
     <section class="notebook" aria-label="The coach's notebook">
       <Plan/>
       <Notes/>
+      <Replay/>
     </section>
   </main>
 }

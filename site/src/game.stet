@@ -86,6 +86,13 @@ pub fn look_back(index: Int) {
   @phase = :landed
 }
 
+// Shows the throw that's under review at a share of the way through its flight.
+pub fn rewind_to(share: F64) {
+  if @review is none { return }
+  @playhead = @duration * share
+  @phase = :landed
+}
+
 // Sets every dial and coin. Advice is taken this way, since a trial says nothing about its change
 // on top of any others that the player has made since.
 pub fn take_setup(take chosen: Setup) {

@@ -65,6 +65,13 @@ pub fn Pose.airflow(self, wind: Vector) -> Airflow {
   Airflow { edgewise, from_below, tip_speed, over_arms }
 }
 
+// The lift at a place across the disc, as a share of the greatest anywhere on it. `station` goes
+// from -1 on the side that's swinging back to 1 on the side that's swinging forward.
+pub fn Airflow.share_of_lift(self, station: F64) -> F64 {
+  speed = @edgewise.length()
+  ((speed + @tip_speed * station) / (speed + @tip_speed)).powi(2)
+}
+
 fn Airflow.force(self, axis: Vector) -> Vector {
   lift = (lift_from_shape * @over_arms + lift_from_angle * @from_below) * @over_arms
   cushion = broadside_drag * @from_below * @from_below.abs()

@@ -1,0 +1,29 @@
+import test_tabs { BrowserTab, css }
+import ../player { open_field, score, set_good_throw, throw_and_skip, throws }
+
+with test_tabs
+
+fn caption(tab: BrowserTab) -> Text { tab.texts(css(".close-up strong")).join("") }
+
+test "the replay shows the wing turn, flatten and hover, and scores nothing again" {
+  tab = open_field()
+  set_good_throw(tab)
+  expect caption(tab) == "In your hand, tilted 16°"
+  throw_and_skip(tab)
+  for (percent, title) in [(0, "Turning"), (30, "Flattening"), (95, "Hovering"), (100, "Caught")] {
+    tab.type("Replay", "{percent}")
+    expect caption(tab).starts_with(title)
+  }
+
+  expect score(tab) == "60 of 150" and throws(tab) == ["Caught +60", "Throw 2", "Throw 3"]
+}
+
+test "the figures and the chart are those of the flight" {
+  tab = open_field()
+  set_good_throw(tab)
+  throw_and_skip(tab)
+  expect tab.has_text(css(".figures"), "24 m out, 6 m up, 7.7 s")
+
+  // It leaves the hand at 1.7 m, on a chart that's 76 units and 8 m high.
+  expect (tab.attribute(css(".heights polygon"), "points") else "").starts_with("0,76 0.0,59.9 ")
+}
