@@ -27,8 +27,7 @@ test "a drop scores nothing, markers score once, and there are three throws" {
   set_good_throw(tab)
   throw_and_skip(tab)
   throw_and_skip(tab)
-  tab.fire_event(css(".throw"), "click")
-  wait(10s)
+  expect tab.texts(css(".throw")) == ["Three more throws"]
   expect throws(tab) == ["4.0 m off", "Caught +60", "Caught +0"] and score(tab) == "60 of 150"
 }
 

@@ -1,4 +1,5 @@
 // The state of play, and everything that the player can do to it.
+import ./records
 import ./rules/coach { Advice, advise }
 import ./rules/days { Day, Marker }
 import ./rules/field { Place }
@@ -75,6 +76,7 @@ pub fn land() {
   thrown = @in_air.take() else return
   @round.throw(thrown.setup)
   look_back(@round.throws.size - 1)
+  records.record(@round.day, @round.score())
 }
 
 // Brings up one of the set's throws, with the coach's notes on it.

@@ -3,18 +3,18 @@ import ../rules/days { Day }
 
 // The sun's place is a share of the sky's width and height.
 pub data Light {
-  zenith: Text,
-  skyline: Text,
-  sun: Text,
+  zenith: Literal,
+  skyline: Literal,
+  sun: Literal,
   sun_across: F64,
   sun_down: F64,
-  cloud: Text,
+  cloud: Literal,
   cloud_count: Int,
-  far_hills: Text,
-  near_hills: Text,
-  trees: Text,
-  far_grass: Text,
-  near_grass: Text,
+  far_hills: Literal,
+  near_hills: Literal,
+  trees: Literal,
+  far_grass: Literal,
+  near_grass: Literal,
 }
 
 pub fn of(day: Day) -> Light {

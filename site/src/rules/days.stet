@@ -18,6 +18,13 @@ pub const most_points = 150
 
 claim Marker.all.sum(marker => marker.points) == most_points
 
+// One star is for any score, two for more than half of the points, and three for all of them.
+pub fn stars_for(score: Int) -> Int {
+  if score == most_points { 3 } else if 2 * score > most_points { 2 } else { min(score, 1) }
+}
+
+expect [0, 10, 70, 80, 140, 150].map(stars_for) == [0, 1, 1, 2, 2, 3]
+
 pub table Day | title: Str    | wind: Wind {
   first_light | "First light" | Wind { bearing: 0, speed: 7 }
   sea_breeze  | "Sea breeze"  | Wind { bearing: -22, speed: 9 }

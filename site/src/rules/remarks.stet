@@ -2,7 +2,7 @@
 // from an Advice, which comes with its trial.
 import ./coach { Advice }
 import ./days { Day, Marker, ring_radius }
-import ./field { Place, Tenths }
+import ./field { Place, Tenths, Wind }
 import ./flight { Flight }
 import ./round { Round, Throw }
 import ./setup { Dial, Setup }
@@ -17,6 +17,22 @@ pub fn reading(dial: Dial, value: Int) -> Text {
     :direction => "0°"
     :strength => "{value} km/h"
     :spin => "{value} rpm"
+  }
+}
+
+pub fn forecast(wind: Wind) -> Text {
+  side = if wind.bearing == 0 { "ahead" } else { reading(:direction, wind.bearing) }
+  "{wind.speed} km/h from {side}"
+}
+
+// Sums up a set that's over.
+pub fn verdict(round: Round) -> Str {
+  if round.score() == days.most_points { return "Every flag. A perfect set!" }
+  match round.throws.count(throw => throw.flight.is_caught()) {
+    0 => "No catch yet."
+    1 => "One came back!"
+    2 => "Two came back!"
+    else => "All three came back!"
   }
 }
 
@@ -41,7 +57,7 @@ pub table Shape | comment: Str {
   came_in_fast  | "It was still travelling when it reached you. Good hands!"
   popped_up     | "More up than out, but it did come back."
   dived         | "It met the grass before it could finish its turn."
-  soared        | "Its lift pointed at the sky, so it climbed when it should have turned."
+  soared        | "Its lift pointed at the sky, so it climbed steeply and then swooped."
   came_close    | "So nearly. That was a proper loop, and just out of reach."
   blew_past     | "It came round, and then the wind carried it past you."
   fell_short    | "It turned, but came down before the wind could bring it home."

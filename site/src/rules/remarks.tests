@@ -49,3 +49,13 @@ test "a recommendation says which way to go, and how far" {
   expect worded(:turn(:spin, 800)) == "Give it more spin: 800 rpm instead of 620 rpm."
   expect worded(:tape(:trailing_tip)) == "Tape a coin to the tip of the trailing arm."
 }
+
+test "a set is summed up by its catches" {
+  var round = Round(:first_light), verdicts = List<Text>()
+  for tilt in [38, 16, 14] {
+    round.throw(setup_of(tilt, 66, 84, 660))
+    verdicts.push(verdict(round))
+  }
+
+  expect verdicts == ["No catch yet.", "One came back!", "Two came back!"]
+}

@@ -42,11 +42,15 @@ view Slider(dial: Dial) {
 
 // The button is never `disabled`, which would take the keyboard's focus from it at every throw.
 view ThrowButton() {
-  <button class="primary throw" aria-disabled={not game.can_throw} on.click={game.throw()}>
+  <button
+    class="primary throw"
+    aria-disabled={game.is_flying}
+    on.click={if game.round.is_over() { game.start(game.round.day) } else { game.throw() }}
+  >
     if game.is_flying {
       "In the air…"
     } else if game.round.is_over() {
-      "No throws left"
+      "Three more throws"
     } else {
       "Throw"
     }

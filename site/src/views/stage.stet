@@ -1,6 +1,7 @@
 // The field, and what's laid over it.
 import icons { Icon }
 import ../game
+import ./calendar { Summary, Today }
 import ./picture { Picture }
 import ./scoreboard { Scoreboard }
 
@@ -8,9 +9,10 @@ pub view Stage() {
   <section class="stage" aria-label="The field">
     <Picture/>
     <header>
-      <h1>"The Long Way Back"</h1>
+      <div><h1>"The Long Way Back"</h1><Today/></div>
       <Scoreboard/>
     </header>
+    if game.round.is_over() { <Summary/> }
     if game.is_flying {
       <button class="skip small" on.click={game.land()}>
         <Icon name={icons.fast_forward}/>"Skip to the landing"

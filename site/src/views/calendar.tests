@@ -1,0 +1,87 @@
+import test_tabs { BrowserTab, css, wait }
+import ../player { open_field, readings, score, set_good_throw, throw_and_skip, throws }
+
+with test_tabs
+
+fn today(tab: BrowserTab) -> Text { tab.texts(css(".today")).join("") }
+
+fn choose(tab: BrowserTab, title: Str) {
+  tab.click(css(".today"))
+  tab.click(title)
+}
+
+fn bests(tab: BrowserTab) -> List<Text> {
+  tab.click(css(".today"))
+  found = tab.texts(css(".best"))
+  tab.click("Stay here")
+  found
+}
+
+test "the wind is the same for all three throws, and changes with the next day" {
+  tab = open_field()
+  for _ in 0..3 {
+    expect today(tab) == "First light 7 km/h from ahead" and tab.count(css(".summary")) == 0
+    throw_and_skip(tab)
+  }
+
+  expect throws(tab) == ["20.1 m off", "20.1 m off", "20.1 m off"]
+  expect tab.is_visible("0 of 150 this set. Your best in this wind is 0.")
+  tab.click("Next day")
+  expect today(tab) == "Sea breeze 9 km/h from 22° left"
+  expect throws(tab) == ["Throw 1", "Throw 2", "Throw 3"]
+
+  // The coach's trial was flown in the old wind.
+  expect tab.count(css(".advice")) == 0 and tab.count(css(".trial")) == 0
+}
+
+test "advice on the third throw can be taken into a new set in the same wind" {
+  tab = open_field()
+  for _ in 0..3 { throw_and_skip(tab) }
+  tab.click("Three more throws")
+  tab.click("Set it up")
+  throw_and_skip(tab)
+  expect throws(tab) == ["Caught +60", "Throw 2", "Throw 3"]
+}
+
+test "changing the day during a flight abandons it" {
+  tab = open_field()
+  set_good_throw(tab)
+  tab.click("Throw")
+  wait(1s)
+  choose(tab, "Still noon")
+  wait(8s)
+  expect throws(tab) == ["Throw 1", "Throw 2", "Throw 3"] and readings(tab)[0] == "16°"
+  expect bests(tab).all(best => best == "Best 0")
+}
+
+test "a day's best score outlasts a worse set and a reload" {
+  tab = open_field()
+  set_good_throw(tab)
+  throw_and_skip(tab)
+  tab.reload()
+  for _ in 0..3 { throw_and_skip(tab) }
+  expect score(tab) == "0 of 150"
+    and tab.is_visible("0 of 150 this set. Your best in this wind is 60.")
+  expect bests(tab) == ["Best 60", "Best 0", "Best 0", "Best 0", "Best 0", "Best 0"]
+}
+
+test "two tabs keep each other's best scores" {
+  (first, second) = (open_field(), open_field())
+  choose(second, "Sea breeze")
+  set_good_throw(first)
+  player.set_dials(second, 21, 85, 83, 810)
+  first.click("Throw")
+  throw_and_skip(second)
+  first.click("Skip to the landing")
+  expect bests(first)[..2] == ["Best 60", "Best 60"] and bests(second) == bests(first)
+}
+
+test "damaged or full storage doesn't stop play" {
+  tab = open_field()
+  tab.store(:local, "records", "\{oops")
+  tab.reload()
+  tab.set_storage_full(true)
+  set_good_throw(tab)
+  throw_and_skip(tab)
+  expect score(tab) == "60 of 150" and tab.is_visible("Caught, 1.1 m from your spot")
+}
