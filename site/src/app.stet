@@ -1,4 +1,5 @@
 // The Long Way Back: a field for learning to make a boomerang return.
+import ./commands
 import ./views/controls { Controls }
 import ./views/notes { Notes }
 import ./views/plan { Plan }
@@ -6,7 +7,7 @@ import ./views/replay { Replay }
 import ./views/stage { Stage }
 
 view Page() {
-  <main class="light">
+  <main class="light" on.keydown={commands.press(event)}>
     <Stage/>
     <Controls/>
     <section class="notebook" aria-label="The coach's notebook">

@@ -20,7 +20,6 @@
   position: sticky;
   bottom: 0;
   height: 52px;
-  margin-top: auto;
   font: 700 1.35rem var(--font-heading);
 }
 

@@ -3,6 +3,7 @@ import ../game
 import ../rules/remarks
 import ../rules/setup { Dial }
 import ./bench { Bench }
+import ./help { Extras }
 
 table hint(dial: Dial) -> Str {
   :tilt      => "From upright. More tilt climbs higher and turns tighter."
@@ -15,6 +16,7 @@ pub view Controls() {
   <section class="controls" aria-label="Your throw">
     for dial in Dial.all { <Slider dial={dial}/> }
     <Bench/>
+    <Extras/>
     <ThrowButton/>
   </section>
 }
