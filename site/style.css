@@ -37,9 +37,26 @@ main {
   border-top: 1px solid var(--rule);
 }
 
-@media (max-width: 860px) {
+/* On a tablet or a phone, the field stays at the top and everything else scrolls under it. */
+@media (max-width: 1120px) {
   main {
-    grid-template: "stage" min(56dvh, 110vw) "controls" auto "notebook" auto / minmax(0, 1fr);
+    grid-template:
+      "stage stage" max(48dvh, 290px)
+      "notes controls" minmax(190px, auto)
+      "plan controls" auto
+      "replay controls" 1fr / minmax(0, 1fr) 330px;
     height: auto;
+    min-height: 100dvh;
+    padding-bottom: 76px;
   }
+
+  html { scroll-padding: 50dvh 0 76px }
+  .notebook { display: contents }
+  .notes { grid-area: notes; margin: 14px 20px 0 }
+  .plan { grid-area: plan; justify-self: center; width: min(300px, 100% - 40px); padding-top: 14px }
+  .replay { grid-area: replay; align-self: start; margin: 14px 20px 0 }
+}
+
+@media (max-width: 680px) {
+  main { grid-template: "stage" max(44dvh, 290px) "notes" minmax(215px, auto) "controls" auto "plan" auto "replay" auto / minmax(0, 1fr) }
 }

@@ -52,3 +52,15 @@ test "a flight waits while the tab is hidden" {
   wait(1s)
   expect tab.is_visible("In the air…")
 }
+
+test "the page fits a phone, a tablet and a small laptop" {
+  tab = open_field()
+  (width, height) = each((360, 640), (820, 1100), (1140, 620))
+  tab.resize(width, height)
+  for _ in 0..3 { throw_and_skip(tab) }
+  expect not tab.overflows_horizontally(css("html"))
+  for part in [".throw", ".scoreboard", ".today", ".summary"] {
+    box = tab.bounding_box(css(part))
+    expect box.x >= 0.0 and box.x + box.width <= F64(width) and box.y + box.height <= F64(height)
+  }
+}

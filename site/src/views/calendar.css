@@ -74,3 +74,13 @@ li small, .best { color: var(--faint-ink); font-size: 0.75rem }
 @keyframes rise {
   from { opacity: 0; translate: 0 16px }
 }
+
+@media (max-width: 680px) {
+  .today { margin: 0; font-size: 0.75rem }
+  .today strong { display: none }
+  .summary { inset: 82px 8px auto; gap: 8px; max-width: none; padding: 6px 8px }
+  .summary .stars { font-size: 0.9rem }
+  .summary h2 { font-size: 1rem }
+  .summary p { font-size: 0.72rem; line-height: 1.2 }
+  .summary div { flex: 1 }
+}

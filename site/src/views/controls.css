@@ -24,3 +24,12 @@
 }
 
 .throw[aria-disabled="true"] { opacity: 1; background: var(--rule); color: var(--faint-ink) }
+
+@media (max-width: 1120px) {
+  .controls { gap: 14px; border-left: 0 }
+  .throw { position: fixed; inset: auto 20px 12px auto; z-index: 1; width: 290px; box-shadow: 0 10px 0 20px var(--paper) }
+}
+
+@media (max-width: 680px) {
+  .throw { width: calc(100% - 40px) }
+}

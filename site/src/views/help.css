@@ -5,4 +5,4 @@
 
 h2 { margin: 0; font: 700 1.5rem var(--font-heading); outline: none }
 h3 { margin: 16px 0 4px; font: 700 1.1rem var(--font-heading) }
-p, ul { margin: 8px 0 0 }
+p, ul { margin: 8px 0 0; color: var(--ink) }

@@ -25,7 +25,14 @@ li > * {
 
 .next > * { border: 1px dashed var(--faint-ink); color: var(--ink) }
 li > [aria-pressed="true"] { background: #fff; border-color: var(--rule) }
+li > :disabled { opacity: 1 }
 li > .caught { color: var(--catch) }
 
 .score { margin: 0; color: var(--faint-ink); font-size: 0.8rem; white-space: nowrap }
 .score strong { color: var(--ink); font: 700 1.5rem/1 var(--font-heading) }
+
+@media (max-width: 680px) {
+  .scoreboard { grid-column: 1 / -1; justify-content: space-between; margin-top: 6px; padding: 2px 10px 2px 2px }
+  li > * { padding: 4px 7px; font-size: 0.75rem }
+  .score strong { font-size: 1.2rem }
+}

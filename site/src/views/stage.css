@@ -13,3 +13,14 @@ header {
 h1 { margin: 0; font: italic 700 1.9rem/1.1 var(--font-heading); color: #fff; text-shadow: 0 1px 10px rgb(20 40 70 / 0.5) }
 
 .skip { position: absolute; right: 14px; bottom: 14px }
+
+@media (max-width: 1120px) and (min-height: 600px) {
+  .stage { position: sticky; top: 0; z-index: 1 }
+}
+
+@media (max-width: 680px) {
+  header { inset: 8px 8px auto; display: grid; grid-template-columns: auto auto; align-items: center; gap: 0 }
+  header > .heading { display: contents }
+  h1 { font-size: 1.15rem; white-space: nowrap }
+  .skip { right: 8px; bottom: 8px }
+}

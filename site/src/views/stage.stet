@@ -9,7 +9,7 @@ pub view Stage() {
   <section class="stage" aria-label="The field">
     <Picture/>
     <header>
-      <div><h1>"The Long Way Back"</h1><Today/></div>
+      <div class="heading"><h1>"The Long Way Back"</h1><Today/></div>
       <Scoreboard/>
     </header>
     if game.round.is_over() { <Summary/> }
