@@ -5,8 +5,11 @@ import ../rules/flight { Flight }
 import ../rules/setup { Setup }
 import ../rules/wing { Pose }
 import ./brush { Brush }
+import ./camera { Camera }
 
 pub const shadow_color = "rgb(16 36 24)"
+
+const held_radius = 0.5
 
 // The spin is shown slower than it is, or it would flicker backward between frames.
 const shown_spin = 0.3
@@ -14,21 +17,25 @@ const shown_spin = 0.3
 // The boomerang as it's drawn. `across` and `along` lie in its disc, and are as long as its radius.
 pub data Disc { center: Vector, across: Vector, along: Vector }
 
-// A real boomerang would be a speck at thirty meters, so it's drawn larger the further it goes.
-pub fn Disc.of(pose: Pose, angle: F64) -> Disc {
-  radius = 0.5 + min(pose.position.xy().length() * 0.035, 1.0)
+fn Disc.of(pose: Pose, angle: F64, radius: F64) -> Disc {
   level = up.cross(pose.axis).normalize() else vec3(1.0, 0.0, 0.0)
   across = level * angle.cos() + pose.axis.cross(level) * angle.sin()
   Disc { center: pose.position, across: across * radius, along: pose.axis.cross(across) * radius }
 }
 
-pub fn Disc.in_flight(flight: Flight, seconds: F64) -> Disc {
-  Disc.of(flight.pose_at(seconds), flight.path[0].spin * seconds * shown_spin)
+// A real boomerang would be a speck at thirty meters, so away from the hand it grows until it's
+// easy to follow. On the grass it lies flat.
+pub fn Disc.in_flight(flight: Flight, seconds: F64, camera: Camera) -> Disc {
+  var pose = flight.pose_at(seconds)
+  if pose.position.z <= 0.0 { pose.axis = up }
+  visible = 0.034 * camera.focal_length() / camera.scale_at(pose.position)
+  radius = visible.clamp(held_radius, held_radius + 0.06 * pose.position.xy().length())
+  Disc.of(pose, flight.path[0].spin * seconds * shown_spin, radius)
 }
 
 // The boomerang with its trailing tip at `grip`.
 pub fn Disc.held(pose: Pose, grip: Vector) -> Disc {
-  disc = Disc.of(pose, -1.3)
+  disc = Disc.of(pose, -1.3, held_radius)
   Disc { ..disc, center: grip - (disc.point(on_arms(1.0)) - disc.center) }
 }
 

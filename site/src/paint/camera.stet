@@ -66,7 +66,9 @@ pub fn Camera.framing(self, points: [Vector]) -> Camera {
     nearest = min(nearest, point.y + 1.0)
   }
 
-  var framed = Camera { ..self, anchor: vec2((left + right) / 2.0, nearest), back: nearest_back }
+  // Anchored behind the player, it also rises, or the field beyond would be squashed flat.
+  anchor = vec2((left + right) / 2.0, nearest)
+  var framed = Camera { ..self, anchor, back: nearest_back - 0.7 * nearest }
   while framed.back < furthest_back and not points.all(point => framed.shows(point)) {
     framed.back *= 1.03
   }

@@ -22,8 +22,6 @@ pub fn paint_chalk(brush: Brush) {
   for meters in [10.0, 20.0, 30.0, 40.0] {
     brush.trace(List.filled_by(61, i => on_ground(toward(F64(i) * 3.5 - 105.0) * meters)))
     brush.stroke("rgb(255 255 255 / 0.2)", 1.0)
-    at = brush.camera.project(on_ground(toward(-14.0) * meters))
-    brush.label("{meters.to_fixed(0)} m", at, 10.0, "rgb(255 255 255 / 0.7)")
   }
 
   brush.trace_ring(vec2(0.0, 0.0), in_meters(catching_distance))

@@ -17,7 +17,7 @@ const windsock_place = vec2(12.0, -1.0)
 
 // The camera has to keep these points in view. `flown` is the throw that's being shown, if any.
 pub fn points_of_interest(round: Round, flown: Throw?) -> List<Vector> {
-  var points: List<Vector> = [on_ground(vec2(-4.5, -1.0)), on_ground(windsock_place)]
+  var points: List<Vector> = [on_ground(vec2(-4.5, -1.0)), on_ground(windsock_place + vec2(1.0, 0.0))]
   for marker in Marker.all {
     for side in [-2.0, 2.0] {
       points.push(on_ground(round.day.place_of(marker) + vec2(side, 0.0)))
@@ -72,7 +72,7 @@ fn paint_under_flight(brush: Brush, throw: Throw) {
 
   boomerang.paint_track(brush, throw.flight.until(game.playhead))
   if not is_in_hand(throw) {
-    boomerang.paint_shadow(brush, Disc.in_flight(throw.flight, game.playhead))
+    boomerang.paint_shadow(brush, Disc.in_flight(throw.flight, game.playhead, brush.camera))
   }
 }
 
@@ -93,7 +93,7 @@ fn paint_held(brush: Brush, stance: people.Stance, setup: Setup) {
 
 fn paint_flight(brush: Brush, throw: Throw) {
   stance = people.player_stance(throw.flight, game.playhead)
-  disc = Disc.in_flight(throw.flight, game.playhead)
+  disc = Disc.in_flight(throw.flight, game.playhead, brush.camera)
   is_in_front = disc.center.y > stance.place.y - 0.5
   boomerang.paint_ribbon(brush, throw.flight.until(game.playhead))
   people.paint(brush, people.coach_stance(is_in_hand(throw)), people.coach)

@@ -38,7 +38,7 @@ pub view Bench() {
         <text x="100" y="13" text-anchor="end" class="effect">"flattens sooner"</text>
       </svg>
       for spot in Spot.all { <Coin spot={spot}/> }
-      <small>"Tape on coins to fly further. Tips count most."</small>
+      <small>"Tape on coins to fly further out."</small>
     </div>
   </div>
 }

@@ -67,7 +67,7 @@ pub view Plan() {
       }
     </svg>
     <figcaption>
-      "From above"
+      "Lines 10 m apart"
       if @trial is not none { <span class="key">"coach's trial"</span> }
     </figcaption>
   </figure>
