@@ -17,7 +17,10 @@ const windsock_place = vec2(12.0, -1.0)
 
 // The camera has to keep these points in view. `flown` is the throw that's being shown, if any.
 pub fn points_of_interest(round: Round, flown: Throw?) -> List<Vector> {
-  var points: List<Vector> = [on_ground(vec2(-4.5, -1.0)), on_ground(windsock_place + vec2(1.0, 0.0))]
+  var points: List<Vector> = [
+    on_ground(vec2(-4.5, -1.0)),
+    on_ground(windsock_place + vec2(1.0, 0.0)),
+  ]
   for marker in Marker.all {
     for side in [-2.0, 2.0] {
       points.push(on_ground(round.day.place_of(marker) + vec2(side, 0.0)))

@@ -4,10 +4,6 @@ import ./flight { fly }
 import ./round { Round, Throw }
 import ./setup { Change, Dial, Setup, Spot }
 
-// A throw can go straight up and fall back to the hand, but that's not the lesson. One that stays
-// within this many meters is recommended only if nothing else comes closer.
-pub const least_proper_range = 14.0
-
 pub data Advice { change: Change, trial: Throw }
 
 // Every change that gets a trial flight.
@@ -56,7 +52,8 @@ pub fn advise(round: Round, setup: Setup) -> Advice? {
   Advice { change, trial: round.trial(setup.after(change)) }
 }
 
-// The best trial is a proper flight that wins the most points, and then the one that ends closest.
+// The best trial wins the most points, and after that ends closest. But a throw can also go
+// straight up and fall back, which is no way to learn, so a steep one is a last resort.
 fn rank(trial: Throw) -> (Bool, Int, Int) {
-  (trial.flight.range() < least_proper_range, -trial.points(), trial.flight.miss())
+  (trial.flight.is_steep(), -trial.points(), trial.flight.miss())
 }

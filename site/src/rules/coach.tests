@@ -8,6 +8,11 @@ test "the first throw is too flat, and the coach's one change brings it home" {
   expect advice.trial.flight.is_caught() and advice.trial.points() == 60
 }
 
+test "the coach would rather mend a loop than send it straight up" {
+  advice = advise(Round(:last_light), setup_of(30, 70, 110, 700)) else panic("no advice")
+  expect not advice.trial.flight.is_steep()
+}
+
 test "a caught throw gets no advice" {
   expect advise(Round(:first_light), setup_of(16, 66, 84, 660)) is none
 }

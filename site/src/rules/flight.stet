@@ -76,6 +76,9 @@ pub fn Flight.range(self) -> F64 { @greatest(pose => pose.position.xy().length()
 
 pub fn Flight.height(self) -> F64 { @greatest(pose => pose.position.z) }
 
+// Whether it went up nearly as much as it went out.
+pub fn Flight.is_steep(self) -> Bool { @height() > 0.6 * @range() }
+
 fn Flight.greatest(self, measure: fn(Pose) -> F64) -> F64 {
   var most = 0.0
   for pose in @path { most = max(most, measure(pose)) }

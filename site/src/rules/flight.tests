@@ -24,6 +24,15 @@ test "too flat a throw soars, and too little spin drops it" {
   expect dropped.seconds() < 2.0 and not dropped.is_caught()
 }
 
+test "each dial does what its hint says" {
+  good = fly(good_throw(), breeze)
+  tilted = fly(good_throw().after(:turn(:tilt, 26)), breeze)
+  expect tilted.height() > good.height() and tilted.range() < good.range()
+  harder = fly(good_throw().after(:turn(:strength, 96)), breeze)
+  expect harder.height() > good.height() and harder.seconds() > good.seconds()
+  expect fly(good_throw().after(:turn(:spin, 760)), breeze).range() > good.range()
+}
+
 test "a coin carries it further, the more so the nearer it is to the tip" {
   bare = fly(good_throw(), breeze).range()
   ranges = [Spot.leading_root, Spot.leading_middle, Spot.leading_tip].map(

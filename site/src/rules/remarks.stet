@@ -25,6 +25,15 @@ pub fn forecast(wind: Wind) -> Text {
   "{wind.speed} km/h from {side}"
 }
 
+pub table outlook(day: Day) -> Str {
+  :first_light => "A gentle breeze from straight ahead. There's no kinder wind to learn in."
+  :sea_breeze  => "It's freshened, and swung to the left. Your direction swings round with it."
+  :still_noon  => "Hardly a breath. Today the boomerang has to do all of the coming back itself."
+  :rain_coming => "A stiff wind, which will carry a long hover straight over your head."
+  :golden_hour => "A steady wind, and the best flags are a long way out."
+  :last_light  => "The strongest wind of all. Any catch tonight is a good one."
+}
+
 // Sums up a set that's over.
 pub fn verdict(round: Round) -> Str {
   if round.score() == days.most_points { return "Every flag. A perfect set!" }
@@ -55,7 +64,7 @@ fn whereabouts(place: Place) -> Str {
 pub table Shape | comment: Str {
   hovered_home  | "Out, round, flat, and down into your hands. That's how it's done."
   came_in_fast  | "It was still travelling when it reached you. Good hands!"
-  popped_up     | "More up than out, but it did come back."
+  popped_up     | "A steep way to do it, but it did come back."
   dived         | "It met the grass before it could finish its turn."
   soared        | "Its lift pointed at the sky, so it climbed steeply and then swooped."
   came_close    | "So nearly. That was a proper loop, and just out of reach."
@@ -66,12 +75,12 @@ pub table Shape | comment: Str {
 
 pub fn shape_of(flight: Flight, day: Day) -> Shape {
   if flight.is_caught() {
-    if flight.range() < coach.least_proper_range { return :popped_up }
+    if flight.is_steep() { return :popped_up }
     return if flight.last_pose().velocity.length() < 5.0 { :hovered_home } else { :came_in_fast }
   }
 
   if flight.seconds() < 3.0 { return :dived }
-  if flight.height() > 0.6 * flight.range() { return :soared }
+  if flight.is_steep() { return :soared }
   if flight.miss() <= 2 * field.catching_distance { return :came_close }
   upwind = flight.end().normalize_or_zero().dot(field.toward(F64(day.wind.bearing)))
   if upwind > 0.5 { :fell_short } else if upwind < -0.5 { :blew_past } else { :went_wide }

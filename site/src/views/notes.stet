@@ -1,5 +1,6 @@
 // What the coach has to say.
 import ../game { Review }
+import ../records
 import ../rules/coach { Advice }
 import ../rules/remarks
 
@@ -8,11 +9,13 @@ pub view Notes() {
     if game.review is some(review) {
       <Comments review={review}/>
     } else if game.is_flying {
-      <p class="byline">"Coach"</p>
-      <h2>"Watch the shadow."</h2>
-      <p>"It's always straight below the boomerang, and it's what has to cross a flag's ring."</p>
-    } else {
+      <Commentary/>
+    } else if game.round.day == :first_light and records.best_on(:first_light) == 0 {
       <Welcome/>
+    } else {
+      <p class="byline">"Coach"</p>
+      <h2>"{game.round.day.title}. Three throws."</h2>
+      <p>{remarks.outlook(game.round.day)}</p>
     }
   </div>
 }
@@ -25,6 +28,20 @@ view Welcome() {
     "Each flag scores once, and only if you catch that same throw."
   </p>
   <p>"You have three throws in this wind. Just press Throw, and I'll tell you what I saw."</p>
+}
+
+view Commentary() {
+  live at_stake =
+    game.passed.filter(marker => not game.round.has_scored(marker)).sum(marker => marker.points)
+
+  <p class="byline">"Coach"</p>
+  if @at_stake == 0 {
+    <h2>"Watch the shadow."</h2>
+    <p>"It's always straight below the boomerang, and it's what has to cross a flag's ring."</p>
+  } else {
+    <h2>"That's {@at_stake} points, if you catch it."</h2>
+    <p>"Now it has to come down inside the white circle."</p>
+  }
 }
 
 view Comments(review: Review) {

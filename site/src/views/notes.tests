@@ -1,4 +1,4 @@
-import test_tabs { BrowserTab, css }
+import test_tabs { BrowserTab, css, wait }
 import ../player { open_field, readings, score, set_dials, set_good_throw, throw_and_skip, throws }
 
 with test_tabs
@@ -38,4 +38,17 @@ test "an earlier throw can be looked at again, and its setup brought back" {
   expect tab.has_text(css(".comment"), "That scores the 10, 20 and 30.")
   tab.click("Go back to this throw")
   expect readings(tab)[0] == "16°" and throws(tab) == ["Caught +60", "4.0 m off", "Throw 3"]
+}
+
+test "during a flight, the coach counts only the points that are still to be won" {
+  tab = open_field()
+  set_dials(tab, 14, 66, 84, 660)
+  throw_and_skip(tab)
+  expect score(tab) == "40 of 150" and tab.is_visible("You missed the ring of the 20 by 0.5 m.")
+  set_good_throw(tab)
+  tab.click("Throw")
+  wait(1500ms)
+  expect headline(tab) == "Watch the shadow."
+  wait(4s)
+  expect headline(tab) == "That's 20 points, if you catch it."
 }

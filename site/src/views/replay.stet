@@ -15,10 +15,10 @@ table Act    | title: Str     | explanation: Str {
   turning    | "Turning"      | "The top arm lifts more. A spinning wing answers that by turning left."
   flattening | "Flattening"   | "The front lifts more than the back, which slowly lays the wing down."
   gliding    | "Gliding"      | "It's nearly flat now, so its lift holds it up and hardly turns it."
-  hovering   | "Hovering"     | "Flat, slow and evenly lifted, it sinks and drifts like a sycamore seed."
+  hovering   | "Hovering"     | "Flat and slow, it hangs on its spin and drifts like a sycamore seed."
   falling    | "Falling"      | "Its lift isn't holding it up."
   caught     | "Caught"       | "Slide back through the flight to see how it got here."
-  grounded   | "Landed"       | "Slide back through the flight to see where it went wrong."
+  grounded   | "Landed"       | "Slide back through the flight to see what happened."
 }
 
 fn act_at(flight: Flight, seconds: F64) -> Act {
