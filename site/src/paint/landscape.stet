@@ -96,9 +96,10 @@ fn paint_stripes(brush: Brush) {
 }
 
 fn paint_trees(brush: Brush, light: Light) {
-  for tree in -70..70 {
+  for tree in -100..100 {
     foot = vec3((F64(tree) + scatter(tree, 1)) * 4.5, tree_line, 0.0)
     (base, meter) = (brush.camera.project(foot), brush.camera.scale_at(foot))
+    if not (-5.0 * meter < base.x < brush.camera.width + 5.0 * meter) { continue }
     is_tall = scatter(tree, 2) > 0.72
     size = meter * (if is_tall { 3.0 } else { 1.3 }) * (0.8 + 0.6 * scatter(tree, 3))
     brush.oval(base - vec2(0.0, meter * 0.6), meter * 4.0, meter * 1.1, light.trees)
