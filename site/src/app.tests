@@ -64,3 +64,16 @@ test "the page fits a phone, a tablet and a small laptop" {
     expect box.x >= 0.0 and box.x + box.width <= F64(width) and box.y + box.height <= F64(height)
   }
 }
+
+test "a double click starts a new set without throwing" {
+  tab = open_field()
+  for _ in 0..3 { throw_and_skip(tab) }
+  tab.double_click("Three more throws")
+  expect tab.texts(css(".throw")) == ["Throw"] and throws(tab) == ["Throw 1", "Throw 2", "Throw 3"]
+}
+
+test "nothing that a player presses breaks the page" {
+  set_time_limit(120s)
+  tab = open_field()
+  tab.run_random_steps(60)
+}

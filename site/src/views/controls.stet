@@ -47,7 +47,7 @@ view ThrowButton() {
   <button
     class="primary throw"
     aria-disabled={game.is_flying}
-    on.click={if game.round.is_over() { game.start(game.round.day) } else { game.throw() }}
+    on.click={press(event)}
   >
     if game.is_flying {
       "In the air…"
@@ -57,4 +57,10 @@ view ThrowButton() {
       "Throw"
     }
   </button>
+}
+
+// A double click on "Three more throws" mustn't also spend the first of them.
+fn press(event: PointerEvent) {
+  if event.click_count > 1 { return }
+  if game.round.is_over() { game.start(game.round.day) } else { game.throw() }
 }
