@@ -44,11 +44,7 @@ view Slider(dial: Dial) {
 
 // The button is never `disabled`, which would take the keyboard's focus from it at every throw.
 view ThrowButton() {
-  <button
-    class="primary throw"
-    aria-disabled={game.is_flying}
-    on.click={press(event)}
-  >
+  <button class="primary throw" aria-disabled={game.is_flying} on.click={press(event)}>
     if game.is_flying {
       "In the air…"
     } else if game.round.is_over() {
