@@ -1,7 +1,7 @@
 import test_tabs { BrowserTab, TestColor, css, wait }
 import vectors { vec3 }
 import ../paint/camera { Pixel }
-import ../player { open_field, readings, set_dials, set_good_throw }
+import ../player { open_field, readings, set_dials, set_good_throw, throw_and_skip }
 import ../rules/field { Vector, on_ground }
 import ../rules/round { Round, Throw }
 import ../rules/setup { setup_of }
@@ -83,4 +83,20 @@ test "a touch that turns into a scroll doesn't aim, and nor does a click during 
   tab.click("Throw")
   tab.click(css("canvas"))
   expect readings(tab)[1] == "63° right"
+}
+
+test "the shadow is under the boomerang, and moves with it in a replay" {
+  tab = open_still_field()
+  set_good_throw(tab)
+  throw_and_skip(tab)
+  flight = Round(:first_light).trial(setup_of(16, 66, 84, 660)).flight
+
+  // This is inside the shadow, and to one side of its track and of the thread that hangs to it.
+  shaded = on_ground(flight.pose_at(0.7 * flight.seconds()).position.xy()) + vec3(-0.3, -0.1, 0.0)
+  tab.type("Replay", "40")
+  wait(1s)
+  sunlit = color_at(tab, 16, shaded)
+  tab.type("Replay", "70")
+  wait(1s)
+  expect color_at(tab, 16, shaded).g < sunlit.g - 15
 }
