@@ -23,7 +23,7 @@ It's written in Stet, whose pages are experimental. It has only been tried in Ch
 - A throw is caught if it ends within 3 m of your spot. It ends on the grass, or when it's within
   that distance and low enough to take.
 - A marker scores once in a set, and only on a caught throw that passed it.
-- After a miss, the coach flies about 140 trials, each with one dial or one coin changed, and
+- After a miss, the coach flies 144 trials, each with one dial or one coin changed, and
   recommends a change only if its trial ended closer. Of those, she prefers a flight that isn't steep,
   then the most points, then the closest. After a catch she only comments.
 - Taking her advice sets up exactly the throw that she tried, which undoes any other changes since.
@@ -54,7 +54,7 @@ The proofs take the flight and its measured distance from you as given.
 - That all of each day's markers can be scored in one set.
 - That following the coach gets a catch: within one set from the opening throw on every day, and
   within ten throws for at least 59 of 60 random setups. Closer isn't always close enough.
-- The page: the coach's words, the scoreboard, the plots, the rings and the shadow's track, aiming,
+- The page: the coach's words, the scoreboard, the plots, the rings and the shadow, aiming,
   keys, saved scores, and fitting a small screen.
 
 The scenery and the figures were only looked at. The sound runs in the tests, but nobody has listened

@@ -84,13 +84,19 @@ pub fn paint_blur(brush: Brush, disc: Disc) {
 // the field the boomerang is. It fades with height, and a thread joins the two.
 pub fn paint_shadow(brush: Brush, disc: Disc) {
   below = on_ground(disc.center.xy())
+  flattened = Disc {
+    center: below,
+    across: on_ground(disc.across.xy()),
+    along: on_ground(disc.along.xy()),
+  }
+
   brush.faded(max(0.75 - disc.center.z * 0.025, 0.35), () => {
     brush.faded(0.5, () => {
       brush.trace_ring(below.xy(), disc.across.length())
       brush.fill(shadow_color)
     })
 
-    brush.trace(disc.arms(-1.0, 1.0).map(point => on_ground(point.xy())))
+    brush.trace(flattened.arms(-1.0, 1.0))
     brush.stroke(shadow_color, disc.thickness(brush) * 0.7)
   })
 

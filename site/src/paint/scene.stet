@@ -88,7 +88,7 @@ fn paint_wind_up(brush: Brush) {
 fn paint_held(brush: Brush, stance: people.Stance, setup: Setup) {
   boomerang.paint(
     brush,
-    Disc.held(flight.release(setup, game.round.day.wind), stance.grip()),
+    Disc.held(flight.in_hand(setup, game.round.day.wind), stance.grip()),
     setup,
   )
   people.paint(brush, stance, people.player)

@@ -24,7 +24,7 @@ pub type Flight { pub readonly path: List<Pose> }
 
 pub fn fly(setup: Setup, wind: Wind) -> Flight {
   (wing, air) = (Wing.of(setup), wind.velocity())
-  var pose = release(setup, wind)
+  var pose = launch(setup, wind, release_angle.to_radians())
   var path: List<Pose> = [pose]
   for step in 0..most_steps {
     pose = wing.advance(pose, air, seconds_per_step)
@@ -38,11 +38,14 @@ pub fn fly(setup: Setup, wind: Wind) -> Flight {
 // The bearing on which the boomerang leaves the hand.
 pub fn heading(setup: Setup, wind: Wind) -> F64 { F64(wind.bearing) + F64(setup.value(:direction)) }
 
-// The throw is right-handed, so an upright boomerang's lift is to the left.
-pub fn release(setup: Setup, wind: Wind) -> Pose {
+// The boomerang before the arm swings up, when its tilt is exactly the dial's.
+pub fn in_hand(setup: Setup, wind: Wind) -> Pose { launch(setup, wind, 0.0) }
+
+// The throw is right-handed, so an upright boomerang's lift is to the left. `climb` is in radians.
+fn launch(setup: Setup, wind: Wind, climb: F64) -> Pose {
   ahead = field.on_ground(field.toward(heading(setup, wind)))
   left = up.cross(ahead)
-  (climb, tilt) = (release_angle.to_radians(), F64(setup.value(:tilt)).to_radians())
+  tilt = F64(setup.value(:tilt)).to_radians()
   forward = ahead * climb.cos() + up * climb.sin()
   Pose {
     position: up * release_height,

@@ -100,3 +100,19 @@ test "the shadow is under the boomerang, and moves with it in a replay" {
   wait(1s)
   expect color_at(tab, 16, shaded).g < sunlit.g - 15
 }
+
+test "aiming at a place allows for where the wind is coming from" {
+  tab = open_still_field()
+  tab.click(css(".today"))
+  tab.click("Sea breeze")
+  wait(1s)
+  box = tab.bounding_box(css("canvas"))
+  camera = Camera { width: box.width.round(), height: box.height.round() }
+  pixel =
+    camera.framing(scene.points_of_interest(Round(:sea_breeze), none)).project(vec3(6.0, 6.0, 0.0))
+  tab.point_at(css("canvas"), pixel.x, pixel.y)
+  tab.pointer_down()
+
+  // The place is 45° to the right, and the wind is from 22° to the left.
+  expect readings(tab)[1] == "67° right"
+}

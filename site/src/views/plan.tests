@@ -31,3 +31,13 @@ test "the plan doesn't run ahead of the flight" {
   // There are fifty points to a second.
   expect 75 <= plotted(tab, ".latest").size <= 101
 }
+
+test "a ring and the aim are plotted where they are on the field" {
+  tab = open_field()
+  tab.type("Direction", "0")
+
+  // The 10 is 12 m to the right and 13 m ahead.
+  ring = css(".ring:first-of-type circle")
+  expect tab.attribute(ring, "cx") == "12" and tab.attribute(ring, "cy") == "-13"
+  expect tab.attribute(css(".aim"), "x2") == "0" and tab.attribute(css(".aim"), "y2") == "-9"
+}

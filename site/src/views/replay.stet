@@ -41,7 +41,7 @@ pub view Replay() {
       pose = throw.flight.pose_at(game.playhead)
       <CloseUp pose={pose} wind={wind} act={act_at(throw.flight, game.playhead)}/>
     } else {
-      <CloseUp pose={flight.release(game.setup, wind)} wind={wind} act={:ready}/>
+      <CloseUp pose={flight.in_hand(game.setup, wind)} wind={wind} act={:ready}/>
     }
     if game.shown is some(throw) {
       <Heights flight={throw.flight}/>

@@ -27,3 +27,13 @@ test "the figures and the chart are those of the flight" {
   // It leaves the hand at 1.7 m, on a chart that's 76 units and 8 m high.
   expect (tab.attribute(css(".heights polygon"), "points") else "").starts_with("0,76 0.0,59.9 ")
 }
+
+test "the close-up leans as the tilt is set, with more lift on the top arm" {
+  tab = open_field()
+  tab.type("Tilt", "25")
+  expect (tab.attribute(css(".close-up g"), "transform") else "").starts_with("rotate(25.0)")
+
+  // At 88 km/h and 620 rpm, the top tip meets the air at about 41 m/s and the bottom one at 9.
+  expect (tab.attribute(css(".lift:last-of-type"), "d") else "").starts_with("M0 -30 h-42 ")
+  expect (tab.attribute(css(".lift:first-of-type"), "d") else "").starts_with("M0 30 h-7.")
+}
