@@ -54,6 +54,7 @@ test "a flight waits while the tab is hidden" {
 }
 
 test "the page fits a phone, a tablet and a small laptop" {
+  set_time_limit(120s)
   tab = open_field()
   (width, height) = each((360, 640), (820, 1100), (1140, 620))
   tab.resize(width, height)

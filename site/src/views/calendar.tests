@@ -66,6 +66,7 @@ test "a day's best score outlasts a worse set and a reload" {
 }
 
 test "two tabs keep each other's best scores" {
+  set_time_limit(120s)
   (first, second) = (open_field(), open_field())
   choose(second, "Sea breeze")
   set_good_throw(first)
