@@ -31,6 +31,17 @@ test "a drop scores nothing, markers score once, and there are three throws" {
   expect throws(tab) == ["4.0 m off", "Caught +60", "Caught +0"] and score(tab) == "60 of 150"
 }
 
+test "3.0 m away is a catch, and 3.1 m isn't" {
+  tab = open_field()
+  set_dials(tab, 39, 93, 63, 540)
+  throw_and_skip(tab)
+  expect tab.has_text(css(".notes h2"), "Down 3.1 m away") and tab.count(css(".advice")) == 1
+  set_dials(tab, 21, 78, 97, 770)
+  throw_and_skip(tab)
+  expect tab.is_visible("Caught, 3.0 m from your spot") and tab.count(css(".advice")) == 0
+  expect throws(tab) == ["3.1 m off", "Caught +30", "Throw 3"]
+}
+
 test "pressing Throw again, or moving a dial, doesn't disturb a flight" {
   tab = open_field()
   set_good_throw(tab)

@@ -1,7 +1,7 @@
 // The days that can be played. Each has its own wind and its own markers.
 import vectors { vec2 }
 import ./field { Place, Wind }
-import ./flight { Flight, seconds_per_step }
+import ./flight { Flight, meters_between, seconds_per_step }
 
 // A flight passes a marker when its shadow crosses the ring around it, at any height.
 pub const ring_radius = 2.5
@@ -60,9 +60,8 @@ pub fn Day.seconds_to_pass(self, flight: Flight, marker: Marker) -> F64? {
 }
 
 pub fn Day.is_passed(self, flight: Flight, marker: Marker) -> Bool {
-  claim result == any pose in flight.path {
-    (pose.position.xy() - @place_of(marker)).length() <= ring_radius
-  }
+  spec pole = @place_of(marker)
+  claim result == any pose in flight.path { meters_between(pose, pole.x, pole.y) <= 2.5 }
 
   @seconds_to_pass(flight, marker) is not none
 }

@@ -13,8 +13,17 @@ pub type Tenths = Int where it >= 0
 
 pub const catching_distance: Tenths = 30
 
+const furthest: Tenths = 1_000_000
+
 // Rounds up, so that anything beyond catching distance also reads as beyond it.
-pub fn in_tenths(meters: F64) -> Tenths { (meters * 10.0).ceil().to_int_clamped(0, 1_000_000) }
+pub fn in_tenths(meters: F64) -> Tenths {
+  claim (result <= 30) == (meters <= 3.0)
+  claim if 0.0 <= meters <= 1000.0 { -1e-9 <= F64(result) / 10.0 - meters <= 0.1 + 1e-9 }
+
+  // A flight whose sums went wrong mustn't count as a catch at 0.0 m.
+  if meters.is_nan() { return furthest }
+  (meters * 10.0).ceil().to_int_clamped(0, furthest)
+}
 
 pub fn in_meters(distance: Tenths) -> F64 { F64(distance) / 10.0 }
 
@@ -35,5 +44,6 @@ pub fn meters_a_second(kilometers_an_hour: Int) -> F64 { F64(kilometers_an_hour)
 pub fn Wind.velocity(self) -> Vector { on_ground(toward(F64(@bearing)) * -meters_a_second(@speed)) }
 
 expect in_tenths(3.0) == 30 and in_tenths(3.001) == 31
+expect in_tenths(F64.nan()) > catching_distance
 expect bearing_of(toward(-40.0)).is_near(-40.0, 1e-9)
 expect Wind { bearing: 0, speed: 18 }.velocity().y == -5.0

@@ -68,9 +68,31 @@ pub fn Flight.last_pose(self) -> Pose { @path[@path.size - 1] }
 pub fn Flight.end(self) -> Place { @last_pose().position.xy() }
 
 // How far from the player's spot the flight ends.
-pub fn Flight.miss(self) -> Tenths { in_tenths(@end().length()) }
+pub fn Flight.miss(self) -> Tenths {
+  spec meters = meters_at_end(self)
+  claim if meters <= 1000.0 { -1e-9 <= F64(result) / 10.0 - meters <= 0.1 + 1e-9 }
 
-pub fn Flight.is_caught(self) -> Bool { @miss() <= catching_distance }
+  in_tenths(@end().length())
+}
+
+pub fn Flight.is_caught(self) -> Bool {
+  claim result == (meters_at_end(self) <= 3.0)
+
+  @miss() <= catching_distance
+}
+
+// The claims measure over the ground for themselves, and spell out the rules' numbers, so that they
+// don't share a mistake with the code.
+pub spec fn meters_between(pose: Pose, x: F64, y: F64) -> F64 {
+  (across, along) = (pose.position.x - x, pose.position.y - y)
+  (across * across + along * along).sqrt()
+}
+
+spec fn meters_away(pose: Pose) -> F64 {
+  (pose.position.x * pose.position.x + pose.position.y * pose.position.y).sqrt()
+}
+
+pub spec fn meters_at_end(flight: Flight) -> F64 { meters_away(flight.path[flight.path.size - 1]) }
 
 pub fn Flight.seconds(self) -> F64 { F64(@path.size - 1) * seconds_per_step }
 

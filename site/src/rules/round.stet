@@ -28,7 +28,7 @@ fn times_scored(throws: [Throw], marker: Marker) -> Int {
 }
 
 pub type Round { pub readonly day: Day, pub readonly throws: List<Throw> }
-  claim @throws.size <= throws_in_a_set
+  claim @throws.size <= 3
 
   // Every throw of the set flew in the same wind.
   claim every throw in @throws { identical(throw.flight, fly(throw.setup, @day.wind)) }
@@ -38,9 +38,17 @@ pub type Round { pub readonly day: Day, pub readonly throws: List<Throw> }
   // No marker is scored twice.
   claim every marker: Marker { times_scored(@throws, marker) <= 1 }
 
-pub fn Round.new(day: Day) -> Round { Round { day, throws: [] } }
+pub fn Round.new(day: Day) -> Round {
+  claim result.day == day and result.throws.is_empty()
 
-pub fn Round.is_over(self) -> Bool { @throws.size == throws_in_a_set }
+  Round { day, throws: [] }
+}
+
+pub fn Round.is_over(self) -> Bool {
+  claim result == (@throws.size == 3)
+
+  @throws.size == throws_in_a_set
+}
 
 pub fn Round.has_scored(self, marker: Marker) -> Bool { times_scored(@throws, marker) > 0 }
 
@@ -84,5 +92,11 @@ pub fn Round.throw(edit self, setup: Setup) {
   prove every marker: Marker {
     times_scored(@throws, marker)
       == times_scored(old @throws, marker) + if won.has(marker) { 1 } else { 0 }
+  }
+
+  prove every marker: Marker {
+    (if @has_scored(marker) { marker.points } else { 0 })
+      == (if old @has_scored(marker) { marker.points } else { 0 })
+        + (if won.has(marker) { marker.points } else { 0 })
   }
 }

@@ -32,6 +32,16 @@ test "a later catch doesn't score the markers that a dropped throw passed" {
   expect round.throws[1].flight.is_caught() and not round.has_scored(:red)
 }
 
+test "a throw that ends just inside 3 m scores, and one that ends just outside doesn't" {
+  inside = played(:first_light, [setup_of(21, 78, 97, 770)])
+  outside = played(:first_light, [setup_of(8, 64, 86, 600)])
+  expect 2.9 < inside.throws[0].flight.end().length() <= 3.0
+  expect 3.0 < outside.throws[0].flight.end().length() <= 3.1
+  expect inside.throws[0].flight.is_caught() and inside.score() == 30
+  expect outside.day.is_passed(outside.throws[0].flight, :yellow)
+  expect not outside.throws[0].flight.is_caught() and outside.score() == 0
+}
+
 test "there's no fourth throw" {
   round = played(:first_light, [Setup(), Setup(), Setup(), good_throw()])
   expect round.is_over() and round.throws.size == 3 and round.score() == 0
