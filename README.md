@@ -21,7 +21,8 @@ It's written in Stet, whose pages are experimental. It has only been tried in Ch
 - A throw passes a marker (a flag, on the page) if its shadow comes within 2.5 m of the pole, at any
   height.
 - A throw is caught if it ends within 3 m of your spot. It ends on the grass, or when it's within
-  that distance and low enough to take.
+  that distance and low enough to take, which is 1.9 m. You wait while it's still coming nearer, but
+  never let it get back out of reach. It can't be taken on its way out, in its first second or so.
 - A marker scores once in a set, and only on a caught throw that passed it.
 - After a miss, the coach flies 144 trials, each with one dial or one coin changed, and
   recommends a change only if its trial ended closer. Of those, she prefers a flight that isn't steep,

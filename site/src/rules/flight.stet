@@ -16,20 +16,49 @@ const highest_catch = 1.9
 const lowest_catch = 1.0
 
 // The player can't catch the boomerang on its way out.
-const steps_before_catch = 50
+const steps_before_catch = 52
 
 // `path` has a pose for every step.
 pub type Flight { pub readonly path: List<Pose> }
   claim @path.size > 0
 
+spec fn can_be_taken(pose: Pose) -> Bool { meters_away(pose) <= 3.0 and pose.position.z <= 1.9 }
+
+spec fn ends_properly(flight: Flight) -> Bool {
+  opaque
+
+  poses = flight.path
+  last = poses[poses.size - 1]
+
+  // It ends on the grass, or within reach. That the limit on steps is never met is only tested.
+  (last.position.z <= 0.0 or can_be_taken(last) or poses.size > most_steps)
+    // It never flies on through the grass.
+    and every step in 1..poses.size - 1 { not (poses[step].position.z <= 0.0) }
+    // The player never lets it go by, once it has come back within reach.
+    and every step in steps_before_catch..poses.size {
+      if can_be_taken(poses[step]) { can_be_taken(last) }
+    }
+}
+
 pub fn fly(setup: Setup, wind: Wind) -> Flight {
+  claim ends_properly(result)
+  claim never panics
+
   (wing, air) = (Wing.of(setup), wind.velocity())
   var pose = launch(setup, wind, release_angle.to_radians())
   var path: List<Pose> = [pose]
   for step in 0..most_steps {
-    pose = wing.advance(pose, air, seconds_per_step)
+    invariant path.size == step + 1 and identical(path[step], pose)
+    invariant every earlier in 1..path.size { not (path[earlier].position.z <= 0.0) }
+    invariant every earlier in steps_before_catch..path.size {
+      if can_be_taken(path[earlier]) { can_be_taken(pose) }
+    }
+
+    next = wing.advance(pose, air, seconds_per_step)
+    if step >= steps_before_catch and is_moment_to_catch(pose, next) { break }
+    pose = next
     path.push(pose)
-    if pose.position.z <= 0.0 or (step > steps_before_catch and is_moment_to_catch(pose)) { break }
+    if pose.position.z <= 0.0 { break }
   }
 
   Flight { path }
@@ -55,12 +84,18 @@ fn launch(setup: Setup, wind: Wind, climb: F64) -> Pose {
   }
 }
 
-// Once it's within reach, the player waits for as long as it's still coming nearer.
-fn is_moment_to_catch(pose: Pose) -> Bool {
-  (place, height) = (pose.position.xy(), pose.position.z)
-  is_leaving = place.dot(pose.velocity.xy()) > 0.0
-  (height <= lowest_catch or (height <= highest_catch and is_leaving))
-    and in_tenths(place.length()) <= catching_distance
+fn is_within_reach(pose: Pose) -> Bool {
+  claim result == can_be_taken(pose)
+
+  pose.position.z <= highest_catch and in_tenths(pose.position.xy().length()) <= catching_distance
+}
+
+// Once it's within reach, the player waits for as long as it's still coming nearer, unless it's
+// about to drop too low or to rise out of reach again.
+fn is_moment_to_catch(pose: Pose, next: Pose) -> Bool {
+  is_leaving = pose.position.xy().dot(pose.velocity.xy()) > 0.0
+  is_within_reach(pose)
+    and (is_leaving or pose.position.z <= lowest_catch or not is_within_reach(next))
 }
 
 pub fn Flight.last_pose(self) -> Pose { @path[@path.size - 1] }

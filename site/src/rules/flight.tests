@@ -1,4 +1,6 @@
-import ./setup { Spot, setup_of }
+import random
+import ./days { Day }
+import ./setup { Spot, any_setup, setup_of }
 
 const breeze = Wind { bearing: 0, speed: 7 }
 
@@ -78,4 +80,42 @@ test "even at the ends of the dials, every flight comes down within the field" {
   expect flight.path.all(pose => pose.position.is_finite())
   expect flight.seconds() < 25.0 and flight.range() < 100.0
   expect flight.is_caught() or flight.last_pose().position.z <= 0.0
+}
+
+test "a throw that dips within reach is taken before it can rise out of it again" {
+  (day, chosen) = each(
+    (Day.golden_hour, setup_of(43, 111, 69, 560, coins: [:leading_middle])),
+    (Day.sea_breeze, setup_of(28, 95, 115, 750, coins: [:leading_middle])),
+  )
+  flight = fly(chosen, day.wind)
+  expect flight.is_caught() and flight.last_pose().velocity.z > 0.0
+}
+
+// This is README.md's rule for where a flight ends, worked out afresh.
+fn expect_proper_end(flight: Flight) {
+  away = flight.path.map(pose => pose.position.x.hypot(pose.position.y))
+  heights = flight.path.map(pose => pose.position.z)
+  last = away.size - 1
+  expect flight.path.all(pose => pose.position.is_finite())
+  expect heights[..last].all(height => height > 0.0)
+  expect heights[last] <= 0.0 or (away[last] <= 3.0 and heights[last] <= 1.9)
+  expect flight.is_caught() == (away[last] <= 3.0)
+  expect flight.seconds() < 25.0 and flight.range() < 100.0
+
+  // It always gets away from the player, and if it comes back within reach, it's taken.
+  gone = away.find_where(meters => meters > 3.0) else panic("it never left")
+  for step in gone..=last {
+    if away[step] <= 3.0 and heights[step] <= 1.9 { expect flight.is_caught() }
+  }
+}
+
+test "any throw on any day ends on the grass or in the hand" (seed: u32) {
+  var rng = random.new(seed)
+  for day in Day.all { expect_proper_end(fly(any_setup(edit rng), day.wind)) }
+}
+
+test "so does a throw with every dial at one end or the other" {
+  coins = Spot.all.filter(spot => spot.arm == :leading)
+  extreme = setup_of(each(0, 60), each(-30, 120), each(60, 116), each(380, 900), coins: coins)
+  for day in Day.all { expect_proper_end(fly(extreme, day.wind)) }
 }

@@ -1,3 +1,5 @@
+import random
+
 // Makes a setup from the four dials' values, in the order that the page shows them.
 pub fn setup_of(tilt: Int, direction: Int, strength: Int, spin: Int, coins: [Spot] = []) -> Setup {
   var setup = Setup()
@@ -6,6 +8,21 @@ pub fn setup_of(tilt: Int, direction: Int, strength: Int, spin: Int, coins: [Spo
     .after(:turn(:strength, strength))
     .after(:turn(:spin, spin))
   for spot in coins { setup = setup.after(:tape(spot)) }
+
+  setup
+}
+
+// Draws evenly from the dials' positions, with a coin on about a third of the spots.
+pub fn any_setup(edit rng: random.Rng) -> Setup {
+  var setup = Setup()
+  for dial in Dial.all {
+    notch = rng.below((dial.high - dial.low) / dial.step + 1)
+    setup = setup.after(:turn(dial, dial.low + notch * dial.step))
+  }
+
+  for spot in Spot.all {
+    if rng.below(3) == 0 { setup = setup.after(:tape(spot)) }
+  }
 
   setup
 }
