@@ -24,9 +24,11 @@ It's written in Stet, whose pages are experimental. It has only been tried in Ch
   that distance and low enough to take, which is 1.9 m. You wait while it's still coming nearer, but
   never let it get back out of reach. It can't be taken on its way out, in its first second or so.
 - A marker scores once in a set, and only on a caught throw that passed it.
-- After a miss, the coach flies 144 trials, each with one dial or one coin changed, and
-  recommends a change only if its trial ended closer. Of those, she prefers a flight that isn't steep,
-  then the most points, then the closest. After a catch she only comments.
+- After a miss, the coach flies 144 trials, each with one thing set: a coin on or off each of the six
+  spots, and the dials at every 2° of tilt, 3° of direction, 2 km/h and 20 rpm. She recommends a
+  change only if its trial ended closer, and says so if none did. After a catch she only comments.
+- Of the closer trials, she prefers a flight that isn't steep, then the most points that this set
+  hasn't scored, then the closest. A flight is steep if it goes up more than 0.6 times as far as out.
 - Taking her advice sets up exactly the throw that she tried, which undoes any other changes since.
   Her advice carries over to a new set in the same wind, and never to another wind.
 

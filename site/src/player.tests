@@ -23,6 +23,11 @@ pub fn throw_and_skip(tab: BrowserTab) {
   tab.click("Skip to the landing")
 }
 
+pub fn choose(tab: BrowserTab, day: Str) {
+  tab.click(css(".today"))
+  tab.click(day)
+}
+
 pub fn throws(tab: BrowserTab) -> List<Text> { tab.texts(css(".scoreboard li")) }
 
 pub fn score(tab: BrowserTab) -> Text { tab.texts(css(".score")).join("") }

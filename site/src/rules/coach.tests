@@ -1,6 +1,6 @@
 import random
 import ./days { Day }
-import ./setup { setup_of }
+import ./setup { any_setup, setup_of }
 
 test "the first throw is too flat, and the coach's one change brings it home" {
   advice = advise(Round(:first_light), Setup()) else panic("no advice")
@@ -23,6 +23,71 @@ test "the coach tries both ends of every dial, and every coin" {
     dial => changes.has(:turn(dial, dial.low)) and changes.has(:turn(dial, dial.high))
   )
   expect changes.has(:peel(:leading_tip)) and changes.has(:tape(:trailing_tip))
+}
+
+// README.md's list of trials, written out afresh.
+fn listed_trials(chosen: Setup) -> List<Setup> {
+  var setups = Spot.all.map(
+    spot => chosen.after(if chosen.has_coin(spot) { :peel(spot) } else { :tape(spot) })
+  )
+  for tilt in 0..=60 by 2 { setups.push(chosen.after(:turn(:tilt, tilt))) }
+  for direction in -30..=120 by 3 { setups.push(chosen.after(:turn(:direction, direction))) }
+  for strength in 60..=116 by 2 { setups.push(chosen.after(:turn(:strength, strength))) }
+  for spin in 380..=900 by 20 { setups.push(chosen.after(:turn(:spin, spin))) }
+
+  setups
+}
+
+test "the coach's 144 trials are the ones that README.md lists" (seed: u32) {
+  var rng = random.new(seed)
+  chosen = any_setup(edit rng)
+  expect changes_to_try(chosen).size == 144
+  expect changes_to_try(chosen).map(change => chosen.after(change)) == listed_trials(chosen)
+}
+
+// A plain coach, who judges steepness and adds up points for herself.
+fn plain_advice(round: Round, chosen: Setup) -> Setup? {
+  miss = round.trial(chosen).flight.miss()
+  if miss <= 30 { return none }
+  closer = listed_trials(chosen)
+    .map(tried => round.trial(tried))
+    .filter(trial => trial.flight.miss() < miss)
+  gentle = closer.filter(trial => not climbs_steeply(trial))
+  pool = if gentle.is_empty() { closer } else { gentle }
+  most = try pool.map(worth).max()
+  pool.filter(trial => worth(trial) == most).min_by(trial => trial.flight.miss())?.setup
+}
+
+fn climbs_steeply(trial: Throw) -> Bool {
+  places = trial.flight.path.map(pose => pose.position)
+  highest = places.map(place => place.z).max() else panic("no path")
+  places.all(place => highest > 0.6 * place.x.hypot(place.y))
+}
+
+fn worth(trial: Throw) -> Int { trial.scored.sum(marker => marker.points) }
+
+test "the coach agrees with a plain one, whatever has been scored" (day: Day, seed: u32) {
+  set_time_limit(120s)
+  var rng = random.new(seed), round = Round(day)
+  if rng.below(2) == 0 { round.throw(setup_of(16, 66, 84, 660)) }
+  chosen = any_setup(edit rng)
+  expect advise(round, chosen)?.trial.setup == plain_advice(round, chosen)
+}
+
+test "the coach prefers points to a closer catch, but only points that are still to be won" {
+  var round = Round(:first_light)
+  missed = setup_of(30, 70, 100, 780)
+  first = advise(round, missed) else panic("no advice")
+  expect first.trial.points() == 60 and first.trial.flight.miss() == 30
+  round.throw(setup_of(16, 66, 84, 660))
+  second = advise(round, missed) else panic("no advice")
+  expect second.trial.points() == 0 and second.trial.flight.miss() == 3
+}
+
+test "there are misses that no single change improves" {
+  stuck = setup_of(0, 42, 60, 890)
+  expect not fly(stuck, Day.last_light.wind).is_caught()
+  expect advise(Round(:last_light), stuck) is none
 }
 
 // How many times the player has to take the coach's advice to get a catch, if it ever comes.

@@ -25,6 +25,14 @@ pub fn in_tenths(meters: F64) -> Tenths {
   (meters * 10.0).ceil().to_int_clamped(0, furthest)
 }
 
+// Rounding never puts two distances in the wrong order.
+pub proof fn fewer_tenths_is_nearer(a: F64, b: F64) {
+  claim if in_tenths(a) < in_tenths(b) and 0.0 <= b <= 1000.0 { a < b }
+
+  prove if a >= b { a * 10.0 >= b * 10.0 }
+  prove if a >= b { (a * 10.0).ceil() >= (b * 10.0).ceil() }
+}
+
 pub fn in_meters(distance: Tenths) -> F64 { F64(distance) / 10.0 }
 
 // The place that's one meter away on a bearing.

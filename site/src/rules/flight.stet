@@ -116,6 +116,15 @@ pub fn Flight.is_caught(self) -> Bool {
   @miss() <= catching_distance
 }
 
+// A flight that reads as closer really did end nearer to the player.
+pub proof fn less_miss_is_nearer(a: Flight, b: Flight) {
+  claim if a.miss() < b.miss() and meters_at_end(b) <= 1000.0 {
+    meters_at_end(a) < meters_at_end(b)
+  }
+
+  field.fewer_tenths_is_nearer(meters_at_end(a), meters_at_end(b))
+}
+
 // The claims measure over the ground for themselves, and spell out the rules' numbers, so that they
 // don't share a mistake with the code.
 pub spec fn meters_between(pose: Pose, x: F64, y: F64) -> F64 {

@@ -9,6 +9,8 @@ pub const throws_in_a_set = 3
 pub data Throw { setup: Setup, flight: Flight, scored: List<Marker> }
 
 pub fn Throw.points(self) -> Int {
+  claim result >= 0
+
   Marker.all.sum(marker => if @scored.has(marker) { marker.points } else { 0 })
 }
 
@@ -67,6 +69,8 @@ pub fn Round.trial(self, setup: Setup) -> Throw {
         and @day.is_passed(result.flight, marker)
         and not @has_scored(marker))
   }
+
+  claim if not result.flight.is_caught() { result.points() == 0 }
 
   flight = fly(setup, @day.wind)
   if not flight.is_caught() { return Throw { setup, flight, scored: [] } }

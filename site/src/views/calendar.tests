@@ -1,14 +1,9 @@
 import test_tabs { BrowserTab, css, wait }
-import ../player { open_field, readings, score, set_good_throw, throw_and_skip, throws }
+import ../player { choose, open_field, readings, score, set_good_throw, throw_and_skip, throws }
 
 with test_tabs
 
 fn today(tab: BrowserTab) -> Text { tab.texts(css(".today")).join("") }
-
-fn choose(tab: BrowserTab, title: Str) {
-  tab.click(css(".today"))
-  tab.click(title)
-}
 
 fn bests(tab: BrowserTab) -> List<Text> {
   tab.click(css(".today"))

@@ -1,5 +1,7 @@
 import test_tabs { BrowserTab, css, wait }
-import ../player { open_field, readings, score, set_dials, set_good_throw, throw_and_skip, throws }
+import ../player {
+  choose, open_field, readings, score, set_dials, set_good_throw, throw_and_skip, throws,
+}
 
 with test_tabs
 
@@ -51,4 +53,21 @@ test "during a flight, the coach counts only the points that are still to be won
   expect headline(tab) == "Watch the shadow."
   wait(4s)
   expect headline(tab) == "That's 20 points, if you catch it."
+}
+
+test "after a miss that no trial improves, the coach says so, and offers nothing to take" {
+  tab = open_field()
+  choose(tab, "Last light")
+
+  // This one has advice, which mustn't linger.
+  throw_and_skip(tab)
+  expect tab.is_visible("Set it up") and tab.count(css(".trial")) == 1
+  set_dials(tab, 0, 42, 60, 890)
+  throw_and_skip(tab)
+  expect headline(tab) == "Down 13.4 m away, in front of you"
+  expect tab.texts(css(".advice"))
+    == ["I tried one change at a time, and none came closer. So I won't suggest one."]
+  expect tab.count(css(".notes button")) == 0 and tab.count(css(".trial")) == 0
+  tab.press("c")
+  expect readings(tab) == ["0°", "42° right", "60 km/h", "890 rpm"] and score(tab) == "0 of 150"
 }
