@@ -55,8 +55,10 @@ The proofs take the flight and its measured distance from you as given.
   turn. Its constants were tuned by eye, so it isn't a guide to any real boomerang.
 - Measuring where a flight ends, and where it's taken for a catch.
 - That all of each day's markers can be scored in one set.
-- That following the coach gets a catch: within one set from the opening throw on every day, and
-  within ten throws for at least 59 of 60 random setups. Closer isn't always close enough.
+- That following the coach gets a catch within one set from the opening throw, on every day. From
+  other setups it usually does, but she can lead you to a miss that no single change improves. A test
+  asks for nine in ten of 600 random setups, within ten throws. In one survey of 6,000, 96% got there,
+  and on Last light, the worst day, 7.5% ended with no advice.
 - The page: the coach's words, the scoreboard, the plots, the rings and the shadow, aiming,
   keys, saved scores, and fitting a small screen.
 

@@ -120,3 +120,14 @@ test "from most wild throws, the coach's advice leads to a catch" {
 
   expect catches >= 59
 }
+
+// The 60 above happen to be kind. Over many more, about 96 in 100 end in a catch.
+test "of 600 other wild throws, the coach's advice brings at least nine in ten home" {
+  set_time_limit(120s)
+  var rng = random.new(2), catches = 0
+  for i in 0..600 {
+    if lessons_needed(Day.all[i % Day.all.size], any_setup(edit rng)) is not none { catches += 1 }
+  }
+
+  expect catches >= 540
+}
