@@ -21,7 +21,7 @@ pub fn press(event: KeyEvent) {
   match chosen {
     :throw => game.throw()
     :skip => game.land()
-    :take_advice => if game.review?.advice is some(advice) { game.take_setup(advice.trial.setup) }
+    :take_advice => game.take_advice()
     :toggle_sound => sound.toggle()
   }
 }

@@ -1,34 +1,26 @@
-// The state of play, and everything that the player can do to it.
+// The game on this page: its state of play, and how much of a flight has been shown. The rules of
+// each move are in rules/play.stet.
 import ./records
-import ./rules/coach { Advice, advise }
 import ./rules/days { Day, Marker }
 import ./rules/field { Place }
-import ./rules/round { Round, Throw }
+import ./rules/play { Play }
+import ./rules/round { Throw }
 import ./rules/setup { Change, Setup }
 
-// After a landing, the field stays as it is until the player starts on the next throw.
-pub type Phase = aiming | flying | landed
+var play = Play()
 
-// The coach's notes on one throw. `index` is its place in the set, or none if it's left over from
-// the set before.
-pub data Review { throw: Throw, index: Int?, advice: Advice? }
-
-pub var round = Round(:first_light)
-pub var setup = Setup()
-pub var phase = Phase.aiming
-pub var review: Review? = none
-
-// The throw that's in the air. It joins the round only when it lands, so that the score doesn't
-// give the ending away.
-var in_air: Throw? = none
+pub live round = @play.round
+pub live setup = @play.setup
+pub live phase = @play.phase
+pub live review = @play.review
 
 // The throw that's in the air or under review, and how many seconds of it are shown.
-pub live shown: Throw? = if @in_air is some(thrown) { thrown } else { @review?.throw }
+pub live shown = @play.shown()
 pub live duration = @shown?.flight.seconds() else 0.0
 pub var playhead = 0.0
 
 pub live is_flying = @phase == :flying
-pub live can_throw = not @is_flying and not @round.is_over()
+pub live can_throw = @play.can_throw()
 
 // The throw whose flight is drawn on the field, and the markers that it has passed so far.
 pub live on_field: Throw? = if @phase == :aiming { none } else { @shown }
@@ -39,7 +31,6 @@ fn has_passed(marker: Marker) -> Bool {
   @round.day.seconds_to_pass(thrown.flight, marker) is some(seconds) and seconds <= @playhead
 }
 
-// A throw that's in the air keeps the setup that it left with.
 pub fn adjust(change: Change) { take_setup(@setup.after(change)) }
 
 // Turns the direction dial so that the throw sets off toward a place.
@@ -50,10 +41,8 @@ pub fn aim_at(place: Place) {
 
 pub fn throw() {
   if not @can_throw { return }
-  @in_air = @round.trial(@setup)
-  @review = none
+  @play.throw()
   @playhead = 0.0
-  @phase = :flying
 }
 
 task fly {
@@ -73,41 +62,27 @@ task fly {
 
 // Ends the flight that's in the air, whether or not it has all been shown.
 pub fn land() {
-  thrown = @in_air.take() else return
-  @round.throw(thrown.setup)
-  look_back(@round.throws.size - 1)
+  if not @is_flying { return }
+  @play.land()
+  @playhead = @duration
   records.record(@round.day, @round.score())
 }
 
-// Brings up one of the set's throws, with the coach's notes on it.
 pub fn look_back(index: Int) {
-  if @in_air is not none { return }
-  thrown = @round.throws[index]
-  @review = Review { throw: thrown, index, advice: advise(@round, thrown.setup) }
-  @playhead = thrown.flight.seconds()
-  @phase = :landed
+  if @is_flying { return }
+  @play.look_back(index)
+  @playhead = @duration
 }
 
 // Shows the throw that's under review at a share of the way through its flight.
 pub fn rewind_to(share: F64) {
   if @review is none { return }
+  @play.replay()
   @playhead = @duration * share
-  @phase = :landed
 }
 
-// Sets every dial and coin. Advice is taken this way, since a trial says nothing about its change
-// on top of any others that the player has made since.
-pub fn take_setup(take chosen: Setup) {
-  @setup = chosen
-  if @can_throw { @phase = :aiming }
-}
+pub fn take_setup(take chosen: Setup) { @play.take_setup(chosen) }
 
-// Begins a new set. The dials and the coins stay as they are. So do the coach's notes if the wind
-// is the same, but in any other wind her trial would mean nothing.
-pub fn start(day: Day) {
-  if day != @round.day { @review = none }
-  if edit @review is some(notes) { notes.index = none }
-  @round = Round(day)
-  @in_air = none
-  @phase = :aiming
-}
+pub fn take_advice() { @play.take_advice() }
+
+pub fn start(day: Day) { @play.start(day) }

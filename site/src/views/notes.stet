@@ -1,7 +1,8 @@
 // What the coach has to say.
-import ../game { Review }
+import ../game
 import ../records
 import ../rules/coach { Advice }
+import ../rules/play { Review }
 import ../rules/remarks
 
 pub view Notes() {
@@ -83,7 +84,7 @@ view Recommendation(advice: Advice, review: Review) {
       <strong>{remarks.recommendation(advice, review.throw.setup)}</strong>
       " {remarks.evidence(advice)}"
     </p>
-    <button class="small" aria-disabled={is_taken} on.click={game.take_setup(advice.trial.setup)}>
+    <button class="small" aria-disabled={is_taken} on.click={game.take_advice()}>
       if is_taken { "All set" } else { "Set it up" }
     </button>
   </div>
