@@ -65,7 +65,7 @@ pub fn land() {
   if not @is_flying { return }
   @play.land()
   @playhead = @duration
-  records.record(@round.day, @round.score())
+  records.record(@round)
 }
 
 pub fn look_back(index: Int) {

@@ -81,3 +81,53 @@ test "damaged or full storage doesn't stop play" {
   throw_and_skip(tab)
   expect score(tab) == "60 of 150" and tab.is_visible("Caught, 1.1 m from your spot")
 }
+
+test "scores that were saved before are read, and a better one replaces only its own day's" {
+  tab = open_field()
+  tab.store(
+    :local,
+    "records",
+    `{"best":{"first_light":40,"sea_breeze":90,"still_noon":-5,"last_light":999}}`,
+  )
+  tab.reload()
+  expect bests(tab) == ["Best 40", "Best 90", "Best 0", "Best 0", "Best 0", "Best 150"]
+  set_good_throw(tab)
+  throw_and_skip(tab)
+  tab.reload()
+  expect bests(tab) == ["Best 60", "Best 90", "Best 0", "Best 0", "Best 0", "Best 150"]
+}
+
+test "a tab that hasn't heard of a better score doesn't write over it" {
+  tab = open_field()
+  tab.store(:local, "records", `{"best":{"first_light":110,"sea_breeze":90}}`, is_heard: false)
+  set_good_throw(tab)
+  throw_and_skip(tab)
+  tab.reload()
+  expect bests(tab)[..2] == ["Best 110", "Best 90"]
+}
+
+test "a best score doesn't fall during a visit, even if it can't be saved" {
+  tab = open_field()
+  tab.set_storage_full(true)
+  set_good_throw(tab)
+  throw_and_skip(tab)
+  expect bests(tab)[..2] == ["Best 60", "Best 0"]
+  choose(tab, "Sea breeze")
+  player.set_dials(tab, 21, 85, 83, 810)
+  throw_and_skip(tab)
+  expect bests(tab)[..2] == ["Best 60", "Best 60"]
+}
+
+test "a throw that lands by itself, or by the keyboard, counts toward the best score" {
+  tab = open_field()
+  set_good_throw(tab)
+  tab.click("Throw")
+  wait(7s)
+  expect bests(tab)[0] == "Best 0"
+  wait(2s)
+  expect bests(tab)[0] == "Best 60"
+  player.set_dials(tab, 15, 97, 114, 880)
+  tab.click("Throw")
+  tab.press("s")
+  expect bests(tab)[0] == "Best 150"
+}

@@ -1,0 +1,28 @@
+// The best score on each day.
+import json { Json }
+import ./days { Day, most_points }
+import ./round { Round }
+
+// The keys are the days' names.
+pub type Records { best: Map<Text, Int> = Map() }
+pub Records is Json
+
+pub fn Records.new() -> Records { Records {} }
+
+// What's saved may have been edited by hand, so it's kept within what a set can score.
+pub fn Records.best_on(self, day: Day) -> Int {
+  claim 0 <= result <= 150
+
+  (@best.get(day.name) else 0).clamp(0, most_points)
+}
+
+pub fn Records.note(edit self, round: Round) {
+  // A best score never falls.
+  claim every day: Day { @best_on(day) >= old @best_on(day) }
+
+  // It rises only to what was scored, and only on the day that was played.
+  claim @best_on(round.day) == max(old @best_on(round.day), round.score())
+  claim every day: Day { day == round.day or @best_on(day) == old @best_on(day) }
+
+  if round.score() > @best_on(round.day) { @best[round.day.name] = round.score() }
+}
