@@ -33,3 +33,10 @@ pub fn throws(tab: BrowserTab) -> List<Text> { tab.texts(css(".scoreboard li")) 
 pub fn score(tab: BrowserTab) -> Text { tab.texts(css(".score")).join("") }
 
 pub fn readings(tab: BrowserTab) -> List<Text> { tab.texts(css(".reading")) }
+
+pub fn bests(tab: BrowserTab) -> List<Text> {
+  tab.click(css(".today"))
+  found = tab.texts(css(".best"))
+  tab.click("Stay here")
+  found
+}

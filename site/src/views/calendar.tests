@@ -1,16 +1,9 @@
 import test_tabs { BrowserTab, css, wait }
-import ../player { choose, open_field, readings, score, set_good_throw, throw_and_skip, throws }
+import ../player { bests, choose, open_field, readings, score, set_good_throw, throw_and_skip, throws }
 
 with test_tabs
 
 fn today(tab: BrowserTab) -> Text { tab.texts(css(".today")).join("") }
-
-fn bests(tab: BrowserTab) -> List<Text> {
-  tab.click(css(".today"))
-  found = tab.texts(css(".best"))
-  tab.click("Stay here")
-  found
-}
 
 test "the wind is the same for all three throws, and changes with the next day" {
   tab = open_field()
