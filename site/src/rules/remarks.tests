@@ -48,6 +48,22 @@ test "a recommendation says which way to go, and how far" {
   expect worded(:turn(:strength, 70)) == "Throw more gently: 70 km/h instead of 88 km/h."
   expect worded(:turn(:spin, 800)) == "Give it more spin: 800 rpm instead of 620 rpm."
   expect worded(:tape(:trailing_tip)) == "Tape a coin to the tip of the trailing arm."
+  expect worded(:turn(:tilt, 40)) == "Lean it over more: 40° instead of 38°."
+  expect worded(:turn(:direction, -3)) == "Aim further left: 3° left instead of 63° right."
+  expect worded(:turn(:strength, 90)) == "Throw harder: 90 km/h instead of 88 km/h."
+  expect worded(:turn(:spin, 600)) == "Give it less spin: 600 rpm instead of 620 rpm."
+  expect worded(:peel(:leading_root)) == "Take the coin off the root of the leading arm."
+}
+
+fn evidence_for(chosen: Setup) -> Text {
+  evidence(Advice { change: :turn(:tilt, 0), trial: Round(:first_light).trial(chosen) })
+}
+
+test "the coach promises a catch only if her trial was one" {
+  expect evidence_for(setup_of(21, 78, 97, 770))
+    == "My trial with just that change ended 3.0 m away, near enough to catch."
+  expect evidence_for(setup_of(39, 93, 63, 540))
+    == "My trial with just that change ended 3.1 m away, closer but not a catch yet."
 }
 
 test "a set is summed up by its catches" {

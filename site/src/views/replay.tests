@@ -37,3 +37,25 @@ test "the close-up leans as the tilt is set, with more lift on the top arm" {
   expect (tab.attribute(css(".lift:last-of-type"), "d") else "").starts_with("M0 -30 h-42 ")
   expect (tab.attribute(css(".lift:first-of-type"), "d") else "").starts_with("M0 30 h-7.")
 }
+
+test "an earlier throw is shown to its end, wherever the replay was left" {
+  tab = open_field()
+  set_good_throw(tab)
+  throw_and_skip(tab)
+  tab.type("Tilt", "20")
+  throw_and_skip(tab)
+  expect caption(tab).starts_with("Landed") and tab.value("Replay") == "100"
+  tab.type("Replay", "10")
+  tab.click("Throw 1: Caught +60")
+  expect caption(tab).starts_with("Caught") and tab.value("Replay") == "100"
+}
+
+test "the replay brings a throw back to the field after a dial has been moved" {
+  tab = open_field()
+  set_good_throw(tab)
+  throw_and_skip(tab)
+  tab.type("Tilt", "25")
+  expect caption(tab) == "In your hand, tilted 25°"
+  tab.type("Replay", "95")
+  expect caption(tab).starts_with("Hovering")
+}
