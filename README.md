@@ -34,41 +34,81 @@ It's written in Stet, whose pages are experimental. It has only been tried in Ch
 
 ## What's proved
 
-These hold for every setup on every day. The claims are in site/src/rules.
+These hold for every setup on every day, and for any moves in any order. The claims are in
+site/src/rules, with one more in app.stet.
+
+**The flight**
+
+- A throw is caught exactly when its flight ends within 3 m, over the ground. Up to a kilometer, its
+  distance is given to the tenth of a meter, rounded up.
+- A flight ends on the grass or within reach, unless it lasts 40 seconds. It doesn't go on through the
+  grass, and if it comes within reach after its first 1.04 seconds, it's caught.
+- A marker is passed exactly when one of the flight's positions is within 2.5 m of the pole, over the
+  ground. There are 50 positions to a second, so a shadow that clips a ring between two doesn't count.
+- A dial stays within its range, and a change touches nothing else.
+
+**The score**
 
 - A set never has more than three throws, and each is the flight of its setup in that set's wind.
 - A throw scores exactly the markers that it passed and that weren't scored before, and only if it
   was caught. No marker is scored twice, the score rises by just those markers' points, and a
   dropped throw leaves it as it was.
-- The coach's advice differs from the throw in exactly one dial or coin. The trial that comes with it
-  is the flight of that change in the same wind, and ends at least one displayed tenth of a meter
-  closer.
-- After a miss, she's without advice only if none of the changes on her list comes closer.
-- A dial stays within its range, and a change touches nothing else.
+- Recording a score never lowers any day's best. It raises the best of the day that was played to that
+  score, and changes no other. Only that and the sound's switch write to the browser's storage.
 
-The proofs take the flight and its measured distance from you as given.
+**The coach**
+
+- Her list has 144 changes. Her advice is one of them, and differs from the throw in exactly one dial
+  or coin. The trial that comes with it is the flight of that change in the same wind, and ends at least
+  one displayed tenth of a meter closer. Within a kilometer, it's closer before rounding too.
+- After a miss, she's without advice only if none of the changes on her list comes closer. She has none
+  after a catch.
+- No closer trial comes before hers in her order of preference. If one of them is a catch that isn't
+  steep, her advice is a catch.
+
+**The state of play**
+
+- A throw can be made whenever none is in the air and the set has room, and leaves with the dials and
+  coins as they're set. It lands once, unless a new set abandons it, and the flight that's scored is
+  the one that was in the air, whatever has been changed meanwhile.
+- The coach's notes are on the throw that's being shown, and both that throw and her trial flew in
+  today's wind. There are no notes during a flight. They carry over to a new set only on the same day.
+- Taking her advice sets up a throw that will fly exactly as her trial did.
+
+The proofs stop at the state of play. They take the positions along a flight as the physics gives
+them, and say nothing of which move a control makes, or of what's drawn.
 
 ## What's only tested
 
 - The physics: that a good throw turns left, flattens gradually and ends in a hover, and that the
   dials and coins do what the page says. The model is a gyroscope with lift that's averaged over each
   turn. Its constants were tuned by eye, so it isn't a guide to any real boomerang.
-- Measuring where a flight ends, and where it's taken for a catch.
+- That no flight lasts 40 seconds, goes a kilometer, or is back within reach in its first 1.04 seconds,
+  and just when the player takes one that's within reach. The longest of 1.5 million random throws
+  took 18 seconds.
+- Which dial positions are on the coach's list, and her judging of what's steep. Both are compared
+  with a plain coach.
 - That all of each day's markers can be scored in one set.
 - That following the coach gets a catch within one set from the opening throw, on every day. From
   other setups it usually does, but she can lead you to a miss that no single change improves. A test
   asks for nine in ten of 600 random setups, within ten throws. In one survey of 6,000, 96% got there,
   and on Last light, the worst day, 7.5% ended with no advice.
-- The page: the coach's words, the scoreboard, the plots, the rings and the shadow, aiming,
-  keys, saved scores, and fitting a small screen.
+- That the page makes the right move for each control, and shows the state of play. Long random visits
+  compare its dials, scoreboard, notes and plan with a plain model after every move.
+- That each landing is recorded, and that best scores outlast a reload and a second tab. If storage is
+  full, they last for the visit. A browser has no lock on its storage, so of two tabs that save within a few milliseconds, one
+  may lose its score. Scores that are too damaged to read count as 0.
+- The rest of the page: the coach's words, the replay, the rings and the shadow, aiming, keys, and
+  fitting a small screen.
 
 The scenery and the figures were only looked at. The sound runs in the tests, but nobody has listened
 to it.
 
 ## The code
 
-In site/src, rules/ has the flight, the scoring and the coach, with no vars or views. game.stet holds
-the state of play, paint/ draws the canvas, and views/ has the rest of the page.
+In site/src, rules/ has the flight, the scoring, the coach and the state of play, with no vars or
+views. game.stet keeps that state and runs a flight's clock, paint/ draws the canvas, and views/ has
+the rest of the page.
 
 It uses Stet's look, icons, dialog and shortcuts. These parts might have fitted, and were left:
 
