@@ -41,8 +41,8 @@ site/src/rules, with one more in app.stet.
 
 - A throw is caught exactly when its flight ends within 3 m, over the ground. Up to a kilometer, its
   distance is given to the tenth of a meter, rounded up.
-- A flight ends on the grass or within reach, unless it lasts 40 seconds. It doesn't go on through the
-  grass, and if it comes within reach after its first 1.04 seconds, it's caught.
+- A flight ends on the grass or within reach, unless it lasts 40 seconds, and doesn't go on through the
+  grass. It isn't taken in its first 1.04 seconds. If it comes within reach after that, it's caught.
 - A marker is passed exactly when one of the flight's positions is within 2.5 m of the pole, over the
   ground. There are 50 positions to a second, so a shadow that clips a ring between two doesn't count.
 - A dial stays within its range, and a change touches nothing else.

@@ -30,12 +30,13 @@ spec fn ends_properly(flight: Flight) -> Bool {
   poses = flight.path
   last = poses[poses.size - 1]
 
-  // It ends on the grass, or within reach. That the limit on steps is never met is only tested.
-  (last.position.z <= 0.0 or can_be_taken(last) or poses.size > most_steps)
+  // It ends on the grass, or within reach on its way back. That the limit on steps is never met is
+  // only tested.
+  (last.position.z <= 0.0 or (can_be_taken(last) and poses.size > 52) or poses.size > 2000)
     // It never flies on through the grass.
     and every step in 1..poses.size - 1 { not (poses[step].position.z <= 0.0) }
     // The player never lets it go by, once it has come back within reach.
-    and every step in steps_before_catch..poses.size {
+    and every step in 52..poses.size {
       if can_be_taken(poses[step]) { can_be_taken(last) }
     }
 }

@@ -98,9 +98,14 @@ pub fn Round.throw(edit self, setup: Setup) {
       == times_scored(old @throws, marker) + if won.has(marker) { 1 } else { 0 }
   }
 
-  prove every marker: Marker {
-    (if @has_scored(marker) { marker.points } else { 0 })
-      == (if old @has_scored(marker) { marker.points } else { 0 })
-        + (if won.has(marker) { marker.points } else { 0 })
+  proof scores_add_up(old self, self, old @trial(setup))
+}
+
+proof fn scores_add_up(earlier: Round, later: Round, throw: Throw) {
+  require every marker: Marker {
+    later.has_scored(marker) == (earlier.has_scored(marker) or throw.scored.has(marker))
+      and not (earlier.has_scored(marker) and throw.scored.has(marker))
   }
+
+  claim later.score() == earlier.score() + throw.points()
 }

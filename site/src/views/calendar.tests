@@ -1,5 +1,7 @@
 import test_tabs { BrowserTab, css, wait }
-import ../player { bests, choose, open_field, readings, score, set_good_throw, throw_and_skip, throws }
+import ../player {
+  bests, choose, open_field, readings, score, set_good_throw, throw_and_skip, throws,
+}
 
 with test_tabs
 
