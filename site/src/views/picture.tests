@@ -116,3 +116,32 @@ test "aiming at a place allows for where the wind is coming from" {
   // The place is 45° to the right, and the wind is from 22° to the left.
   expect readings(tab)[1] == "67° right"
 }
+
+test "a double click on Skip to the landing doesn't aim at the grass under it" {
+  tab = open_field()
+  tab.click("Throw")
+  tab.double_click("Skip to the landing")
+  expect readings(tab)[1] == "63° right" and tab.has_text(css(".close-up"), "Landed")
+}
+
+test "swiping up the field to reach the dials doesn't aim" {
+  tab = open_field()
+  tab.resize(390, 700)
+  wait(1s)
+  tab.finger_down(css("canvas"), 120.0, 260.0)
+  tab.finger_move(css("canvas"), 120.0, 110.0)
+  tab.finger_up()
+  expect readings(tab)[1] == "63° right"
+}
+
+test "a click after a landing aims at the place that was pressed, though the camera then moves" {
+  tab = open_still_field()
+  throw_and_skip(tab)
+  wait(1s)
+  pixel = pixel_of(tab, Round(:first_light).trial(setup_of(38, 63, 88, 620)), vec3(12.0, 12.0, 0.0))
+  tab.point_at(css("canvas"), pixel.x, pixel.y)
+  tab.pointer_down()
+  wait(500ms)
+  tab.pointer_up()
+  expect readings(tab)[1] == "45° right"
+}
