@@ -1,8 +1,11 @@
+import random
 import test_tabs { BrowserTab, TestColor, css, wait }
-import vectors { vec3 }
+import vectors { vec2, vec3 }
 import ../paint/camera { Pixel }
 import ../player { open_field, readings, set_dials, set_good_throw, throw_and_skip }
+import ../rules/days { Day }
 import ../rules/field { Vector, on_ground }
+import ../rules/remarks
 import ../rules/round { Round, Throw }
 import ../rules/setup { setup_of }
 
@@ -15,11 +18,16 @@ fn open_still_field() -> BrowserTab {
   tab
 }
 
-// Where a point of the field is drawn on the first day, while `flown` is on show.
-fn pixel_of(tab: BrowserTab, flown: Throw?, point: Vector) -> Pixel {
+// The camera that frames the first day while `flown` is on show.
+fn camera_for(tab: BrowserTab, flown: Throw?) -> Camera {
   box = tab.bounding_box(css("canvas"))
   camera = Camera { width: box.width.round(), height: box.height.round() }
-  camera.framing(scene.points_of_interest(Round(:first_light), flown)).project(point)
+  camera.framing(scene.points_of_interest(Round(:first_light), flown))
+}
+
+// Where a point of the field is drawn then.
+fn pixel_of(tab: BrowserTab, flown: Throw?, point: Vector) -> Pixel {
+  camera_for(tab, flown).project(point)
 }
 
 // The color at a point of the field, during the good throw with another tilt.
@@ -144,4 +152,77 @@ test "a click after a landing aims at the place that was pressed, though the cam
   wait(500ms)
   tab.pointer_up()
   expect readings(tab)[1] == "45° right"
+}
+
+type Gesture = click | shaky_click | tap | drag | slide | scroll
+
+fn direction_to(camera: Camera, pixel: Pixel) -> Text {
+  bearing = field.bearing_of(camera.place_under(pixel))
+  remarks.reading(:direction, bearing.round().to_int_clamped(-30, 120))
+}
+
+test "wherever it's made, a gesture aims at what it pointed to, and a scroll doesn't aim" {
+  set_time_limit(120s)
+  gesture = each(Gesture.all)
+  var rng = random.new(u64(Int(gesture)))
+  tab = open_still_field()
+  tab.resize(390, 700)
+  throw_and_skip(tab)
+  canvas = css("canvas")
+  landed = camera_for(tab, Round(:first_light).trial(setup_of(38, 63, 88, 620)))
+  aiming = camera_for(tab, none)
+  for _ in 0..5 {
+    // The camera moves off the landing as soon as the aim is turned, so a slide begins without it.
+    tab.type("Direction", "0")
+    if gesture != :slide { tab.click(css(".scoreboard button")) }
+    wait(500ms)
+    from = vec2(F64(rng.between(200, 380)), F64(rng.between(160, 230)))
+    to = from + vec2(F64(rng.between(-150, -60)), F64(rng.between(-40, 40)))
+    match gesture {
+      :click | :shaky_click | :drag => {
+        tab.point_at(canvas, from.x, from.y)
+        tab.pointer_down()
+        wait(500ms)
+        if gesture == :shaky_click { tab.point_at(canvas, from.x + 2.0, from.y - 1.0) }
+        if gesture == :drag { tab.point_at(canvas, to.x, to.y) }
+        tab.pointer_up()
+      }
+      :tap | :slide | :scroll => {
+        tab.finger_down(canvas, from.x, from.y)
+        if gesture == :slide { tab.finger_move(canvas, to.x, to.y) }
+        if gesture == :scroll {
+          tab.finger_move(canvas, from.x + to.y - from.y, from.y + to.x - from.x)
+        }
+
+        tab.finger_up()
+      }
+    }
+
+    expect readings(tab)[1] == match gesture {
+      :click | :shaky_click | :tap => direction_to(landed, from)
+      :drag | :slide => direction_to(aiming, to)
+      :scroll => "0°"
+    }
+  }
+}
+
+test "a double click on anything that then uncovers the field leaves the dials alone" {
+  set_time_limit(120s)
+  tab = open_field()
+  (across, down) = each((1280, 800), (390, 700))
+  tab.resize(across, down)
+  dials = readings(tab)
+  for _ in 0..3 {
+    tab.click("Throw")
+    tab.double_click("Skip to the landing")
+    expect readings(tab) == dials
+  }
+
+  tab.double_click("Next day")
+  expect readings(tab) == dials
+  for choice in Day.all.map(day => "{day.title}") + ["Stay here"] {
+    tab.click(css(".today"))
+    tab.double_click(choice)
+    expect readings(tab) == dials
+  }
 }
