@@ -1,8 +1,2 @@
-canvas {
-  position: absolute;
-  inset: 0;
-  width: 100%;
-  height: 100%;
-  cursor: crosshair;
-  touch-action: pan-y;
-}
+div { position: absolute; inset: 0; cursor: crosshair; touch-action: pan-y }
+canvas { display: block; width: 100%; height: 100% }

@@ -132,6 +132,18 @@ test "a double click on Skip to the landing doesn't aim at the grass under it" {
   expect readings(tab)[1] == "63° right" and tab.has_text(css(".close-up"), "Landed")
 }
 
+test "nor does a double tap" {
+  tab = open_field()
+  tab.resize(390, 700)
+  tab.click("Throw")
+  wait(1s)
+  skip = tab.bounding_box("Skip to the landing")
+  tab.tap("Skip to the landing")
+  tab.finger_down(css("canvas"), skip.x + skip.width / 2.0, skip.y + skip.height / 2.0)
+  tab.finger_up()
+  expect readings(tab)[1] == "63° right" and tab.has_text(css(".close-up"), "Landed")
+}
+
 test "swiping up the field to reach the dials doesn't aim" {
   tab = open_field()
   tab.resize(390, 700)
