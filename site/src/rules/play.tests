@@ -59,3 +59,21 @@ test "a flight can't be interrupted by an earlier throw, and a new set abandons 
   play.land()
   expect play.round.throws.is_empty() and play.shown() is none
 }
+
+test "advice on a third throw goes for the flags of the new set, where it will be used" {
+  var play = after_throws([good(), good(), setup_of(30, 70, 100, 780)])
+  play.take_advice()
+  play.start(:first_light)
+  play.throw()
+  play.land()
+  expect play.round.score() == 60
+}
+
+test "so does advice from a set that's abandoned" {
+  var play = after_throws([good(), setup_of(30, 70, 100, 780)])
+  play.start(:first_light)
+  play.take_advice()
+  play.throw()
+  play.land()
+  expect play.round.score() == 60
+}
