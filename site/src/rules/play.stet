@@ -56,6 +56,11 @@ pub type Play {
   // The advice belongs to the throw that it's shown with, and to today's wind.
   claim if @review is some(review) { is_true_in(review, @round.day.wind) }
 
+  // Whenever the advice can be thrown, it's her best for the set that it would be thrown in.
+  claim if @review is some(review) and not @round.is_over() {
+    identical(review.advice, advise(@round, review.throw.setup))
+  }
+
   // Notes that name a throw of this set are on that throw, and allow for what's been scored since.
   claim if @review is some(review) and review.index is some(index) {
     0 <= index < @round.throws.size
