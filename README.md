@@ -27,10 +27,12 @@ It's written in Stet, whose pages are experimental. It has only been tried in Ch
 - After a miss, the coach flies 144 trials, each with one thing set: a coin on or off each of the six
   spots, and the dials at every 2° of tilt, 3° of direction, 2 km/h and 20 rpm. She recommends a
   change only if its trial ended closer, and says so if none did. After a catch she only comments.
-- Of the closer trials, she prefers a flight that isn't steep, then the most points that this set
-  hasn't scored, then the closest. A flight is steep if it goes up more than 0.6 times as far as out.
+- Of the closer trials, she prefers a flight that isn't steep, then the most points that the next
+  throw could score, then the closest. After a third throw, that's in a new set, with every marker
+  open. A flight is steep if it goes up more than 0.6 times as far as out.
 - Taking her advice sets up exactly the throw that she tried, which undoes any other changes since.
-  Her advice carries over to a new set in the same wind, and never to another wind.
+  Her advice carries over to a new set in the same wind, and never to another wind. If the old set
+  was abandoned, she chooses it again for the new one.
 
 ## What's proved
 
@@ -73,7 +75,8 @@ site/src/rules, with one more in app.stet.
   the one that was in the air, whatever has been changed meanwhile.
 - The coach's notes are on the throw that's being shown, and both that throw and her trial flew in
   today's wind. There are no notes during a flight. They carry over to a new set only on the same day.
-- Taking her advice sets up a throw that will fly exactly as her trial did.
+- Taking her advice sets up a throw that will fly exactly as her trial did. The advice is always
+  chosen for the set that it would be thrown in.
 
 The proofs stop at the state of play. They take the positions along a flight as the physics gives
 them, and say nothing of which move a control makes, or of what's drawn.

@@ -35,12 +35,14 @@ fn Model.follow(edit self, move: Move) {
       @follow(:look_back(@round.throws.size - 1))
     }
     :look_back(index) => if @flying is none and @round.throws.get(index) is some(throw) {
-      @notebook = Notebook { throw, advice: advise(@round, throw.setup) }
+      next = if @round.throws.size == 3 { Round(@round.day) } else { @round }
+      @notebook = Notebook { throw, advice: advise(next, throw.setup) }
     }
     :take_advice => if @notebook?.advice is some(advice) { @dials = advice.trial.setup }
     :choose(day) => {
       if day != @round.day { @notebook = none }
       @round = Round(day)
+      if edit @notebook is some(notebook) { notebook.advice = advise(@round, notebook.throw.setup) }
       @flying = none
     }
   }

@@ -61,11 +61,14 @@ pub type Play {
     identical(review.advice, advise(@round, review.throw.setup))
   }
 
-  // Notes that name a throw of this set are on that throw, and allow for what's been scored since.
+  // Once the set is over, that's a new one, with every marker still to be won.
+  claim if @review is some(review) and @round.is_over() {
+    identical(review.advice, advise(Round(@round.day), review.throw.setup))
+  }
+
+  // Notes that name a throw of this set are on that throw.
   claim if @review is some(review) and review.index is some(index) {
-    0 <= index < @round.throws.size
-      and identical(review.throw, @round.throws[index])
-      and identical(review.advice, advise(@round, review.throw.setup))
+    0 <= index < @round.throws.size and identical(review.throw, @round.throws[index])
   }
 
 pub fn Play.new() -> Play {
@@ -120,19 +123,18 @@ pub fn Play.land(edit self) {
 
   thrown = @in_air.take() else return
   @round.throw(thrown.setup)
-  @review = review_of(@round, @round.throws.size - 1)
+  @review = review_of(@round, thrown, @round.throws.size - 1)
   @phase = :landed
 }
 
-fn review_of(round: Round, index: Int) -> Review {
-  require 0 <= index < round.throws.size
+// The advice is for the next throw, which is in a new set if this one is over.
+fn review_of(round: Round, thrown: Throw, index: Int?) -> Review {
+  proved require identical(thrown.flight, fly(thrown.setup, round.day.wind))
 
-  claim result.index == some(index) and identical(result.throw, round.throws[index])
-  claim identical(result.advice, advise(round, result.throw.setup))
   claim is_true_in(result, round.day.wind)
 
-  thrown = round.throws[index]
-  Review { throw: thrown, index, advice: advise(round, thrown.setup) }
+  next = if round.is_over() { Round(round.day) } else { round }
+  Review { throw: thrown, index, advice: advise(next, thrown.setup) }
 }
 
 // Brings up one of the set's throws, with the coach's notes on it.
@@ -147,7 +149,7 @@ pub fn Play.look_back(edit self, index: Int) {
   }
 
   if @in_air is not none { return }
-  @review = review_of(@round, index)
+  @review = review_of(@round, @round.throws[index], index)
   @phase = :landed
 }
 
@@ -186,20 +188,21 @@ pub fn Play.take_advice(edit self) {
 }
 
 // Begins a new set. The dials and the coins stay as they are. So do the coach's notes if the wind
-// is the same, but in any other wind her trial would mean nothing.
+// is the same, but in any other wind her trial would mean nothing. If the old set is abandoned, she
+// thinks again, since its markers are back to be won.
 pub fn Play.start(edit self, day: Day) {
   claim @round.day == day and @round.throws.is_empty() and @can_throw() and @setup == old @setup
   claim if day == old @round.day and old @review is some(notes) {
     @review is some(kept)
       and identical(kept.throw, notes.throw)
-      and identical(kept.advice, notes.advice)
+      and if old @round.is_over() { identical(kept.advice, notes.advice) }
   } else {
     @review is none
   }
 
   if day != @round.day { @review = none }
-  if edit @review is some(notes) { notes.index = none }
   @round = Round(day)
+  if @review is some(notes) { @review = review_of(@round, notes.throw, none) }
   @in_air = none
   @phase = :aiming
 }
