@@ -126,3 +126,28 @@ test "a throw that lands by itself, or by the keyboard, counts toward the best s
   tab.press("s")
   expect bests(tab)[0] == "Best 150"
 }
+
+test "a score that couldn't be saved is saved when it's made again" {
+  tab = open_field()
+  tab.set_storage_full(true)
+  set_good_throw(tab)
+  throw_and_skip(tab)
+  tab.set_storage_full(false)
+  choose(tab, "First light")
+  throw_and_skip(tab)
+  tab.reload()
+  expect bests(tab)[0] == "Best 60"
+}
+
+test "scores are still saved after one save has failed and another tab has made one" {
+  tab = open_field()
+  tab.set_storage_full(true)
+  set_good_throw(tab)
+  throw_and_skip(tab)
+  tab.set_storage_full(false)
+  tab.store(:local, "records", `{"best":{"sea_breeze":90}}`)
+  player.set_dials(tab, 15, 97, 114, 880)
+  throw_and_skip(tab)
+  tab.reload()
+  expect bests(tab)[..2] == ["Best 150", "Best 90"]
+}
