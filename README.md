@@ -99,8 +99,9 @@ them, and say nothing of which move a control makes, or of what's drawn.
 - That the page makes the right move for each control, and shows the state of play. Long random visits
   compare its dials, scoreboard, notes and plan with a plain model after every move.
 - That each landing is recorded, and that best scores outlast a reload and a second tab. If storage is
-  full, they last for the visit. A browser has no lock on its storage, so of two tabs that save within a few milliseconds, one
-  may lose its score. Scores that are too damaged to read count as 0.
+  full, they last for the visit, and are saved at the next landing that finds room. A browser has no
+  lock on its storage, so of two tabs that save within a few milliseconds, one may lose its score.
+  Scores that are too damaged to read count as 0.
 - The rest of the page: the coach's words, the replay, the rings and the shadow, aiming, keys, and
   fitting a small screen.
 

@@ -1,15 +1,27 @@
 // The best score on each day, which the browser keeps between visits.
+import json
 import storage
 import ./rules/bests { Records }
 import ./rules/days { Day }
 import ./rules/round { Round }
 
-live saved = storage.slot("records", Records())
+const storage_key = "records"
+
+live saved = storage.slot(storage_key, Records())
 
 pub fn best_on(day: Day) -> Int { @saved.value.best_on(day) }
 
-// This changes the newest saved value, which another tab may have raised.
+// Another tab may have raised what's stored, and this one may have bests that it couldn't save, so
+// the two are merged. The slot's own `change` won't do: after a failed save, it stops saving once
+// another tab has written.
 pub fn record(round: Round) {
-  if round.score() <= best_on(round.day) { return }
-  @saved.change(it => it.note(round))
+  stored = read_stored() else Records()
+  var merged = copy stored
+  merged.absorb(@saved.value)
+  merged.note(round)
+  if merged != stored or merged != @saved.value { @saved.set(merged) }
+}
+
+fn read_stored() -> Records? {
+  json.try_decode<Records>(try Storage.get(:local, storage_key))
 }

@@ -26,3 +26,17 @@ pub fn Records.note(edit self, round: Round) {
 
   if round.score() > @best_on(round.day) { @best[round.day.name] = round.score() }
 }
+
+// Takes each of the other's best scores that's higher.
+pub fn Records.absorb(edit self, other: Records) {
+  claim every day: Day { @best_on(day) == max(old @best_on(day), other.best_on(day)) }
+
+  for done, day in Day.all {
+    invariant every any_day: Day {
+      @best_on(any_day)
+        == max(old @best_on(any_day), if Int(any_day) < done { other.best_on(any_day) } else { 0 })
+    }
+
+    if other.best_on(day) > @best_on(day) { @best[day.name] = other.best_on(day) }
+  }
+}
