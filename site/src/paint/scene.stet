@@ -28,9 +28,8 @@ pub fn points_of_interest(round: Round, flown: Throw?) -> List<Vector> {
   }
 
   throw = flown else return points
-  for step in 0..throw.flight.path.size by 10 {
-    position = throw.flight.path[step].position
-    points.extend([position, on_ground(position.xy())])
+  for pose in throw.flight.path {
+    points.extend([pose.position, on_ground(pose.position.xy())])
   }
 
   points
