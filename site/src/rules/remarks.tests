@@ -75,3 +75,7 @@ test "a set is summed up by its catches" {
 
   expect verdicts == ["No catch yet.", "One came back!", "Two came back!"]
 }
+
+test "the wind isn't said to carry a throw past you if it was downwind all along" {
+  expect shape(:last_light, setup_of(28, 120, 109, 580)) == :went_wide
+}
