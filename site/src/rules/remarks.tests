@@ -1,5 +1,6 @@
+import random
 import vectors { vec2 }
-import ./setup { setup_of }
+import ./setup { any_setup, setup_of }
 
 expect meters(5) == "0.5 m" and meters(147) == "14.7 m"
 expect [-12, 0, 12].map(value => reading(:direction, value)) == ["12° left", "0°", "12° right"]
@@ -78,4 +79,36 @@ test "a set is summed up by its catches" {
 
 test "the wind isn't said to carry a throw past you if it was downwind all along" {
   expect shape(:last_light, setup_of(28, 120, 109, 580)) == :went_wide
+}
+
+// Whether what the comment tells the player did happen, judged from the path alone.
+fn is_true_of(kind: Shape, flight: Flight, day: Day) -> Bool {
+  away = flight.path.map(pose => pose.position.x.hypot(pose.position.y))
+  upwind = flight.path.map(pose => pose.position.xy().dot(field.toward(F64(day.wind.bearing))))
+  last = away.size - 1
+  is_home = away[last] <= 3.0
+  came_back = away.any(meters_out => meters_out > away[last] + 5.0)
+  climbed = flight.path.any(pose => pose.position.z > 4.0)
+  speed = flight.last_pose().velocity.length()
+  match kind {
+    :hovered_home => is_home and came_back and flight.last_pose().tilt() > 45.0 and speed < 6.0
+    :came_in_fast => is_home and speed > 4.0
+    :popped_up => is_home and climbed
+    :dived => not is_home and not came_back
+    :soared => not is_home and climbed
+    :came_close => not is_home and came_back and away[last] <= 6.0
+    :blew_past => not is_home and upwind.any(ahead => ahead > 0.0) and upwind[last] < 0.0
+    :fell_short => not is_home and upwind[last] > 0.0
+    :went_wide => not is_home
+  }
+}
+
+test "whatever the throw, the coach's comment says what happened" {
+  var rng = random.new(1)
+  day = each(Day.all)
+  for _ in 0..2000 {
+    flight = Round(day).trial(any_setup(edit rng)).flight
+    kind = shape_of(flight, day)
+    expect is_true_of(kind, flight, day)
+  }
 }
