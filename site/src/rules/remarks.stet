@@ -82,8 +82,11 @@ pub fn shape_of(flight: Flight, day: Day) -> Shape {
   if flight.seconds() < 3.0 { return :dived }
   if flight.is_steep() { return :soared }
   if flight.miss() <= 2 * field.catching_distance { return :came_close }
-  upwind = flight.end().normalize_or_zero().dot(field.toward(F64(day.wind.bearing)))
-  if upwind > 0.5 { :fell_short } else if upwind < -0.5 { :blew_past } else { :went_wide }
+  into_wind = field.toward(F64(day.wind.bearing))
+  upwind = flight.end().normalize_or_zero().dot(into_wind)
+  if upwind > 0.5 { return :fell_short }
+  was_upwind = flight.path.any(pose => pose.position.xy().dot(into_wind) > 0.0)
+  if upwind < -0.5 and was_upwind { :blew_past } else { :went_wide }
 }
 
 // Names markers by their points, as in "the 10, 20 and 40".
