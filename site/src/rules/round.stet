@@ -10,6 +10,7 @@ pub data Throw { setup: Setup, flight: Flight, scored: List<Marker> }
 
 pub fn Throw.points(self) -> Int {
   claim result >= 0
+  claim result == Marker.all.filter(marker => @scored.has(marker)).sum(marker => marker.points)
 
   Marker.all.sum(marker => if @scored.has(marker) { marker.points } else { 0 })
 }
@@ -41,7 +42,7 @@ pub type Round { pub readonly day: Day, pub readonly throws: List<Throw> }
   claim every marker: Marker { times_scored(@throws, marker) <= 1 }
 
 pub fn Round.new(day: Day) -> Round {
-  claim result.day == day and result.throws.is_empty()
+  claim result.day == day and result.throws.is_empty() and result.score() == 0
 
   Round { day, throws: [] }
 }
@@ -52,10 +53,15 @@ pub fn Round.is_over(self) -> Bool {
   @throws.size == throws_in_a_set
 }
 
-pub fn Round.has_scored(self, marker: Marker) -> Bool { times_scored(@throws, marker) > 0 }
+pub fn Round.has_scored(self, marker: Marker) -> Bool {
+  claim result == any throw in @throws { throw.scored.has(marker) }
+
+  times_scored(@throws, marker) > 0
+}
 
 pub fn Round.score(self) -> Int {
   claim 0 <= result <= most_points
+  claim result == Marker.all.filter(marker => @has_scored(marker)).sum(marker => marker.points)
 
   Marker.all.sum(marker => if @has_scored(marker) { marker.points } else { 0 })
 }

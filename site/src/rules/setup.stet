@@ -69,5 +69,7 @@ pub fn Setup.after(self, change: Change) -> Setup {
 
 // The change that puts a coin on an empty spot, or takes one off.
 pub fn Setup.toggle(self, spot: Spot) -> Change {
+  claim @after(result).has_coin(spot) != @has_coin(spot)
+
   if @has_coin(spot) { :peel(spot) } else { :tape(spot) }
 }
