@@ -15,14 +15,35 @@ It's written in Stet, whose pages are experimental. It has only been tried in Ch
     stet prove --thorough             # proves the claims
     stet test --thorough --scripts    # runs the tests, which need Chromium
 
+## Questions for the owner
+
+SPEC.md doesn't settle these. Each says what the page does today.
+
+- **Should a steep catch beat a gentle miss?** The coach prefers any closer flight that isn't steep,
+  even a drop, to a steep one that's caught. In coaching 1,200 random setups, she passed over a catch
+  224 times. Putting catches first would teach some players to throw straight up.
+- **Should she ever suggest starting over?** She can lead you to a miss that none of her trials
+  improves, and then has nothing to offer, since she may only recommend a single change.
+- **Should the coins' labels stay?** "Flattens later" and "flattens sooner" compare the two arms early
+  in a flight. Against no coin at all, one on the trailing tip usually takes longer to lie flat.
+- **Should she blame the wind?** She says that it carried a throw past you if the throw went upwind and
+  ended downwind. About a third of those would have ended downwind of you in still air too.
+- **Should a graze count?** A shadow that clips a ring between two of the flight's positions doesn't
+  pass it. That was 4 of 18,335 random catches, each by under 2 mm, and the coach calls it 0.1 m.
+- **Should the field's panels move aside?** On a small screen, the scoreboard can hide the top of a
+  steep flight, and the summary covers part of a replay until the next set begins.
+- **Should best scores move to the browser's database?** Its plain storage has no lock, so of two tabs
+  that save within a few milliseconds, one may lose its score. Moving would change what's saved.
+
 ## The rules
 
 - A set is three throws in one wind. Choosing a day abandons the set and starts another.
 - A throw passes a marker (a flag, on the page) if its shadow comes within 2.5 m of the pole, at any
   height.
 - A throw is caught if it ends within 3 m of your spot. It ends on the grass, or when it's within
-  that distance and low enough to take, which is 1.9 m. You wait while it's still coming nearer, but
-  never let it get back out of reach. It can't be taken on its way out, in its first second or so.
+  that distance and low enough to take, which is 1.9 m. You wait while it's still coming nearer and
+  above 1 m, but never let it get back out of reach. It can't be taken on its way out, in its first
+  second or so.
 - A marker scores once in a set, and only on a caught throw that passed it.
 - After a miss, the coach flies 144 trials, each with one thing set: a coin on or off each of the six
   spots, and the dials at every 2° of tilt, 3° of direction, 2 km/h and 20 rpm. She recommends a
@@ -33,6 +54,8 @@ It's written in Stet, whose pages are experimental. It has only been tried in Ch
 - Taking her advice sets up exactly the throw that she tried, which undoes any other changes since.
   Her advice carries over to a new set in the same wind, and never to another wind. If the old set
   was abandoned, she chooses it again for the new one.
+- A click, a tap or a drag on the field aims. A swipe up or down only scrolls, and the second half of
+  a double click doesn't aim.
 
 ## What's proved
 
@@ -56,15 +79,16 @@ site/src/rules, with one more in app.stet.
   was caught. No marker is scored twice, the score rises by just those markers' points, and a
   dropped throw leaves it as it was.
 - Recording a score never lowers any day's best. It raises the best of the day that was played to that
-  score, and changes no other. Only that and the sound's switch write to the browser's storage.
+  score, and changes no other. Merging two tabs' scores keeps the higher of each day's. Only recording
+  and the sound's switch write to the browser's storage. That the right value is written is only tested.
 
 **The coach**
 
 - Her list has 144 changes. Her advice is one of them, and differs from the throw in exactly one dial
   or coin. The trial that comes with it is the flight of that change in the same wind, and ends at least
   one displayed tenth of a meter closer. Within a kilometer, it's closer before rounding too.
-- After a miss, she's without advice only if none of the changes on her list comes closer. She has none
-  after a catch.
+- After a miss, she's without advice only if none of the changes on her list comes closer, to the
+  displayed tenth of a meter. She has none after a catch.
 - No closer trial comes before hers in her order of preference. If one of them is a catch that isn't
   steep, her advice is a catch.
 
@@ -84,8 +108,8 @@ them, and say nothing of which move a control makes, or of what's drawn.
 ## What's only tested
 
 - The physics: that a good throw turns left, flattens gradually and ends in a hover, and that the
-  dials and coins do what the page says. The model is a gyroscope with lift that's averaged over each
-  turn. Its constants were tuned by eye, so it isn't a guide to any real boomerang.
+  dials and coins change that throw as the page says. The model is a gyroscope with lift that's
+  averaged over each turn. Its constants were tuned by eye, so it isn't a guide to any real boomerang.
 - That no flight lasts 40 seconds, goes a kilometer, or is back within reach in its first 1.04 seconds,
   and just when the player takes one that's within reach. The longest of 1.5 million random throws
   took 18 seconds.
@@ -99,9 +123,9 @@ them, and say nothing of which move a control makes, or of what's drawn.
 - That the page makes the right move for each control, and shows the state of play. Long random visits
   compare its dials, scoreboard, notes and plan with a plain model after every move.
 - That each landing is recorded, and that best scores outlast a reload and a second tab. If storage is
-  full, they last for the visit, and are saved at the next landing that finds room. A browser has no
-  lock on its storage, so of two tabs that save within a few milliseconds, one may lose its score.
-  Scores that are too damaged to read count as 0.
+  full, they last for the visit, and are saved at the next landing that finds room. Scores that are
+  too damaged to read count as 0.
+- That the coach's comment fits the flight, and that the camera frames all of a flight and its shadow.
 - The rest of the page: the coach's words, the replay, the rings and the shadow, aiming, keys, and
   fitting a small screen.
 
