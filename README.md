@@ -19,27 +19,18 @@ It's written in Stet, whose pages are experimental. It has only been tried in Ch
 
 SPEC.md doesn't settle these. Each says what the page does today.
 
-- **Should a steep catch beat a gentle miss?** The coach prefers any closer flight that isn't steep,
-  even a drop, to a steep one that's caught. In coaching 1,200 random setups, she passed over a catch
-  224 times. Putting catches first would teach some players to throw straight up.
-- **Should she ever suggest starting over?** She can lead you to a miss that none of her trials
-  improves, and then has nothing to offer, since she may only recommend a single change.
 - **Should the coins' labels stay?** "Flattens later" and "flattens sooner" compare the two arms early
   in a flight. Against no coin at all, one on the trailing tip usually takes longer to lie flat.
 - **Should she blame the wind?** She says that it carried a throw past you if the throw went upwind and
   ended downwind. About a third of those would have ended downwind of you in still air too.
-- **Should a graze count?** A shadow that clips a ring between two of the flight's positions doesn't
-  pass it. That was 4 of 18,335 random catches, each by under 2 mm, and the coach calls it 0.1 m.
 - **Should the field's panels move aside?** On a small screen, the scoreboard can hide the top of a
   steep flight, and the summary covers part of a replay until the next set begins.
-- **Should best scores move to the browser's database?** Its plain storage has no lock, so of two tabs
-  that save within a few milliseconds, one may lose its score. Moving would change what's saved.
 
-## The rules
+## The rules and limits
 
 - A set is three throws in one wind. Choosing a day abandons the set and starts another.
 - A throw passes a marker (a flag, on the page) if its shadow comes within 2.5 m of the pole, at any
-  height.
+  height. That's judged at the flight's positions, 50 to a second, so a graze between two doesn't count.
 - A throw is caught if it ends within 3 m of your spot. It ends on the grass, or when it's within
   that distance and low enough to take, which is 1.9 m. You wait while it's still coming nearer and
   above 1 m, but never let it get back out of reach. It can't be taken on its way out, in its first
@@ -50,12 +41,19 @@ SPEC.md doesn't settle these. Each says what the page does today.
   change only if its trial ended closer, and says so if none did. After a catch she only comments.
 - Of the closer trials, she prefers a flight that isn't steep, then the most points that the next
   throw could score, then the closest. After a third throw, that's in a new set, with every marker
-  open. A flight is steep if it goes up more than 0.6 times as far as out.
+  open. A flight is steep if it goes up more than 0.6 times as far as out. So she prefers a gentle miss
+  to a steep catch, since the field teaches a proper loop.
 - Taking her advice sets up exactly the throw that she tried, which undoes any other changes since.
   Her advice carries over to a new set in the same wind, and never to another wind. If the old set
   was abandoned, she chooses it again for the new one.
+- Whenever her notes are on a miss that has no advice, and only then, "Start afresh" goes back to the
+  opening throw: 38°, 63° right, 88 km/h and 620 rpm, with no coins. That's just like setting them by
+  hand, so it spends no throw, and leaves the day, the set, the score and the notes as they are. It
+  isn't her advice: it may end further away, and C doesn't press it.
 - A click, a tap or a drag on the field aims. A swipe up or down only scrolls, and the second half of
   a double click doesn't aim.
+- Best scores are kept in the browser's plain storage. That has no lock, so of two tabs that save within
+  a few milliseconds, one may lose its score.
 
 ## What's proved
 
