@@ -71,3 +71,25 @@ test "after a miss that no trial improves, the coach says so, and offers nothing
   tab.press("c")
   expect readings(tab) == ["0°", "42° right", "60 km/h", "890 rpm"] and score(tab) == "0 of 150"
 }
+
+fn comment(tab: BrowserTab) -> Text { tab.texts(css(".comment")).join("") }
+
+test "the wind isn't blamed for a throw that would fly past in still air too" {
+  tab = open_field()
+  choose(tab, "Rain coming")
+  set_dials(tab, 11, 49, 110, 580)
+  throw_and_skip(tab)
+  expect headline(tab) == "Down 14.0 m away, behind on your right"
+  expect tab.is_visible("Throw more gently: 70 km/h instead of 110 km/h.")
+  expect tab.has_text(css(".advice"), "ended 6.0 m away")
+  expect comment(tab).starts_with("It came round, and flew on past you.")
+}
+
+test "it is blamed for one that would have ended upwind without it" {
+  tab = open_field()
+  choose(tab, "Last light")
+  set_good_throw(tab)
+  throw_and_skip(tab)
+  expect headline(tab).starts_with("Down 15.6 m away") and tab.is_visible("Set it up")
+  expect comment(tab).starts_with("It came round, and then the wind carried it past you.")
+}
