@@ -3,7 +3,7 @@
 import ./coach { Advice }
 import ./days { Day, Marker, ring_radius }
 import ./field { Place, Tenths, Wind }
-import ./flight { Flight }
+import ./flight { Flight, fly, meters_at_end }
 import ./round { Round, Throw }
 import ./setup { Dial, Setup }
 
@@ -73,7 +73,19 @@ pub table Shape | comment: Str {
   went_wide     | "It came round, but not to where you're standing."
 }
 
-pub fn shape_of(flight: Flight, day: Day) -> Shape {
+// Directions are measured from the wind, so a calm from the same bearing keeps the throw's heading.
+spec fn needs_wind_to_go_past(setup: Setup, wind: Wind) -> Bool {
+  calm = fly(setup, Wind { bearing: wind.bearing, speed: 0 })
+  end = calm.path[calm.path.size - 1].position
+  bearing = F64(wind.bearing).to_radians()
+  meters_at_end(calm) <= 3.0 or end.x * bearing.sin() + end.y * bearing.cos() > 0.0
+}
+
+pub fn shape_of(throw: Throw, day: Day) -> Shape {
+  // The wind is blamed only if, without it, the throw would be caught or would end upwind.
+  claim if result == :blew_past { needs_wind_to_go_past(throw.setup, day.wind) }
+
+  flight = throw.flight
   if flight.is_caught() {
     if flight.is_steep() { return :popped_up }
     return if flight.last_pose().velocity.length() < 5.0 { :hovered_home } else { :came_in_fast }

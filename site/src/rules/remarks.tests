@@ -12,7 +12,7 @@ test "a landing is described as the player would see it" {
   expect whereabouts(vec2(each(-1.0, 1.0), -9.0)) == "behind you"
 }
 
-fn shape(day: Day, chosen: Setup) -> Shape { shape_of(Round(day).trial(chosen).flight, day) }
+fn shape(day: Day, chosen: Setup) -> Shape { shape_of(Round(day).trial(chosen), day) }
 
 test "each kind of flight is recognized" {
   expect shape(:first_light, setup_of(16, 66, 84, 660)) == :hovered_home
@@ -107,8 +107,28 @@ test "whatever the throw, the coach's comment says what happened" {
   var rng = random.new(1)
   day = each(Day.all)
   for _ in 0..2000 {
-    flight = Round(day).trial(any_setup(edit rng)).flight
-    kind = shape_of(flight, day)
-    expect is_true_of(kind, flight, day)
+    thrown = Round(day).trial(any_setup(edit rng))
+    kind = shape_of(thrown, day)
+    expect is_true_of(kind, thrown.flight, day)
   }
+}
+
+// Still air is the same on every bearing, so this turns the field until upwind is straight ahead.
+fn goes_past_in_still_air(chosen: Setup) -> Bool {
+  end = fly(chosen, Wind { bearing: 0, speed: 0 }).end()
+  end.length() > 3.0 and end.y <= 0.0
+}
+
+test "of the throws that go past you, the wind is blamed for just those that needed it" {
+  var rng = random.new(2), blamed = 0, excused = 0
+  day = each(Day.all)
+  for _ in 0..2000 {
+    chosen = any_setup(edit rng)
+    words = shape(day, chosen).comment
+    if not words.contains("past you") { continue }
+    expect words.contains("wind") == not goes_past_in_still_air(chosen)
+    if words.contains("wind") { blamed += 1 } else { excused += 1 }
+  }
+
+  expect blamed > 0 and excused > 0
 }

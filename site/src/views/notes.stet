@@ -57,7 +57,7 @@ view Comments(review: Review) {
   </p>
   <h2 class.caught={flight.is_caught()}>{remarks.headline(flight)}</h2>
   <p class="comment">
-    {remarks.shape_of(flight, game.round.day).comment}
+    {remarks.shape_of(review.throw, game.round.day).comment}
     if review.index is not none { " {remarks.about_markers(review.throw, game.round)}" }
   </p>
   if review.advice is some(advice) {
