@@ -21,8 +21,6 @@ SPEC.md doesn't settle these. Each says what the page does today.
 
 - **Should the coins' labels stay?** "Flattens later" and "flattens sooner" compare the two arms early
   in a flight. Against no coin at all, one on the trailing tip usually takes longer to lie flat.
-- **Should she blame the wind?** She says that it carried a throw past you if the throw went upwind and
-  ended downwind. About a third of those would have ended downwind of you in still air too.
 - **Should the field's panels move aside?** On a small screen, the scoreboard can hide the top of a
   steep flight, and the summary covers part of a replay until the next set begins.
 
@@ -46,6 +44,9 @@ SPEC.md doesn't settle these. Each says what the page does today.
 - Taking her advice sets up exactly the throw that she tried, which undoes any other changes since.
   Her advice carries over to a new set in the same wind, and never to another wind. If the old set
   was abandoned, she chooses it again for the new one.
+- When a throw comes round from upwind and goes past you, she blames the wind only if the same throw,
+  leaving in the same direction in still air, would be caught or would end upwind of your spot.
+  Otherwise she says that it flew on past you.
 - Whenever her notes are on a miss that has no advice, and only then, "Start afresh" goes back to the
   opening throw: 38°, 63° right, 88 km/h and 620 rpm, with no coins. That's just like setting them by
   hand, so it spends no throw, and leaves the day, the set, the score and the notes as they are. It
@@ -89,6 +90,9 @@ site/src/rules, with one more in app.stet.
   displayed tenth of a meter. She has none after a catch.
 - No closer trial comes before hers in her order of preference. If one of them is a catch that isn't
   steep, her advice is a catch.
+- She judges that the wind carried a throw past you only if, in still air, it would be caught or would
+  end upwind, and that it flew on past only if it wouldn't. Which throws she counts as going past you,
+  and the words that she uses, are only tested.
 
 **The state of play**
 

@@ -69,6 +69,7 @@ pub table Shape | comment: Str {
   soared        | "Its lift pointed at the sky, so it climbed steeply and then swooped."
   came_close    | "So nearly. That was a proper loop, and just out of reach."
   blew_past     | "It came round, and then the wind carried it past you."
+  flew_past     | "It came round, and flew on past you."
   fell_short    | "It turned, but came down before the wind could bring it home."
   went_wide     | "It came round, but not to where you're standing."
 }
@@ -84,6 +85,7 @@ spec fn needs_wind_to_go_past(setup: Setup, wind: Wind) -> Bool {
 pub fn shape_of(throw: Throw, day: Day) -> Shape {
   // The wind is blamed only if, without it, the throw would be caught or would end upwind.
   claim if result == :blew_past { needs_wind_to_go_past(throw.setup, day.wind) }
+  claim if result == :flew_past { not needs_wind_to_go_past(throw.setup, day.wind) }
 
   flight = throw.flight
   if flight.is_caught() {
@@ -98,7 +100,11 @@ pub fn shape_of(throw: Throw, day: Day) -> Shape {
   upwind = flight.end().normalize_or_zero().dot(into_wind)
   if upwind > 0.5 { return :fell_short }
   was_upwind = flight.path.any(pose => pose.position.xy().dot(into_wind) > 0.0)
-  if upwind < -0.5 and was_upwind { :blew_past } else { :went_wide }
+  if not (upwind < -0.5 and was_upwind) { return :went_wide }
+
+  // A path can't show what the wind did, so she tries the same throw without it.
+  calm = fly(throw.setup, Wind { ..day.wind, speed: 0 })
+  if calm.is_caught() or calm.end().dot(into_wind) > 0.0 { :blew_past } else { :flew_past }
 }
 
 // Names markers by their points, as in "the 10, 20 and 40".

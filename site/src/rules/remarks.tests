@@ -20,6 +20,7 @@ test "each kind of flight is recognized" {
   expect shape(:first_light, Setup()) == :soared
   expect shape(:first_light, setup_of(20, 66, 84, 660)) == :came_close
   expect shape(:last_light, setup_of(16, 66, 84, 660)) == :blew_past
+  expect shape(:rain_coming, setup_of(11, 49, 110, 580)) == :flew_past
   expect shape(:still_noon, setup_of(20, 66, 100, 700, coins: [:leading_tip, :trailing_tip]))
     == :fell_short
   expect shape(:first_light, setup_of(16, 110, 84, 660)) == :went_wide
@@ -97,7 +98,8 @@ fn is_true_of(kind: Shape, flight: Flight, day: Day) -> Bool {
     :dived => not is_home and not came_back
     :soared => not is_home and climbed
     :came_close => not is_home and came_back and away[last] <= 6.0
-    :blew_past => not is_home and upwind.any(ahead => ahead > 0.0) and upwind[last] < 0.0
+    :blew_past | :flew_past =>
+      not is_home and upwind.any(ahead => ahead > 0.0) and upwind[last] < 0.0
     :fell_short => not is_home and upwind[last] > 0.0
     :went_wide => not is_home
   }
