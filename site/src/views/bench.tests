@@ -1,8 +1,9 @@
+import random
 import test_tabs { css }
 import ../player { open_field, set_dials, throw_and_skip, throws }
 import ../rules/days { Day }
 import ../rules/flight { Flight, fly }
-import ../rules/setup { setup_of }
+import ../rules/setup { Setup, any_setup, setup_of }
 
 with test_tabs
 
@@ -27,20 +28,82 @@ test "coins carry a throw out to the furthest flag" {
   expect throws(tab)[0].ends_with(" m off") and throws(tab)[1] == "Caught +50"
 }
 
+// Everything that the panel says about coins.
+table Label | words: Str {
+  later     | "flattens later"
+  sooner    | "flattens sooner"
+  further   | "Tape on coins to fly further out."
+}
+
+table speaks_of(label: Label, spot: Spot) -> Bool {
+  :later   | _ => spot.arm == :leading
+  :sooner  | _ => spot.arm == :trailing
+  :further | _ => true
+}
+
 // 62° is where the replay calls it nearly flat.
 fn steps_to_flatten(flight: Flight) -> Int {
   flight.path.find_where(pose => pose.tilt() >= 62.0) else flight.path.size
 }
 
-test "a coin on either tip flies further and lower, and the panel doesn't say otherwise" {
-  [bare, leading, trailing] = [List<Spot>(), [:leading_tip], [:trailing_tip]].map(
-    coins => fly(setup_of(12, 63, 88, 620, coins: coins), Day.first_light.wind)
-  ) else panic("three throws")
-  expect [bare, leading, trailing].map(
-    flight => "{flight.range().to_fixed(1)} out, {flight.height().to_fixed(1)} up"
-  ) == ["23.6 out, 6.7 up", "31.5 out, 3.3 up", "30.3 out, 5.5 up"]
-  expect steps_to_flatten(trailing) > steps_to_flatten(bare)
+// Whether one coin, added to a throw that has none, does what the label says.
+fn is_true_of(label: Label, spot: Spot, bare: Setup, day: Day) -> Bool {
+  (without, with_coin) = (fly(bare, day.wind), fly(bare.after(:tape(spot)), day.wind))
+  match label {
+    :later => steps_to_flatten(with_coin) > steps_to_flatten(without)
+    :sooner => steps_to_flatten(with_coin) < steps_to_flatten(without)
+    :further => with_coin.range() > without.range()
+  }
+}
 
+test "the panel says nothing but the labels that are tested here" {
   tab = open_field()
-  expect tab.texts(css(".bench text", text: "flattens sooner")).is_empty()
+  var rest = tab.texts(css(".bench")).join("")
+  for words in Label.all.map(label => label.words)
+      + ["Weights", "none", "leading arm", "trailing arm"] {
+    (before, some(after)) = rest.cut_text(words) else panic("the panel doesn't say {words}")
+    rest = "{before}{after}"
+  }
+
+  expect rest.trim() == ""
+}
+
+// Draws setups with no coins until `count` of them have been caught and weren't steep.
+fn good_throws(day: Day, count: Int) -> List<Setup> {
+  var rng = random.new(1), found = List<Setup>()
+  while found.size < count {
+    var bare = any_setup(edit rng)
+    for spot in Spot.all { bare = bare.after(:peel(spot)) }
+    flight = fly(bare, day.wind)
+    if flight.is_caught() and not flight.is_steep() { found.push(bare) }
+  }
+
+  found
+}
+
+test "on every day, each label is true of each of its spots in nine of ten good throws" {
+  set_time_limit(120s)
+  day = each(Day.all)
+  drawn = good_throws(day, 500)
+  for label in Label.all {
+    for spot in Spot.all.filter(spot => speaks_of(label, spot)) {
+      expect drawn.count(bare => is_true_of(label, spot, bare, day)) >= 450
+    }
+  }
+}
+
+fn out_and_up(bare: Setup, coins: [Spot]) -> Text {
+  var chosen = bare
+  for spot in coins { chosen = chosen.after(:tape(spot)) }
+  flight = fly(chosen, Day.first_light.wind)
+  "{flight.range().to_fixed(1)} out, {flight.height().to_fixed(1)} up"
+}
+
+test "a coin on either tip flies further and lower, and the panel doesn't say otherwise" {
+  bare = setup_of(12, 63, 88, 620)
+  expect out_and_up(bare, []) == "23.6 out, 6.7 up"
+  expect out_and_up(bare, [:leading_tip]) == "31.5 out, 3.3 up"
+  expect out_and_up(bare, [:trailing_tip]) == "30.3 out, 5.5 up"
+  (label, tip) = (each(Label.all), each(Spot.leading_tip, Spot.trailing_tip))
+  if speaks_of(label, tip) { expect is_true_of(label, tip, bare, :first_light) }
 }
