@@ -19,8 +19,6 @@ It's written in Stet, whose pages are experimental. It has only been tried in Ch
 
 SPEC.md doesn't settle these. Each says what the page does today.
 
-- **Should the coins' labels stay?** "Flattens later" and "flattens sooner" compare the two arms early
-  in a flight. Against no coin at all, one on the trailing tip usually takes longer to lie flat.
 - **Should the field's panels move aside?** On a small screen, the scoreboard can hide the top of a
   steep flight, and the summary covers part of a replay until the next set begins.
 
@@ -34,6 +32,10 @@ SPEC.md doesn't settle these. Each says what the page does today.
   above 1 m, but never let it get back out of reach. It can't be taken on its way out, in its first
   second or so.
 - A marker scores once in a set, and only on a caught throw that passed it.
+- A label on the weights' panel compares with no coin, unless it says what else it compares with. On
+  every day, it has to be true of each spot that it speaks of, in nine of ten throws that have no coins,
+  are caught and aren't steep. So only the middles are said to fly further out: the leading tip does
+  that in 87% of such throws on Last light, and the trailing root in 25% on Still noon.
 - After a miss, the coach flies 144 trials, each with one thing set: a coin on or off each of the six
   spots, and the dials at every 2° of tilt, 3° of direction, 2 km/h and 20 rpm. She recommends a
   change only if its trial ended closer, and says so if none did. After a catch she only comments.
@@ -110,8 +112,9 @@ them, and say nothing of which move a control makes, or of what's drawn.
 ## What's only tested
 
 - The physics: that a good throw turns left, flattens gradually and ends in a hover, and that the
-  dials and coins change that throw as the page says. The model is a gyroscope with lift that's
+  dials change that throw as the page says. The model is a gyroscope with lift that's
   averaged over each turn. Its constants were tuned by eye, so it isn't a guide to any real boomerang.
+- Each label on the weights' panel, for each of its spots, on 500 drawn throws a day.
 - That no flight lasts 40 seconds, goes a kilometer, or is back within reach in its first 1.04 seconds,
   and just when the player takes one that's within reach. The longest of 1.5 million random throws
   took 18 seconds.

@@ -12,16 +12,9 @@ polyline { fill: none; stroke-width: 12.5; stroke-linecap: round; stroke-linejoi
 .stripe { stroke: #5a3519; stroke-width: 1.6; stroke-dasharray: 0 3.4 }
 
 text { fill: var(--ink); font-size: 3.9px; font-weight: 600 }
-.effect { fill: var(--faint-ink); font-weight: 400 }
 
-small {
-  position: absolute;
-  inset: auto 32% 2%;
-  color: var(--faint-ink);
-  font-size: 0.75rem;
-  line-height: 1.25;
-  text-align: center;
-}
+small { grid-column: 1 / -1; color: var(--faint-ink); font-size: 0.75rem; line-height: 1.25 }
+.picture small { position: absolute; inset: auto 28% 2%; text-align: center }
 
 .coin {
   position: absolute;

@@ -18,6 +18,7 @@ fn arms(from: F64, to: F64) -> Text {
     .join(" ")
 }
 
+// What the labels say has to be so in nine of ten good throws, which bench.tests checks.
 pub view Bench() {
   live grams = game.setup.taped_spots().size * coin_grams
 
@@ -33,13 +34,15 @@ pub view Bench() {
         <polyline class="wood" points={arms(-0.85, 0.85)}/>
         <polyline class="stripe" points={arms(-0.2, 0.2)}/>
         <text x="0" y="8">"leading arm"</text>
-        <text x="0" y="13" class="effect">"flattens later"</text>
         <text x="100" y="8" text-anchor="end">"trailing arm"</text>
-        <text x="100" y="13" text-anchor="end" class="effect">"flattens sooner"</text>
       </svg>
       for spot in Spot.all { <Coin spot={spot}/> }
-      <small>"Tape on coins to fly further out."</small>
+      <small>"Tape a coin to the middle of either arm to fly further out."</small>
     </div>
+    <small>
+      "A coin on the leading arm keeps a throw lower. "
+      "One on the trailing arm sends it higher than one on the leading arm."
+    </small>
   </div>
 }
 

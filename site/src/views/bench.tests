@@ -2,7 +2,7 @@ import random
 import test_tabs { css }
 import ../player { open_field, set_dials, throw_and_skip, throws }
 import ../rules/days { Day }
-import ../rules/flight { Flight, fly }
+import ../rules/flight { fly }
 import ../rules/setup { Setup, any_setup, setup_of }
 
 with test_tabs
@@ -30,28 +30,26 @@ test "coins carry a throw out to the furthest flag" {
 
 // Everything that the panel says about coins.
 table Label | words: Str {
-  later     | "flattens later"
-  sooner    | "flattens sooner"
-  further   | "Tape on coins to fly further out."
+  lower     | "A coin on the leading arm keeps a throw lower."
+  higher    | "One on the trailing arm sends it higher than one on the leading arm."
+  further   | "Tape a coin to the middle of either arm to fly further out."
 }
 
 table speaks_of(label: Label, spot: Spot) -> Bool {
-  :later   | _ => spot.arm == :leading
-  :sooner  | _ => spot.arm == :trailing
-  :further | _ => true
-}
-
-// 62° is where the replay calls it nearly flat.
-fn steps_to_flatten(flight: Flight) -> Int {
-  flight.path.find_where(pose => pose.tilt() >= 62.0) else flight.path.size
+  :lower   | _ => spot.arm == :leading
+  :higher  | _ => spot.arm == :trailing
+  :further | _ => spot is :leading_middle | :trailing_middle
 }
 
 // Whether one coin, added to a throw that has none, does what the label says.
 fn is_true_of(label: Label, spot: Spot, bare: Setup, day: Day) -> Bool {
   (without, with_coin) = (fly(bare, day.wind), fly(bare.after(:tape(spot)), day.wind))
   match label {
-    :later => steps_to_flatten(with_coin) > steps_to_flatten(without)
-    :sooner => steps_to_flatten(with_coin) < steps_to_flatten(without)
+    :lower => with_coin.height() < without.height()
+    :higher => {
+      twin = Spot.all.first_where(other => other.reach() == -spot.reach()) else panic("no twin")
+      with_coin.height() > fly(bare.after(:tape(twin)), day.wind).height()
+    }
     :further => with_coin.range() > without.range()
   }
 }
