@@ -105,6 +105,10 @@ site/src/rules, with one more in app.stet.
   today's wind. There are no notes during a flight. They carry over to a new set only on the same day.
 - Taking her advice sets up a throw that will fly exactly as her trial did. The advice is always
   chosen for the set that it would be thrown in.
+- Notes on a miss come with either one change whose flight ends closer, or the chance to start afresh,
+  and never both. There's no starting afresh from notes on a catch, or without notes.
+- Starting afresh sets 38, 63, 88, 620 with no coins, and leaves the day, the set, its score and the
+  notes as they were.
 
 The proofs stop at the state of play. They take the positions along a flight as the physics gives
 them, and say nothing of which move a control makes, or of what's drawn.

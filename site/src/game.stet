@@ -21,6 +21,7 @@ pub var playhead = 0.0
 
 pub live is_flying = @phase == :flying
 pub live can_throw = @play.can_throw()
+pub live can_start_afresh = @play.can_start_afresh()
 
 // The throw whose flight is drawn on the field, and the markers that it has passed so far.
 pub live on_field: Throw? = if @phase == :aiming { none } else { @shown }
@@ -84,5 +85,7 @@ pub fn rewind_to(share: F64) {
 pub fn take_setup(take chosen: Setup) { @play.take_setup(chosen) }
 
 pub fn take_advice() { @play.take_advice() }
+
+pub fn start_afresh() { @play.start_afresh() }
 
 pub fn start(day: Day) { @play.start(day) }

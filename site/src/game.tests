@@ -10,7 +10,15 @@ import ./rules/setup { Dial, setup_of }
 
 with test_tabs
 
-type Move = set(Setup) | throw | skip | watch | look_back(Int) | take_advice | choose(Day)
+type Move =
+  | set(Setup)
+  | throw
+  | skip
+  | watch
+  | look_back(Int)
+  | take_advice
+  | start_afresh
+  | choose(Day)
 
 data Notebook { throw: Throw, advice: Advice? }
 
@@ -20,6 +28,10 @@ data Model {
   flying: Setup? = none,
   notebook: Notebook? = none,
   bests: List<Int> = List.filled(6, 0),
+}
+
+fn Model.is_stuck(self) -> Bool {
+  @notebook is some(notebook) and notebook.throw.flight.miss() > 30 and notebook.advice is none
 }
 
 fn Model.follow(edit self, move: Move) {
@@ -39,6 +51,7 @@ fn Model.follow(edit self, move: Move) {
       @notebook = Notebook { throw, advice: advise(next, throw.setup) }
     }
     :take_advice => if @notebook?.advice is some(advice) { @dials = advice.trial.setup }
+    :start_afresh => if @is_stuck() { @dials = setup_of(38, 63, 88, 620) }
     :choose(day) => {
       if day != @round.day { @notebook = none }
       @round = Round(day)
@@ -61,6 +74,7 @@ fn make(tab: BrowserTab, move: Move) {
       if tab.count(button) == 1 and tab.is_enabled(button) { tab.click(button) }
     }
     :take_advice => tab.press("c")
+    :start_afresh => if tab.is_visible("Start afresh") { tab.click("Start afresh") }
     :choose(day) => choose(tab, day.title)
   }
 }
@@ -85,6 +99,7 @@ fn expect_agreement(tab: BrowserTab, model: Model) {
   expect readings(tab) == Dial.all.map(dial => remarks.reading(dial, model.dials.value(dial)))
   expect tab.has_text(css(".today"), model.round.day.title)
   expect tab.is_visible("In the air…") == (model.flying is not none)
+  expect tab.is_visible("Start afresh") == model.is_stuck()
   expect score(tab) == "{model.round.score()} of 150"
   expect throws(tab)
     == List.filled_by(3, i => model.round.throws.get(i).map(outcome_of) else "Throw {i + 1}")
@@ -108,24 +123,29 @@ fn expect_agreement(tab: BrowserTab, model: Model) {
 // With only two days, a new set is often in the same wind.
 fn any_move(edit rng: random.Rng) -> Move {
   setups = [setup_of(16, 66, 84, 660), setup_of(30, 70, 100, 780), setup_of(0, 42, 60, 890)]
-  match rng.below(20) {
+  match rng.below(21) {
     0..=5 => :throw
     6..=9 => :skip
     10 => :watch
     11..=12 => :set(setups[rng.below(setups.size)])
     13..=15 => :look_back(rng.below(3))
     16..=17 => :take_advice
-    18 => :choose(:first_light)
+    18 => :start_afresh
+    19 => :choose(:first_light)
     else => :choose(:last_light)
   }
+}
+
+// Chance seldom leads to a miss with no advice, so every visit ends with one.
+fn dead_end() -> List<Move> {
+  [:choose(:last_light), :set(setup_of(0, 42, 60, 890)), :throw, :skip, :take_advice, :start_afresh]
 }
 
 test "through a long visit, the page shows what a plain model of the game does" {
   set_time_limit(4m)
   var rng = random.new(each(1, 2, 3)), model = Model {}
   tab = open_field()
-  for _ in 0..50 {
-    move = any_move(edit rng)
+  for move in List.filled_by(50, _ => any_move(edit rng)) + dead_end() {
     make(tab, move)
     model.follow(move)
     expect_agreement(tab, model)

@@ -5,7 +5,7 @@ import ./days { Day }
 import ./field { Wind }
 import ./flight { fly }
 import ./round { Round, Throw }
-import ./setup { Setup }
+import ./setup { Setup, Spot }
 
 // After a landing, the field stays as it is until the player starts on the next throw.
 pub type Phase = aiming | flying | landed
@@ -185,6 +185,39 @@ pub fn Play.take_advice(edit self) {
 
   chosen = copy @review?.advice?.trial.setup else return
   @take_setup(chosen)
+}
+
+pub fn Play.can_start_afresh(self) -> Bool {
+  claim result
+    == (@review is some(review) and not review.throw.flight.is_caught() and review.advice is none)
+
+  // A miss never leaves the player with nothing to try.
+  claim if @review is some(review) and not review.throw.flight.is_caught() and not result {
+    review.advice is some(advice)
+      and fly(review.throw.setup.after(advice.change), @round.day.wind).miss()
+        < review.throw.flight.miss()
+  }
+
+  notes = @review else return false
+  notes.advice is none and not notes.throw.flight.is_caught()
+}
+
+// Goes back to the opening throw, which may end no closer. So it's never part of the coach's
+// advice.
+pub fn Play.start_afresh(edit self) {
+  claim identical(@round, old @round)
+  claim identical(@in_air, old @in_air) and identical(@review, old @review)
+  claim if old @can_start_afresh() {
+    @setup.value(:tilt) == 38
+      and @setup.value(:direction) == 63
+      and @setup.value(:strength) == 88
+      and @setup.value(:spin) == 620
+      and every spot: Spot { not @setup.has_coin(spot) }
+  } else {
+    identical(self, old self)
+  }
+
+  if @can_start_afresh() { @take_setup(Setup()) }
 }
 
 // Begins a new set. The dials and the coins stay as they are. So do the coach's notes if the wind

@@ -28,3 +28,7 @@ h2.caught { color: var(--catch) }
 .advice strong { display: block; color: var(--trial) }
 .advice button { flex: none; min-width: 5.2rem; border: 0; background: var(--trial); color: #fff }
 .advice button[aria-disabled="true"] { background: var(--paper-shade); color: var(--ink); opacity: 1 }
+
+.afresh { display: flex; align-items: center; gap: 10px }
+.afresh button { flex: none }
+.afresh p { color: var(--faint-ink) }

@@ -62,10 +62,14 @@ view Comments(review: Review) {
   </p>
   if review.advice is some(advice) {
     <Recommendation advice={advice} review={review}/>
-  } else if not flight.is_caught() {
+  } else if game.can_start_afresh {
     <p class="advice">
       "I tried one change at a time, and none came closer. So I won't suggest one."
     </p>
+    <div class="afresh">
+      <button class="small" on.click={game.start_afresh()}>"Start afresh"</button>
+      <p>"This goes back to the opening throw."</p>
+    </div>
   } else {
     if remarks.nearest_miss(flight, game.round) is some(miss) { <p class="near-miss">{miss}</p> }
     if game.setup != review.throw.setup {

@@ -55,7 +55,7 @@ test "during a flight, the coach counts only the points that are still to be won
   expect headline(tab) == "That's 20 points, if you catch it."
 }
 
-test "after a miss that no trial improves, the coach says so, and offers nothing to take" {
+test "after a miss that no trial improves, the coach says so, and has no advice to take" {
   tab = open_field()
   choose(tab, "Last light")
 
@@ -67,7 +67,7 @@ test "after a miss that no trial improves, the coach says so, and offers nothing
   expect headline(tab) == "Down 13.4 m away, in front of you"
   expect tab.texts(css(".advice"))
     == ["I tried one change at a time, and none came closer. So I won't suggest one."]
-  expect tab.count(css(".notes button")) == 0 and tab.count(css(".trial")) == 0
+  expect tab.texts(css(".notes button")) == ["Start afresh"] and tab.count(css(".trial")) == 0
   tab.press("c")
   expect readings(tab) == ["0°", "42° right", "60 km/h", "890 rpm"] and score(tab) == "0 of 150"
 }
@@ -92,4 +92,66 @@ test "it is blamed for one that would have ended upwind without it" {
   throw_and_skip(tab)
   expect headline(tab).starts_with("Down 15.6 m away") and tab.is_visible("Set it up")
   expect comment(tab).starts_with("It came round, and then the wind carried it past you.")
+  expect not tab.is_visible("Start afresh")
+}
+
+const opening_throw: List<Text> = ["38°", "63° right", "88 km/h", "620 rpm"]
+
+test "starting afresh spends no throw, and leads out of a dead end to a catch" {
+  tab = open_field()
+  choose(tab, "Last light")
+  set_dials(tab, 0, 42, 60, 890)
+  throw_and_skip(tab)
+  notes = tab.texts(css(".notes"))
+  tab.press("c")
+  expect readings(tab) == ["0°", "42° right", "60 km/h", "890 rpm"]
+  expect tab.texts(css(".afresh p")) == ["This goes back to the opening throw."]
+  tab.click("Start afresh")
+  expect readings(tab) == opening_throw and throws(tab) == ["13.4 m off", "Throw 2", "Throw 3"]
+  expect tab.texts(css(".notes")) == notes and tab.has_text(css(".today"), "Last light")
+  throw_and_skip(tab)
+  expect headline(tab).starts_with("Down 27.6 m away") and not tab.is_visible("Start afresh")
+  expect tab.is_visible("Hold it more upright: 8° instead of 38°.")
+  tab.click("Set it up")
+  throw_and_skip(tab)
+  expect headline(tab) == "Caught, 0.1 m from your spot"
+}
+
+test "starting afresh takes off the coins, and a set that's over stays over" {
+  tab = open_field()
+  choose(tab, "Last light")
+  set_dials(tab, 0, 27, 60, 900)
+  tab.click("Coin on the tip of the leading arm")
+  for _ in 0..3 {
+    throw_and_skip(tab)
+    expect tab.texts(css(".notes button")) == ["Start afresh"]
+  }
+
+  tab.click("Start afresh")
+  expect readings(tab) == opening_throw and tab.texts(css(".grams")) == ["none"]
+  expect throws(tab) == ["13.6 m off", "13.6 m off", "13.6 m off"] and score(tab) == "0 of 150"
+  expect tab.is_visible("Next day") and tab.texts(css(".throw")) == ["Three more throws"]
+}
+
+test "starting afresh is offered with the notes on a dead end, and not with those on a catch" {
+  tab = open_field()
+  set_dials(tab, 12, 63, 88, 620)
+  throw_and_skip(tab)
+  expect headline(tab).starts_with("Caught") and not tab.is_visible("Start afresh")
+
+  choose(tab, "Last light")
+  set_dials(tab, 0, 42, 60, 890)
+  throw_and_skip(tab)
+  set_dials(tab, 8, 63, 88, 620)
+  throw_and_skip(tab)
+  expect headline(tab).starts_with("Caught") and not tab.is_visible("Start afresh")
+  tab.click("Throw 1: 13.4 m off")
+  expect tab.is_visible("Start afresh")
+
+  // The notes carry over to a new set in the same wind, and to no other.
+  choose(tab, "Last light")
+  tab.click("Start afresh")
+  expect readings(tab) == opening_throw
+  choose(tab, "Sea breeze")
+  expect not tab.is_visible("Start afresh")
 }
