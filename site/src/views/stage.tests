@@ -1,5 +1,14 @@
-import test_tabs { BrowserTab, TestColor, css, wait }
+import random
+import test_tabs { BoundingBox, BrowserTab, TestColor, css, wait }
+import ../paint/boomerang { Disc }
+import ../paint/camera { Camera }
+import ../paint/scene
 import ../player { open_field, score, set_dials, throw_and_skip, throws }
+import ../rules/days { Day }
+import ../rules/field { Vector, on_ground, up }
+import ../rules/flight { Flight, seconds_per_step }
+import ../rules/round { Round, Throw }
+import ../rules/setup { Setup, Spot, any_setup, setup_of }
 
 with test_tabs
 
@@ -34,4 +43,110 @@ test "on a phone, the top of a steep third throw isn't behind the summary" {
   foot = summary.y + summary.height
   expect is_crossed(tab, foot + 50.0)
   expect not is_crossed(tab, foot)
+}
+
+// These have the smallest and the flattest field of each layout, and both sides of each change.
+const windows: List<(Int, Int)> = [
+  (360, 640), (390, 844), (360, 1400), (680, 640), (681, 640), (820, 1100), (1120, 640),
+  (1121, 640), (1280, 800), (2560, 640), (1920, 1080),
+]
+
+// The canvas begins at the window's corner, so these are in its pixels too.
+fn panels(tab: BrowserTab) -> List<BoundingBox> {
+  tab.bounding_boxes(css("h1, .today, .scoreboard, .summary"))
+}
+
+// A box around the boomerang as it's drawn at `center`, however it's turned. Its trail is narrower.
+fn box_around(camera: Camera, center: Vector, radius: F64) -> BoundingBox {
+  reach = 1.15 * radius * camera.scale_at(center) + 1.0
+  pixel = camera.project(center)
+  BoundingBox { x: pixel.x - reach, y: pixel.y - reach, width: 2.0 * reach, height: 2.0 * reach }
+}
+
+fn is_in_sight(flight: Flight, camera: Camera, covers: [BoundingBox]) -> Bool {
+  for step in 0..flight.path.size {
+    disc = Disc.in_flight(flight, F64(step) * seconds_per_step, camera)
+    for center in [disc.center, on_ground(disc.center.xy())] {
+      box = box_around(camera, center, disc.across.length())
+      if covers.any(cover => cover.overlaps(box)) { return false }
+    }
+  }
+
+  true
+}
+
+// Throws with each dial at one end or the other, and then drawn ones.
+fn many_setups(edit rng: random.Rng) -> List<Setup> {
+  var setups = List<Setup>()
+  for coins in [List<Spot>(), Spot.all.filter(spot => spot.arm == :trailing)] {
+    for tilt in [0, 60] {
+      for direction in [-30, 120] {
+        for strength in [60, 116] {
+          for spin in [380, 900] {
+            setups.push(setup_of(tilt, direction, strength, spin, coins: coins))
+          }
+        }
+      }
+    }
+  }
+
+  setups + List.filled_by(50, _ => any_setup(edit rng))
+}
+
+fn color_after(tab: BrowserTab, percent: Int, pixel: camera.Pixel) -> TestColor {
+  tab.type("Replay", "{percent}")
+  wait(1s)
+  tab.color_at(css("canvas"), pixel.x, pixel.y)
+}
+
+test "in any window, no panel covers any part of any flight or its shadow" {
+  set_time_limit(4m)
+  (width, height) = each(windows)
+  var rng = random.new(u64(width * height))
+  tab = open_window(width, height)
+  set_dials(tab, 56, 10, 110, 620)
+  for thrown_so_far in 1..=3 {
+    throw_and_skip(tab)
+    if thrown_so_far == 2 { continue }
+    (box, covers) = (tab.bounding_box(css("canvas")), panels(tab))
+    expect box.x == 0.0 and box.y == 0.0 and covers.size == if thrown_so_far == 3 { 4 } else { 3 }
+    canvas = Camera { width: box.width.round(), height: box.height.round() }
+
+    // The page draws the top of its flight just where this test's camera has it.
+    steep = Round(:first_light).trial(setup_of(56, 10, 110, 620))
+    settled = canvas.framing(scene.points_of_interest(Round(:first_light), steep))
+    top = steep.flight.path.map(pose => settled.project(pose.position)).min_by(pixel => pixel.y)
+      else panic("no path")
+    expect color_after(tab, 0, top) != color_after(tab, 100, top)
+
+    for day in Day.all {
+      for chosen in many_setups(edit rng) {
+        thrown = Round(day).trial(chosen)
+        framed = canvas.framing(scene.points_of_interest(Round(day), thrown))
+        expect is_in_sight(thrown.flight, framed, covers)
+      }
+    }
+  }
+}
+
+test "in any window, the score, the stars and Next day are in sight when a set ends" {
+  set_time_limit(120s)
+  tab = open_window(360, 640)
+  set_dials(tab, 16, 66, 84, 660)
+  throw_and_skip(tab)
+  set_dials(tab, 15, 97, 114, 880)
+  for _ in 0..2 { throw_and_skip(tab) }
+  expect tab.is_visible("Every flag. A perfect set!")
+  for (width, height) in windows {
+    tab.resize(width, height)
+    (stage, covers) = (tab.bounding_box(css(".stage")), panels(tab))
+    for part in [css(".score"), css(".summary .stars"), css(".summary button")] {
+      box = tab.bounding_box(part)
+      expect box.x >= 0.0 and box.x + box.width <= stage.width
+      expect box.y >= 0.0 and box.y + box.height <= stage.height
+
+      // It touches no panel but the one that it's on.
+      expect covers.count(cover => cover.overlaps(box)) == 1
+    }
+  }
 }
