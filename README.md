@@ -15,13 +15,6 @@ It's written in Stet, whose pages are experimental. It has only been tried in Ch
     stet prove --thorough             # proves the claims
     stet test --thorough --scripts    # runs the tests, which need Chromium
 
-## Questions for the owner
-
-SPEC.md doesn't settle these. Each says what the page does today.
-
-- **Should the field's panels move aside?** On a small screen, the scoreboard can hide the top of a
-  steep flight, and the summary covers part of a replay until the next set begins.
-
 ## The rules and limits
 
 - A set is three throws in one wind. Choosing a day abandons the set and starts another.
@@ -55,6 +48,10 @@ SPEC.md doesn't settle these. Each says what the page does today.
   isn't her advice: it may end further away, and C doesn't press it.
 - A click, a tap or a drag on the field aims. A swipe up or down only scrolls, and the second half of
   a double click doesn't aim.
+- In a window of 360 by 640 or larger, the title, the day's button, the scoreboard and the summary cover
+  no part of the shown flight or its shadow, once the camera has settled. It backs away until the flight
+  is below them all, so the field looks smaller when a set ends. The score, the stars and "Next day"
+  stay in sight.
 - Best scores are kept in the browser's plain storage. That has no lock, so of two tabs that save within
   a few milliseconds, one may lose its score.
 
@@ -135,6 +132,7 @@ them, and say nothing of which move a control makes, or of what's drawn.
   full, they last for the visit, and are saved at the next landing that finds room. Scores that are
   too damaged to read count as 0.
 - That the coach's comment fits the flight, and that the camera frames all of a flight and its shadow.
+- That the panels cover none of a flight, in eleven windows, for extreme and drawn throws on every day.
 - The rest of the page: the coach's words, the replay, the rings and the shadow, aiming, keys, and
   fitting a small screen.
 

@@ -16,6 +16,10 @@ const furthest_back = 400.0
 // Anything nearer to the camera than this many meters is treated as being this far from it.
 const least_depth = 1.0
 
+// The boomerang is drawn larger than life, and reaches up to this share of the focal length from its
+// center.
+const boomerang_share = 0.05
+
 // The camera is `back` meters behind its anchor, which is a place on the ground.
 pub data Camera {
   width: F64,
@@ -52,13 +56,15 @@ pub fn Camera.place_under(self, pixel: Pixel) -> Place {
 // Whether a point is far enough in front of the camera to be worth drawing.
 pub fn Camera.is_facing(self, point: Vector) -> Bool { point.y > @anchor.y - @back / 2.0 }
 
-pub fn Camera.shows(self, point: Vector) -> Bool {
+// `covered` is how many pixels at the top of the canvas have panels over them.
+pub fn Camera.shows(self, point: Vector, covered: F64 = 0.0) -> Bool {
   pixel = @project(point)
   0.06 < pixel.x / @width < 0.94 and 0.1 < pixel.y / @height < 0.96
+    and pixel.y > covered + boomerang_share * @focal_length()
 }
 
 // The nearest camera that shows all of the points.
-pub fn Camera.framing(self, points: [Vector]) -> Camera {
+pub fn Camera.framing(self, points: [Vector], covered: F64 = 0.0) -> Camera {
   var left = 0.0, right = 0.0, nearest = 0.0
   for point in points {
     left = min(left, point.x)
@@ -69,7 +75,7 @@ pub fn Camera.framing(self, points: [Vector]) -> Camera {
   // Anchored behind the player, it also rises, or the field beyond would be squashed flat.
   anchor = vec2((left + right) / 2.0, nearest)
   var framed = Camera { ..self, anchor, back: nearest_back - 0.7 * nearest }
-  while framed.back < furthest_back and not points.all(point => framed.shows(point)) {
+  while framed.back < furthest_back and not points.all(point => framed.shows(point, covered: covered)) {
     framed.back *= 1.03
   }
 

@@ -51,17 +51,16 @@ li small, .best { color: var(--faint-ink); font-size: 0.75rem }
 .earned :global(svg) { fill: #f7c53d }
 
 .summary {
-  position: absolute;
-  top: 104px;
-  right: 16px;
   display: flex;
   align-items: center;
   gap: 14px;
-  max-width: calc(100% - 32px);
+  width: fit-content;
+  margin: 6px 0 0 auto;
   padding: 10px 14px;
   border-radius: 14px;
   background: var(--paper);
   box-shadow: 0 6px 24px rgb(16 36 24 / 0.35);
+  pointer-events: auto;
 }
 
 .summary .stars { font-size: 1.5rem }
@@ -78,7 +77,7 @@ li small, .best { color: var(--faint-ink); font-size: 0.75rem }
 @media (max-width: 680px) {
   .today { margin: 0; font-size: 0.75rem }
   .today strong { display: none }
-  .summary { inset: 82px 8px auto; gap: 8px; max-width: none; padding: 6px 8px }
+  .summary { gap: 8px; width: auto; padding: 6px 8px }
   .summary .stars { font-size: 0.9rem }
   .summary h2 { font-size: 1rem }
   .summary p { font-size: 0.72rem; line-height: 1.2 }

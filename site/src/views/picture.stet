@@ -1,5 +1,6 @@
 // The canvas that the field is painted on.
 import browser
+import page
 import vectors { vec2 }
 import ../game
 import ../paint/brush { Brush }
@@ -15,10 +16,11 @@ const finger_wobble = 16.0
 
 var width = 1.0
 var height = 1.0
+var covered = 0.0
 var viewpoint = Camera { width: 1.0, height: 1.0 }
 
 live subjects = scene.points_of_interest(game.round, game.on_field)
-live framed = Camera { width: @width, height: @height }.framing(@subjects)
+live framed = Camera { width: @width, height: @height }.framing(@subjects, covered: @covered)
 
 type Press = lifted | held | dragging
 
@@ -77,11 +79,18 @@ fn animate(canvas: HTMLCanvasElement) {
   loop {
     now = await Window.next_frame()
     is_calm = Window.matches_media("(prefers-reduced-motion: reduce)")
+    @covered = depth_of_panels()
     if fit(canvas, pen) or is_calm { @viewpoint = @framed }
     @viewpoint.follow(@framed, (now - last_frame) / 1000.0)
     last_frame = now
     scene.paint(Brush { pen, camera: @viewpoint }, if is_calm { 0.0 } else { now / 1000.0 })
   }
+}
+
+// The stage's panels start at the canvas's top. They grow when a set ends, or when their words
+// wrap.
+fn depth_of_panels() -> F64 {
+  page.rect(".stage > .panels")?.height else panic("no panels")
 }
 
 // Gives the canvas as many pixels as it covers, and returns whether its size changed.

@@ -22,7 +22,8 @@ fn open_still_field() -> BrowserTab {
 fn camera_for(tab: BrowserTab, flown: Throw?) -> Camera {
   box = tab.bounding_box(css("canvas"))
   camera = Camera { width: box.width.round(), height: box.height.round() }
-  camera.framing(scene.points_of_interest(Round(:first_light), flown))
+  depth = tab.bounding_box(css(".panels")).height
+  camera.framing(scene.points_of_interest(Round(:first_light), flown), covered: depth)
 }
 
 // Where a point of the field is drawn then.

@@ -8,11 +8,14 @@ import ./scoreboard { Scoreboard }
 pub view Stage() {
   <section class="stage" aria-label="The field">
     <Picture/>
-    <header>
-      <div class="heading"><h1>"The Long Way Back"</h1><Today/></div>
-      <Scoreboard/>
-    </header>
-    if game.round.is_over() { <Summary/> }
+    // The camera keeps the flight below everything in here.
+    <div class="panels">
+      <header>
+        <div class="heading"><h1>"The Long Way Back"</h1><Today/></div>
+        <Scoreboard/>
+      </header>
+      if game.round.is_over() { <Summary/> }
+    </div>
     if game.is_flying {
       <button class="skip small" on.click={game.land()}>
         <Icon name={icons.fast_forward}/>"Skip to the landing"

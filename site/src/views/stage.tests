@@ -111,10 +111,11 @@ test "in any window, no panel covers any part of any flight or its shadow" {
     (box, covers) = (tab.bounding_box(css("canvas")), panels(tab))
     expect box.x == 0.0 and box.y == 0.0 and covers.size == if thrown_so_far == 3 { 4 } else { 3 }
     canvas = Camera { width: box.width.round(), height: box.height.round() }
+    covered = tab.bounding_box(css(".panels")).height
 
     // The page draws the top of its flight just where this test's camera has it.
     steep = Round(:first_light).trial(setup_of(56, 10, 110, 620))
-    settled = canvas.framing(scene.points_of_interest(Round(:first_light), steep))
+    settled = canvas.framing(scene.points_of_interest(Round(:first_light), steep), covered: covered)
     top = steep.flight.path.map(pose => settled.project(pose.position)).min_by(pixel => pixel.y)
       else panic("no path")
     expect color_after(tab, 0, top) != color_after(tab, 100, top)
@@ -122,7 +123,7 @@ test "in any window, no panel covers any part of any flight or its shadow" {
     for day in Day.all {
       for chosen in many_setups(edit rng) {
         thrown = Round(day).trial(chosen)
-        framed = canvas.framing(scene.points_of_interest(Round(day), thrown))
+        framed = canvas.framing(scene.points_of_interest(Round(day), thrown), covered: covered)
         expect is_in_sight(thrown.flight, framed, covers)
       }
     }
