@@ -39,9 +39,9 @@ It's written in Stet, whose pages are experimental. It has only been tried in Ch
 - Taking her advice sets up exactly the throw that she tried, which undoes any other changes since.
   Her advice carries over to a new set in the same wind, and never to another wind. If the old set
   was abandoned, she chooses it again for the new one.
-- When a throw comes round from upwind and goes past you, she blames the wind only if the same throw,
-  leaving in the same direction in still air, would be caught or would end upwind of your spot.
-  Otherwise she says that it flew on past you.
+- When she says that a throw went past you, she blames the wind only if the same throw, leaving in the
+  same direction in still air, would be caught or would end upwind of your spot. Otherwise it "flew on
+  past you".
 - Whenever her notes are on a miss that has no advice, and only then, "Start afresh" goes back to the
   opening throw: 38°, 63° right, 88 km/h and 620 rpm, with no coins. That's just like setting them by
   hand, so it spends no throw, and leaves the day, the set, the score and the notes as they are. It
@@ -50,8 +50,8 @@ It's written in Stet, whose pages are experimental. It has only been tried in Ch
   a double click doesn't aim.
 - In a window of 360 by 640 or larger, the title, the day's button, the scoreboard and the summary cover
   no part of the shown flight or its shadow, once the camera has settled. It backs away until the flight
-  is below them all, so the field looks smaller when a set ends. The score, the stars and "Next day"
-  stay in sight.
+  is below them all, so the field can look smaller when a set ends. The score, the stars and "Next
+  day" stay in sight.
 - Best scores are kept in the browser's plain storage. That has no lock, so of two tabs that save within
   a few milliseconds, one may lose its score.
 

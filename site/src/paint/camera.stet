@@ -16,8 +16,8 @@ const furthest_back = 400.0
 // Anything nearer to the camera than this many meters is treated as being this far from it.
 const least_depth = 1.0
 
-// The boomerang is drawn larger than life, and reaches up to this share of the focal length from its
-// center.
+// The boomerang is drawn larger than life, and reaches up to this share of the focal length from
+// its center.
 const boomerang_share = 0.05
 
 // The camera is `back` meters behind its anchor, which is a place on the ground.
@@ -59,7 +59,8 @@ pub fn Camera.is_facing(self, point: Vector) -> Bool { point.y > @anchor.y - @ba
 // `covered` is how many pixels at the top of the canvas have panels over them.
 pub fn Camera.shows(self, point: Vector, covered: F64 = 0.0) -> Bool {
   pixel = @project(point)
-  0.06 < pixel.x / @width < 0.94 and 0.1 < pixel.y / @height < 0.96
+  0.06 < pixel.x / @width < 0.94
+    and 0.1 < pixel.y / @height < 0.96
     and pixel.y > covered + boomerang_share * @focal_length()
 }
 
@@ -75,7 +76,8 @@ pub fn Camera.framing(self, points: [Vector], covered: F64 = 0.0) -> Camera {
   // Anchored behind the player, it also rises, or the field beyond would be squashed flat.
   anchor = vec2((left + right) / 2.0, nearest)
   var framed = Camera { ..self, anchor, back: nearest_back - 0.7 * nearest }
-  while framed.back < furthest_back and not points.all(point => framed.shows(point, covered: covered)) {
+  while framed.back < furthest_back
+      and not points.all(point => framed.shows(point, covered: covered)) {
     framed.back *= 1.03
   }
 

@@ -202,8 +202,7 @@ pub fn Play.can_start_afresh(self) -> Bool {
   notes.advice is none and not notes.throw.flight.is_caught()
 }
 
-// Goes back to the opening throw, which may end no closer. So it's never part of the coach's
-// advice.
+// Goes back to the opening throw. That may end no closer, so it's never the coach's advice.
 pub fn Play.start_afresh(edit self) {
   claim identical(@round, old @round)
   claim identical(@in_air, old @in_air) and identical(@review, old @review)

@@ -87,8 +87,7 @@ fn animate(canvas: HTMLCanvasElement) {
   }
 }
 
-// The stage's panels start at the canvas's top. They grow when a set ends, or when their words
-// wrap.
+// The stage's panels start at the canvas's top, and grow when a set ends or their words wrap.
 fn depth_of_panels() -> F64 {
   page.rect(".stage > .panels")?.height else panic("no panels")
 }
