@@ -7,7 +7,8 @@ hover home. Send its shadow through the rings round the flags, then catch it.
 Just press **Throw**. The first throw is the one that every beginner tries, and the coach will tell
 you what she saw and what to change. There are six days, each with its own wind and flags, and the
 browser keeps your best score on each. Drag on the field to aim, and slide under the chart to replay
-a flight. T throws, S skips to the landing, C takes the coach's advice and M mutes.
+a flight. **Practice** gives a lesson on one flag, and the **Notebook** keeps the throws that won.
+T throws, S skips to the landing, C takes the coach's advice and M mutes.
 
 It's written in Stet, whose pages are experimental. It has only been tried in Chromium.
 
@@ -17,20 +18,22 @@ It's written in Stet, whose pages are experimental. It has only been tried in Ch
 
 ## The rules and limits
 
-- A set is three throws in one wind. Choosing a day abandons the set and starts another.
+- A set is three throws in one wind. Choosing a day abandons the set, ends any lesson, and starts
+  another set.
 - A throw passes a marker (a flag, on the page) if its shadow comes within 2.5 m of the pole, at any
   height. That's judged at the flight's positions, 50 to a second, so a graze between two doesn't count.
 - A throw is caught if it ends within 3 m of your spot. It ends on the grass, or when it's within
   that distance and low enough to take, which is 1.9 m. You wait while it's still coming nearer and
   above 1 m, but never let it get back out of reach. It can't be taken on its way out, in its first
   second or so.
-- A marker scores once in a set, and only on a caught throw that passed it.
+- A throw wins a marker if it passes it and is caught. A marker scores once in a set, and only on a
+  throw that wins it.
 - A label on the weights' panel compares with no coin, unless it says what else it compares with. On
   every day, it has to be true of each spot that it speaks of, in nine of ten throws that have no coins,
   are caught and aren't steep. So only the middles are said to fly further out: the leading tip does
   that in 87% of such throws on Last light, and the trailing root in 25% on Still noon.
-- After a miss, the coach flies 144 trials, each with one thing set: a coin on or off each of the six
-  spots, and the dials at every 2° of tilt, 3° of direction, 2 km/h and 20 rpm. She recommends a
+- After a miss in a set, the coach flies 144 trials, each with one thing set: a coin on or off each of
+  the six spots, and the dials at every 2° of tilt, 3° of direction, 2 km/h and 20 rpm. She recommends a
   change only if its trial ended closer, and says so if none did. After a catch she only comments.
 - Of the closer trials, she prefers a flight that isn't steep, then the most points that the next
   throw could score, then the closest. After a third throw, that's in a new set, with every marker
@@ -48,12 +51,46 @@ It's written in Stet, whose pages are experimental. It has only been tried in Ch
   isn't her advice: it may end further away, and C doesn't press it.
 - A click, a tap or a drag on the field aims. A swipe up or down only scrolls, and the second half of
   a double click doesn't aim.
-- In a window of 360 by 640 or larger, the title, the day's button, the scoreboard and the summary cover
-  no part of the shown flight or its shadow, once the camera has settled. It backs away until the flight
-  is below them all, so the field can look smaller when a set ends. The score, the stars and "Next
-  day" stay in sight.
-- Best scores are kept in the browser's plain storage. That has no lock, so of two tabs that save within
-  a few milliseconds, one may lose its score.
+- In a window of 360 by 640 or larger, the title, the day's button, the scoreboard, the summary and the
+  lesson's panel cover no part of the shown flight or its shadow, once the camera has settled. It backs
+  away until the flight is below them all, so the field can look smaller when a set ends. The score, the
+  stars and "Next day" stay in sight.
+- At every landing, the page scrolls just far enough to bring the coach's notes into sight. That's for
+  phones, but holds in any window where they can be scrolled away.
+- Best scores and the notebook are kept in the browser's plain storage. That has no lock, so of two tabs
+  that save within a few milliseconds, one may lose its score or its entry.
+
+**Lessons**
+
+- Whenever nothing is in the air, "Practice" starts a lesson on any of today's flags, with the dials and
+  coins as they are, and no notes. Choosing another flag begins a new lesson, and choosing the same one
+  goes on with this one.
+- A lesson has any number of throws, in today's wind. They score nothing, and nothing says that they
+  do. **A lesson never changes the set or a best score.**
+- Its panel replaces the scoreboard and the summary. The field and the plan highlight its flag, and show
+  none of the set's throws or ticks. The plan has just the lesson's latest throw, and her trial.
+- "Back to the set" restores the set's throws, score and notes, even if it was over, and leaves the
+  dials and coins as they are now. Both that and choosing a day abandon a throw that's in the air. A
+  lesson's notes end with it, so it's the set's that carry over to a new set in the same wind.
+- A throw's gap is how far its shadow stayed outside the chosen ring, rounded up to a tenth of a meter,
+  or 0 if it passed. She gives the gap and the distance at the end, for both the throw and her trial.
+- She flies the same 144 trials. If the throw missed the ring, caught or not, a trial counts only if its
+  gap is smaller. If it passed but wasn't caught, a trial counts only if it passes too and ends closer.
+  If it won, she has no advice. So **taking her advice always narrows the gap, or keeps the ring and ends
+  closer.** Of the trials that count, she prefers one that isn't steep, then the smallest gap, then the
+  closest.
+- When a throw didn't win and she has no advice, and only then, "Show me" sets the dials and coins to
+  **a throw that wins the flag** and isn't steep. It isn't her advice, so C doesn't press it.
+
+**The notebook**
+
+- It keeps one of your throws for each flag of each day. A caught throw, in a lesson or a set, is entered
+  when it lands, under each flag that it passed, scored already or not.
+- It replaces an entry only if the flags that it passed are worth more in all, or are worth the same and
+  it ends closer, to the displayed tenth. Two tabs' notebooks are merged by the same rule.
+- "Use this throw" changes only the dials and coins. **A throw from the notebook always wins its flag.**
+- A stored entry counts as empty if it wouldn't win its flag, or is damaged, which includes a setting
+  that its dial doesn't have. The other entries are kept, unless the whole text can't be read.
 
 ## What's proved
 
