@@ -21,7 +21,7 @@ pub fn changes_to_try(setup: Setup) -> List<Change> {
   changes
 }
 
-spec fn differences(a: Setup, b: Setup) -> Int {
+pub spec fn differences(a: Setup, b: Setup) -> Int {
   Dial.all.count(dial => a.value(dial) != b.value(dial))
     + Spot.all.count(spot => a.has_coin(spot) != b.has_coin(spot))
 }

@@ -26,7 +26,7 @@ test "the coach tries both ends of every dial, and every coin" {
 }
 
 // README.md's list of trials, written out afresh.
-fn listed_trials(chosen: Setup) -> List<Setup> {
+pub fn listed_trials(chosen: Setup) -> List<Setup> {
   var setups = Spot.all.map(
     spot => chosen.after(if chosen.has_coin(spot) { :peel(spot) } else { :tape(spot) })
   )
@@ -58,7 +58,7 @@ fn plain_advice(round: Round, chosen: Setup) -> Setup? {
   pool.filter(trial => worth(trial) == most).min_by(trial => trial.flight.miss())?.setup
 }
 
-fn climbs_steeply(trial: Throw) -> Bool {
+pub fn climbs_steeply(trial: Throw) -> Bool {
   places = trial.flight.path.map(pose => pose.position)
   highest = places.map(place => place.z).max() else panic("no path")
   places.all(place => highest > 0.6 * place.x.hypot(place.y))

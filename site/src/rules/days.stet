@@ -1,7 +1,7 @@
 // The days that can be played. Each has its own wind and its own markers.
 import vectors { vec2 }
-import ./field { Place, Wind }
-import ./flight { Flight, meters_between, seconds_per_step }
+import ./field { Place, Tenths, Wind }
+import ./flight { Flight, meters_at_end, meters_between, seconds_per_step }
 
 // A flight passes a marker when its shadow crosses the ring around it, at any height.
 pub const ring_radius = 2.5
@@ -64,4 +64,23 @@ pub fn Day.is_passed(self, flight: Flight, marker: Marker) -> Bool {
   claim result == any pose in flight.path { meters_between(pose, pole.x, pole.y) <= 2.5 }
 
   @seconds_to_pass(flight, marker) is not none
+}
+
+pub fn Day.is_won(self, flight: Flight, marker: Marker) -> Bool {
+  claim result == (meters_at_end(flight) <= 3.0 and @is_passed(flight, marker))
+
+  flight.is_caught() and @is_passed(flight, marker)
+}
+
+// How far the flight's shadow stayed outside the marker's ring.
+pub fn Day.gap(self, flight: Flight, marker: Marker) -> Tenths {
+  claim (result == 0) == @is_passed(flight, marker)
+
+  place = @place_of(marker)
+  var nearest = F64.infinity()
+  for pose in flight.path {
+    nearest = min(nearest, (pose.position.xy() - place).length())
+  }
+
+  field.in_tenths(nearest - ring_radius)
 }

@@ -1,7 +1,7 @@
 // What the coach says. Her comments only describe a flight. A recommendation can only be worded
 // from an Advice, which comes with its trial.
 import ./coach { Advice }
-import ./days { Day, Marker, ring_radius }
+import ./days { Day, Marker }
 import ./field { Place, Tenths, Wind }
 import ./flight { Flight, fly, meters_at_end }
 import ./round { Round, Throw }
@@ -130,18 +130,9 @@ pub fn about_markers(throw: Throw, round: Round) -> Text {
 pub fn nearest_miss(flight: Flight, round: Round) -> Text? {
   gaps = Marker.all
     .filter(marker => not round.has_scored(marker) and not round.day.is_passed(flight, marker))
-    .map(marker => (marker, gap_to_ring(flight, round.day.place_of(marker))))
+    .map(marker => (marker, round.day.gap(flight, marker)))
   (marker, gap) = try gaps.min_by(((_, distance)) => distance)
   "You missed the ring of the {marker.points} by {meters(gap)}."
-}
-
-fn gap_to_ring(flight: Flight, center: Place) -> Tenths {
-  var nearest = F64.infinity()
-  for pose in flight.path {
-    nearest = min(nearest, (pose.position.xy() - center).length())
-  }
-
-  field.in_tenths(nearest - ring_radius)
 }
 
 table nudge(dial: Dial, is_raised: Bool) -> Str {

@@ -1,0 +1,79 @@
+// The coach in a lesson on one marker. She flies the same trials as in a set, but works on the ring
+// first and the catch second.
+import ./coach { Advice, changes_to_try, differences }
+import ./days { Day, Marker }
+import ./flight { Flight, fly }
+import ./round { Throw }
+import ./setup { Setup }
+
+// A lesson's throws score nothing.
+pub fn practice_throw(day: Day, setup: Setup) -> Throw {
+  claim result.setup == setup and identical(result.flight, fly(setup, day.wind))
+  claim result.points() == 0
+
+  Throw { setup, flight: fly(setup, day.wind), scored: [] }
+}
+
+// README.md's rule for which trials count.
+pub spec fn counts(trial: Flight, thrown: Flight, day: Day, marker: Marker) -> Bool {
+  if not day.is_passed(thrown, marker) { return day.gap(trial, marker) < day.gap(thrown, marker) }
+  not thrown.is_caught() and day.is_passed(trial, marker) and trial.miss() < thrown.miss()
+}
+
+// README.md's order: a flight that isn't steep, then the smallest gap, then the closest.
+spec fn is_preferred(a: Flight, b: Flight, day: Day, marker: Marker) -> Bool {
+  if a.is_steep() != b.is_steep() { return b.is_steep() }
+  if day.gap(a, marker) != day.gap(b, marker) { return day.gap(a, marker) < day.gap(b, marker) }
+  a.miss() < b.miss()
+}
+
+// What to change after a throw with `setup`. A throw that won the marker needs no advice.
+pub fn advise_on(day: Day, marker: Marker, setup: Setup) -> Advice? {
+  spec thrown = fly(setup, day.wind)
+
+  // The advice is one change from her list, and its trial is the flight of that change.
+  claim if result is some(advice) {
+    changes_to_try(setup).has(advice.change)
+      and identical(advice.trial, practice_throw(day, setup.after(advice.change)))
+      and differences(advice.trial.setup, setup) == 1
+  }
+
+  claim if result is some(advice) { counts(advice.trial.flight, thrown, day, marker) }
+
+  // She's without advice only if no trial counts, and otherwise prefers none of those to hers.
+  claim every change in changes_to_try(setup) {
+    other = fly(setup.after(change), day.wind)
+    if counts(other, thrown, day, marker) {
+      result is some(advice) and not is_preferred(other, advice.trial.flight, day, marker)
+    }
+  }
+
+  // She never talks the player out of a win, or out of a ring that they've reached.
+  claim if day.is_won(thrown, marker) { result is none }
+  claim if result is some(advice) and day.is_passed(thrown, marker) {
+    day.is_passed(advice.trial.flight, marker)
+  }
+
+  flight = fly(setup, day.wind)
+  if day.is_won(flight, marker) { return none }
+  gap = day.gap(flight, marker)
+  changes = changes_to_try(setup)
+  var best: Advice? = none
+  for change in changes {
+    trial = practice_throw(day, setup.after(change))
+    trial_gap = day.gap(trial.flight, marker)
+    is_better = trial_gap < gap or (trial_gap == 0 and trial.flight.miss() < flight.miss())
+    if not is_better { continue }
+    if best is some(leader) and rank(leader.trial, day, marker) <= rank(trial, day, marker) {
+      continue
+    }
+
+    best = Advice { change, trial }
+  }
+
+  best
+}
+
+fn rank(trial: Throw, day: Day, marker: Marker) -> (Bool, Int, Int) {
+  (trial.flight.is_steep(), day.gap(trial.flight, marker), trial.flight.miss())
+}
