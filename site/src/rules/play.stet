@@ -1,18 +1,22 @@
 // The state of play, and everything that the player can do to it. Other files can't write its
 // fields, so its claims hold whatever is pressed, in any order.
 import ./coach { Advice, advise, changes_to_try }
-import ./days { Day }
+import ./days { Day, Marker }
 import ./field { Wind }
 import ./flight { fly }
+import ./lesson { advise_on, practice_throw }
 import ./round { Round, Throw }
 import ./setup { Setup, Spot }
 
 // After a landing, the field stays as it is until the player starts on the next throw.
 pub type Phase = aiming | flying | landed
 
-// The coach's notes on one throw. `index` is its place in the set, or none if it's left over from
-// the set before.
+// The coach's notes on one throw. `index` is its place in the set, or none if it's a lesson's or
+// is left over from the set before.
 pub data Review { throw: Throw, index: Int?, advice: Advice? }
+
+// A lesson on `marker`, and how the player left the set for it.
+pub data Lesson { marker: Marker, set_phase: Phase, set_review: Review? }
 
 // The throw flew in this wind, and what the coach says of it is so in this wind.
 spec fn is_true_in(review: Review, wind: Wind) -> Bool {
@@ -32,43 +36,66 @@ spec fn is_true_in(review: Review, wind: Wind) -> Bool {
     }
 }
 
+// These notes belong with this set, whether they're up or are waiting for a lesson to end.
+spec fn suits_set(notes: Review?, round: Round) -> Bool {
+  review = notes else return true
+
+  // The advice belongs to the throw that it's shown with, and to today's wind.
+  is_true_in(review, round.day.wind)
+    // Whenever the advice can be thrown, it's her best for the set that it would be thrown in.
+    and if not round.is_over() { identical(review.advice, advise(round, review.throw.setup)) }
+    // Once the set is over, that's a new one, with every marker still to be won.
+    and if round.is_over() {
+      identical(review.advice, advise(Round(round.day), review.throw.setup))
+    }
+    // Notes that name a throw of this set are on that throw.
+    and if review.index is some(index) {
+      0 <= index < round.throws.size and identical(review.throw, round.throws[index])
+    }
+}
+
 // The throw that's `in_air` joins the round only when it lands, so that the score doesn't give the
-// ending away.
+// ending away. During a lesson, `phase`, `in_air` and `review` are the lesson's.
 pub type Play {
   pub readonly round: Round,
   pub readonly setup: Setup,
   pub readonly phase: Phase,
   pub readonly in_air: Throw?,
   pub readonly review: Review?,
+  pub readonly lesson: Lesson? = none,
 }
   claim (@phase == :flying) == (@in_air is not none)
   claim if @phase == :landed { @review is not none }
-  claim if @phase == :aiming { not @round.is_over() }
+  claim if @phase == :aiming and @lesson is none { not @round.is_over() }
 
-  // The throw in the air has room in the set, and is just what the set will score.
-  claim if @in_air is some(thrown) {
+  // A set's throw in the air has room in the set, and is just what the set will score.
+  claim if @in_air is some(thrown) and @lesson is none {
     not @round.is_over() and identical(thrown, @round.trial(thrown.setup))
   }
 
   // No notes on another throw are up during a flight.
   claim @in_air is none or @review is none
 
-  // The advice belongs to the throw that it's shown with, and to today's wind.
-  claim if @review is some(review) { is_true_in(review, @round.day.wind) }
+  claim if @lesson is none { suits_set(@review, @round) }
 
-  // Whenever the advice can be thrown, it's her best for the set that it would be thrown in.
-  claim if @review is some(review) and not @round.is_over() {
-    identical(review.advice, advise(@round, review.throw.setup))
+  // The set that's waiting can be taken up again.
+  claim if @lesson is some(lesson) {
+    suits_set(lesson.set_review, @round) and match lesson.set_phase {
+      :aiming => not @round.is_over()
+      :flying => false
+      :landed => lesson.set_review is not none
+    }
   }
 
-  // Once the set is over, that's a new one, with every marker still to be won.
-  claim if @review is some(review) and @round.is_over() {
-    identical(review.advice, advise(Round(@round.day), review.throw.setup))
+  // A lesson's throws fly in today's wind and score nothing, and her advice is for its marker.
+  claim if @in_air is some(thrown) and @lesson is not none {
+    identical(thrown, practice_throw(@round.day, thrown.setup))
   }
 
-  // Notes that name a throw of this set are on that throw.
-  claim if @review is some(review) and review.index is some(index) {
-    0 <= index < @round.throws.size and identical(review.throw, @round.throws[index])
+  claim if @review is some(review) and @lesson is some(lesson) {
+    identical(review.throw, practice_throw(@round.day, review.throw.setup))
+      and identical(review.advice, advise_on(@round.day, lesson.marker, review.throw.setup))
+      and review.index is none
   }
 
 pub fn Play.new() -> Play {
@@ -76,9 +103,9 @@ pub fn Play.new() -> Play {
 }
 
 pub fn Play.can_throw(self) -> Bool {
-  claim result == (@in_air is none and @round.throws.size < 3)
+  claim result == (@in_air is none and (@lesson is not none or @round.throws.size < 3))
 
-  @phase != :flying and not @round.is_over()
+  @phase != :flying and (@lesson is not none or not @round.is_over())
 }
 
 // The throw that's in the air or under review.
@@ -91,6 +118,7 @@ pub fn Play.shown(self) -> Throw? {
 }
 
 pub fn Play.throw(edit self) {
+  claim identical(@lesson, old @lesson)
   claim identical(@round, old @round) and @setup == old @setup
   claim if old @can_throw() {
     @in_air is some(thrown) and thrown.setup == @setup
@@ -99,13 +127,14 @@ pub fn Play.throw(edit self) {
   }
 
   if not @can_throw() { return }
-  @in_air = @round.trial(@setup)
+  @in_air = if @lesson is none { @round.trial(@setup) } else { practice_throw(@round.day, @setup) }
   @review = none
   @phase = :flying
 }
 
 // Ends the flight that's in the air, if there is one.
 pub fn Play.land(edit self) {
+  claim identical(@lesson, old @lesson)
   claim @round.day == old @round.day and @setup == old @setup
 
   // A throw lands once.
@@ -113,7 +142,7 @@ pub fn Play.land(edit self) {
   claim if old @in_air is none { identical(self, old self) }
 
   // The flight that was shown is the one that's scored, and the one that the coach talks about.
-  claim if old @in_air is some(thrown) {
+  claim if old @in_air is some(thrown) and @lesson is none {
     identical(@round.throws, old @round.throws + [thrown])
       and @round.score() == old @round.score() + thrown.points()
       and @review is some(review)
@@ -121,9 +150,21 @@ pub fn Play.land(edit self) {
       and @phase == :landed
   }
 
+  // In a lesson she talks about it too, but the set never hears of it.
+  claim if @lesson is not none { identical(@round, old @round) }
+  claim if old @in_air is some(thrown) {
+    @review is some(review) and identical(review.throw, thrown) and @phase == :landed
+  }
+
   thrown = @in_air.take() else return
-  @round.throw(thrown.setup)
-  @review = review_of(@round, thrown, @round.throws.size - 1)
+  if @lesson is some(lesson) {
+    advice = advise_on(@round.day, lesson.marker, thrown.setup)
+    @review = Review { throw: thrown, index: none, advice }
+  } else {
+    @round.throw(thrown.setup)
+    @review = review_of(@round, thrown, @round.throws.size - 1)
+  }
+
   @phase = :landed
 }
 
@@ -141,20 +182,22 @@ fn review_of(round: Round, thrown: Throw, index: Int?) -> Review {
 pub fn Play.look_back(edit self, index: Int) {
   require 0 <= index < @round.throws.size
 
+  claim identical(@lesson, old @lesson)
   claim identical(@round, old @round) and @setup == old @setup
-  claim if old @in_air is none {
+  claim if old @in_air is none and @lesson is none {
     @review is some(review) and review.index == some(index) and @phase == :landed
   } else {
     identical(self, old self)
   }
 
-  if @in_air is not none { return }
+  if @in_air is not none or @lesson is not none { return }
   @review = review_of(@round, @round.throws[index], index)
   @phase = :landed
 }
 
 // Puts the throw that's under review back on the field.
 pub fn Play.replay(edit self) {
+  claim identical(@lesson, old @lesson)
   claim identical(@round, old @round) and @setup == old @setup
   claim identical(@in_air, old @in_air) and identical(@review, old @review)
   claim (@phase == :landed) == (@review is not none)
@@ -164,6 +207,7 @@ pub fn Play.replay(edit self) {
 
 // Sets every dial and coin. A throw that's in the air keeps the setup that it left with.
 pub fn Play.take_setup(edit self, take chosen: Setup) {
+  claim identical(@lesson, old @lesson)
   claim @setup == chosen and identical(@round, old @round)
   claim identical(@in_air, old @in_air) and identical(@review, old @review)
 
@@ -174,6 +218,7 @@ pub fn Play.take_setup(edit self, take chosen: Setup) {
 // This takes the whole setup that the coach tried, since a trial says nothing about its change on
 // top of any others that the player has made since.
 pub fn Play.take_advice(edit self) {
+  claim identical(@lesson, old @lesson)
   claim identical(@round, old @round) and identical(@review, old @review)
 
   // The next throw will fly just as her trial did.
@@ -181,6 +226,15 @@ pub fn Play.take_advice(edit self) {
     @setup == advice.trial.setup and identical(fly(@setup, @round.day.wind), advice.trial.flight)
   } else {
     identical(self, old self)
+  }
+
+  // In a lesson, that narrows the gap, or keeps the ring and ends closer.
+  claim if @lesson is some(lesson) and @review is some(review) and review.advice is not none {
+    (day, last, next) = (@round.day, review.throw.flight, fly(@setup, @round.day.wind))
+    day.gap(next, lesson.marker) < day.gap(last, lesson.marker)
+      or (day.is_passed(last, lesson.marker)
+        and day.is_passed(next, lesson.marker)
+        and next.miss() < last.miss())
   }
 
   chosen = copy @review?.advice?.trial.setup else return
@@ -194,8 +248,10 @@ pub fn Play.can_start_afresh(self) -> Bool {
   // A miss never leaves the player with nothing to try.
   claim if @review is some(review) and not review.throw.flight.is_caught() and not result {
     review.advice is some(advice)
-      and fly(review.throw.setup.after(advice.change), @round.day.wind).miss()
-        < review.throw.flight.miss()
+      and if @lesson is none {
+        fly(review.throw.setup.after(advice.change), @round.day.wind).miss()
+          < review.throw.flight.miss()
+      }
   }
 
   notes = @review else return false
@@ -204,6 +260,7 @@ pub fn Play.can_start_afresh(self) -> Bool {
 
 // Goes back to the opening throw. That may end no closer, so it's never the coach's advice.
 pub fn Play.start_afresh(edit self) {
+  claim identical(@lesson, old @lesson)
   claim identical(@round, old @round)
   claim identical(@in_air, old @in_air) and identical(@review, old @review)
   claim if old @can_start_afresh() {
@@ -219,12 +276,50 @@ pub fn Play.start_afresh(edit self) {
   if @can_start_afresh() { @take_setup(Setup()) }
 }
 
-// Begins a new set. The dials and the coins stay as they are. So do the coach's notes if the wind
+// The set's phase and notes, whether or not it's waiting for a lesson to end.
+spec fn set_phase(play: Play) -> Phase {
+  if play.lesson is some(lesson) { lesson.set_phase } else { play.phase }
+}
+
+spec fn set_review(play: Play) -> Review? {
+  if play.lesson is some(lesson) { lesson.set_review } else { play.review }
+}
+
+// Begins a lesson, unless a throw is in the air or the lesson on that marker has already begun.
+pub fn Play.practice(edit self, marker: Marker) {
+  claim identical(@round, old @round) and @setup == old @setup
+  claim set_phase(self) == set_phase(old self) and identical(set_review(self), set_review(old self))
+  claim if old @in_air is none and old @lesson?.marker != some(marker) {
+    @lesson?.marker == some(marker) and @review is none and @can_throw()
+  } else {
+    identical(self, old self)
+  }
+
+  if @in_air is not none or @lesson?.marker == some(marker) { return }
+  @back_to_set()
+  @lesson = Lesson { marker, set_phase: @phase, set_review: @review.take() }
+  @phase = :aiming
+}
+
+// Ends the lesson, if there is one, and abandons its throw if that's in the air.
+pub fn Play.back_to_set(edit self) {
+  claim @lesson is none and identical(@round, old @round) and @setup == old @setup
+  claim @phase == set_phase(old self) and identical(@review, set_review(old self))
+  claim if old @lesson is none { identical(self, old self) } else { @in_air is none }
+
+  left = @lesson.take() else return
+  @in_air = none
+  @phase = left.set_phase
+  @review = left.set_review
+}
+
+// Begins a new set. The dials and the coins stay as they are. So do the old set's notes if the wind
 // is the same, but in any other wind her trial would mean nothing. If the old set is abandoned, she
 // thinks again, since its markers are back to be won.
 pub fn Play.start(edit self, day: Day) {
   claim @round.day == day and @round.throws.is_empty() and @can_throw() and @setup == old @setup
-  claim if day == old @round.day and old @review is some(notes) {
+  claim @lesson is none
+  claim if day == old @round.day and set_review(old self) is some(notes) {
     @review is some(kept)
       and identical(kept.throw, notes.throw)
       and if old @round.is_over() { identical(kept.advice, notes.advice) }
@@ -232,6 +327,7 @@ pub fn Play.start(edit self, day: Day) {
     @review is none
   }
 
+  @back_to_set()
   if day != @round.day { @review = none }
   @round = Round(day)
   if @review is some(notes) { @review = review_of(@round, notes.throw, none) }

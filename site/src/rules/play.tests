@@ -77,3 +77,53 @@ test "so does advice from a set that's abandoned" {
   play.land()
   expect play.round.score() == 60
 }
+
+fn Play.throw_and_land(edit self, chosen: Setup) {
+  @take_setup(chosen)
+  @throw()
+  @land()
+}
+
+test "after lessons, a set is as it was left, however far it had got" {
+  left = after_throws([good(), flat(), flat()][..each(0..=3)])
+  var play = copy left
+  for marker in [Marker.yellow, :blue] {
+    play.practice(marker)
+    expect play.review is none and play.phase == :aiming
+    for _ in 0..4 { play.throw_and_land(setup_of(15, 97, 114, 880)) }
+    expect play.review is some(review) and review.throw.flight.is_caught()
+    expect play.shown()?.points() == 0
+  }
+
+  play.throw()
+  play.back_to_set()
+  play.land()
+  expect play == Play { ..left, setup: setup_of(15, 97, 114, 880) }
+}
+
+test "a lesson can't begin during a flight, and choosing its own flag again changes nothing" {
+  var play = Play()
+  play.throw()
+  play.practice(:blue)
+  expect play.lesson is none and play.phase == :flying
+  play.land()
+  play.practice(:blue)
+  play.throw()
+  play.practice(:red)
+  play.land()
+  before = copy play
+  play.practice(:blue)
+  play.look_back(0)
+  expect play == before and play.review?.advice?.change == some(:turn(:tilt, 2))
+}
+
+test "a new set ends a lesson, and only the old set's advice carries over" {
+  day = each(Day.first_light, Day.sea_breeze)
+  var play = after_throws([flat()])
+  play.practice(:blue)
+  play.throw_and_land(flat())
+  play.start(day)
+  play.take_advice()
+  expect play.lesson is none and play.round.throws.is_empty()
+  expect play.setup.value(:tilt) == if day == :first_light { 12 } else { 38 }
+}
