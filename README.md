@@ -50,7 +50,7 @@ It's written in Stet, whose pages are experimental. It has only been tried in Ch
   hand, so it spends no throw, and leaves the day, the set, the score and the notes as they are. It
   isn't her advice: it may end further away, and C doesn't press it.
 - A click, a tap or a drag on the field aims. A swipe up or down only scrolls, and the second half of
-  a double click doesn't aim.
+  a double click doesn't aim. Nor does it turn a dial that the first half uncovered.
 - In a window of 360 by 640 or larger, the title, the day's button, the scoreboard, the summary and the
   lesson's panel cover no part of the shown flight or its shadow, once the camera has settled. It backs
   away until the flight is below them all, so the field can look smaller when a set ends. The score, the

@@ -4,7 +4,7 @@ import ./records
 import ./rules/days { Day, Marker }
 import ./rules/field { Place }
 import ./rules/play { Play }
-import ./rules/round { Throw }
+import ./rules/round { Round, Throw }
 import ./rules/setup { Change, Setup }
 
 var play = Play()
@@ -13,6 +13,13 @@ pub live round = @play.round
 pub live setup = @play.setup
 pub live phase = @play.phase
 pub live review = @play.review
+
+// The marker that's being practiced. Meanwhile, nothing is shown of the set.
+pub live lesson: Marker? = @play.lesson?.marker
+pub live shown_round = if @lesson is none { @round } else { Round(@round.day) }
+
+// How many throws have landed during this visit, in sets and lessons alike.
+pub var landings = 0
 
 // The throw that's in the air or under review, and how many seconds of it are shown.
 pub live shown = @play.shown()
@@ -66,7 +73,8 @@ pub fn land() {
   if not @is_flying { return }
   @play.land()
   @playhead = @duration
-  records.record(@round)
+  @landings += 1
+  if @lesson is none { records.record(@round) }
 }
 
 pub fn look_back(index: Int) {
@@ -87,5 +95,13 @@ pub fn take_setup(take chosen: Setup) { @play.take_setup(chosen) }
 pub fn take_advice() { @play.take_advice() }
 
 pub fn start_afresh() { @play.start_afresh() }
+
+pub fn practice(marker: Marker) { @play.practice(marker) }
+
+pub fn back_to_set() {
+  if @lesson is none { return }
+  @play.back_to_set()
+  @playhead = @duration
+}
 
 pub fn start(day: Day) { @play.start(day) }

@@ -28,6 +28,11 @@ pub fn choose(tab: BrowserTab, day: Str) {
   tab.click(day)
 }
 
+pub fn practice(tab: BrowserTab, points: Int) {
+  tab.click("Practice")
+  tab.click("Practice the {points}")
+}
+
 pub fn throws(tab: BrowserTab) -> List<Text> { tab.texts(css(".scoreboard li")) }
 
 pub fn score(tab: BrowserTab) -> Text { tab.texts(css(".score")).join("") }

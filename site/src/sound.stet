@@ -85,12 +85,10 @@ task chime_for_rings {
   if @rings_passed > 0 { chime(scale[@rings_passed - 1], 0.0) }
 }
 
-live throws_made = game.round.throws.size
-
 task mark_landing {
-  restart on @throws_made
+  restart on game.landings
 
-  thrown = game.round.throws.last() else return
+  thrown = game.review?.throw else return
   if not thrown.flight.is_caught() { return puff(130.0, 0.9, 0.005) }
   puff(1400.0, 0.6, 0.003)
   for i, frequency in [523.25, 659.25, 783.99, 1046.5] { chime(frequency, 0.1 + 0.09 * F64(i)) }

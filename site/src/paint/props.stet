@@ -15,7 +15,7 @@ pub table color(marker: Marker) -> Literal {
   :blue   => "#5cb8f5"
 }
 
-// A marker that's `passed` will score if the flight that's in the air is caught.
+// A marker that's `passed` will be won if the flight that's in the air is caught.
 pub type Standing = open | passed | scored
 
 pub fn paint_chalk(brush: Brush) {
@@ -65,6 +65,12 @@ pub fn paint_ring(brush: Brush, marker: Marker, place: Place, standing: Standing
     }
     :scored => brush.dash("rgb(255 255 255 / 0.45)", 1.0, 3.0)
   }
+}
+
+// Picks out the ring that a lesson is on.
+pub fn paint_halo(brush: Brush, place: Place) {
+  brush.trace_ring(place, ring_radius)
+  brush.stroke("#fff", 5.0)
 }
 
 // A ripple that spreads from a ring, `age` seconds after something happened there.

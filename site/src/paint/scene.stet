@@ -40,8 +40,11 @@ pub fn paint(brush: Brush, clock: F64) {
   day = game.round.day
   landscape.paint(brush, light.of(day), day.wind, clock)
   props.paint_chalk(brush)
+  if game.lesson is some(marker) { props.paint_halo(brush, day.place_of(marker)) }
   for marker in Marker.all {
-    props.paint_ring(brush, marker, day.place_of(marker), standing(marker))
+    brush.faded(opacity(marker), () => {
+      props.paint_ring(brush, marker, day.place_of(marker), standing(marker))
+    })
   }
 
   if game.phase == :aiming {
@@ -50,7 +53,9 @@ pub fn paint(brush: Brush, clock: F64) {
 
   if game.on_field is some(throw) { paint_under_flight(brush, throw) }
   for marker in Marker.all.sorted_by(marker => -day.place_of(marker).y) {
-    props.paint_flag(brush, marker, day.place_of(marker), standing(marker), clock)
+    brush.faded(opacity(marker), () => {
+      props.paint_flag(brush, marker, day.place_of(marker), standing(marker), clock)
+    })
   }
 
   props.paint_windsock(brush, windsock_place, day.wind, clock)
@@ -58,8 +63,13 @@ pub fn paint(brush: Brush, clock: F64) {
   landscape.paint_thistledown(brush, day.wind, clock)
 }
 
+// In a lesson, the other markers fade.
+fn opacity(marker: Marker) -> F64 {
+  if game.lesson is some(chosen) and chosen != marker { 0.45 } else { 1.0 }
+}
+
 fn standing(marker: Marker) -> Standing {
-  if game.round.has_scored(marker) { return :scored }
+  if game.shown_round.has_scored(marker) { return :scored }
   if game.is_flying and game.passed.has(marker) { :passed } else { :open }
 }
 

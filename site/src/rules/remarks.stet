@@ -126,6 +126,17 @@ pub fn about_markers(throw: Throw, round: Round) -> Text {
   "That scores {listed(throw.scored)}."
 }
 
+// What a lesson's throw did about its marker.
+pub fn about_gap(flight: Flight, day: Day, marker: Marker) -> Text {
+  ending = if day.is_won(flight, marker) { " That wins the {marker.points}!" } else { "" }
+  "It {at_ring(flight, day, marker)}.{ending}"
+}
+
+fn at_ring(flight: Flight, day: Day, marker: Marker) -> Text {
+  gap = day.gap(flight, marker)
+  if gap == 0 { "passed the ring with no gap" } else { "missed the ring by a gap of {meters(gap)}" }
+}
+
 // How near a flight came to the nearest ring that it missed and that's still to be won.
 pub fn nearest_miss(flight: Flight, round: Round) -> Text? {
   gaps = Marker.all
@@ -162,4 +173,10 @@ pub fn evidence(advice: Advice) -> Text {
   flight = advice.trial.flight
   verdict = if flight.is_caught() { "near enough to catch" } else { "closer but not a catch yet" }
   "My trial with just that change ended {meters(flight.miss())} away, {verdict}."
+}
+
+pub fn lesson_evidence(advice: Advice, day: Day, marker: Marker) -> Text {
+  flight = advice.trial.flight
+  ending = if flight.is_caught() { "was caught" } else { "ended" }
+  "My trial {at_ring(flight, day, marker)}, and {ending} {meters(flight.miss())} away."
 }

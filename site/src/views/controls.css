@@ -2,11 +2,14 @@
   grid-area: controls;
   display: flex;
   flex-direction: column;
-  gap: clamp(8px, 9dvh - 46px, 30px);
+  gap: clamp(8px, 8dvh - 43px, 30px);
   padding: 16px 20px;
   border-left: 1px solid var(--rule);
   overflow-y: auto;
 }
+
+.aids { display: grid; grid-auto-columns: 1fr; grid-auto-flow: column; gap: 8px }
+.aids > :global(button) { height: 32px; border: 1px solid var(--rule); background: #fffdf7; font-weight: 600 }
 
 .dial { display: grid; grid-template-columns: 1fr auto; align-items: baseline }
 .dial label { font: 700 1.1rem var(--font-heading) }

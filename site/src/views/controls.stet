@@ -1,9 +1,11 @@
 // The dials, the weights, and the button that throws.
+import page
 import ../game
 import ../rules/remarks
 import ../rules/setup { Dial }
 import ./bench { Bench }
 import ./help { Extras }
+import ./practice { Practice }
 
 table hint(dial: Dial) -> Str {
   :tilt      => "From upright. More tilt climbs higher and turns tighter."
@@ -14,6 +16,7 @@ table hint(dial: Dial) -> Str {
 
 pub view Controls() {
   <section class="controls" aria-label="Your throw">
+    <div class="aids"><Practice/></div>
     for dial in Dial.all { <Slider dial={dial}/> }
     <Bench/>
     <Extras/>
@@ -37,6 +40,12 @@ view Slider(dial: Dial) {
       aria-valuetext={@reading}
       value={@setting}
       on.input={game.adjust(:turn(dial, value))}
+      on.mousedown={
+        // A double click that began on a dialog's button mustn't turn the dial that was behind it.
+        if event.click_count > 1 and not page.exists("#dial-{dial.name}:focus") {
+          event.prevent_default()
+        }
+      }
     />
     <small>{hint(dial)}</small>
   </div>
@@ -47,7 +56,7 @@ view ThrowButton() {
   <button class="primary throw" aria-disabled={game.is_flying} on.click={press(event)}>
     if game.is_flying {
       "In the air…"
-    } else if game.round.is_over() {
+    } else if game.shown_round.is_over() {
       "Three more throws"
     } else {
       "Throw"
@@ -58,5 +67,5 @@ view ThrowButton() {
 // A double click on "Three more throws" mustn't also spend the first of them.
 fn press(event: PointerEvent) {
   if event.click_count > 1 { return }
-  if game.round.is_over() { game.start(game.round.day) } else { game.throw() }
+  if game.shown_round.is_over() { game.start(game.round.day) } else { game.throw() }
 }

@@ -40,7 +40,8 @@ view Guide(on.close) {
       <li>"A set is three throws, and the wind doesn't change during it."</li>
       <li>"A flag is passed when the shadow crosses its ring, at any height."</li>
       <li>"It scores once in a set, and only if that throw ends within 3 m of your spot."</li>
-      <li>"The coach suggests one change, and only after her own trial of it has ended closer."</li>
+      <li>"In a set, the coach suggests one change, and only if her trial of it ended closer."</li>
+      <li>"In a lesson, nothing scores. She helps you to reach one ring, and then to catch."</li>
     </ul>
     <h3>"Keys"</h3>
     <shortcuts.Sheet commands={commands}/>

@@ -2,12 +2,15 @@
 import ../game
 import ../records
 import ../rules/coach { Advice }
+import ../rules/days { Marker }
 import ../rules/play { Review }
 import ../rules/remarks
 
 pub view Notes() {
   <div class="notes" aria-live="polite">
-    if game.review is some(review) {
+    if game.lesson is some(marker) {
+      <LessonNotes marker={marker}/>
+    } else if game.review is some(review) {
       <Comments review={review}/>
     } else if game.is_flying {
       <Commentary/>
@@ -61,32 +64,77 @@ view Comments(review: Review) {
     if review.index is not none { " {remarks.about_markers(review.throw, game.round)}" }
   </p>
   if review.advice is some(advice) {
-    <Recommendation advice={advice} review={review}/>
+    <Recommendation advice={advice} review={review} evidence={remarks.evidence(advice)}/>
   } else if game.can_start_afresh {
     <p class="advice">
       "I tried one change at a time, and none came closer. So I won't suggest one."
     </p>
-    <div class="afresh">
-      <button class="small" on.click={game.start_afresh()}>"Start afresh"</button>
-      <p>"This goes back to the opening throw."</p>
-    </div>
+    <StartAfresh/>
   } else {
     if remarks.nearest_miss(flight, game.round) is some(miss) { <p class="near-miss">{miss}</p> }
-    if game.setup != review.throw.setup {
-      <button class="small" on.click={game.take_setup(review.throw.setup)}>
-        "Go back to this throw"
-      </button>
-    }
+    <GoBack review={review}/>
   }
 }
 
-view Recommendation(advice: Advice, review: Review) {
+view LessonNotes(marker: Marker) {
+  <p class="byline">"Coach, on the {marker.points}"</p>
+  if game.review is some(review) {
+    <LessonComments review={review} marker={marker}/>
+  } else if not game.is_flying {
+    <h2>"The ring first, then the catch."</h2>
+    <p>
+      "Throw as often as you like. I'll tell you the gap between its shadow and the ring of the "
+      "{marker.points}, and help you to close it."
+    </p>
+  } else if game.passed.has(marker) {
+    <h2>"That's through the ring."</h2>
+    <p>"Now it has to come down inside the white circle."</p>
+  } else {
+    <h2>"Watch the shadow."</h2>
+    <p>"It has to cross the ring of the {marker.points}."</p>
+  }
+}
+
+view LessonComments(review: Review, marker: Marker) {
+  (day, flight) = (game.round.day, review.throw.flight)
+
+  <h2 class.caught={flight.is_caught()}>{remarks.headline(flight)}</h2>
+  <p class="comment">
+    "{remarks.shape_of(review.throw, day).comment} {remarks.about_gap(flight, day, marker)}"
+  </p>
+  if review.advice is some(advice) {
+    evidence = remarks.lesson_evidence(advice, day, marker)
+    <Recommendation advice={advice} review={review} evidence={evidence}/>
+  } else if day.is_won(flight, marker) {
+    <GoBack review={review}/>
+  } else {
+    <p class="advice">"No single change helped, so I have no advice."</p>
+    if game.can_start_afresh { <StartAfresh/> }
+  }
+}
+
+view StartAfresh() {
+  <div class="afresh">
+    <button class="small" on.click={game.start_afresh()}>"Start afresh"</button>
+    <p>"This goes back to the opening throw."</p>
+  </div>
+}
+
+view GoBack(review: Review) {
+  if game.setup != review.throw.setup {
+    <button class="small" on.click={game.take_setup(review.throw.setup)}>
+      "Go back to this throw"
+    </button>
+  }
+}
+
+view Recommendation(advice: Advice, review: Review, evidence: Str) {
   is_taken = game.setup == advice.trial.setup
 
   <div class="advice">
     <p>
       <strong>{remarks.recommendation(advice, review.throw.setup)}</strong>
-      " {remarks.evidence(advice)}"
+      " {evidence}"
     </p>
     <button class="small" aria-disabled={is_taken} on.click={game.take_advice()}>
       if is_taken { "All set" } else { "Set it up" }

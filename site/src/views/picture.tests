@@ -2,7 +2,7 @@ import random
 import test_tabs { BrowserTab, TestColor, css, wait }
 import vectors { vec2, vec3 }
 import ../paint/camera { Pixel }
-import ../player { open_field, readings, set_dials, set_good_throw, throw_and_skip }
+import ../player { open_field, practice, readings, set_dials, set_good_throw, throw_and_skip }
 import ../rules/days { Day }
 import ../rules/field { Vector, on_ground }
 import ../rules/remarks
@@ -52,6 +52,29 @@ test "a ring lights up when the shadow crosses it, and goes out if the throw is 
   expect is_red(color_at(tab, 20, in_red_ring))
   wait(6s)
   expect not is_red(color_at(tab, 20, in_red_ring))
+}
+
+// The color of the 30's flag beside its number, and of the near edge of its ring.
+fn red_marker(tab: BrowserTab) -> (TestColor, TestColor) {
+  wait(1s)
+  flag = pixel_of(tab, none, vec3(-10.0, 12.0, 3.0)) + vec2(2.5, 0.0)
+  edge = pixel_of(tab, none, vec3(-10.0, 9.5, 0.0)) + vec2(0.0, 1.5)
+  (tab.color_at(css("canvas"), flag.x, flag.y), tab.color_at(css("canvas"), edge.x, edge.y))
+}
+
+test "in a lesson, its flag stands out and has no tick, though the set has scored it" {
+  tab = open_still_field()
+  (open_flag, open_edge) = red_marker(tab)
+  set_good_throw(tab)
+  throw_and_skip(tab)
+  tab.type("Tilt", "17")
+  expect is_red(open_flag) and not is_red(red_marker(tab).0)
+  practice(tab, 30)
+  (flag, edge) = red_marker(tab)
+  expect flag == open_flag and edge.b > 200 and open_edge.b < 150
+  practice(tab, 50)
+  (other_flag, other_edge) = red_marker(tab)
+  expect open_flag.r > other_flag.r + 30 and other_flag.r > other_flag.g and other_edge.b < 150
 }
 
 test "the shadow's track is drawn straight below the flight" {
@@ -238,4 +261,13 @@ test "a double click on anything that then uncovers the field leaves the dials a
     tab.double_click(choice)
     expect readings(tab) == dials
   }
+
+  for points in [10, 20, 30, 40, 50] {
+    tab.click("Practice")
+    tab.double_click("Practice the {points}")
+    expect readings(tab) == dials
+  }
+
+  tab.double_click("Back to the set")
+  expect readings(tab) == dials
 }

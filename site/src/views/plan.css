@@ -16,6 +16,8 @@ polyline, .distance { fill: none }
 .ring text { font-size: 2.9px; font-weight: 700; text-anchor: middle; dominant-baseline: central; fill: var(--ink) }
 .scored circle { fill: var(--catch) }
 .scored text { fill: #fff }
+.chosen circle { stroke: var(--ink); stroke-width: 2.5 }
+svg:has(.chosen) .ring:not(.chosen) { opacity: 0.4 }
 
 figcaption {
   display: flex;

@@ -17,7 +17,7 @@ live frame = frame_around(plotted_places())
 
 fn plotted_places() -> List<Place> {
   var places = Marker.all.map(marker => game.round.day.place_of(marker))
-  for throw in game.round.throws { places.append(places_of(throw.flight.path)) }
+  for throw in game.shown_round.throws { places.append(places_of(throw.flight.path)) }
   if game.shown is some(throw) { places.append(places_of(throw.flight.path)) }
   if @trial is some(flown) { places.append(places_of(flown.path)) }
   places
@@ -53,7 +53,7 @@ pub view Plan() {
       for meters in 10..=60 by 10 { <circle class="distance" r={meters}/> }
       <circle class="home" r={in_meters(catching_distance)}/>
       for marker in Marker.all { <Ring marker={marker}/> }
-      for index, throw in game.round.throws key index {
+      for index, throw in game.shown_round.throws key index {
         <polyline class="earlier" points={points_of(throw.flight.path)}/>
       }
       if @trial is some(flown) {
@@ -75,9 +75,9 @@ pub view Plan() {
 
 view Ring(marker: Marker) {
   place = game.round.day.place_of(marker)
-  is_scored = game.round.has_scored(marker)
+  is_scored = game.shown_round.has_scored(marker)
 
-  <g class="ring" class.scored={is_scored}>
+  <g class="ring" class.scored={is_scored} class.chosen={game.lesson == some(marker)}>
     <circle cx={place.x} cy={-place.y} r={ring_radius} fill={props.color(marker)}/>
     <text x={place.x} y={-place.y}>
       if is_scored { "✓" } else { {marker.points} }

@@ -3,6 +3,7 @@ import icons { Icon }
 import ../game
 import ./calendar { Summary, Today }
 import ./picture { Picture }
+import ./practice { LessonPanel }
 import ./scoreboard { Scoreboard }
 
 pub view Stage() {
@@ -12,9 +13,9 @@ pub view Stage() {
     <div class="panels">
       <header>
         <div class="heading"><h1>"The Long Way Back"</h1><Today/></div>
-        <Scoreboard/>
+        if game.lesson is some(marker) { <LessonPanel marker={marker}/> } else { <Scoreboard/> }
       </header>
-      if game.round.is_over() { <Summary/> }
+      if game.shown_round.is_over() { <Summary/> }
     </div>
     if game.is_flying {
       <button class="skip small" on.click={game.land()}>

@@ -3,7 +3,7 @@ import test_tabs { BoundingBox, BrowserTab, TestColor, css, wait }
 import ../paint/boomerang { Disc }
 import ../paint/camera { Camera }
 import ../paint/scene
-import ../player { open_field, score, set_dials, throw_and_skip, throws }
+import ../player { open_field, practice, score, set_dials, throw_and_skip, throws }
 import ../rules/days { Day }
 import ../rules/field { Vector, on_ground, up }
 import ../rules/flight { Flight, seconds_per_step }
@@ -53,7 +53,7 @@ const windows: List<(Int, Int)> = [
 
 // The canvas begins at the window's corner, so these are in its pixels too.
 fn panels(tab: BrowserTab) -> List<BoundingBox> {
-  tab.bounding_boxes(css("h1, .today, .scoreboard, .summary"))
+  tab.bounding_boxes(css("h1, .today, .scoreboard, .summary, .lesson"))
 }
 
 // A box around the boomerang as it's drawn at `center`, however it's turned. Its trail is narrower.
@@ -105,11 +105,13 @@ test "in any window, no panel covers any part of any flight or its shadow" {
   var rng = random.new(u64(width * height))
   tab = open_window(width, height)
   set_dials(tab, 56, 10, 110, 620)
-  for thrown_so_far in 1..=3 {
+  for thrown_so_far in 1..=4 {
+    if thrown_so_far == 4 { practice(tab, 50) }
     throw_and_skip(tab)
     if thrown_so_far == 2 { continue }
     (box, covers) = (tab.bounding_box(css("canvas")), panels(tab))
     expect box.x == 0.0 and box.y == 0.0 and covers.size == if thrown_so_far == 3 { 4 } else { 3 }
+    expect covers.all(cover => cover.x + cover.width <= box.width)
     canvas = Camera { width: box.width.round(), height: box.height.round() }
     covered = tab.bounding_box(css(".panels")).height
 

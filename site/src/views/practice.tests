@@ -1,0 +1,119 @@
+import test_tabs { BrowserTab, css, wait }
+import ../player {
+  bests, choose, open_field, practice, readings, score, set_dials, set_good_throw, throw_and_skip,
+  throws,
+}
+
+with test_tabs
+
+fn said(tab: BrowserTab, part: Str) -> Text { tab.texts(css(".notes {part}")).join(" ") }
+
+test "a lesson leads to the 50, and the set is then as it was left" {
+  tab = open_field()
+  throw_and_skip(tab)
+  practice(tab, 50)
+  expect tab.texts(css(".lesson p")) == ["Practicing the 50"] and tab.count(css(".advice")) == 0
+  throw_and_skip(tab)
+  expect said(tab, "h2").starts_with("Down 20.1 m away")
+  expect said(tab, ".comment").ends_with("It missed the ring by a gap of 13.6 m.")
+  expect said(tab, ".advice p")
+    == "Hold it more upright: 2° instead of 38°. My trial missed the ring by a gap of 1.8 m, and ended 8.3 m away."
+  tab.click("Set it up")
+  throw_and_skip(tab)
+  expect said(tab, ".advice p")
+    == "Throw harder: 108 km/h instead of 88 km/h. My trial passed the ring with no gap, and ended 4.0 m away."
+  tab.press("c")
+  throw_and_skip(tab)
+  expect said(tab, ".comment").ends_with("It passed the ring with no gap.")
+  expect said(tab, ".advice p")
+    == "Tape a coin to the root of the trailing arm. My trial passed the ring with no gap, and was caught 3.0 m away."
+  tab.press("c")
+  throw_and_skip(tab)
+  expect said(tab, "h2") == "Caught, 3.0 m from your spot" and tab.count(css(".advice")) == 0
+  expect said(tab, ".comment").ends_with("It passed the ring with no gap. That wins the 50!")
+
+  tab.click("Back to the set")
+  expect throws(tab) == ["20.1 m off", "Throw 2", "Throw 3"] and score(tab) == "0 of 150"
+  expect tab.is_visible("Hold it more upright: 12° instead of 38°.")
+  expect readings(tab) == ["2°", "63° right", "108 km/h", "620 rpm"]
+  expect tab.attribute("Coin on the root of the trailing arm", "aria-pressed") == "true"
+  expect tab.value("Replay") == "100" and bests(tab)[0] == "Best 0"
+}
+
+test "a catch that misses the ring gets advice, and is no best score" {
+  tab = open_field()
+  practice(tab, 50)
+  set_dials(tab, 12, 63, 88, 620)
+  throw_and_skip(tab)
+  expect said(tab, "h2").starts_with("Caught")
+  expect said(tab, ".comment").ends_with("It missed the ring by a gap of 5.9 m.")
+  expect said(tab, ".advice p")
+    == "Tape a coin to the tip of the trailing arm. My trial passed the ring with no gap, and ended 5.3 m away."
+  expect tab.texts(css(".notes button")) == ["Set it up"]
+  expect bests(tab)[0] == "Best 0" and tab.stored(:local, "records") is none
+}
+
+test "the same throw gets one piece of advice in a lesson, and another in a set" {
+  tab = open_field()
+  choose(tab, "Rain coming")
+  practice(tab, 10)
+  throw_and_skip(tab)
+  expect said(tab, "h2").starts_with("Down 24.7 m away")
+  expect said(tab, ".advice p")
+    == "Throw more gently: 60 km/h instead of 88 km/h. My trial passed the ring with no gap, and ended 15.0 m away."
+  tab.click("Back to the set")
+  throw_and_skip(tab)
+  expect tab.is_visible("Hold it more upright: 8° instead of 38°.")
+}
+
+fn speaks_of_scoring(tab: BrowserTab) -> Bool {
+  ["scor", "points", "of 150", "+", "hree", "✓"].any(word => tab.screen().contains(word))
+}
+
+test "a lesson shows nothing of a set that's over, and never speaks of scoring" {
+  tab = open_field()
+  set_good_throw(tab)
+  for _ in 0..3 { throw_and_skip(tab) }
+  left = tab.screen()
+  expect speaks_of_scoring(tab) and tab.count(css(".earlier")) == 3
+  practice(tab, 20)
+  expect tab.count(css(".scoreboard, .summary, .earlier, .latest")) == 0
+  expect tab.texts(css(".ring")) == ["10", "20", "30", "40", "50"]
+  expect tab.texts(css(".chosen")) == ["20"] and not speaks_of_scoring(tab)
+  tab.click("Throw")
+  wait(1s)
+  expect said(tab, "h2") == "Watch the shadow." and not speaks_of_scoring(tab)
+  wait(5s)
+  expect said(tab, "h2") == "That's through the ring." and not speaks_of_scoring(tab)
+  wait(3s)
+  expect tab.has_text(css(".comment"), "That wins the 20!") and not speaks_of_scoring(tab)
+  tab.click("Back to the set")
+  expect tab.screen() == left and tab.count(css(".chosen")) == 0
+}
+
+test "another flag begins a new lesson, but not while a throw is in the air" {
+  tab = open_field()
+  practice(tab, 50)
+  tab.click("Throw")
+  tab.fire_event("Practice", "click")
+  expect tab.is_disabled("Practice") and not tab.is_visible("Practice a flag")
+  tab.press("s")
+  expect tab.count(css(".advice")) == 1
+  practice(tab, 40)
+  expect tab.texts(css(".lesson p")) == ["Practicing the 40"]
+  expect tab.count(css(".advice, .comment, .latest, .trial")) == 0
+}
+
+test "going back to the set, or choosing a day, abandons a lesson's throw" {
+  tab = open_field()
+  throw_and_skip(tab)
+  practice(tab, 10)
+  set_dials(tab, 12, 63, 88, 620)
+  tab.click("Throw")
+  wait(1s)
+  is_new_set = each(false, true)
+  if is_new_set { choose(tab, "First light") } else { tab.click("Back to the set") }
+  wait(10s)
+  expect throws(tab) == [if is_new_set { "Throw 1" } else { "20.1 m off" }, "Throw 2", "Throw 3"]
+  expect said(tab, "h2").starts_with("Down 20.1 m away") and score(tab) == "0 of 150"
+}
