@@ -29,6 +29,7 @@ pub var playhead = 0.0
 pub live is_flying = @phase == :flying
 pub live can_throw = @play.can_throw()
 pub live can_start_afresh = @play.can_start_afresh()
+pub live can_show_me = @play.can_show_me()
 
 // The throw whose flight is drawn on the field, and the markers that it has passed so far.
 pub live on_field: Throw? = if @phase == :aiming { none } else { @shown }
@@ -95,6 +96,8 @@ pub fn take_setup(take chosen: Setup) { @play.take_setup(chosen) }
 pub fn take_advice() { @play.take_advice() }
 
 pub fn start_afresh() { @play.start_afresh() }
+
+pub fn show_me() { @play.show_me() }
 
 pub fn practice(marker: Marker) { @play.practice(marker) }
 

@@ -7,6 +7,7 @@ import ./flight { fly }
 import ./lesson { advise_on, practice_throw }
 import ./round { Round, Throw }
 import ./setup { Setup, Spot }
+import ./winners { winner }
 
 // After a landing, the field stays as it is until the player starts on the next throw.
 pub type Phase = aiming | flying | landed
@@ -274,6 +275,32 @@ pub fn Play.start_afresh(edit self) {
   }
 
   if @can_start_afresh() { @take_setup(Setup()) }
+}
+
+pub fn Play.can_show_me(self) -> Bool {
+  claim result
+    == (@lesson is some(lesson)
+      and @review is some(review)
+      and not @round.day.is_won(review.throw.flight, lesson.marker)
+      and review.advice is none)
+
+  marker = @lesson?.marker else return false
+  notes = @review else return false
+  notes.advice is none and not @round.day.is_won(notes.throw.flight, marker)
+}
+
+// Sets up a throw that wins the lesson's marker. That's many changes, so it's never her advice.
+pub fn Play.show_me(edit self) {
+  claim identical(@lesson, old @lesson) and identical(@round, old @round)
+  claim identical(@in_air, old @in_air) and identical(@review, old @review)
+  claim if old @can_show_me() {
+    @lesson is some(lesson) and @setup == winner(@round.day, lesson.marker)
+  } else {
+    identical(self, old self)
+  }
+
+  marker = @lesson?.marker else return
+  if @can_show_me() { @take_setup(winner(@round.day, marker)) }
 }
 
 // The set's phase and notes, whether or not it's waiting for a lesson to end.

@@ -5,6 +5,7 @@ import ../rules/coach { Advice }
 import ../rules/days { Marker }
 import ../rules/play { Review }
 import ../rules/remarks
+import ../rules/winners { winner }
 
 pub view Notes() {
   <div class="notes" aria-live="polite">
@@ -105,11 +106,21 @@ view LessonComments(review: Review, marker: Marker) {
   if review.advice is some(advice) {
     evidence = remarks.lesson_evidence(advice, day, marker)
     <Recommendation advice={advice} review={review} evidence={evidence}/>
-  } else if day.is_won(flight, marker) {
-    <GoBack review={review}/>
-  } else {
-    <p class="advice">"No single change helped, so I have no advice."</p>
+  } else if game.can_show_me {
+    <div class="advice">
+      <p>
+        "No single change helped, so I have no advice. "
+        if game.setup == winner(day, marker) {
+          "You're all set for a throw that wins it."
+        } else {
+          "But I know a throw that wins it."
+        }
+      </p>
+      <button class="small" on.click={game.show_me()}>"Show me"</button>
+    </div>
     if game.can_start_afresh { <StartAfresh/> }
+  } else {
+    <GoBack review={review}/>
   }
 }
 

@@ -3,6 +3,9 @@ import ../player {
   bests, choose, open_field, practice, readings, score, set_dials, set_good_throw, throw_and_skip,
   throws,
 }
+import ../rules/days { Day }
+import ../rules/setup { Dial }
+import ../rules/winners { winner }
 
 with test_tabs
 
@@ -116,4 +119,54 @@ test "going back to the set, or choosing a day, abandons a lesson's throw" {
   wait(10s)
   expect throws(tab) == [if is_new_set { "Throw 1" } else { "20.1 m off" }, "Throw 2", "Throw 3"]
   expect said(tab, "h2").starts_with("Down 20.1 m away") and score(tab) == "0 of 150"
+}
+
+test "at a dead end, Show me sets up a throw that wins, and C doesn't press it" {
+  tab = open_field()
+  choose(tab, "Sea breeze")
+  practice(tab, 10)
+  set_dials(tab, 38, 63, 106, 380)
+  throw_and_skip(tab)
+  expect said(tab, "h2").starts_with("Down 14.4 m away")
+  expect said(tab, ".comment").ends_with("It passed the ring with no gap.")
+  expect said(tab, ".advice p").starts_with("No single change helped, so I have no advice.")
+  expect tab.texts(css(".notes button")) == ["Show me", "Start afresh"]
+  tab.press("c")
+  expect readings(tab) == ["38°", "63° right", "106 km/h", "380 rpm"]
+  tab.click("Start afresh")
+  expect readings(tab) == ["38°", "63° right", "88 km/h", "620 rpm"]
+  tab.click("Coin on the tip of the leading arm")
+  tab.click("Show me")
+  expect tab.texts(css(".grams")) == ["none"] and tab.has_text(css(".advice"), "You're all set")
+  throw_and_skip(tab)
+  expect said(tab, ".comment").ends_with("That wins the 10!")
+  expect tab.count(css(".notes button")) == 0
+}
+
+test "a catch that she can't bring to the ring gets Show me, but no fresh start" {
+  tab = open_field()
+  choose(tab, "Rain coming")
+  practice(tab, 40)
+  set_dials(tab, 17, 22, 105, 450)
+  throw_and_skip(tab)
+  expect said(tab, "h2").starts_with("Caught") and tab.texts(css(".notes button")) == ["Show me"]
+  tab.click("Show me")
+  throw_and_skip(tab)
+  expect said(tab, ".comment").ends_with("That wins the 40!")
+}
+
+test "each of Show me's throws wins when it's the page that flies it" {
+  set_time_limit(120s)
+  day = each(Day.all)
+  tab = open_field()
+  choose(tab, day.title)
+  for marker in Marker.all {
+    shown = winner(day, marker)
+    practice(tab, marker.points)
+    for dial in Dial.all { tab.type(dial.label, "{shown.value(dial)}") }
+    for spot in shown.taped_spots() { tab.click("Coin on the {spot.label}") }
+    throw_and_skip(tab)
+    expect said(tab, ".comment").ends_with("That wins the {marker.points}!")
+    for spot in shown.taped_spots() { tab.click("Coin on the {spot.label}") }
+  }
 }
