@@ -1,4 +1,5 @@
 // The days that can be played. Each has its own wind and its own markers.
+import json { Json }
 import vectors { vec2 }
 import ./field { Place, Tenths, Wind }
 import ./flight { Flight, meters_at_end, meters_between, seconds_per_step }
@@ -13,6 +14,8 @@ pub table Marker | points: Int {
   purple         | 40
   blue           | 50
 }
+
+pub Marker is Json
 
 pub const most_points = 150
 
@@ -33,6 +36,8 @@ pub table Day | title: Str    | wind: Wind {
   golden_hour | "Golden hour" | Wind { bearing: 14, speed: 10 }
   last_light  | "Last light"  | Wind { bearing: -14, speed: 14 }
 }
+
+pub Day is Json
 
 // Where the markers stand, from the one that's worth least to the one that's worth most.
 table layout(day: Day) -> [(Int, Int); 5] {
@@ -64,6 +69,10 @@ pub fn Day.is_passed(self, flight: Flight, marker: Marker) -> Bool {
   claim result == any pose in flight.path { meters_between(pose, pole.x, pole.y) <= 2.5 }
 
   @seconds_to_pass(flight, marker) is not none
+}
+
+pub fn Day.markers_passed(self, flight: Flight) -> List<Marker> {
+  Marker.all.filter(marker => @is_passed(flight, marker))
 }
 
 pub fn Day.is_won(self, flight: Flight, marker: Marker) -> Bool {

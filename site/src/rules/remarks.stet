@@ -116,7 +116,7 @@ fn listed(markers: [Marker]) -> Text {
 
 // What a throw did about the markers. `round` is the set that it's in.
 pub fn about_markers(throw: Throw, round: Round) -> Text {
-  passed = Marker.all.filter(marker => round.day.is_passed(throw.flight, marker))
+  passed = round.day.markers_passed(throw.flight)
   if passed.is_empty() { return "It passed no flags." }
   if not throw.flight.is_caught() {
     return "It passed {listed(passed)}, but only a catch scores."

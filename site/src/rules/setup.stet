@@ -1,4 +1,5 @@
 // What the player chooses before a throw: four dials, and where the coins are taped.
+import json { Json }
 
 // Tilt is in degrees from upright, direction in degrees to the right of the wind, strength in
 // kilometers an hour, and spin in turns a minute. The coach tries a dial at every `trial_step`.
@@ -30,6 +31,8 @@ pub type Change = turn(dial: Dial, value: Int) | tape(Spot) | peel(Spot)
 
 pub type Setup { dials: [Int; 4], coins: [Bool; 6] }
   claim every dial: Dial { dial.low <= @dials[Int(dial)] <= dial.high }
+
+pub Setup is Json
 
 // The throw that most beginners try first. It's tilted too far, as if it were a frisbee.
 pub fn Setup.new() -> Setup { Setup { dials: [38, 63, 88, 620], coins: [false; 6] } }
