@@ -21,14 +21,14 @@ main {
   display: grid;
   grid-template:
     "stage controls" minmax(340px, 1fr)
-    "notebook controls" auto / minmax(0, 1fr) 330px;
+    "coaching controls" auto / minmax(0, 1fr) 330px;
   height: 100dvh;
   background: var(--paper);
   color: var(--ink);
 }
 
-.notebook {
-  grid-area: notebook;
+.coaching {
+  grid-area: coaching;
   display: grid;
   grid-template-columns: 210px minmax(0, 1fr) minmax(220px, 29%);
   gap: 20px;
@@ -51,7 +51,7 @@ main {
   }
 
   html { scroll-padding: 50dvh 0 76px }
-  .notebook { display: contents }
+  .coaching { display: contents }
   .notes { grid-area: notes; margin: 14px 20px 0 }
   .plan { grid-area: plan; justify-self: center; width: min(300px, 100% - 40px); padding-top: 14px }
   .replay { grid-area: replay; align-self: start; margin: 14px 20px 0 }

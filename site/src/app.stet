@@ -7,15 +7,17 @@ import ./views/notes { Notes }
 import ./views/plan { Plan }
 import ./views/replay { Replay }
 import ./views/stage { Stage }
+import ./wins
 
-// Nothing else can write to the browser's storage, so nothing else can lower a best score.
-claim never uses Storage.set except [records.record, sound.toggle]
+// Nothing else can write to the browser's storage, so nothing else can lower a best score or lose
+// an entry of the notebook.
+claim never uses Storage.set except [records.record, wins.record, sound.toggle]
 
 view Page() {
   <main class="light" on.keydown={commands.press(event)}>
     <Stage/>
     <Controls/>
-    <section class="notebook" aria-label="The coach's notebook">
+    <section class="coaching" aria-label="The coach's notes">
       <Plan/>
       <Notes/>
       <Replay/>

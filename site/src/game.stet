@@ -6,6 +6,7 @@ import ./rules/field { Place }
 import ./rules/play { Play }
 import ./rules/round { Round, Throw }
 import ./rules/setup { Change, Setup }
+import ./wins
 
 var play = Play()
 
@@ -71,11 +72,15 @@ task fly {
 
 // Ends the flight that's in the air, whether or not it has all been shown.
 pub fn land() {
-  if not @is_flying { return }
+  // A lesson never changes a best score.
+  claim if old @play.lesson is not none { records.record never called }
+
+  thrown = copy @play.in_air?.setup else return
   @play.land()
   @playhead = @duration
   @landings += 1
-  if @lesson is none { records.record(@round) }
+  if @play.lesson is none { records.record(@round) }
+  wins.record(@round.day, thrown)
 }
 
 pub fn look_back(index: Int) {

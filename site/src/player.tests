@@ -45,3 +45,11 @@ pub fn bests(tab: BrowserTab) -> List<Text> {
   tab.click("Stay here")
   found
 }
+
+// What the notebook has under each of today's flags.
+pub fn entries(tab: BrowserTab) -> List<Text> {
+  tab.click("Notebook")
+  found = tab.texts(css(".entry"))
+  tab.click("Close")
+  found
+}

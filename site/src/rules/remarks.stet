@@ -114,6 +114,21 @@ fn listed(markers: [Marker]) -> Text {
   if names.size == 1 { "the {last}" } else { "the {names[..names.size - 1].join(", ")} and {last}" }
 }
 
+// A throw as the notebook has it.
+pub fn dials(setup: Setup) -> Text {
+  "Tilt {Dial.all.map(dial => reading(dial, setup.value(dial))).join(", ")}."
+}
+
+pub fn coins(setup: Setup) -> Text {
+  places = setup.taped_spots().map(spot => "the {spot.label}")
+  if places.is_empty() { return "No coins." }
+  "{if places.size == 1 { "A coin" } else { "Coins" }} on {places.join(" and ")}."
+}
+
+pub fn flags_passed(setup: Setup, day: Day) -> Text {
+  "Passes {listed(day.markers_passed(fly(setup, day.wind)))}."
+}
+
 // What a throw did about the markers. `round` is the set that it's in.
 pub fn about_markers(throw: Throw, round: Round) -> Text {
   passed = round.day.markers_passed(throw.flight)

@@ -5,6 +5,7 @@ import ../rules/remarks
 import ../rules/setup { Dial }
 import ./bench { Bench }
 import ./help { Extras }
+import ./notebook { Notebook }
 import ./practice { Practice }
 
 table hint(dial: Dial) -> Str {
@@ -16,7 +17,7 @@ table hint(dial: Dial) -> Str {
 
 pub view Controls() {
   <section class="controls" aria-label="Your throw">
-    <div class="aids"><Practice/></div>
+    <div class="aids"><Practice/><Notebook/></div>
     for dial in Dial.all { <Slider dial={dial}/> }
     <Bench/>
     <Extras/>

@@ -1,6 +1,6 @@
 import test_tabs { BrowserTab, css, wait }
 import ../player {
-  bests, choose, open_field, practice, readings, score, set_dials, set_good_throw, throw_and_skip,
+  bests, choose, entries, open_field, practice, readings, score, set_dials, set_good_throw, throw_and_skip,
   throws,
 }
 import ../rules/days { Day }
@@ -10,6 +10,8 @@ import ../rules/winners { winner }
 with test_tabs
 
 fn said(tab: BrowserTab, part: Str) -> Text { tab.texts(css(".notes {part}")).join(" ") }
+
+fn won(tab: BrowserTab) -> List<Bool> { entries(tab).map(entry => entry != "Not won yet") }
 
 test "a lesson leads to the 50, and the set is then as it was left" {
   tab = open_field()
@@ -54,6 +56,7 @@ test "a catch that misses the ring gets advice, and is no best score" {
     == "Tape a coin to the tip of the trailing arm. My trial passed the ring with no gap, and ended 5.3 m away."
   expect tab.texts(css(".notes button")) == ["Set it up"]
   expect bests(tab)[0] == "Best 0" and tab.stored(:local, "records") is none
+  expect won(tab) == [true, true, true, false, false]
 }
 
 test "the same throw gets one piece of advice in a lesson, and another in a set" {
@@ -119,6 +122,7 @@ test "going back to the set, or choosing a day, abandons a lesson's throw" {
   wait(10s)
   expect throws(tab) == [if is_new_set { "Throw 1" } else { "20.1 m off" }, "Throw 2", "Throw 3"]
   expect said(tab, "h2").starts_with("Down 20.1 m away") and score(tab) == "0 of 150"
+  expect not won(tab).has(true)
 }
 
 test "at a dead end, Show me sets up a throw that wins, and C doesn't press it" {
@@ -138,7 +142,9 @@ test "at a dead end, Show me sets up a throw that wins, and C doesn't press it" 
   tab.click("Coin on the tip of the leading arm")
   tab.click("Show me")
   expect tab.texts(css(".grams")) == ["none"] and tab.has_text(css(".advice"), "You're all set")
+  expect not won(tab).has(true)
   throw_and_skip(tab)
+  expect won(tab)[0]
   expect said(tab, ".comment").ends_with("That wins the 10!")
   expect tab.count(css(".notes button")) == 0
 }

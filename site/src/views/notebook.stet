@@ -1,0 +1,52 @@
+// The throws that have won today's flags.
+import icons { Icon }
+import widgets/dialog
+import ../game
+import ../rules/days { Marker }
+import ../rules/remarks
+import ../wins
+import ./practice { Flag }
+
+pub view Notebook() {
+  var is_open = false
+
+  <button class="small" aria-haspopup="dialog" on.click={@is_open = true}>
+    <Icon name={icons.notebook}/>"Notebook"
+  </button>
+  if @is_open {
+    <dialog.Dialog class="entries" aria-label="Notebook" on.close={@is_open = false}>
+      <h2>"Notebook for {game.round.day.title}"</h2>
+      <p>"It keeps one of your throws for each flag that you've won."</p>
+      <ul>
+        for marker in Marker.all { <Entry marker={marker} on.use={@is_open = false}/> }
+      </ul>
+      <footer><button on.click={@is_open = false}>"Close"</button></footer>
+    </dialog.Dialog>
+  }
+}
+
+view Entry(marker: Marker, on.use) {
+  day = game.round.day
+
+  <li>
+    <Flag marker={marker}/>
+    if wins.entry(day, marker) is some(setup) {
+      <p class="entry">
+        <strong>{remarks.dials(setup)}</strong>
+        " {remarks.coins(setup)} {remarks.flags_passed(setup, day)}"
+      </p>
+      <button
+        class="small"
+        aria-label="Use this throw for the {marker.points}"
+        on.click={
+          game.take_setup(setup)
+          on.use()
+        }
+      >
+        "Use this throw"
+      </button>
+    } else {
+      <p class="entry">"Not won yet"</p>
+    }
+  </li>
+}
