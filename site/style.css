@@ -50,11 +50,16 @@ main {
     padding-bottom: 76px;
   }
 
-  html { scroll-padding: 50dvh 0 76px }
+  html { scroll-padding-bottom: 76px }
   .coaching { display: contents }
   .notes { grid-area: notes; margin: 14px 20px 0 }
   .plan { grid-area: plan; justify-self: center; width: min(300px, 100% - 40px); padding-top: 14px }
   .replay { grid-area: replay; align-self: start; margin: 14px 20px 0 }
+}
+
+/* Only in a window this high does the field stay put, and cover what's scrolled under it. */
+@media (max-width: 1120px) and (min-height: 600px) {
+  html { scroll-padding-top: 50dvh }
 }
 
 @media (max-width: 680px) {

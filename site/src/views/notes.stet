@@ -8,7 +8,14 @@ import ../rules/remarks
 import ../rules/winners { winner }
 
 pub view Notes() {
-  <div class="notes" aria-live="polite">
+  // On a phone, the player may have scrolled down to the dials.
+  task come_into_sight {
+    restart on game.landings
+
+    if game.landings > 0 { Window.scroll_into_view("notes") }
+  }
+
+  <div id="notes" class="notes" aria-live="polite">
     if game.lesson is some(marker) {
       <LessonNotes marker={marker}/>
     } else if game.review is some(review) {

@@ -1,6 +1,6 @@
 import test_tabs { BrowserTab, css, wait }
 import ../player {
-  choose, open_field, readings, score, set_dials, set_good_throw, throw_and_skip, throws,
+  choose, open_field, practice, readings, score, set_dials, set_good_throw, throw_and_skip, throws,
 }
 
 with test_tabs
@@ -154,4 +154,50 @@ test "starting afresh is offered with the notes on a dead end, and not with thos
   expect readings(tab) == opening_throw
   choose(tab, "Sea breeze")
   expect not tab.is_visible("Start afresh")
+}
+
+// Whether all of a part is in the window, with neither the field nor the Throw button over it.
+fn is_in_sight(tab: BrowserTab, part: Str, height: Int) -> Bool {
+  box = tab.bounding_box(css(part))
+  box.y >= 0.0
+    and box.y + box.height <= F64(height)
+    and not tab.bounding_boxes(css(".stage, .throw")).any(cover => cover.overlaps(box))
+}
+
+test "on a phone, a landing brings her notes back into sight" {
+  set_time_limit(120s)
+  tab = open_field()
+  tab.resize(390, 844)
+  tab.scroll_by(css("html"), 0.0, 450.0)
+  tab.click("Coin on the tip of the leading arm")
+  tab.click("Throw")
+  wait(1s)
+  expect not is_in_sight(tab, ".notes h2", 844)
+  if each(false, true) { tab.click("Skip to the landing") } else { wait(10s) }
+  wait(1s)
+  expect headline(tab).starts_with("Down 13.4 m away")
+  expect is_in_sight(tab, ".notes h2", 844) and is_in_sight(tab, ".advice", 844)
+}
+
+test "so does every landing, in a set or a lesson, on a small phone or one that's on its side" {
+  set_time_limit(120s)
+  tab = open_field()
+  (width, height) = each((360, 640), (375, 553), (844, 390), (820, 700))
+  tab.resize(width, height)
+  choose(tab, "Sea breeze")
+  for thrown_so_far in 0..4 {
+    if thrown_so_far == 1 { practice(tab, 10) }
+    if thrown_so_far == 3 { set_dials(tab, 38, 63, 106, 380) }
+    tab.scroll_by(css("html"), 0.0, 2000.0)
+    for key in ["t", "s"] { tab.press(key) }
+    wait(1s)
+    expect is_in_sight(tab, ".notes h2", height) and is_in_sight(tab, ".advice", height)
+    if thrown_so_far == 3 { expect is_in_sight(tab, ".afresh button", height) }
+
+    // Nothing but a landing scrolls the page.
+    tab.scroll_by(css("html"), 0.0, 2000.0)
+    tab.press("c")
+    wait(1s)
+    expect not is_in_sight(tab, ".notes h2", height)
+  }
 }
