@@ -2,11 +2,13 @@
 // The claims stop at the state of play, so this is what checks that the page draws it.
 import random
 import test_tabs { BrowserTab, css, wait }
-import ./player { choose, bests, open_field, readings, score, throws }
+import ./player { choose, bests, entries, open_field, readings, score, throws }
 import ./rules/coach { Advice, advise }
+import ./rules/lesson { advise_on }
 import ./rules/remarks
 import ./rules/round { Round }
-import ./rules/setup { Dial, setup_of }
+import ./rules/setup { Dial, Spot, setup_of }
+import ./rules/winners { winner }
 
 with test_tabs
 
@@ -19,43 +21,84 @@ type Move =
   | take_advice
   | start_afresh
   | choose(Day)
+  | practice(Marker)
+  | back_to_set
+  | show_me
+  | use_throw(Marker)
 
-data Notebook { throw: Throw, advice: Advice? }
+data Notes { throw: Throw, advice: Advice? }
 
 data Model {
   round: Round = Round(:first_light),
   dials: Setup = Setup(),
   flying: Setup? = none,
-  notebook: Notebook? = none,
+  notes: Notes? = none,
   bests: List<Int> = List.filled(6, 0),
+  lesson: Marker? = none,
+  set_notes: Notes? = none,
+  // Every throw that has landed, as it would score in a new set.
+  landed: List<(Day, Throw)> = [],
+}
+
+fn Model.entry(self, marker: Marker) -> Setup? {
+  @landed
+    .filter(((day, throw)) => day == @round.day and throw.scored.has(marker))
+    .min_by(((_, throw)) => (-throw.points(), throw.flight.miss()))?.1.setup
+}
+
+fn Model.needs_showing(self) -> Bool {
+  marker = @lesson else return false
+  @notes is some(notes) and not notes.throw.scored.has(marker) and notes.advice is none
 }
 
 fn Model.is_stuck(self) -> Bool {
-  @notebook is some(notebook) and notebook.throw.flight.miss() > 30 and notebook.advice is none
+  @notes is some(notes) and notes.throw.flight.miss() > 30 and notes.advice is none
 }
 
 fn Model.follow(edit self, move: Move) {
   match move {
-    :set(chosen) => @dials = chosen
-    :throw => if @flying is none and @round.throws.size < 3 {
+    :set(chosen) => for dial in Dial.all { @dials = @dials.after(:turn(dial, chosen.value(dial))) }
+    :throw => if @flying is none and (@round.throws.size < 3 or @lesson is not none) {
       @flying = @dials
-      @notebook = none
+      @notes = none
     }
     :skip | :watch => if @flying.take() is some(thrown) {
+      throw = Round(@round.day).trial(thrown)
+      @landed.push((@round.day, throw))
+      if @lesson is some(marker) {
+        @notes = Notes { throw, advice: advise_on(@round.day, marker, thrown) }
+        return
+      }
+
       @round.throw(thrown)
       @bests[Int(@round.day)] = max(@bests[Int(@round.day)], @round.score())
       @follow(:look_back(@round.throws.size - 1))
     }
     :look_back(index) => if @flying is none and @round.throws.get(index) is some(throw) {
+      if @lesson is not none { return }
       next = if @round.throws.size == 3 { Round(@round.day) } else { @round }
-      @notebook = Notebook { throw, advice: advise(next, throw.setup) }
+      @notes = Notes { throw, advice: advise(next, throw.setup) }
     }
-    :take_advice => if @notebook?.advice is some(advice) { @dials = advice.trial.setup }
+    :take_advice => if @notes?.advice is some(advice) { @dials = advice.trial.setup }
     :start_afresh => if @is_stuck() { @dials = setup_of(38, 63, 88, 620) }
+    :practice(marker) => if @flying is none and @lesson != some(marker) {
+      if @lesson is none { @set_notes = @notes }
+      @lesson = marker
+      @notes = none
+    }
+    :back_to_set => if @lesson.take() is not none {
+      @notes = @set_notes
+      @flying = none
+    }
+    :show_me => if @needs_showing() and @lesson is some(marker) {
+      @dials = winner(@round.day, marker)
+    }
+    :use_throw(marker) => if @entry(marker) is some(entry) { @dials = entry }
     :choose(day) => {
-      if day != @round.day { @notebook = none }
+      @follow(:back_to_set)
+      if day != @round.day { @notes = none }
       @round = Round(day)
-      if edit @notebook is some(notebook) { notebook.advice = advise(@round, notebook.throw.setup) }
+      if edit @notes is some(notes) { notes.advice = advise(@round, notes.throw.setup) }
       @flying = none
     }
   }
@@ -76,6 +119,14 @@ fn make(tab: BrowserTab, move: Move) {
     :take_advice => tab.press("c")
     :start_afresh => if tab.is_visible("Start afresh") { tab.click("Start afresh") }
     :choose(day) => choose(tab, day.title)
+    :practice(marker) => if tab.is_enabled("Practice") { player.practice(tab, marker.points) }
+    :back_to_set => if tab.is_visible("Back to the set") { tab.click("Back to the set") }
+    :show_me => if tab.is_visible("Show me") { tab.click("Show me") }
+    :use_throw(marker) => {
+      button = "Use this throw for the {marker.points}"
+      tab.click("Notebook")
+      tab.click(if tab.is_visible(button) { button } else { "Close" })
+    }
   }
 }
 
@@ -100,23 +151,35 @@ fn expect_agreement(tab: BrowserTab, model: Model) {
   expect tab.has_text(css(".today"), model.round.day.title)
   expect tab.is_visible("In the air…") == (model.flying is not none)
   expect tab.is_visible("Start afresh") == model.is_stuck()
-  expect score(tab) == "{model.round.score()} of 150"
-  expect throws(tab)
-    == List.filled_by(3, i => model.round.throws.get(i).map(outcome_of) else "Throw {i + 1}")
-  expect plotted_end(tab, ".trial") == model.notebook?.advice.map(advice => end_of(advice.trial))
+  expect tab.is_visible("Show me") == model.needs_showing()
+  expect tab.count(css(".coin[aria-pressed=true]")) == model.dials.taped_spots().size
+  if model.lesson is some(marker) {
+    expect tab.texts(css(".lesson p, .chosen"))
+      == ["Practicing the {marker.points}", "{marker.points}"]
+    expect tab.count(css(".scoreboard, .summary, .earlier, .scored")) == 0
+  } else {
+    expect score(tab) == "{model.round.score()} of 150"
+    expect throws(tab)
+      == List.filled_by(3, i => model.round.throws.get(i).map(outcome_of) else "Throw {i + 1}")
+  }
 
-  notebook = model.notebook else {
+  expect plotted_end(tab, ".trial") == model.notes?.advice.map(advice => end_of(advice.trial))
+
+  notes = model.notes else {
     expect tab.count(css(".advice")) == 0 and tab.count(css(".comment")) == 0
     return
   }
 
-  expect tab.texts(css(".notes h2")) == [remarks.headline(notebook.throw.flight)]
-  expect plotted_end(tab, ".latest") == end_of(notebook.throw)
-  if notebook.advice is some(advice) {
-    words = "{remarks.recommendation(advice, notebook.throw.setup)} {remarks.evidence(advice)}"
+  expect tab.texts(css(".notes h2")) == [remarks.headline(notes.throw.flight)]
+  expect plotted_end(tab, ".latest") == end_of(notes.throw)
+  if notes.advice is some(advice) {
+    evidence = model.lesson.map(marker => remarks.lesson_evidence(advice, model.round.day, marker))
+      else remarks.evidence(advice)
+    words = "{remarks.recommendation(advice, notes.throw.setup)} {evidence}"
     expect tab.texts(css(".advice p")) == [words]
   } else {
-    expect tab.count(css(".advice")) == if notebook.throw.flight.is_caught() { 0 } else { 1 }
+    expect tab.count(css(".advice"))
+      == if model.is_stuck() or model.needs_showing() { 1 } else { 0 }
   }
 }
 
@@ -141,15 +204,60 @@ fn dead_end() -> List<Move> {
   [:choose(:last_light), :set(setup_of(0, 42, 60, 890)), :throw, :skip, :take_advice, :start_afresh]
 }
 
-test "through a long visit, the page shows what a plain model of the game does" {
-  set_time_limit(4m)
-  var rng = random.new(each(1, 2, 3)), model = Model {}
+fn any_move_with_lessons(edit rng: random.Rng) -> Move {
+  match rng.below(12) {
+    0..=1 => :practice(Marker.all[rng.below(5)])
+    2 => :back_to_set
+    3 => :use_throw(Marker.all[rng.below(5)])
+    4 => :throw
+    5 => :skip
+    else => any_move(edit rng)
+  }
+}
+
+// Nor does it often lead to Show me, so every visit with lessons begins there.
+fn lesson_with_dead_end() -> List<Move> {
+  [
+    :choose(:sea_breeze), :throw, :skip, :practice(:yellow), :set(setup_of(38, 63, 106, 380)),
+    :throw, :skip, :show_me, :throw, :watch, :back_to_set, :start_afresh, :use_throw(:orange),
+    :throw, :skip,
+  ]
+}
+
+fn expect_same_visit(moves: [Move]) {
+  var model = Model {}
   tab = open_field()
-  for move in List.filled_by(50, _ => any_move(edit rng)) + dead_end() {
+  for move in moves {
     make(tab, move)
     model.follow(move)
     expect_agreement(tab, model)
   }
 
   expect bests(tab) == model.bests.map(best => "Best {best}")
+  for day in [Day.first_light, :sea_breeze, :last_light] {
+    make(tab, :choose(day))
+    model.follow(:choose(day))
+    expect entries(tab) == Marker.all.map(marker => written(model.entry(marker), day))
+  }
+}
+
+fn written(entry: Setup?, day: Day) -> Text {
+  chosen = entry else return "Not won yet"
+  "{remarks.dials(chosen)} {remarks.coins(chosen)} {remarks.flags_passed(chosen, day)}"
+}
+
+test "through a long visit, the page shows what a plain model of the game does" {
+  set_time_limit(4m)
+  var rng = random.new(each(1, 2, 3))
+  expect_same_visit(List.filled_by(50, _ => any_move(edit rng)) + dead_end())
+}
+
+test "so it does through a visit with lessons" {
+  set_time_limit(4m)
+  var rng = random.new(each(1, 2, 3))
+  expect_same_visit(
+    lesson_with_dead_end()
+      + [:choose(:first_light)]
+      + List.filled_by(70, _ => any_move_with_lessons(edit rng))
+  )
 }
