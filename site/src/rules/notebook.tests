@@ -66,6 +66,13 @@ test "an entry that's damaged, or wouldn't win, counts as empty and leaves the o
   expect notebook.page() == [sixty(13), sixty(12), sixty(12), none, none]
 }
 
+test "an entry that's beyond the end of a dial counts as empty, though it might win" {
+  var notebook = Notebook()
+  notebook.note(:sea_breeze, setup_of(6, 79, 116, 860))
+  expect notebook.entry(:sea_breeze, :blue) is not none
+  expect Notebook.read(json.encode(notebook).replace("116", "117")) == Notebook()
+}
+
 test "text that's no notebook isn't read" {
   expect Notebook.read(each("", "\{oops", "[]", `{"throws":7}`)) is none
 }

@@ -30,7 +30,8 @@ pub fn Spot.reach(self) -> F64 {
 pub type Change = turn(dial: Dial, value: Int) | tape(Spot) | peel(Spot)
 
 pub type Setup { dials: [Int; 4], coins: [Bool; 6] }
-  claim every dial: Dial { dial.low <= @dials[Int(dial)] <= dial.high }
+  // This has no `every`, so that it can be tested as a saved setup is read.
+  claim Dial.all.all(dial => dial.low <= @dials[Int(dial)] <= dial.high)
 
 pub Setup is Json
 
