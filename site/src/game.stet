@@ -72,15 +72,19 @@ task fly {
 
 // Ends the flight that's in the air, whether or not it has all been shown.
 pub fn land() {
-  // A lesson never changes a best score.
-  claim if old @play.lesson is not none { records.record never called }
-
   thrown = copy @play.in_air?.setup else return
   @play.land()
   @playhead = @duration
   @landings += 1
-  if @play.lesson is none { records.record(@round) }
-  wins.record(@round.day, thrown)
+  record(@play, thrown)
+}
+
+fn record(landed: Play, thrown: Setup) {
+  // A lesson never changes a best score.
+  claim if landed.lesson is not none { records.record never called }
+
+  if landed.lesson is none { records.record(landed.round) }
+  wins.record(landed.round.day, thrown)
 }
 
 pub fn look_back(index: Int) {

@@ -87,8 +87,13 @@ pub fn Day.gap(self, flight: Flight, marker: Marker) -> Tenths {
 
   place = @place_of(marker)
   var nearest = F64.infinity()
-  for pose in flight.path {
-    nearest = min(nearest, (pose.position.xy() - place).length())
+  for step, pose in flight.path {
+    invariant not nearest.is_nan()
+    invariant (nearest <= 2.5)
+      == any earlier in flight.path[..step] { meters_between(earlier, place.x, place.y) <= 2.5 }
+
+    distance = (pose.position.xy() - place).length()
+    if distance < nearest { nearest = distance }
   }
 
   field.in_tenths(nearest - ring_radius)

@@ -74,7 +74,15 @@ pub fn Notebook.note(edit self, day: Day, setup: Setup) {
       == (old @entry(day, marker) is not none or day.is_won(fly(setup, day.wind), marker))
   }
 
-  for marker in Marker.all { @offer(day, marker, setup) }
+  for done, marker in Marker.all {
+    invariant every any_day: Day, any_marker: Marker {
+      was = old @entry(any_day, any_marker)
+      is_done = any_day == day and Int(any_marker) < done
+      @entry(any_day, any_marker) == if is_done { kept(was, setup, day, any_marker) } else { was }
+    }
+
+    @offer(day, marker, setup)
+  }
 }
 
 // Takes each of the other's entries that's better.
@@ -83,20 +91,47 @@ pub fn Notebook.absorb(edit self, other: Notebook) {
     @entry(day, marker) == kept(old @entry(day, marker), other.entry(day, marker), day, marker)
   }
 
-  for day in Day.all {
-    for marker in Marker.all {
-      if other.throws.get((day, marker)) is some(setup) { @offer(day, marker, setup) }
+  for days_done, day in Day.all {
+    invariant has_absorbed(self, old self, other, days_done, 0)
+
+    for done, marker in Marker.all {
+      invariant has_absorbed(self, old self, other, days_done, done)
+
+      if other.entry(day, marker) is some(setup) { @offer(day, marker, setup) }
     }
   }
 }
 
+// `now` has taken the other's better entries for some whole days, and some markers of the next.
+spec fn has_absorbed(
+  now: Notebook,
+  was: Notebook,
+  other: Notebook,
+  days: Int,
+  markers: Int,
+) -> Bool {
+  every day: Day, marker: Marker {
+    is_done = Int(day) < days or (Int(day) == days and Int(marker) < markers)
+    offered = if is_done { other.entry(day, marker) } else { none }
+    now.entry(day, marker) == kept(was.entry(day, marker), offered, day, marker)
+  }
+}
+
 fn Notebook.offer(edit self, day: Day, marker: Marker, setup: Setup) {
+  claim @entry(day, marker) == kept(old @entry(day, marker), setup, day, marker)
+  claim every any_day: Day, any_marker: Marker {
+    (any_day == day and any_marker == marker)
+      or @entry(any_day, any_marker) == old @entry(any_day, any_marker)
+  }
+
   if not day.is_won(fly(setup, day.wind), marker) { return }
   if @entry(day, marker) is some(standing) and rank(standing, day) <= rank(setup, day) { return }
   @throws[(day, marker)] = setup
 }
 
 fn rank(setup: Setup, day: Day) -> (Int, Tenths) {
+  claim result.0 == -worth(setup, day) and result.1 == fly(setup, day.wind).miss()
+
   flight = fly(setup, day.wind)
   (-day.markers_passed(flight).sum(marker => marker.points), flight.miss())
 }

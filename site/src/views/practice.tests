@@ -1,7 +1,7 @@
 import test_tabs { BrowserTab, css, wait }
 import ../player {
-  bests, choose, entries, open_field, practice, readings, score, set_dials, set_good_throw, throw_and_skip,
-  throws,
+  bests, choose, entries, open_field, practice, readings, score, set_dials, set_good_throw,
+  throw_and_skip, throws,
 }
 import ../rules/days { Day }
 import ../rules/setup { Dial }
