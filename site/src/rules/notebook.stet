@@ -97,6 +97,9 @@ pub fn Notebook.absorb(edit self, other: Notebook) {
     for done, marker in Marker.all {
       invariant has_absorbed(self, old self, other, days_done, done)
 
+      // Every landing merges two notebooks that are mostly the same, and those entries need no
+      // flight.
+      if other.throws.get((day, marker)) == @throws.get((day, marker)) { continue }
       if other.entry(day, marker) is some(setup) { @offer(day, marker, setup) }
     }
   }
