@@ -92,8 +92,6 @@ pub fn Notebook.absorb(edit self, other: Notebook) {
   }
 
   for days_done, day in Day.all {
-    invariant has_absorbed(self, old self, other, days_done, 0)
-
     for done, marker in Marker.all {
       invariant has_absorbed(self, old self, other, days_done, done)
 
