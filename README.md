@@ -95,7 +95,7 @@ It's written in Stet, whose pages are experimental. It has only been tried in Ch
 ## What's proved
 
 These hold for every setup on every day, and for any moves in any order. The claims are in
-site/src/rules, with one more in app.stet.
+site/src/rules, with one more in each of app.stet and game.stet.
 
 **The flight**
 
@@ -114,10 +114,11 @@ site/src/rules, with one more in app.stet.
   was caught. No marker is scored twice, the score rises by just those markers' points, and a
   dropped throw leaves it as it was.
 - Recording a score never lowers any day's best. It raises the best of the day that was played to that
-  score, and changes no other. Merging two tabs' scores keeps the higher of each day's. Only recording
-  and the sound's switch write to the browser's storage. That the right value is written is only tested.
+  score, and changes no other. Merging two tabs' scores keeps the higher of each day's. Only recording,
+  the notebook and the sound's switch write to the browser's storage. That the right value is written is
+  only tested.
 
-**The coach**
+**The coach, in a set**
 
 - Her list has 144 changes. Her advice is one of them, and differs from the throw in exactly one dial
   or coin. The trial that comes with it is the flight of that change in the same wind, and ends at least
@@ -130,16 +131,37 @@ site/src/rules, with one more in app.stet.
   end upwind, and that it flew on past only if it wouldn't. Which throws she counts as going past you,
   and the words that she uses, are only tested.
 
+**Lessons**
+
+- A lesson begins only when nothing is in the air, with no notes and the same dials and coins. Nothing
+  done in it changes the set's throws, score or notes, and going back brings them up as they were left,
+  with the dials and coins as they are now. Its throws score nothing, and its landings record no score.
+- A gap is 0 exactly when the throw passed the ring. The size of any other gap is only tested.
+- Her advice is one change from the same 144, and its trial counts by the lesson's rule. No trial that
+  counts comes before hers in her order, and she's without advice only if none counts, as after a win.
+- Taking her advice sets up a throw that narrows the gap, or keeps the ring and ends closer.
+- "Show me" can be used exactly when a lesson's throw didn't win and has no advice, and sets the dials
+  and coins to the throw that's listed for that flag. That those throws win is only tested.
+
+**The notebook**
+
+- A throw that the notebook gives for a flag wins that flag, whatever was stored. That's checked on
+  every call, by flying it.
+- Entering a throw changes only the flags that it won, on that day. It fills those that are empty, and
+  replaces an entry exactly when it's worth more, or is worth the same and ends a displayed tenth closer.
+  Merging two notebooks follows the same rule for every flag.
+
 **The state of play**
 
-- A throw can be made whenever none is in the air and the set has room, and leaves with the dials and
-  coins as they're set. It lands once, unless a new set abandons it, and the flight that's scored is
-  the one that was in the air, whatever has been changed meanwhile.
+- A throw can be made whenever none is in the air, in a lesson or in a set that has room, and leaves
+  with the dials and coins as they're set. It lands once, unless a new set or the lesson's end abandons
+  it. The flight that's scored is the one that was in the air, whatever has been changed meanwhile.
 - The coach's notes are on the throw that's being shown, and both that throw and her trial flew in
-  today's wind. There are no notes during a flight. They carry over to a new set only on the same day.
+  today's wind. There are no notes during a flight. A set's carry over to a new set only on the same
+  day, and a lesson's never do.
 - Taking her advice sets up a throw that will fly exactly as her trial did. The advice is always
-  chosen for the set that it would be thrown in.
-- Notes on a miss come with either one change whose flight ends closer, or the chance to start afresh,
+  chosen for the set or the lesson that it would be thrown in.
+- Notes on a miss come with either advice, which in a set ends closer, or the chance to start afresh,
   and never both. There's no starting afresh from notes on a catch, or without notes.
 - Starting afresh sets 38, 63, 88, 620 with no coins, and leaves the day, the set, its score and the
   notes as they were.
@@ -157,34 +179,41 @@ them, and say nothing of which move a control makes, or of what's drawn.
   and just when the player takes one that's within reach. The longest of 1.5 million random throws
   took 18 seconds.
 - Which dial positions are on the coach's list, and her judging of what's steep. Both are compared
-  with a plain coach.
+  with a plain coach, and so are a lesson's gaps and advice.
+- That each of "Show me"'s 30 throws wins its flag with room to spare, and isn't steep. All 30 are flown.
 - That all of each day's markers can be scored in one set.
 - That following the coach gets a catch within one set from the opening throw, on every day. From
   other setups it usually does, but she can lead you to a miss that no single change improves. A test
   asks for nine in ten of 600 random setups, within ten throws. In one survey of 6,000, 96% got there,
   and on Last light, the worst day, 7.5% ended with no advice.
 - That the page makes the right move for each control, and shows the state of play. Long random visits
-  compare its dials, scoreboard, notes and plan with a plain model after every move.
-- That each landing is recorded, and that best scores outlast a reload and a second tab. If storage is
-  full, they last for the visit, and are saved at the next landing that finds room. Scores that are
-  too damaged to read count as 0.
+  compare its dials, scoreboard, lesson's panel, notes and plan with a plain model after every move, and
+  its notebook at the end.
+- That each landing is recorded, and that best scores and the notebook outlast a reload and a second
+  tab. If storage is full, they last for the visit, and are saved at the next landing that finds room,
+  which for scores has to be in a set. Scores that are too damaged to read count as 0, and damaged
+  entries count as empty.
 - That the coach's comment fits the flight, and that the camera frames all of a flight and its shadow.
 - That the panels cover none of a flight, in eleven windows, for extreme and drawn throws on every day.
-- The rest of the page: the coach's words, the replay, the rings and the shadow, aiming, keys, and
-  fitting a small screen.
+- That a landing brings her notes into sight, in five small windows.
+- The rest of the page: the coach's words, the replay, the rings and the shadow, a lesson's highlight,
+  aiming, keys, and fitting a small screen.
 
 The scenery and the figures were only looked at. The sound runs in the tests, but nobody has listened
 to it.
 
 ## The code
 
-In site/src, rules/ has the flight, the scoring, the coach and the state of play, with no vars or
-views. game.stet keeps that state and runs a flight's clock, paint/ draws the canvas, and views/ has
-the rest of the page.
+In site/src, rules/ has the flight, the scoring, the coach, her lessons, the notebook and the state of
+play, with no vars or views. game.stet keeps that state and runs a flight's clock, records.stet and
+wins.stet save the best scores and the notebook, paint/ draws the canvas, and views/ has the rest of the
+page.
 
 It uses Stet's look, icons, dialog and shortcuts. These parts might have fitted, and were left:
 
 - extra/gestures and extra/zoomable pan and zoom. Here the camera frames itself, and a drag only
   points at a place.
-- extra/data_table and tabs: the three throws are a row of buttons, and often none is selected.
+- extra/data_table and tabs: the three throws are a row of buttons, and often none is selected. The
+  notebook is a list of five sentences, in a fixed order and with no columns.
+- Menus: a flag to practice is chosen in a dialog, as a day is, since it has a lesson to explain.
 - Toasts and tooltips: the coach's notes and the dials' hints have to stay on screen.
