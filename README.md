@@ -39,8 +39,15 @@ It's written in Stet, whose pages are experimental. It has only been tried in Ch
   throw could score, then the closest. After a third throw, that's in a new set, with every marker
   open. A flight is steep if it goes up more than 0.6 times as far as out. So she prefers a gentle miss
   to a steep catch, since the field teaches a proper loop.
-- Taking her advice sets up exactly the throw that she tried, which undoes any other changes since.
-  Her advice carries over to a new set in the same wind, and never to another wind. If the old set
+- Taking her advice, by "Set it up" or C, makes the change that she names, and leaves the other dials
+  and coins as they are now, whichever throw her notes are on. Lessons have one exception, below. Her
+  value replaces yours on the dial that she names, and a coin that's already as she wants it stays so.
+  **It spends no throw, and changes no score or notebook entry. If you've changed nothing since the
+  throw, it sets up exactly the throw that she tried.**
+- The button reads "All set" whenever it would move nothing, even if you made her change by hand. If
+  any other dial or coin then differs from that throw's, her notes add "Your other changes are still
+  on." Her figures and the plan's trial are still those of her change alone.
+- Her advice carries over to a new set in the same wind, and never to another wind. If the old set
   was abandoned, she chooses it again for the new one.
 - When she says that a throw went past you, she blames the wind only if the same throw, leaving in the
   same direction in still air, would be caught or would end upwind of your spot. Otherwise it "flew on
@@ -79,6 +86,9 @@ It's written in Stet, whose pages are experimental. It has only been tried in Ch
   If it won, she has no advice. So **taking her advice always narrows the gap, or keeps the ring and ends
   closer.** Of the trials that count, she prefers one that isn't steep, then the smallest gap, then the
   closest.
+- That promise outranks keeping your other changes. They stay on if the throw with both yours and hers
+  would count, by the same rule as a trial. If it wouldn't, taking her advice sets up exactly her trial,
+  and her notes say so beforehand: "It won't help with your other changes, so this undoes them."
 - When a throw didn't win and she has no advice, and only then, "Show me" sets the dials and coins to
   **a throw that wins the flag** and isn't steep. It isn't her advice, so C doesn't press it.
 
