@@ -14,6 +14,7 @@ pub live round = @play.round
 pub live setup = @play.setup
 pub live phase = @play.phase
 pub live review = @play.review
+pub live advised_setup = @play.advised_setup()
 
 // The marker that's being practiced. Meanwhile, nothing is shown of the set.
 pub live lesson: Marker? = @play.lesson?.marker

@@ -55,6 +55,17 @@ fn Model.is_stuck(self) -> Bool {
   @notes is some(notes) and notes.throw.flight.miss() > 30 and notes.advice is none
 }
 
+// Whether the player's own changes would keep a lesson's advice from helping.
+fn Model.spoils_advice(self) -> Bool {
+  marker = @lesson else return false
+  notes = @notes else return false
+  advice = notes.advice else return false
+  day = @round.day
+  (last, next) = (notes.throw.flight, Round(day).trial(@dials.after(advice.change)).flight)
+  if not day.is_passed(last, marker) { return day.gap(next, marker) >= day.gap(last, marker) }
+  not day.is_passed(next, marker) or next.miss() >= last.miss()
+}
+
 fn Model.follow(edit self, move: Move) {
   match move {
     :set(chosen) => for dial in Dial.all { @dials = @dials.after(:turn(dial, chosen.value(dial))) }
@@ -79,7 +90,9 @@ fn Model.follow(edit self, move: Move) {
       next = if @round.throws.size == 3 { Round(@round.day) } else { @round }
       @notes = Notes { throw, advice: advise(next, throw.setup) }
     }
-    :take_advice => if @notes?.advice is some(advice) { @dials = advice.trial.setup }
+    :take_advice => if @notes?.advice is some(advice) {
+      @dials = if @spoils_advice() { advice.trial.setup } else { @dials.after(advice.change) }
+    }
     :start_afresh => if @is_stuck() { @dials = setup_of(38, 63, 88, 620) }
     :practice(marker) => if @flying is none and @lesson != some(marker) {
       if @lesson is none { @set_notes = @notes }

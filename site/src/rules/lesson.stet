@@ -20,6 +20,12 @@ pub spec fn counts(trial: Flight, thrown: Flight, day: Day, marker: Marker) -> B
   not thrown.is_caught() and day.is_passed(trial, marker) and trial.miss() < thrown.miss()
 }
 
+// Whether `next` narrows the gap that `last` left, or keeps the ring and ends closer.
+pub fn is_progress(next: Flight, last: Flight, day: Day, marker: Marker) -> Bool {
+  gap = day.gap(next, marker)
+  gap < day.gap(last, marker) or (gap == 0 and next.miss() < last.miss())
+}
+
 // README.md's order: a flight that isn't steep, then the smallest gap, then the closest.
 spec fn is_preferred(a: Flight, b: Flight, day: Day, marker: Marker) -> Bool {
   if a.is_steep() != b.is_steep() { return b.is_steep() }
@@ -56,14 +62,11 @@ pub fn advise_on(day: Day, marker: Marker, setup: Setup) -> Advice? {
 
   flight = fly(setup, day.wind)
   if day.is_won(flight, marker) { return none }
-  gap = day.gap(flight, marker)
   changes = changes_to_try(setup)
   var best: Advice? = none
   for change in changes {
     trial = practice_throw(day, setup.after(change))
-    trial_gap = day.gap(trial.flight, marker)
-    is_better = trial_gap < gap or (trial_gap == 0 and trial.flight.miss() < flight.miss())
-    if not is_better { continue }
+    if not is_progress(trial.flight, flight, day, marker) { continue }
     if best is some(leader) and rank(leader.trial, day, marker) <= rank(trial, day, marker) {
       continue
     }

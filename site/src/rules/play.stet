@@ -4,7 +4,7 @@ import ./coach { Advice, advise, changes_to_try }
 import ./days { Day, Marker }
 import ./field { Wind }
 import ./flight { fly }
-import ./lesson { advise_on, practice_throw }
+import ./lesson { advise_on, counts, is_progress, practice_throw }
 import ./round { Round, Throw }
 import ./setup { Setup, Spot }
 import ./winners { winner }
@@ -216,20 +216,39 @@ pub fn Play.take_setup(edit self, take chosen: Setup) {
   if @can_throw() { @phase = :aiming }
 }
 
-// This takes the whole setup that the coach tried, since a trial says nothing about its change on
-// top of any others that the player has made since.
+// What taking her advice would set up: her change, on top of the player's own. But a lesson
+// promises that her advice helps, so there it's her trial if the player's changes would spoil that.
+pub fn Play.advised_setup(self) -> Setup? {
+  review = try @review
+  advice = try review.advice
+  combined = @setup.after(advice.change)
+  marker = @lesson?.marker else return combined
+  helps = is_progress(fly(combined, @round.day.wind), review.throw.flight, @round.day, marker)
+  if helps { combined } else { advice.trial.setup }
+}
+
 pub fn Play.take_advice(edit self) {
   claim identical(@lesson, old @lesson)
   claim identical(@round, old @round) and identical(@review, old @review)
 
-  // The next throw will fly just as her trial did.
+  // Her change is made on top of the player's own, unless that throw wouldn't count in a lesson.
   claim if old @review is some(review) and review.advice is some(advice) {
-    @setup == advice.trial.setup and identical(fly(@setup, @round.day.wind), advice.trial.flight)
+    (day, combined) = (@round.day, (old @setup).after(advice.change))
+    is_spoiled = @lesson is some(lesson)
+      and not counts(fly(combined, day.wind), review.throw.flight, day, lesson.marker)
+    @setup == if is_spoiled { advice.trial.setup } else { combined }
   } else {
     identical(self, old self)
   }
 
-  // In a lesson, that narrows the gap, or keeps the ring and ends closer.
+  // If nothing has changed since the throw, the next one will fly just as her trial did.
+  claim if @review is some(review) and review.advice is some(advice) {
+    if old @setup == review.throw.setup {
+      @setup == advice.trial.setup and identical(fly(@setup, @round.day.wind), advice.trial.flight)
+    }
+  }
+
+  // In a lesson, the next throw always narrows the gap, or keeps the ring and ends closer.
   claim if @lesson is some(lesson) and @review is some(review) and review.advice is not none {
     (day, last, next) = (@round.day, review.throw.flight, fly(@setup, @round.day.wind))
     day.gap(next, lesson.marker) < day.gap(last, lesson.marker)
@@ -238,7 +257,7 @@ pub fn Play.take_advice(edit self) {
         and next.miss() < last.miss())
   }
 
-  chosen = copy @review?.advice?.trial.setup else return
+  chosen = @advised_setup() else return
   @take_setup(chosen)
 }
 

@@ -36,7 +36,7 @@ test "the advice that's taken is for the throw that's being looked at" {
   expect play.setup == good()
   play.look_back(0)
   play.take_advice()
-  expect play.setup.value(:direction) == 63 and play.setup.value(:tilt) < 38
+  expect play.setup == setup_of(12, 66, 84, 660)
 }
 
 test "advice goes on to a new set in the same wind, and to no other" {
@@ -126,4 +126,25 @@ test "a new set ends a lesson, and only the old set's advice carries over" {
   play.take_advice()
   expect play.lesson is none and play.round.throws.is_empty()
   expect play.setup.value(:tilt) == if day == :first_light { 12 } else { 38 }
+}
+
+test "a lesson keeps the player's tilt only if the throw would still pass the ring" {
+  // At 20° it would end far closer, but miss the ring by 0.8 m. At 50° it does worse than her
+  // trial, and still better than the throw.
+  (mine, expected) = each((20, 38), (30, 30), (50, 50), (60, 38))
+  var play = Play()
+  play.start(:rain_coming)
+  play.practice(:yellow)
+  play.throw_and_land(flat())
+  play.take_setup(setup_of(mine, 63, 88, 620))
+  play.take_advice()
+  expect play.setup == setup_of(expected, 63, 60, 620)
+}
+
+test "a set keeps the player's changes, even if they'd do worse than the throw did" {
+  var play = after_throws([flat()])
+  play.take_setup(setup_of(38, -30, 116, 900))
+  play.take_advice()
+  expect play.setup == setup_of(12, -30, 116, 900)
+  expect play.round.trial(play.setup).flight.miss() > play.round.throws[0].flight.miss()
 }

@@ -147,7 +147,7 @@ view GoBack(review: Review) {
 }
 
 view Recommendation(advice: Advice, review: Review, evidence: Str) {
-  is_taken = game.setup == advice.trial.setup
+  is_taken = game.advised_setup == some(game.setup)
 
   <div class="advice">
     <p>

@@ -1,7 +1,9 @@
 import test_tabs { BrowserTab, css, wait }
 import ../player {
-  choose, open_field, practice, readings, score, set_dials, set_good_throw, throw_and_skip, throws,
+  bests, choose, entries, open_field, practice, readings, score, set_dials, set_good_throw,
+  throw_and_skip, throws,
 }
+import ../rules/setup { Spot }
 
 with test_tabs
 
@@ -18,14 +20,6 @@ test "the coach has no advice before a throw, and her trial comes true when it's
   throw_and_skip(tab)
   expect headline(tab) == "Caught, 0.7 m from your spot" and score(tab) == "60 of 150"
   expect tab.count(css(".advice")) == 0
-}
-
-test "taking advice undoes other changes, so that the throw is the one that was tried" {
-  tab = open_field()
-  throw_and_skip(tab)
-  set_dials(tab, 12, 0, 60, 900)
-  tab.click("Set it up")
-  expect readings(tab) == ["12°", "63° right", "88 km/h", "620 rpm"]
 }
 
 test "an earlier throw can be looked at again, and its setup brought back" {
@@ -199,5 +193,136 @@ test "so does every landing, in a set or a lesson, on a small phone or one that'
     tab.press("c")
     wait(1s)
     expect not is_in_sight(tab, ".notes h2", height)
+  }
+}
+
+const leading_root = "Coin on the root of the leading arm"
+const leading_tip = "Coin on the tip of the leading arm"
+const trailing_tip = "Coin on the tip of the trailing arm"
+
+fn coins(tab: BrowserTab) -> List<Text> {
+  Spot.all
+    .map(spot => "Coin on the {spot.label}")
+    .filter(coin => tab.attribute(coin, "aria-pressed") == "true")
+}
+
+test "taking her advice keeps a dial that was turned since, and spends no throw" {
+  tab = open_field()
+  throw_and_skip(tab)
+  tab.type("Direction", "66")
+  tab.click("Set it up")
+  expect readings(tab) == ["12°", "66° right", "88 km/h", "620 rpm"] and tab.is_visible("All set")
+  expect throws(tab) == ["20.1 m off", "Throw 2", "Throw 3"] and score(tab) == "0 of 150"
+  expect entries(tab) == List.filled(5, "Not won yet") and bests(tab)[0] == "Best 0"
+  throw_and_skip(tab)
+  expect headline(tab) == "Caught, 0.5 m from your spot" and score(tab) == "30 of 150"
+}
+
+test "C keeps a coin that was taped on since" {
+  tab = open_field()
+  throw_and_skip(tab)
+  tab.type("Tilt", "20")
+  tab.click(leading_root)
+  tab.press("c")
+  expect readings(tab) == ["12°", "63° right", "88 km/h", "620 rpm"]
+    and coins(tab) == [leading_root]
+  throw_and_skip(tab)
+  expect headline(tab) == "Caught, 1.0 m from your spot" and score(tab) == "60 of 150"
+}
+
+test "her value replaces the player's on the dial that she names" {
+  tab = open_field()
+  throw_and_skip(tab)
+  if each(true, false) { tab.type("Tilt", "20") }
+  tab.click("Set it up")
+  expect readings(tab) == ["12°", "63° right", "88 km/h", "620 rpm"] and tab.is_visible("All set")
+}
+
+test "a coin that she wants off stays off" {
+  tab = open_field()
+  tab.type("Tilt", "12")
+  tab.click(leading_tip)
+  throw_and_skip(tab)
+  expect headline(tab).starts_with("Down 11.8 m away")
+  expect tab.is_visible("Take the coin off the tip of the leading arm.")
+  tab.click(leading_tip)
+  tab.type("Strength", "84")
+  tab.press("c")
+  expect readings(tab) == ["12°", "63° right", "84 km/h", "620 rpm"] and coins(tab).is_empty()
+  throw_and_skip(tab)
+  expect headline(tab) == "Caught, 0.7 m from your spot" and score(tab) == "60 of 150"
+}
+
+test "advice on an earlier throw keeps the dials of a later one" {
+  tab = open_field()
+  throw_and_skip(tab)
+  tab.type("Strength", "84")
+  throw_and_skip(tab)
+  tab.click("Throw 1: 20.1 m off")
+  expect tab.is_visible("Hold it more upright: 12° instead of 38°.")
+  tab.click("Set it up")
+  expect readings(tab) == ["12°", "63° right", "84 km/h", "620 rpm"]
+}
+
+// The throw misses the ring by 5.9 m.
+fn lesson_on_the_50() -> BrowserTab {
+  tab = open_field()
+  practice(tab, 50)
+  tab.type("Tilt", "12")
+  throw_and_skip(tab)
+  expect tab.is_visible("Tape a coin to the tip of the trailing arm.")
+  tab
+}
+
+test "a lesson's advice keeps other changes too, and a coin that she wants on stays on" {
+  tab = lesson_on_the_50()
+  notebook = entries(tab)
+  tab.type("Strength", "92")
+  if each(true, false) {
+    tab.click("Set it up")
+  } else {
+    tab.click(trailing_tip)
+    tab.press("c")
+  }
+
+  expect readings(tab) == ["12°", "63° right", "92 km/h", "620 rpm"]
+    and coins(tab) == [trailing_tip]
+  expect tab.is_visible("All set") and entries(tab) == notebook
+  throw_and_skip(tab)
+  expect headline(tab).starts_with("Down 5.0 m away")
+  expect comment(tab).ends_with("It passed the ring with no gap.")
+}
+
+test "but it undoes changes that would widen the gap" {
+  tab = lesson_on_the_50()
+
+  // With her coin, this would miss the ring by 8.4 m.
+  tab.type("Strength", "70")
+  if each(false, true) { tab.click(trailing_tip) }
+  tab.click("Set it up")
+  expect readings(tab) == ["12°", "63° right", "88 km/h", "620 rpm"]
+    and coins(tab) == [trailing_tip]
+}
+
+test "Start afresh, Show me, Go back and Use this throw still set every dial and coin" {
+  tab = open_field()
+  choose(tab, "Sea breeze")
+  practice(tab, 10)
+  set_dials(tab, 38, 63, 106, 380)
+  throw_and_skip(tab)
+  expect tab.texts(css(".notes button")) == ["Show me", "Start afresh"]
+  tab.click(leading_root)
+  tab.click("Start afresh")
+  expect readings(tab) == opening_throw and coins(tab).is_empty()
+
+  tab.click("Show me")
+  shown = (readings(tab), coins(tab))
+  for button in ["Show me", "Go back to this throw", "Use this throw for the 10"] {
+    set_dials(tab, 60, 0, 61, 390)
+    tab.click(leading_root)
+    if button.starts_with("Use") { tab.click("Notebook") }
+    tab.click(button)
+    expect (readings(tab), coins(tab)) == shown
+    throw_and_skip(tab)
   }
 }
