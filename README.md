@@ -88,7 +88,7 @@ It's written in Stet, whose pages are experimental. It has only been tried in Ch
   closest.
 - That promise outranks keeping your other changes. They stay on if the throw with both yours and hers
   would count, by the same rule as a trial. If it wouldn't, taking her advice sets up exactly her trial,
-  and her notes say so beforehand: "It won't help with your other changes, so this undoes them."
+  and her notes say so beforehand: "To help, I have to undo your other changes."
 - When a throw didn't win and she has no advice, and only then, "Show me" sets the dials and coins to
   **a throw that wins the flag** and isn't steep. It isn't her advice, so C doesn't press it.
 

@@ -190,6 +190,11 @@ fn expect_agreement(tab: BrowserTab, model: Model) {
       else remarks.evidence(advice)
     words = "{remarks.recommendation(advice, notes.throw.setup)} {evidence}"
     expect tab.texts(css(".advice p")) == [words]
+    is_taken = model.dials == model.dials.after(advice.change) and not model.spoils_advice()
+    expect tab.texts(css(".advice button")) == [if is_taken { "All set" } else { "Set it up" }]
+    expect tab.is_visible("Your other changes are still on.")
+      == (is_taken and model.dials != notes.throw.setup.after(advice.change))
+    expect tab.is_visible("To help, I have to undo your other changes.") == model.spoils_advice()
   } else {
     expect tab.count(css(".advice"))
       == if model.is_stuck() or model.needs_showing() { 1 } else { 0 }
@@ -273,4 +278,20 @@ test "so it does through a visit with lessons" {
       + [:choose(:first_light)]
       + List.filled_by(70, _ => any_move_with_lessons(edit rng))
   )
+}
+
+test "and through one where her advice is taken on top of the player's own changes" {
+  set_time_limit(4m)
+  var moves: List<Move> = [:choose(:rain_coming), :throw, :skip, :practice(:yellow), :throw, :skip]
+
+  // The first round of these is in the lesson, and the second in the set.
+  for _ in 0..2 {
+    for tilt in [20, 30, 38, 60] {
+      moves.extend([:set(setup_of(tilt, 63, 70, 620)), :take_advice])
+    }
+
+    moves.push(:back_to_set)
+  }
+
+  expect_same_visit(moves)
 }

@@ -32,3 +32,11 @@ h2.caught { color: var(--catch) }
 .afresh { display: flex; align-items: center; gap: 10px }
 .afresh button { flex: none }
 .afresh p { color: var(--faint-ink) }
+
+/* This stays in sight where the notes are too long for their panel. */
+.other-changes { position: sticky; bottom: 0; align-self: stretch; background: var(--paper); color: var(--trial) }
+
+/* On a phone, its line is kept free, so that a dial doesn't jump while it's being turned. */
+@media (max-width: 680px) {
+  .notes:not(:has(.other-changes)) { margin-bottom: calc(0.88rem * 1.4 + 6px) }
+}

@@ -148,6 +148,7 @@ view GoBack(review: Review) {
 
 view Recommendation(advice: Advice, review: Review, evidence: Str) {
   is_taken = game.advised_setup == some(game.setup)
+  would_undo = game.advised_setup != some(game.setup.after(advice.change))
 
   <div class="advice">
     <p>
@@ -158,4 +159,9 @@ view Recommendation(advice: Advice, review: Review, evidence: Str) {
       if is_taken { "All set" } else { "Set it up" }
     </button>
   </div>
+  if would_undo {
+    <p class="other-changes">"To help, I have to undo your other changes."</p>
+  } else if is_taken and game.setup != advice.trial.setup {
+    <p class="other-changes">"Your other changes are still on."</p>
+  }
 }

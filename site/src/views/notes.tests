@@ -206,11 +206,18 @@ fn coins(tab: BrowserTab) -> List<Text> {
     .filter(coin => tab.attribute(coin, "aria-pressed") == "true")
 }
 
+const still_on = "Your other changes are still on."
+const will_undo = "To help, I have to undo your other changes."
+
+fn speaks_of_other_changes(tab: BrowserTab) -> Bool { tab.has_text(css(".notes"), "other changes") }
+
 test "taking her advice keeps a dial that was turned since, and spends no throw" {
   tab = open_field()
   throw_and_skip(tab)
   tab.type("Direction", "66")
+  expect not speaks_of_other_changes(tab)
   tab.click("Set it up")
+  expect tab.is_visible(still_on)
   expect readings(tab) == ["12°", "66° right", "88 km/h", "620 rpm"] and tab.is_visible("All set")
   expect throws(tab) == ["20.1 m off", "Throw 2", "Throw 3"] and score(tab) == "0 of 150"
   expect entries(tab) == List.filled(5, "Not won yet") and bests(tab)[0] == "Best 0"
@@ -224,6 +231,7 @@ test "C keeps a coin that was taped on since" {
   tab.type("Tilt", "20")
   tab.click(leading_root)
   tab.press("c")
+  expect tab.is_visible(still_on)
   expect readings(tab) == ["12°", "63° right", "88 km/h", "620 rpm"]
     and coins(tab) == [leading_root]
   throw_and_skip(tab)
@@ -235,6 +243,7 @@ test "her value replaces the player's on the dial that she names" {
   throw_and_skip(tab)
   if each(true, false) { tab.type("Tilt", "20") }
   tab.click("Set it up")
+  expect not speaks_of_other_changes(tab)
   expect readings(tab) == ["12°", "63° right", "88 km/h", "620 rpm"] and tab.is_visible("All set")
 }
 
@@ -248,6 +257,7 @@ test "a coin that she wants off stays off" {
   tab.click(leading_tip)
   tab.type("Strength", "84")
   tab.press("c")
+  expect tab.is_visible("All set") and tab.is_visible(still_on)
   expect readings(tab) == ["12°", "63° right", "84 km/h", "620 rpm"] and coins(tab).is_empty()
   throw_and_skip(tab)
   expect headline(tab) == "Caught, 0.7 m from your spot" and score(tab) == "60 of 150"
@@ -287,19 +297,21 @@ test "a lesson's advice keeps other changes too, and a coin that she wants on st
 
   expect readings(tab) == ["12°", "63° right", "92 km/h", "620 rpm"]
     and coins(tab) == [trailing_tip]
-  expect tab.is_visible("All set") and entries(tab) == notebook
+  expect tab.is_visible("All set") and tab.is_visible(still_on) and entries(tab) == notebook
   throw_and_skip(tab)
   expect headline(tab).starts_with("Down 5.0 m away")
   expect comment(tab).ends_with("It passed the ring with no gap.")
 }
 
-test "but it undoes changes that would widen the gap" {
+test "but it undoes changes that would widen the gap, and she says so first" {
   tab = lesson_on_the_50()
 
   // With her coin, this would miss the ring by 8.4 m.
   tab.type("Strength", "70")
   if each(false, true) { tab.click(trailing_tip) }
+  expect tab.is_visible(will_undo) and not tab.is_visible(still_on)
   tab.click("Set it up")
+  expect tab.is_visible("All set") and not speaks_of_other_changes(tab)
   expect readings(tab) == ["12°", "63° right", "88 km/h", "620 rpm"]
     and coins(tab) == [trailing_tip]
 }
@@ -325,4 +337,26 @@ test "Start afresh, Show me, Go back and Use this throw still set every dial and
     expect (readings(tab), coins(tab)) == shown
     throw_and_skip(tab)
   }
+}
+
+test "what she says of other changes fits in her notes, and doesn't move the dials" {
+  set_time_limit(120s)
+  tab = lesson_on_the_50()
+  tab.press("c")
+  for (width, height) in [(360, 640), (390, 844), (820, 700), (1121, 700)] {
+    tab.resize(width, height)
+    tab.type("Strength", "88")
+    before = top_of_controls(tab)
+    for strength in ["92", "70"] {
+      tab.type("Strength", strength)
+      (notes, line) = (tab.bounding_box(css(".notes")), tab.bounding_box(css(".other-changes")))
+      expect line.y + line.height <= notes.y + notes.height
+      expect (top_of_controls(tab) - before).abs() < 1.0
+    }
+  }
+}
+
+// This is measured down the page, however far that's scrolled.
+fn top_of_controls(tab: BrowserTab) -> F64 {
+  tab.bounding_box(css(".controls")).y - tab.bounding_box(css("main")).y
 }
