@@ -103,7 +103,12 @@ pub fn rewind_to(share: F64) {
 
 pub fn take_setup(take chosen: Setup) { @play.take_setup(chosen) }
 
-pub fn take_advice() { @play.take_advice() }
+pub fn take_advice() {
+  // Her advice changes no best score or notebook entry.
+  claim records.record never called and wins.record never called
+
+  @play.take_advice()
+}
 
 pub fn start_afresh() { @play.start_afresh() }
 

@@ -1,6 +1,6 @@
 // The state of play, and everything that the player can do to it. Other files can't write its
 // fields, so its claims hold whatever is pressed, in any order.
-import ./coach { Advice, advise, changes_to_try }
+import ./coach { Advice, advise, changes_to_try, differences }
 import ./days { Day, Marker }
 import ./field { Wind }
 import ./flight { fly }
@@ -230,6 +230,7 @@ pub fn Play.advised_setup(self) -> Setup? {
 pub fn Play.take_advice(edit self) {
   claim identical(@lesson, old @lesson)
   claim identical(@round, old @round) and identical(@review, old @review)
+  claim identical(@in_air, old @in_air)
 
   // Her change is made on top of the player's own, unless that throw wouldn't count in a lesson.
   claim if old @review is some(review) and review.advice is some(advice) {
@@ -240,6 +241,12 @@ pub fn Play.take_advice(edit self) {
   } else {
     identical(self, old self)
   }
+
+  // In a set, no more than one thing moves.
+  claim if @lesson is none { differences(@setup, old @setup) <= 1 }
+
+  // Once it's taken, there's nothing left to set up.
+  claim if @review?.advice is not none { @advised_setup() == some(@setup) }
 
   // If nothing has changed since the throw, the next one will fly just as her trial did.
   claim if @review is some(review) and review.advice is some(advice) {
