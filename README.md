@@ -16,6 +16,12 @@ It's written in Stet, whose pages are experimental. It has only been tried in Ch
     stet prove --thorough             # proves the claims
     stet test --thorough --scripts    # runs the tests, which need Chromium
 
+## An open question
+
+Should a lesson keep your other changes even when they'd stop her advice from helping? For now it undoes
+those, and says so first, because a lesson promises that taking her advice always helps. Keeping them
+would mean promising that only when you've changed nothing. `Play.advised_setup` makes the choice.
+
 ## The rules and limits
 
 - A set is three throws in one wind. Choosing a day abandons the set, ends any lesson, and starts
@@ -105,7 +111,7 @@ It's written in Stet, whose pages are experimental. It has only been tried in Ch
 ## What's proved
 
 These hold for every setup on every day, and for any moves in any order. The claims are in
-site/src/rules, with one more in each of app.stet and game.stet.
+site/src/rules, with one more in app.stet and two in game.stet.
 
 **The flight**
 
@@ -149,7 +155,9 @@ site/src/rules, with one more in each of app.stet and game.stet.
 - A gap is 0 exactly when the throw passed the ring. The size of any other gap is only tested.
 - Her advice is one change from the same 144, and its trial counts by the lesson's rule. No trial that
   counts comes before hers in her order, and she's without advice only if none counts, as after a win.
-- Taking her advice sets up a throw that narrows the gap, or keeps the ring and ends closer.
+- Taking her advice sets up a throw that narrows the gap, or keeps the ring and ends closer, whatever
+  else you've changed. Your other changes stay on exactly when the throw with them does so. That's
+  checked on every call, by flying it, and otherwise she sets up her trial.
 - "Show me" can be used exactly when a lesson's throw didn't win and has no advice, and sets the dials
   and coins to the throw that's listed for that flag. That those throws win is only tested.
 
@@ -169,8 +177,10 @@ site/src/rules, with one more in each of app.stet and game.stet.
 - The coach's notes are on the throw that's being shown, and both that throw and her trial flew in
   today's wind. There are no notes during a flight. A set's carry over to a new set only on the same
   day, and a lesson's never do.
-- Taking her advice sets up a throw that will fly exactly as her trial did. The advice is always
-  chosen for the set or the lesson that it would be thrown in.
+- In a set, taking her advice makes her change, and moves no other dial or coin. There and in a lesson,
+  it spends no throw, leaves the set's score as it was, and records no best score or notebook entry.
+- If you've changed nothing since the throw, her advice sets up one that will fly exactly as her trial
+  did. The advice is always chosen for the set or the lesson that it would be thrown in.
 - Notes on a miss come with either advice, which in a set ends closer, or the chance to start afresh,
   and never both. There's no starting afresh from notes on a catch, or without notes.
 - Starting afresh sets 38, 63, 88, 620 with no coins, and leaves the day, the set, its score and the
@@ -199,6 +209,8 @@ them, and say nothing of which move a control makes, or of what's drawn.
 - That the page makes the right move for each control, and shows the state of play. Long random visits
   compare its dials, scoreboard, lesson's panel, notes and plan with a plain model after every move, and
   its notebook at the end.
+- When the button reads "All set", and what her notes say of your other changes. In four windows, that
+  line fits in her notes and doesn't move the dials.
 - That each landing is recorded, and that best scores and the notebook outlast a reload and a second
   tab. If storage is full, they last for the visit, and are saved at the next landing that finds room,
   which for scores has to be in a set. Scores that are too damaged to read count as 0, and damaged
