@@ -113,6 +113,15 @@ would mean promising that only when you've changed nothing. `Play.advised_setup`
 These hold for every setup on every day, and for any moves in any order. The claims are in
 site/src/rules, with one more in app.stet and two in game.stet.
 
+The rules below rest on some things that are only tested:
+
+- **The page:** which move each control makes, what's drawn, and the coach's words.
+- **The physics:** where the boomerang is at each moment.
+- **The coach's measures:** which dial settings she tries, which flights are steep, and how big the gap
+  to a missed ring is.
+- **Saving:** that each landing reaches the best scores and the notebook, and that they're saved and
+  read back correctly.
+
 **The flight**
 
 - A throw is caught exactly when its flight ends within 3 m, over the ground. Up to a kilometer, its
@@ -129,35 +138,38 @@ site/src/rules, with one more in app.stet and two in game.stet.
 - A throw scores exactly the markers that it passed and that weren't scored before, and only if it
   was caught. No marker is scored twice, the score rises by just those markers' points, and a
   dropped throw leaves it as it was.
-- Recording a score never lowers any day's best. It raises the best of the day that was played to that
-  score, and changes no other. Merging two tabs' scores keeps the higher of each day's. Only recording,
-  the notebook and the sound's switch write to the browser's storage. That the right value is written is
-  only tested.
+- Recording a score never lowers any day's best. A higher score becomes the best of the day that was
+  played, and no other day's changes. Merging two tabs' scores keeps the higher of each day's.
+- Nothing writes to the browser's storage but the best scores, the notebook and the sound's switch.
 
 **The coach, in a set**
 
-- Her list has 144 changes. Her advice is one of them, and differs from the throw in exactly one dial
-  or coin. The trial that comes with it is the flight of that change in the same wind, and ends at least
-  one displayed tenth of a meter closer. Within a kilometer, it's closer before rounding too.
+- She tries a list of 144 changes. Her advice is one of them, and differs from the throw in exactly one
+  dial or coin.
+- Her trial is your throw with just that change, in the same wind. It ends at least one displayed tenth
+  of a meter closer, and within a kilometer it's closer before rounding too. If you've made other
+  changes as well, your next throw may end further away.
 - After a miss, she's without advice only if none of the changes on her list comes closer, to the
   displayed tenth of a meter. She has none after a catch.
-- No closer trial comes before hers in her order of preference. If one of them is a catch that isn't
-  steep, her advice is a catch.
-- She judges that the wind carried a throw past you only if, in still air, it would be caught or would
-  end upwind, and that it flew on past only if it wouldn't. Which throws she counts as going past you,
-  and the words that she uses, are only tested.
+- Of the trials that end closer, she picks the best by her order of preference, above. If any is a catch
+  that isn't steep, the one that she picks is a catch.
+- She blames the wind for carrying a throw past you only if, in still air, it would be caught or would
+  end upwind. She says that it flew on past only if it would do neither. Which throws she counts as going
+  past you is only tested.
 
 **Lessons**
 
-- A lesson begins only when nothing is in the air, with no notes and the same dials and coins. Nothing
-  done in it changes the set's throws, score or notes, and going back brings them up as they were left,
-  with the dials and coins as they are now. Its throws score nothing, and its landings record no score.
-- A gap is 0 exactly when the throw passed the ring. The size of any other gap is only tested.
-- Her advice is one change from the same 144, and its trial counts by the lesson's rule. No trial that
-  counts comes before hers in her order, and she's without advice only if none counts, as after a win.
-- Taking her advice sets up a throw that narrows the gap, or keeps the ring and ends closer, whatever
-  else you've changed. Your other changes stay on exactly when the throw with them does so. That's
-  checked on every call, by flying it, and otherwise she sets up her trial.
+- A lesson begins only when nothing is in the air, with no notes and the same dials and coins.
+- Nothing done in it changes the set's throws, score or notes, except choosing a day, which starts a new
+  set. Going back brings them up as they were left, with the dials and coins as they are now.
+- Its throws score nothing, and record no best score.
+- A gap is 0 exactly when the throw passed the ring.
+- Her advice is one of the same 144 changes, and its trial helps: it narrows the gap, or keeps the ring
+  and ends closer. Of the trials that help, she picks the best by her order for lessons. She has no
+  advice only if none helps, or the throw won.
+- Taking her advice sets up a throw that helps, whatever else you've changed. That's checked on every
+  call, by flying her change together with yours. If that throw helps, your changes stay on. If it
+  doesn't, she undoes them and sets up her trial.
 - "Show me" can be used exactly when a lesson's throw didn't win and has no advice, and sets the dials
   and coins to the throw that's listed for that flag. That those throws win is only tested.
 
@@ -175,19 +187,17 @@ site/src/rules, with one more in app.stet and two in game.stet.
   with the dials and coins as they're set. It lands once, unless a new set or the lesson's end abandons
   it. The flight that's scored is the one that was in the air, whatever has been changed meanwhile.
 - The coach's notes are on the throw that's being shown, and both that throw and her trial flew in
-  today's wind. There are no notes during a flight. A set's carry over to a new set only on the same
-  day, and a lesson's never do.
-- In a set, taking her advice makes her change, and moves no other dial or coin. There and in a lesson,
-  it spends no throw, leaves the set's score as it was, and records no best score or notebook entry.
+  today's wind. There are no notes during a flight.
+- Her notes from a set carry over to a new set only on the same day. Her notes from a lesson never do.
+- In a set, taking her advice makes her change, and moves no other dial or coin.
+- In a set or a lesson, taking it spends no throw, leaves the set's score as it was, and records no best
+  score or notebook entry.
 - If you've changed nothing since the throw, her advice sets up one that will fly exactly as her trial
   did. The advice is always chosen for the set or the lesson that it would be thrown in.
-- Notes on a miss come with either advice, which in a set ends closer, or the chance to start afresh,
-  and never both. There's no starting afresh from notes on a catch, or without notes.
+- Notes on a miss come with either advice or "Start afresh", and never both. There's no starting afresh
+  from notes on a catch, or without notes.
 - Starting afresh sets 38, 63, 88, 620 with no coins, and leaves the day, the set, its score and the
   notes as they were.
-
-The proofs stop at the state of play. They take the positions along a flight as the physics gives
-them, and say nothing of which move a control makes, or of what's drawn.
 
 ## What's only tested
 
