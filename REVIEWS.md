@@ -56,3 +56,79 @@ README.md gives each of these as a rule or a limit.
   says "It came round, and flew on past you" of a throw that turns and goes by 11 m to one side without
   ever coming nearer, such as 38, 0, 88, 620 on Last light.
 - Not tried: another browser, a real touch screen, the sound, and two tabs saving within milliseconds.
+
+## 2027-01-09, of 8e2c211
+
+This review looked where the first didn't. It found two more bugs, and the first review's is still
+there. I found no wrong score, lost record or panic. Throws and cases are written as above. All touches
+were emulated in Chromium, on the built page.
+
+### Bug 1: two fingers on the field turn the aim
+
+**Input.** On a phone of 390 by 844, make the opening throw, press "Set it up", and let the camera
+settle. Put two fingers on the field, at (160, 320) and (230, 320), and swipe both straight up by 150
+pixels. Throw.
+
+**The right answer.** README.md says "A swipe up or down only scrolls". So the direction should stay at
+63° right, and the throw should be caught 0.7 m away and score 60. With one finger, the page scrolls and
+the dial stays.
+
+**What it did.** The page doesn't scroll, and the direction goes to 5° left. The button still reads "All
+set", and her notes add "Your other changes are still on." The throw is down 28.4 m away.
+
+Pinching to look closer does it too. On a fresh page, move two fingers from (170, 260) and (220, 240)
+to (110, 290) and (280, 210). Nothing zooms, and the direction goes to 25° left. The same pinch on her
+notes zooms the page, and turns nothing.
+
+### Bug 2: the close-up's caption says the opposite of what the boomerang is doing
+
+**Input.** Make the opening throw, and slide Replay from 66% to 79%. Then throw 34, 42, 115, 700, and
+slide it from 27% to 44%.
+
+**The right answer.** The caption is there to teach a beginner what the wing is doing at that moment, and
+flattening is the brief's main lesson. So it shouldn't say "Flattening" of a wing that's standing up, or
+"Falling" of one that's climbing.
+
+**What it did.**
+
+- On the opening throw, which every player sees first, it says "Flattening" and "slowly lays the wing
+  down" while its own figure falls from 59° to 36°. Flat is 90°.
+- On the other, it says "Falling" while the boomerang climbs from 16 m to 20 m, with the dot going up the
+  height chart just below the caption.
+
+Of 6,000 random throws on First light, 3,961 were at some point "Flattening" while standing up by over
+10° a second, and 1,240 were "Falling" while climbing by over 0.5 m a second.
+
+### For the owner to decide
+
+1. **On a phone, a scroll that starts on a dial turns it.** At 390 by 844, make the opening throw and
+   press "Set it up". Swipe up toward the coins, starting on the tilt's track at (300, 712). The page
+   scrolls, and the tilt goes from 12° to 49°, so the throw is down 8.5 m away instead of caught. All four
+   dials do it, and they span the screen between her notes and the coins. I haven't called it a bug,
+   since a bare slider does the same in this Chromium. It's worth trying on a real phone.
+2. **In a window under 600 high, a throw can fly out of sight.** At 844 by 390, a phone on its side, press
+   Throw, "Set it up" and Throw, and never scroll. The first landing scrolls 170 of the field's 290 pixels
+   away, and Throw doesn't bring them back. So most of the player's first good loop is off the screen,
+   and so is the score. At 375 by 553, throw with the spin dial in sight, and none of the field shows.
+   README.md promises a clear view only from 360 by 640.
+
+### What I tried
+
+- Touch: one and two fingers on the field, the notes and the dials, a double tap on "Three more throws",
+  a tap outside each of the four dialogs, and whether the dials jump when "Go back to this throw" appears.
+- The sound, by logging each note as it starts: rings, a catch, muting in the air, skipping, looking
+  back, and a lesson's throw that's abandoned. I didn't listen to it.
+- Storage that the browser blocks altogether. Play goes on, and the notebook lasts for the visit.
+- The ticket's seven cases on the built page, which all came out right. Enter held on Throw, a capital T,
+  Ctrl+T, dark mode, forced colors, 320 wide, and resizing from 1 by 1 to 3840 by 2160 during a flight.
+- A lesson of 180 throws, after which the heap was under 5 MB, and a landing with the processor slowed
+  six times, which took 0.3 s.
+- Outside the page: the captions and three dials' hints, on 6,000 random throws each on First light and
+  Last light.
+- Not counted as bugs:
+  - "A harder throw… stays up longer" was false of 55 of 314 good throws on First light, for 6 km/h more.
+  - At 1121 by 640, a lesson's "Start afresh" is out of sight until her notes are scrolled.
+  - On a phone, the notice that a save failed covers Throw until it's dismissed.
+  - In forced colors on black, "leading arm" and "trailing arm" can hardly be read.
+- Not tried: another browser, a real touch screen, a pen, a screen reader, and two tabs saving within
+  milliseconds.
