@@ -274,6 +274,58 @@ test "advice on an earlier throw keeps the dials of a later one" {
   expect readings(tab) == ["12°", "63° right", "84 km/h", "620 rpm"]
 }
 
+const her_trial: List<Text> = ["12°", "63° right", "88 km/h", "620 rpm"]
+
+test "in a set, she undoes changes that would end further away, and says so first" {
+  tab = open_field()
+  throw_and_skip(tab)
+
+  // With her tilt, this would be down 30.8 m away.
+  tab.type("Spin", "900")
+  expect tab.is_visible(will_undo)
+  tab.press("c")
+  expect readings(tab) == her_trial and tab.is_visible("All set")
+  expect not speaks_of_other_changes(tab)
+  throw_and_skip(tab)
+  expect headline(tab) == "Caught, 0.7 m from your spot" and score(tab) == "60 of 150"
+}
+
+test "a tenth closer is enough to keep them, though it's no catch" {
+  tab = open_field()
+  throw_and_skip(tab)
+
+  // The throw was down 20.1 m away. With her tilt, these would be 20.0 m and 20.7 m.
+  tab.type("Strength", "65")
+  tab.click("Set it up")
+  expect readings(tab) == ["12°", "63° right", "65 km/h", "620 rpm"] and tab.is_visible(still_on)
+  tab.type("Strength", "66")
+  expect tab.is_visible(will_undo) and not tab.is_visible(still_on)
+  tab.click("Set it up")
+  expect readings(tab) == her_trial
+}
+
+test "notes on the last set undo them too, and spend none of the new one" {
+  tab = open_field()
+  throw_and_skip(tab)
+  choose(tab, "First light")
+  tab.type("Strength", "68")
+  expect tab.is_visible(will_undo)
+  tab.press("c")
+  expect readings(tab) == her_trial and throws(tab) == ["Throw 1", "Throw 2", "Throw 3"]
+}
+
+test "notes on an earlier throw measure them against that throw, and not the latest" {
+  tab = open_field()
+  throw_and_skip(tab)
+  set_dials(tab, 12, 63, 88, 900)
+  throw_and_skip(tab)
+  tab.click("Throw 1: 20.1 m off")
+  set_dials(tab, 12, 63, 66, 620)
+  expect throws(tab)[1] == "30.8 m off" and tab.is_visible(will_undo)
+  tab.click("Set it up")
+  expect readings(tab) == her_trial
+}
+
 // The throw misses the ring by 5.9 m.
 fn lesson_on_the_50() -> BrowserTab {
   tab = open_field()
