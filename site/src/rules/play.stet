@@ -255,6 +255,11 @@ pub fn Play.take_advice(edit self) {
     }
   }
 
+  // In a set, the next throw always ends closer than the one that her notes are on.
+  claim if @lesson is none and @review is some(review) and review.advice is not none {
+    fly(@setup, @round.day.wind).miss() < review.throw.flight.miss()
+  }
+
   // In a lesson, the next throw always narrows the gap, or keeps the ring and ends closer.
   claim if @lesson is some(lesson) and @review is some(review) and review.advice is not none {
     (day, last, next) = (@round.day, review.throw.flight, fly(@setup, @round.day.wind))
