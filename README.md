@@ -16,12 +16,6 @@ It's written in Stet, whose pages are experimental. It has only been tried in Ch
     stet prove --thorough             # proves the claims
     stet test --thorough --scripts    # runs the tests, which need Chromium
 
-## An open question
-
-Should a lesson keep your other changes even when they'd stop her advice from helping? For now it undoes
-those, and says so first, because a lesson promises that taking her advice always helps. Keeping them
-would mean promising that only when you've changed nothing. `Play.advised_setup` makes the choice.
-
 ## The rules and limits
 
 - A set is three throws in one wind. Choosing a day abandons the set, ends any lesson, and starts
@@ -45,11 +39,14 @@ would mean promising that only when you've changed nothing. `Play.advised_setup`
   throw could score, then the closest. After a third throw, that's in a new set, with every marker
   open. A flight is steep if it goes up more than 0.6 times as far as out. So she prefers a gentle miss
   to a steep catch, since the field teaches a proper loop.
-- Taking her advice, by "Set it up" or C, makes the change that she names, and leaves the other dials
-  and coins as they are now, whichever throw her notes are on. Lessons have one exception, below. Her
-  value replaces yours on the dial that she names, and a coin that's already as she wants it stays so.
-  **It spends no throw, and changes no score or notebook entry. If you've changed nothing since the
-  throw, it sets up exactly the throw that she tried.**
+- Taking her advice, by "Set it up" or C, makes the change that she names. Her value replaces yours on
+  the dial that she names, and a coin that's already as she wants it stays so. **It spends no throw, and
+  changes no score or notebook entry. If you've changed nothing since the throw, it sets up exactly the
+  throw that she tried.**
+- **In a set, taking her advice always sets up a throw that ends closer** than the one that her notes are
+  on, which may be an earlier throw or your last set's. Your other changes stay on if the throw with both
+  yours and hers would end at least a displayed tenth closer, caught or not. Otherwise she sets up exactly
+  her trial, and her notes say so beforehand: "To help, I have to undo your other changes."
 - The button reads "All set" whenever it would move nothing, even if you made her change by hand. If
   any other dial or coin then differs from that throw's, her notes add "Your other changes are still
   on." Her figures and the plan's trial are still those of her change alone.
@@ -92,9 +89,8 @@ would mean promising that only when you've changed nothing. `Play.advised_setup`
   If it won, she has no advice. So **taking her advice always narrows the gap, or keeps the ring and ends
   closer.** Of the trials that count, she prefers one that isn't steep, then the smallest gap, then the
   closest.
-- That promise outranks keeping your other changes. They stay on if the throw with both yours and hers
-  would count, by the same rule as a trial. If it wouldn't, taking her advice sets up exactly her trial,
-  and her notes say so beforehand: "To help, I have to undo your other changes."
+- Your other changes stay on if the throw with both yours and hers would count, by the same rule as a
+  trial. If it wouldn't, she warns you and undoes them, as in a set.
 - When a throw didn't win and she has no advice, and only then, "Show me" sets the dials and coins to
   **a throw that wins the flag** and isn't steep. It isn't her advice, so C doesn't press it.
 
@@ -147,8 +143,10 @@ The rules below rest on some things that are only tested:
 - She tries a list of 144 changes. Her advice is one of them, and differs from the throw in exactly one
   dial or coin.
 - Her trial is your throw with just that change, in the same wind. It ends at least one displayed tenth
-  of a meter closer, and within a kilometer it's closer before rounding too. If you've made other
-  changes as well, your next throw may end further away.
+  of a meter closer, and within a kilometer it's closer before rounding too.
+- Taking her advice sets up a throw that ends at least a displayed tenth closer than the one that her
+  notes are on, whatever else you've changed. That's checked on every call, by flying her change together
+  with yours. If that throw is closer, your changes stay on. If it isn't, she sets up her trial.
 - After a miss, she's without advice only if none of the changes on her list comes closer, to the
   displayed tenth of a meter. She has none after a catch.
 - Of the trials that end closer, she picks the best by her order of preference, above. If any is a catch
@@ -189,9 +187,8 @@ The rules below rest on some things that are only tested:
 - The coach's notes are on the throw that's being shown, and both that throw and her trial flew in
   today's wind. There are no notes during a flight.
 - Her notes from a set carry over to a new set only on the same day. Her notes from a lesson never do.
-- In a set, taking her advice makes her change, and moves no other dial or coin.
-- In a set or a lesson, taking it spends no throw, leaves the set's score as it was, and records no best
-  score or notebook entry.
+- Taking her advice moves no more than one dial or coin, unless it sets up exactly her trial. It spends
+  no throw, leaves the set's score as it was, and records no best score or notebook entry.
 - If you've changed nothing since the throw, her advice sets up one that will fly exactly as her trial
   did. The advice is always chosen for the set or the lesson that it would be thrown in.
 - Notes on a miss come with either advice or "Start afresh", and never both. There's no starting afresh

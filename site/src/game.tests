@@ -55,13 +55,13 @@ fn Model.is_stuck(self) -> Bool {
   @notes is some(notes) and notes.throw.flight.miss() > 30 and notes.advice is none
 }
 
-// Whether the player's own changes would keep a lesson's advice from helping.
+// Whether the player's own changes would keep her advice from helping.
 fn Model.spoils_advice(self) -> Bool {
-  marker = @lesson else return false
   notes = @notes else return false
   advice = notes.advice else return false
   day = @round.day
   (last, next) = (notes.throw.flight, Round(day).trial(@dials.after(advice.change)).flight)
+  marker = @lesson else return last.miss() - next.miss() < 1
   if not day.is_passed(last, marker) { return day.gap(next, marker) >= day.gap(last, marker) }
   not day.is_passed(next, marker) or next.miss() >= last.miss()
 }
@@ -293,5 +293,6 @@ test "and through one where her advice is taken on top of the player's own chang
     moves.push(:back_to_set)
   }
 
-  expect_same_visit(moves)
+  // Her tilt doesn't make up for this direction.
+  expect_same_visit(moves + [:set(setup_of(38, -30, 116, 900)), :take_advice])
 }

@@ -216,14 +216,19 @@ pub fn Play.take_setup(edit self, take chosen: Setup) {
   if @can_throw() { @phase = :aiming }
 }
 
-// What taking her advice would set up: her change, on top of the player's own. But a lesson
-// promises that her advice helps, so there it's her trial if the player's changes would spoil that.
+// What taking her advice would set up: her change, on top of the player's own. But her advice
+// always helps, so it's just her trial if the player's changes would spoil that.
 pub fn Play.advised_setup(self) -> Setup? {
   review = try @review
   advice = try review.advice
   combined = @setup.after(advice.change)
-  marker = @lesson?.marker else return combined
-  helps = is_progress(fly(combined, @round.day.wind), review.throw.flight, @round.day, marker)
+  (last, next) = (review.throw.flight, fly(combined, @round.day.wind))
+  helps = if @lesson is some(lesson) {
+    is_progress(next, last, @round.day, lesson.marker)
+  } else {
+    next.miss() < last.miss()
+  }
+
   if helps { combined } else { advice.trial.setup }
 }
 
@@ -232,18 +237,23 @@ pub fn Play.take_advice(edit self) {
   claim identical(@round, old @round) and identical(@review, old @review)
   claim identical(@in_air, old @in_air)
 
-  // Her change is made on top of the player's own, unless that throw wouldn't count in a lesson.
+  // Her change is made on top of the player's own exactly when that throw would count as a trial.
   claim if old @review is some(review) and review.advice is some(advice) {
     (day, combined) = (@round.day, (old @setup).after(advice.change))
-    is_spoiled = @lesson is some(lesson)
-      and not counts(fly(combined, day.wind), review.throw.flight, day, lesson.marker)
-    @setup == if is_spoiled { advice.trial.setup } else { combined }
+    (last, next) = (review.throw.flight, fly(combined, day.wind))
+    are_kept = if @lesson is some(lesson) {
+      counts(next, last, day, lesson.marker)
+    } else {
+      next.miss() < last.miss()
+    }
+
+    @setup == if are_kept { combined } else { advice.trial.setup }
   } else {
     identical(self, old self)
   }
 
-  // In a set, no more than one thing moves.
-  claim if @lesson is none { differences(@setup, old @setup) <= 1 }
+  // No more than one thing moves, unless she sets up her trial.
+  claim differences(@setup, old @setup) <= 1 or @review?.advice?.trial.setup == some(@setup)
 
   // Once it's taken, there's nothing left to set up.
   claim if @review?.advice is not none { @advised_setup() == some(@setup) }

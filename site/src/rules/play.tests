@@ -141,10 +141,13 @@ test "a lesson keeps the player's tilt only if the throw would still pass the ri
   expect play.setup == setup_of(expected, 63, 60, 620)
 }
 
-test "a set keeps the player's changes, even if they'd do worse than the throw did" {
-  var play = after_throws([flat()])
-  play.take_setup(setup_of(38, -30, 116, 900))
+test "a set keeps the player's changes only if the throw would end a tenth closer" {
+  // The throw is down 20.1 m away, so the second of these is a tie.
+  (direction, strength, miss) = each((63, 65, 200), (62, 65, 201), (63, 66, 207))
+  combined = setup_of(12, direction, strength, 620)
+  var play = after_throws([flat(), flat(), flat()][..each(1, 3)])
+  expect play.round.trial(combined).flight.miss() == miss
+  play.take_setup(setup_of(38, direction, strength, 620))
   play.take_advice()
-  expect play.setup == setup_of(12, -30, 116, 900)
-  expect play.round.trial(play.setup).flight.miss() > play.round.throws[0].flight.miss()
+  expect play.setup == if miss == 200 { combined } else { setup_of(12, 63, 88, 620) }
 }

@@ -393,14 +393,17 @@ test "Start afresh, Show me, Go back and Use this throw still set every dial and
 
 test "what she says of other changes fits in her notes, and doesn't move the dials" {
   set_time_limit(120s)
-  tab = lesson_on_the_50()
+  is_lesson = each(true, false)
+  tab = if is_lesson { lesson_on_the_50() } else { open_field() }
+  if not is_lesson { throw_and_skip(tab) }
   tab.press("c")
   for (width, height) in [(360, 640), (390, 844), (820, 700), (1121, 700)] {
     tab.resize(width, height)
     tab.type("Strength", "88")
     before = top_of_controls(tab)
-    for strength in ["92", "70"] {
+    for (strength, words) in [("92", still_on), (if is_lesson { "70" } else { "68" }, will_undo)] {
       tab.type("Strength", strength)
+      expect tab.is_visible(words)
       (notes, line) = (tab.bounding_box(css(".notes")), tab.bounding_box(css(".other-changes")))
       expect line.y + line.height <= notes.y + notes.height
       expect (top_of_controls(tab) - before).abs() < 1.0
