@@ -1,5 +1,5 @@
 import test_tabs { BrowserTab, css }
-import ../player { open_field, score, set_good_throw, throw_and_skip, throws }
+import ../player { open_field, score, set_dials, set_good_throw, throw_and_skip, throws }
 
 with test_tabs
 
@@ -16,6 +16,25 @@ test "the replay shows the wing turn, flatten and hover, and scores nothing agai
   }
 
   expect score(tab) == "60 of 150" and throws(tab) == ["Caught +60", "Throw 2", "Throw 3"]
+}
+
+test "a wing that's standing up isn't said to be flattening" {
+  tab = open_field()
+  throw_and_skip(tab)
+  for (percent, tilt) in [(66, 59), (70, 48), (75, 40)] {
+    tab.type("Replay", "{percent}")
+    expect caption(tab).ends_with("tilted {tilt}°") and not caption(tab).starts_with("Flattening")
+  }
+}
+
+test "a boomerang that's climbing isn't said to be falling" {
+  tab = open_field()
+  set_dials(tab, 34, 42, 115, 700)
+  throw_and_skip(tab)
+  for percent in [27, 35, 44, 80] {
+    tab.type("Replay", "{percent}")
+    expect caption(tab).starts_with("Falling") == (percent == 80)
+  }
 }
 
 test "the figures and the chart are those of the flight" {
