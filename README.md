@@ -59,6 +59,9 @@ It's written in Stet, whose pages are experimental. It has only been tried in Ch
   opening throw: 38°, 63° right, 88 km/h and 620 rpm, with no coins. That's just like setting them by
   hand, so it spends no throw, and leaves the day, the set, the score and the notes as they are. It
   isn't her advice: it may end further away, and C doesn't press it.
+- **The close-up's caption is true of the moment that's shown.** It's "Flattening" only while the tilt is
+  growing, "Turning" only in a turn to the left, and "Falling" only while height is being lost. "Gliding"
+  and "Hovering" are nearly flat and nearly level. At other times it's "Climbing" or "Flying level".
 - A click, a tap or a drag on the field aims. A swipe up or down only scrolls, and the second half of
   a double click doesn't aim. Nor does it turn a dial that the first half uncovered.
 - In a window of 360 by 640 or larger, the title, the day's button, the scoreboard, the summary and the
@@ -223,6 +226,7 @@ The rules below rest on some things that are only tested:
   which for scores has to be in a set. Scores that are too damaged to read count as 0, and damaged
   entries count as empty.
 - That the coach's comment fits the flight, and that the camera frames all of a flight and its shadow.
+- That the close-up's caption is true, at 201 moments of each of 600 drawn throws.
 - That the panels cover none of a flight, in eleven windows, for extreme and drawn throws on every day.
 - That a landing brings her notes into sight, in five small windows.
 - The rest of the page: the coach's words, the replay, the rings and the shadow, a lesson's highlight,

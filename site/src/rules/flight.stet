@@ -156,10 +156,15 @@ fn Flight.greatest(self, measure: fn(Pose) -> F64) -> F64 {
   most
 }
 
+// The place in `path` of the last pose that has been reached by a time.
+pub fn Flight.step_at(self, seconds: F64) -> Int {
+  (seconds / seconds_per_step).floor().to_int_clamped(0, @path.size - 1)
+}
+
 // The pose at any time, which may be between two steps. After the end, it's the last pose.
 pub fn Flight.pose_at(self, seconds: F64) -> Pose {
   steps = max(seconds, 0.0) / seconds_per_step
-  step = steps.floor().to_int_clamped(0, @path.size - 1)
+  step = @step_at(seconds)
   next = @path.get(step + 1) else return @last_pose()
   (pose, share) = (@path[step], steps - F64(step))
   Pose {

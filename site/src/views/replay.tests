@@ -55,6 +55,8 @@ fn is_true(act: Act, flight: Flight, seconds: F64) -> Bool {
     :flattening => soon.tilt() > now.tilt()
     :gliding => not is_over and is_held_up
     :hovering => not is_over and is_held_up and velocity.length() < 5.5
+    :climbing => velocity.z > 0.0
+    :level => not is_over and velocity.z.abs() < 1.0
     :falling => velocity.z < 0.0
     :caught => is_over and flight.is_caught()
     :grounded => is_over and now.position.z <= 0.0
