@@ -178,6 +178,59 @@ test "swiping up the field to reach the dials doesn't aim" {
   expect readings(tab)[1] == "63° right"
 }
 
+// Two fingers land, slide to their ends a little at a time, and stay down.
+fn slide_two(tab: BrowserTab, part: Str, starts: [Pixel; 2], ends: [Pixel; 2]) {
+  for i, start in starts { tab.finger_down(css(part), start.x, start.y, finger: i + 1) }
+  for step in 1..=4 {
+    for i, start in starts {
+      place = start.mix(ends[i], F64(step) / 4.0)
+      tab.finger_move(css(part), place.x, place.y, finger: i + 1)
+    }
+  }
+}
+
+fn lift_two(tab: BrowserTab) {
+  for finger in 1..=2 { tab.finger_up(finger: finger) }
+}
+
+test "nor does a swipe with two fingers, or a pinch" {
+  tab = open_still_field()
+  tab.resize(390, 844)
+  throw_and_skip(tab)
+  tab.click("Set it up")
+  wait(1s)
+  slide_two(
+    tab,
+    "canvas",
+    [vec2(160.0, 320.0), vec2(230.0, 320.0)],
+    [vec2(160.0, 170.0), vec2(230.0, 170.0)],
+  )
+  lift_two(tab)
+  expect readings(tab)[1] == "63° right"
+  slide_two(
+    tab,
+    "canvas",
+    [vec2(170.0, 260.0), vec2(220.0, 240.0)],
+    [vec2(110.0, 290.0), vec2(280.0, 210.0)],
+  )
+  lift_two(tab)
+  expect readings(tab)[1] == "63° right"
+}
+
+test "a pinch zooms the page, on the field as on her notes" {
+  tab = open_still_field()
+  tab.resize(390, 844)
+  wait(1s)
+  (part, y) = each((".notes", 50.0), ("canvas", 250.0))
+  slide_two(
+    tab,
+    part,
+    [vec2(170.0, y + 10.0), vec2(220.0, y - 10.0)],
+    [vec2(110.0, y + 40.0), vec2(280.0, y - 40.0)],
+  )
+  expect tab.bounding_box(css("canvas")).width > 430.0
+}
+
 test "a click after a landing aims at the place that was pressed, though the camera then moves" {
   tab = open_still_field()
   throw_and_skip(tab)
