@@ -295,6 +295,61 @@ test "wherever it's made, a gesture aims at what it pointed to, and a scroll doe
   }
 }
 
+fn place_on_grass(edit rng: random.Rng) -> Pixel {
+  vec2(F64(rng.between(20, 370)), F64(rng.between(160, 340)))
+}
+
+test "nothing aims from a second finger's touch until all have lifted, and then one finger does" {
+  set_time_limit(120s)
+  var rng = random.new(each(1, 2, 3))
+  tab = open_still_field()
+  tab.resize(390, 844)
+  screen = css("main")
+  for _ in 0..6 {
+    tab.scroll_by(css("html"), 0.0, -2000.0)
+    wait(1s)
+
+    // The first finger may be aiming already, and either of the two may be on her notes.
+    on_notes = rng.below(3)
+    start = place_on_grass(edit rng)
+    tab.finger_down(screen, start.x, if on_notes == 1 { 450.0 } else { start.y })
+    if on_notes != 1 and rng.below(2) == 0 { tab.finger_move(screen, 390.0 - start.x, start.y) }
+    aimed = readings(tab)[1]
+    other = place_on_grass(edit rng)
+    tab.finger_down(screen, other.x, if on_notes == 2 { 450.0 } else { other.y }, finger: 2)
+
+    // Each finger may lift and come back, so long as another stays down.
+    var down: List<Int> = [1, 2]
+    while not down.is_empty() {
+      (finger, place) = (rng.between(1, 3), place_on_grass(edit rng))
+      if not down.has(finger) {
+        tab.finger_down(screen, place.x, place.y, finger: finger)
+        down.push(finger)
+      } else if rng.below(3) == 0 {
+        tab.finger_move(screen, place.x, place.y, finger: finger)
+      } else {
+        tab.finger_up(finger: finger)
+        down.retain(held => held != finger)
+      }
+
+      expect readings(tab)[1] == aimed
+    }
+
+    tab.type("Direction", "0")
+    wait(1s)
+    (from, to) = (vec2(100.0, 250.0), vec2(F64(rng.between(250, 370)), 250.0))
+    if rng.below(2) == 0 {
+      tab.finger_down(screen, to.x, to.y)
+    } else {
+      tab.finger_down(screen, from.x, from.y)
+      tab.finger_move(screen, to.x, to.y)
+    }
+
+    tab.finger_up()
+    expect readings(tab)[1] == direction_to(camera_for(tab, none), to)
+  }
+}
+
 test "a double click on anything that then uncovers the field leaves the dials alone" {
   set_time_limit(120s)
   tab = open_field()
