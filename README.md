@@ -64,6 +64,9 @@ It's written in Stet, whose pages are experimental. It has only been tried in Ch
   and "Hovering" are nearly flat and nearly level. At other times it's "Climbing" or "Flying level".
 - A click, a tap or a drag on the field aims. A swipe up or down only scrolls, and the second half of
   a double click doesn't aim. Nor does it turn a dial that the first half uncovered.
+- From when a second finger touches the page, anywhere, until all have lifted, the field doesn't aim. What
+  the first finger had aimed by then stays. A pinch on the field zooms the page.
+- On a touch screen, a scroll that starts on a dial can turn it.
 - In a window of 360 by 640 or larger, the title, the day's button, the scoreboard, the summary and the
   lesson's panel cover no part of the shown flight or its shadow, once the camera has settled. It backs
   away until the flight is below them all, so the field can look smaller when a set ends. The score, the
@@ -228,6 +231,7 @@ The rules below rest on some things that are only tested:
 - That the coach's comment fits the flight, and that the camera frames all of a flight and its shadow.
 - That the close-up's caption is true, at 201 moments of each of 600 drawn throws.
 - That the panels cover none of a flight, in eleven windows, for extreme and drawn throws on every day.
+- That two or three fingers don't aim, in drawn gestures, and that a pinch zooms. All touches are emulated.
 - That a landing brings her notes into sight, in five small windows.
 - The rest of the page: the coach's words, the replay, the rings and the shadow, a lesson's highlight,
   aiming, keys, and fitting a small screen.

@@ -30,14 +30,23 @@ pub view Picture() {
   var press: Press = :lifted
   var pressed_at: Pixel = vec2(0.0, 0.0)
   var is_mouse = true
+  var has_second_finger = false
+
+  // The other finger may be anywhere on the page. A touchstart comes just after its pointerdown, so
+  // this has the last word on a press that begins while another finger is down.
+  fn watch_fingers() {
+    document.on_touchstart(event => if event.touches.size > 1 { @has_second_finger = true })
+  }
 
   // The keyboard aims with the direction dial, so this isn't a control.
   <div
     role="presentation"
+    on.mount={watch_fingers()}
     on.pointerdown={
       @press = if event.button == 0 { :held } else { :lifted }
       @pressed_at = vec2(event.x, event.y)
       @is_mouse = not event.touch and not event.pen
+      @has_second_finger = false
     }
     on.mousedown={
       // Only a mousedown counts its clicks, but it has just whole pixels.
@@ -45,11 +54,11 @@ pub view Picture() {
     }
     on.click={
       // A tap is a click once it's known not to be a scroll, and Stet drops a stray second one.
-      if not @is_mouse { aim(vec2(event.x, event.y)) }
+      if not @is_mouse and not @has_second_finger { aim(vec2(event.x, event.y)) }
     }
     on.pointermove={
       if @press == :held and is_drag(@pressed_at, event) { @press = :dragging }
-      if @press == :dragging { aim(vec2(event.x, event.y)) }
+      if @press == :dragging and not @has_second_finger { aim(vec2(event.x, event.y)) }
     }
     on.pointerup={@press = :lifted}
     on.pointercancel={@press = :lifted}
