@@ -1,5 +1,5 @@
 import test_tabs { BrowserTab, css, wait }
-import ../player { open_field, set_dials, throw_and_skip }
+import ../player { choose, open_field, practice, set_dials, set_good_throw, throw_and_skip }
 
 with test_tabs
 
@@ -30,6 +30,32 @@ test "the plan doesn't run ahead of the flight" {
 
   // There are fifty points to a second.
   expect 75 <= plotted(tab, ".latest").size <= 101
+}
+
+test "choosing today from a lesson plots all of the set's throw" {
+  tab = open_field()
+  throw_and_skip(tab)
+  whole = plotted(tab, ".latest")
+  practice(tab, 10)
+  set_dials(tab, 16, 66, 84, 380)
+  if each(true, false) { throw_and_skip(tab) } else { tab.click("Throw") }
+  choose(tab, "First light")
+  expect tab.is_visible("Down 20.1 m away, behind on your left") and tab.value("Replay") == "100"
+
+  // That's 7.3 seconds, at fifty points to a second.
+  expect plotted(tab, ".latest") == whole and whole.size == 366
+}
+
+test "and Replay doesn't run past its end, if the lesson's throw was the longer" {
+  tab = open_field()
+  set_dials(tab, 16, 66, 84, 380)
+  throw_and_skip(tab)
+  practice(tab, 10)
+  set_good_throw(tab)
+  throw_and_skip(tab)
+  choose(tab, "First light")
+  expect tab.attribute("Replay", "aria-valuetext") == "1.1 seconds"
+  expect tab.attribute(css(".heights circle"), "cx") == tab.attribute(css(".ground"), "x2")
 }
 
 test "a ring and the aim are plotted where they are on the field" {
