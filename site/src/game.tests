@@ -25,8 +25,10 @@ type Move =
   | back_to_set
   | show_me
   | use_throw(Marker)
+  | replay(percent: Int)
 
-data Notes { throw: Throw, advice: Advice? }
+// Notes come up with all of their throw replayed.
+data Notes { throw: Throw, advice: Advice?, percent: Int = 100 }
 
 data Model {
   round: Round = Round(:first_light),
@@ -95,7 +97,10 @@ fn Model.follow(edit self, move: Move) {
     }
     :start_afresh => if @is_stuck() { @dials = setup_of(38, 63, 88, 620) }
     :practice(marker) => if @flying is none and @lesson != some(marker) {
-      if @lesson is none { @set_notes = @notes }
+      if @lesson is none {
+        @set_notes = @notes.map(notes => Notes { ..notes, percent: 100 })
+      }
+
       @lesson = marker
       @notes = none
     }
@@ -107,11 +112,13 @@ fn Model.follow(edit self, move: Move) {
       @dials = winner(@round.day, marker)
     }
     :use_throw(marker) => if @entry(marker) is some(entry) { @dials = entry }
+    :replay(percent) => if edit @notes is some(notes) { notes.percent = percent }
     :choose(day) => {
       @follow(:back_to_set)
       if day != @round.day { @notes = none }
       @round = Round(day)
-      if edit @notes is some(notes) { notes.advice = advise(@round, notes.throw.setup) }
+      @notes =
+        @notes.map(notes => Notes { throw: notes.throw, advice: advise(@round, notes.throw.setup) })
       @flying = none
     }
   }
@@ -135,6 +142,7 @@ fn make(tab: BrowserTab, move: Move) {
     :practice(marker) => if tab.is_enabled("Practice") { player.practice(tab, marker.points) }
     :back_to_set => if tab.is_visible("Back to the set") { tab.click("Back to the set") }
     :show_me => if tab.is_visible("Show me") { tab.click("Show me") }
+    :replay(percent) => if tab.count(css(".comment")) == 1 { tab.type("Replay", "{percent}") }
     :use_throw(marker) => {
       button = "Use this throw for the {marker.points}"
       tab.click("Notebook")
@@ -150,8 +158,20 @@ fn plotted_end(tab: BrowserTab, line: Str) -> Text? {
   "{try points.split(' ').list().last()}"
 }
 
-fn end_of(throw: Throw) -> Text {
-  "{throw.flight.end().x.to_fixed(1)},{(-throw.flight.end().y).to_fixed(1)}"
+fn as_plotted(place: Place) -> Text { "{place.x.to_fixed(1)},{(-place.y).to_fixed(1)}" }
+
+fn end_of(throw: Throw) -> Text { as_plotted(throw.flight.end()) }
+
+// The plan, Replay and the height chart's dot are all at the same moment of the notes' throw.
+fn expect_replayed(tab: BrowserTab, notes: Notes) {
+  (flight, share) = (notes.throw.flight, F64(notes.percent) / 100.0)
+  step = (F64(flight.path.size - 1) * share).round().to_int() else panic("no step")
+  expect plotted_end(tab, ".latest") == as_plotted(flight.path[step].position.xy())
+  expect tab.value("Replay") == "{notes.percent}"
+  expect tab.attribute("Replay", "aria-valuetext")
+    == "{(flight.seconds() * share).to_fixed(1)} seconds"
+  dot = tab.attribute(css(".heights circle"), "cx")?.to_float() else panic("no dot")
+  expect dot.is_near(260.0 * share, 1e-6)
 }
 
 fn outcome_of(throw: Throw) -> Text {
@@ -184,7 +204,7 @@ fn expect_agreement(tab: BrowserTab, model: Model) {
   }
 
   expect tab.texts(css(".notes h2")) == [remarks.headline(notes.throw.flight)]
-  expect plotted_end(tab, ".latest") == end_of(notes.throw)
+  expect_replayed(tab, notes)
   if notes.advice is some(advice) {
     evidence = model.lesson.map(marker => remarks.lesson_evidence(advice, model.round.day, marker))
       else remarks.evidence(advice)
@@ -295,4 +315,26 @@ test "and through one where her advice is taken on top of the player's own chang
 
   // Her tilt doesn't make up for this direction.
   expect_same_visit(moves + [:set(setup_of(38, -30, 116, 900)), :take_advice])
+}
+
+// The set's latest throw lasts 7.3 s, and its first 4.3 s. The lesson's last 1.1 s and 7.7 s.
+test "however her notes come up, all of their throw is shown until Replay is moved" {
+  set_time_limit(4m)
+  (short, long) = (setup_of(16, 66, 84, 380), setup_of(16, 66, 84, 660))
+  detours: List<List<Move>> = [
+    [],
+    [:practice(:yellow)],
+    [:practice(:yellow), :throw],
+    [:practice(:yellow), :set(short), :throw, :skip],
+    [:practice(:yellow), :set(long), :throw, :skip],
+    [:practice(:yellow), :throw, :skip, :replay(60), :practice(:yellow)],
+  ]
+  way_back = each(Move.back_to_set, Move.choose(:first_light))
+  var moves: List<Move> = [
+    :set(setup_of(34, 42, 115, 700)), :throw, :skip, :set(Setup()), :throw, :skip, :replay(40),
+    :look_back(0), :replay(20), :take_advice, :look_back(1),
+  ]
+  for detour in detours { moves.extend([Move.replay(40)] + detour + [way_back]) }
+
+  expect_same_visit(moves)
 }
