@@ -59,6 +59,8 @@ It's written in Stet, whose pages are experimental. It has only been tried in Ch
   opening throw: 38°, 63° right, 88 km/h and 620 rpm, with no coins. That's just like setting them by
   hand, so it spends no throw, and leaves the day, the set, the score and the notes as they are. It
   isn't her advice: it may end further away, and C doesn't press it.
+- **Whenever her notes come up on a throw, the plan shows all of it,** with Replay at its end, until you
+  move Replay. That includes notes that carry over to a new set, or come back after a lesson.
 - **The close-up's caption is true of the moment that's shown.** It's "Flattening" only while the tilt is
   growing, "Turning" only in a turn to the left, and "Falling" only while height is being lost. "Gliding"
   and "Hovering" are nearly flat and nearly level. At other times it's "Climbing" or "Flying level".
@@ -220,8 +222,8 @@ The rules below rest on some things that are only tested:
   asks for nine in ten of 600 random setups, within ten throws. In one survey of 6,000, 96% got there,
   and on Last light, the worst day, 7.5% ended with no advice.
 - That the page makes the right move for each control, and shows the state of play. Long random visits
-  compare its dials, scoreboard, lesson's panel, notes and plan with a plain model after every move, and
-  its notebook at the end.
+  compare its dials, scoreboard, lesson's panel, notes, plan and Replay with a plain model after every
+  move, and its notebook at the end.
 - When the button reads "All set", and what her notes say of your other changes. In four windows, that
   line fits in her notes and doesn't move the dials.
 - That each landing is recorded, and that best scores and the notebook outlast a reload and a second

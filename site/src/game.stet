@@ -122,4 +122,7 @@ pub fn back_to_set() {
   @playhead = @duration
 }
 
-pub fn start(day: Day) { @play.start(day) }
+pub fn start(day: Day) {
+  @play.start(day)
+  @playhead = @duration
+}
