@@ -196,6 +196,40 @@ test "so does every landing, in a set or a lesson, on a small phone or one that'
   }
 }
 
+// Whether all of the field is in the window, and clear of the Throw button.
+fn is_field_in_sight(tab: BrowserTab, height: Int) -> Bool {
+  stage = tab.bounding_box(css(".stage"))
+  stage.y == 0.0
+    and stage.height <= F64(height)
+    and not stage.overlaps(tab.bounding_box(css(".throw")))
+}
+
+test "on a phone on its side, a throw brings back the field that a landing scrolled away" {
+  set_time_limit(120s)
+  tab = open_field()
+  tab.resize(844, 390)
+  tab.click("Throw")
+  wait(9s)
+  expect not is_field_in_sight(tab, 390)
+  tab.click("Set it up")
+  tab.click("Throw")
+  wait(1s)
+  expect is_field_in_sight(tab, 390) and tab.is_visible("In the air…")
+  wait(9s)
+  expect headline(tab).starts_with("Caught") and is_in_sight(tab, ".notes", 390)
+}
+
+test "so it does on a small phone that was scrolled down to the spin dial" {
+  tab = open_field()
+  tab.resize(375, 553)
+  tab.scroll_by(css("html"), 0.0, 500.0)
+  wait(1s)
+  expect is_in_sight(tab, "#dial-spin", 553) and not is_field_in_sight(tab, 553)
+  tab.click("Throw")
+  wait(1s)
+  expect is_field_in_sight(tab, 553)
+}
+
 const leading_root = "Coin on the root of the leading arm"
 const leading_tip = "Coin on the tip of the leading arm"
 const trailing_tip = "Coin on the tip of the trailing arm"
