@@ -1,5 +1,5 @@
 import random
-import test_tabs { BoundingBox, BrowserTab, TestColor, css, wait }
+import test_tabs { BoundingBox, BrowserTab, TestColor, becomes_true, css, wait }
 import ../paint/boomerang { Disc }
 import ../paint/camera { Camera }
 import ../paint/scene
@@ -152,4 +152,62 @@ test "in any window, the score, the stars and Next day are in sight when a set e
       expect covers.count(cover => cover.overlaps(box)) == 1
     }
   }
+}
+
+// The field stays put in the last three of these, and doesn't fit in the first two.
+const scrolling_windows: List<(Int, Int)> = [
+  (568, 260), (1280, 300), (844, 390), (1280, 450), (375, 553), (1120, 599), (1120, 600),
+  (360, 640), (390, 845),
+]
+
+fn scrolled(tab: BrowserTab) -> F64 { -tab.bounding_box(css("main")).y }
+
+test "from anywhere on the page, a throw scrolls just far enough to show the field from its top" {
+  set_time_limit(4m)
+  (width, height) = each(scrolling_windows)
+  var rng = random.new(u64(width * height))
+  tab = open_window(width, height)
+  for thrown_so_far in 0..4 {
+    if thrown_so_far == 3 { practice(tab, 10) }
+    tab.scroll_by(css("html"), 0.0, -3000.0)
+    tab.scroll_by(
+      css("html"),
+      0.0,
+      if thrown_so_far == 1 { 3000.0 } else { F64(rng.between(1, 400)) },
+    )
+    wait(500ms)
+    (before, hidden) = (tab.bounding_box(css("main")), -tab.bounding_box(css(".stage")).y)
+    if thrown_so_far % 2 == 0 { tab.press("t") } else { tab.click("Throw") }
+    wait(500ms)
+    expect tab.bounding_box(css(".stage")).y == 0.0
+
+    // Her notes shrink at a throw, and the browser may scroll by as much to keep the rest in place.
+    shrunk = before.height - tab.bounding_box(css("main")).height
+    expect before.y < 0.0 and (scrolled(tab) - (-before.y - hidden)).abs() <= shrunk.abs().ceil()
+    if thrown_so_far % 2 == 1 { expect tab.is_focused(css(".throw")) }
+
+    // The player may scroll during a flight, and a T that throws nothing leaves the page there.
+    tab.scroll_by(css("html"), 0.0, 3000.0)
+    wait(500ms)
+    after = scrolled(tab)
+    tab.press("t")
+    wait(500ms)
+    expect after > 0.0 and scrolled(tab) == after
+    tab.press("s")
+  }
+}
+
+test "so it does when the page is zoomed in on her notes" {
+  tab = open_window(390, each(553, 844))
+  notes = css(".notes")
+  for finger in 1..=2 {
+    tab.finger_down(notes, 130.0 + 40.0 * F64(finger), 120.0, finger: finger)
+  }
+
+  tab.finger_move(notes, 40.0, 120.0)
+  tab.finger_move(notes, 340.0, 120.0, finger: 2)
+  expect becomes_true(10s, () => tab.bounding_box(css(".stage")).y < -20.0)
+  tab.press("t")
+  wait(500ms)
+  expect tab.bounding_box(css(".stage")).y.abs() < 1.0
 }
