@@ -73,6 +73,7 @@ It's written in Stet, whose pages are experimental. It has only been tried in Ch
   lesson's panel cover no part of the shown flight or its shadow, once the camera has settled. It backs
   away until the flight is below them all, so the field can look smaller when a set ends. The score, the
   stars and "Next day" stay in sight.
+- At every throw, the page scrolls just far enough to show the whole field, or its top if it can't fit.
 - At every landing, the page scrolls just far enough to bring the coach's notes into sight. That's for
   phones, but holds in any window where they can be scrolled away.
 - Best scores and the notebook are kept in the browser's plain storage. That has no lock, so of two tabs
@@ -234,7 +235,7 @@ The rules below rest on some things that are only tested:
 - That the close-up's caption is true, at 201 moments of each of 600 drawn throws.
 - That the panels cover none of a flight, in eleven windows, for extreme and drawn throws on every day.
 - That two or three fingers don't aim, in drawn gestures, and that a pinch zooms. All touches are emulated.
-- That a landing brings her notes into sight, in five small windows.
+- That a throw brings the field into sight, in nine windows, and a landing her notes, in five small ones.
 - The rest of the page: the coach's words, the replay, the rings and the shadow, a lesson's highlight,
   aiming, keys, and fitting a small screen.
 

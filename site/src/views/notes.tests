@@ -183,12 +183,16 @@ test "so does every landing, in a set or a lesson, on a small phone or one that'
     if thrown_so_far == 1 { practice(tab, 10) }
     if thrown_so_far == 3 { set_dials(tab, 38, 63, 106, 380) }
     tab.scroll_by(css("html"), 0.0, 2000.0)
-    for key in ["t", "s"] { tab.press(key) }
+    tab.press("t")
+
+    // The throw may have scrolled up, so every other landing is made to come from below her notes.
+    if thrown_so_far % 2 == 0 { tab.scroll_by(css("html"), 0.0, 2000.0) }
+    tab.press("s")
     wait(1s)
     expect is_in_sight(tab, ".notes h2", height) and is_in_sight(tab, ".advice", height)
     if thrown_so_far == 3 { expect is_in_sight(tab, ".afresh button", height) }
 
-    // Nothing but a landing scrolls the page.
+    // Taking her advice doesn't scroll the page.
     tab.scroll_by(css("html"), 0.0, 2000.0)
     tab.press("c")
     wait(1s)

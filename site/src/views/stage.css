@@ -9,7 +9,8 @@ h1 { margin: 0; font: italic 700 1.9rem/1.1 var(--font-heading); color: #fff; te
 .skip { position: absolute; right: 14px; bottom: 14px }
 
 @media (max-width: 1120px) and (min-height: 600px) {
-  .stage { position: sticky; top: 0; z-index: 1 }
+  /* The page's scroll padding is there to clear the field, so the field itself takes it back. */
+  .stage { position: sticky; top: 0; z-index: 1; scroll-margin-top: -50dvh }
 }
 
 @media (max-width: 680px) {

@@ -7,7 +7,15 @@ import ./practice { LessonPanel }
 import ./scoreboard { Scoreboard }
 
 pub view Stage() {
-  <section class="stage" aria-label="The field">
+  // In a low window, the last landing or the player may have scrolled the field away. Nothing is
+  // above it, so it takes no more scrolling to show its top than to show all of it.
+  task come_into_sight {
+    run while game.is_flying
+
+    Window.scroll_to("field")
+  }
+
+  <section id="field" class="stage" aria-label="The field">
     <Picture/>
     // The camera keeps the flight below everything in here.
     <div class="panels">
