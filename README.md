@@ -63,7 +63,7 @@ It's written in Stet, whose pages are experimental. It has only been tried in Ch
   move Replay. That includes notes that carry over to a new set, or come back after a lesson.
 - **The close-up's caption is true of the moment that's shown.** It's "Flattening" only while the tilt is
   growing, "Turning" only in a turn to the left, and "Falling" only while height is being lost. "Gliding"
-  and "Hovering" are nearly flat and nearly level. At other times it's "Climbing" or "Flying level".
+  and "Hovering" are nearly flat and nearly level. The rest of a flight is "Climbing" or "Flying level".
 - A click, a tap or a drag on the field aims. A swipe up or down only scrolls, and the second half of
   a double click doesn't aim. Nor does it turn a dial that the first half uncovered.
 - From when a second finger touches the page, anywhere, until all have lifted, the field doesn't aim. What
@@ -251,8 +251,8 @@ page.
 
 It uses Stet's look, icons, dialog and shortcuts. These parts might have fitted, and were left:
 
-- extra/gestures and extra/zoomable pan and zoom. Here the camera frames itself, and a drag only
-  points at a place.
+- extra/gestures and extra/zoomable pan and zoom. Here the camera frames itself, a drag only
+  points at a place, and a pinch is left to the browser.
 - extra/data_table and tabs: the three throws are a row of buttons, and often none is selected. The
   notebook is a list of five sentences, in a fixed order and with no columns.
 - Menus: a flag to practice is chosen in a dialog, as a day is, since it has a lesson to explain.
