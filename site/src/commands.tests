@@ -1,5 +1,5 @@
 import test_tabs { css, wait }
-import ./player { open_field, throws }
+import ./player { open_field, readings, throw_and_skip, throws }
 
 with test_tabs
 
@@ -26,6 +26,25 @@ test "nothing is thrown from behind the guide" {
   tab.press("t")
   tab.click("Back to the field")
   expect tab.texts(css(".throw")) == ["Throw"]
+}
+
+test "C and T do nothing behind the notebook, the choice of a flag or the choice of a day" {
+  tab = open_field()
+  throw_and_skip(tab)
+  dialogs: List<(Text, Text, Text)> = [
+    ("Notebook", "Notebook for First light", "Close"),
+    ("Practice", "Practice a flag", "Not now"),
+    (css(".today"), "Choose a day", "Stay here"),
+  ]
+  for (opener, title, way_out) in dialogs {
+    tab.click(opener)
+    for key in ["c", "t"] { tab.press(key) }
+    expect tab.texts(css("dialog h2")) == [title]
+    tab.click(way_out)
+    expect readings(tab) == ["38°", "63° right", "88 km/h", "620 rpm"]
+    expect tab.texts(css(".throw")) == ["Throw"]
+    expect throws(tab) == ["20.1 m off", "Throw 2", "Throw 3"]
+  }
 }
 
 test "the sound stays off after a reload" {

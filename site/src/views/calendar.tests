@@ -24,6 +24,51 @@ test "the wind is the same for all three throws, and changes with the next day" 
   expect tab.count(css(".advice")) == 0 and tab.count(css(".trial")) == 0
 }
 
+// The stars in a part of the page, as a screen reader has them.
+fn stars(tab: BrowserTab, part: Str) -> Text { tab.name_of(css("{part} .stars")) }
+
+fn finish_set(tab: BrowserTab) {
+  for _ in 0..3 { throw_and_skip(tab) }
+}
+
+test "the summary has the set's stars, and the list of days has the best set's" {
+  tab = open_field()
+  set_good_throw(tab)
+  finish_set(tab)
+  expect tab.texts(css(".summary h2")) == ["All three came back!"] and score(tab) == "60 of 150"
+  expect stars(tab, ".summary") == "1 of 3 stars"
+
+  tab.click("Three more throws")
+  player.set_dials(tab, 2, 63, 108, 620)
+  tab.click("Coin on the root of the trailing arm")
+  finish_set(tab)
+  expect score(tab) == "80 of 150" and stars(tab, ".summary") == "2 of 3 stars"
+
+  tab.click("Three more throws")
+  player.set_dials(tab, 38, 63, 88, 620)
+  tab.click("Coin on the root of the trailing arm")
+  finish_set(tab)
+  expect tab.texts(css(".summary h2, .summary p"))
+    == ["No catch yet.", "0 of 150 this set. Your best in this wind is 80."]
+  expect stars(tab, ".summary") == "0 of 3 stars"
+
+  expect bests(tab)[0] == "Best 80"
+  tab.click(css(".today"))
+  expect stars(tab, ".days li:first-child") == "2 of 3 stars"
+}
+
+test "the day after the last is the first, with the dials and coins as they were" {
+  tab = open_field()
+  choose(tab, "Last light")
+  tab.click("Coin on the root of the trailing arm")
+  finish_set(tab)
+  tab.click("Next day")
+  expect today(tab) == "First light 7 km/h from ahead"
+  expect throws(tab) == ["Throw 1", "Throw 2", "Throw 3"] and tab.count(css(".advice")) == 0
+  expect readings(tab) == ["38°", "63° right", "88 km/h", "620 rpm"]
+  expect tab.texts(css(".grams")) == ["3 g"]
+}
+
 test "advice on the third throw can be taken into a new set in the same wind" {
   tab = open_field()
   for _ in 0..3 { throw_and_skip(tab) }

@@ -61,6 +61,20 @@ test "a closer throw is entered though it scored nothing, and the set's summary 
   expect tab.is_visible("60 of 150 this set. Your best in this wind is 60.")
 }
 
+test "an entry names its coins from the leading tip on, in whatever order they were taped" {
+  tab = open_field()
+  tab.click("Coin on the middle of the trailing arm")
+  tab.click("Coin on the tip of the leading arm")
+  set_dials(tab, 35, 82, 108, 780)
+  throw_and_skip(tab)
+  expect tab.texts(css(".comment, .near-miss")) == [
+    "It was still travelling when it reached you. Good hands! That scores the 50.",
+    "You missed the ring of the 30 by 0.1 m.",
+  ]
+  fifty = "Tilt 35°, 82° right, 108 km/h, 780 rpm. Coins on the tip of the leading arm and the middle of the trailing arm. Passes the 50."
+  expect entries(tab) == [empty, empty, empty, empty, fifty]
+}
+
 test "a throw is entered when it lands, as it left the hand" {
   tab = open_field()
   set_dials(tab, 12, 63, 88, 620)

@@ -9,6 +9,24 @@ with test_tabs
 
 fn headline(tab: BrowserTab) -> Text { tab.texts(css(".notes h2")).join("") }
 
+test "she welcomes a newcomer until First light has a score, and then gives each day's outlook" {
+  tab = open_field()
+  expect headline(tab) == "Never had one come back? Good."
+  throw_and_skip(tab)
+  tab.reload()
+  expect headline(tab) == "Never had one come back? Good."
+  set_good_throw(tab)
+  throw_and_skip(tab)
+  tab.reload()
+  expect tab.texts(css(".notes > *")) == [
+    "Coach",
+    "First light. Three throws.",
+    "A gentle breeze from straight ahead. There's no kinder wind to learn in.",
+  ]
+  choose(tab, "Still noon")
+  expect headline(tab) == "Still noon. Three throws."
+}
+
 test "the coach has no advice before a throw, and her trial comes true when it's taken" {
   tab = open_field()
   expect tab.count(css(".advice")) == 0
@@ -67,6 +85,36 @@ test "after a miss that no trial improves, the coach says so, and has no advice 
 }
 
 fn comment(tab: BrowserTab) -> Text { tab.texts(css(".comment")).join("") }
+
+test "her notes say which throw they're on, and name a missed ring only while it's to be won" {
+  tab = open_field()
+  (byline, near_miss) = (css(".byline"), css(".near-miss"))
+  set_good_throw(tab)
+  throw_and_skip(tab)
+  expect tab.texts(byline) == ["Coach, on throw 1"]
+  expect tab.texts(css(".notes > :last-child")) == ["You missed the ring of the 50 by 5.8 m."]
+  set_dials(tab, 15, 97, 114, 880)
+  throw_and_skip(tab)
+  expect tab.texts(byline) == ["Coach, on throw 2"] and tab.count(near_miss) == 0
+  tab.click("Throw 1: Caught +60")
+  expect tab.texts(byline) == ["Coach, on throw 1"] and tab.count(near_miss) == 0
+  expect comment(tab).ends_with("That's how it's done. That scores the 10, 20 and 30.")
+  choose(tab, "First light")
+  expect tab.texts(byline) == ["Coach, on your last set"]
+  expect comment(tab) == "Out, round, flat, and down into your hands. That's how it's done."
+  expect tab.texts(near_miss) == ["You missed the ring of the 50 by 5.8 m."]
+  practice(tab, 50)
+  expect tab.texts(byline) == ["Coach, on the 50"]
+}
+
+test "a steep catch that passes no flags is still a catch, and scores nothing" {
+  tab = open_field()
+  set_dials(tab, 60, 99, 77, 650)
+  throw_and_skip(tab)
+  expect headline(tab) == "Caught, 0.9 m from your spot"
+  expect comment(tab) == "A steep way to do it, but it did come back. It passed no flags."
+  expect throws(tab) == ["Caught +0", "Throw 2", "Throw 3"]
+}
 
 test "the wind isn't blamed for a throw that would fly past in still air too" {
   tab = open_field()

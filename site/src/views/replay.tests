@@ -30,6 +30,19 @@ test "a wing that's standing up isn't said to be flattening" {
   }
 }
 
+test "the opening throw glides, climbs and flies level as it stands up again" {
+  tab = open_field()
+  throw_and_skip(tab)
+  for (percent, words) in [
+    (60, "Gliding, tilted 82°"),
+    (70, "Climbing, tilted 48°"),
+    (80, "Flying level, tilted 36°"),
+  ] {
+    tab.type("Replay", "{percent}")
+    expect caption(tab) == words
+  }
+}
+
 test "a boomerang that's climbing isn't said to be falling" {
   tab = open_field()
   set_dials(tab, 34, 42, 115, 700)
