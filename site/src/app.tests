@@ -1,11 +1,14 @@
 import test_tabs { css, wait }
-import ./player { open_field, readings, score, set_dials, set_good_throw, throw_and_skip, throws }
+import ./player {
+  open_field, opening_readings, readings, score, set_dials, set_good_throw, throw_and_skip,
+  throw_three, throws,
+}
 
 with test_tabs
 
 test "each dial shows its own value" {
   tab = open_field()
-  expect readings(tab) == ["38°", "63° right", "88 km/h", "620 rpm"]
+  expect readings(tab) == opening_readings
   set_dials(tab, 5, -20, 100, 750)
   expect readings(tab) == ["5°", "20° left", "100 km/h", "750 rpm"]
 }
@@ -69,7 +72,7 @@ test "the page fits a phone, a tablet and a small laptop" {
   tab = open_field()
   (width, height) = each((360, 640), (820, 1100), (1140, 620))
   tab.resize(width, height)
-  for _ in 0..3 { throw_and_skip(tab) }
+  throw_three(tab)
   expect not tab.overflows_horizontally(css("html"))
   for part in [".throw", ".scoreboard", ".today", ".summary"] {
     box = tab.bounding_box(css(part))
@@ -79,7 +82,7 @@ test "the page fits a phone, a tablet and a small laptop" {
 
 test "a double click starts a new set without throwing" {
   tab = open_field()
-  for _ in 0..3 { throw_and_skip(tab) }
+  throw_three(tab)
   tab.double_click("Three more throws")
   expect tab.texts(css(".throw")) == ["Throw"] and throws(tab) == ["Throw 1", "Throw 2", "Throw 3"]
 }

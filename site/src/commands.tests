@@ -1,5 +1,5 @@
-import test_tabs { css, wait }
-import ./player { open_field, readings, throw_and_skip, throws }
+import test_tabs { css }
+import ./player { open_field, opening_readings, readings, throw_and_skip, throws }
 
 with test_tabs
 
@@ -41,7 +41,7 @@ test "C and T do nothing behind the notebook, the choice of a flag or the choice
     for key in ["c", "t"] { tab.press(key) }
     expect tab.texts(css("dialog h2")) == [title]
     tab.click(way_out)
-    expect readings(tab) == ["38°", "63° right", "88 km/h", "620 rpm"]
+    expect readings(tab) == opening_readings
     expect tab.texts(css(".throw")) == ["Throw"]
     expect throws(tab) == ["20.1 m off", "Throw 2", "Throw 3"]
   }

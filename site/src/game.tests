@@ -2,12 +2,14 @@
 // The claims stop at the state of play, so this is what checks that the page draws it.
 import random
 import test_tabs { BrowserTab, css, wait }
-import ./player { choose, bests, entries, open_field, readings, score, throws }
+import ./player {
+  bests, choose, entries, open_field, plotted, readings, score, set_dials_to, throws,
+}
 import ./rules/coach { Advice, advise }
 import ./rules/lesson { advise_on }
 import ./rules/remarks
 import ./rules/round { Round }
-import ./rules/setup { Dial, Spot, setup_of }
+import ./rules/setup { Dial, Spot, good_throw, setup_of }
 import ./rules/winners { winner }
 
 with test_tabs
@@ -126,9 +128,7 @@ fn Model.follow(edit self, move: Move) {
 
 fn make(tab: BrowserTab, move: Move) {
   match move {
-    :set(chosen) => {
-      for dial in Dial.all { tab.type(dial.label, "{chosen.value(dial)}") }
-    }
+    :set(chosen) => set_dials_to(tab, chosen)
     :throw => tab.press("t")
     :skip => tab.press("s")
     :watch => if tab.is_visible("In the air…") { wait(20s) }
@@ -151,22 +151,13 @@ fn make(tab: BrowserTab, move: Move) {
   }
 }
 
-// Where a line of the plan ends, if it's drawn.
-fn plotted_end(tab: BrowserTab, line: Str) -> Text? {
-  if tab.count(css(line)) == 0 { return none }
-  points = tab.attribute(css(line), "points") else ""
-  "{try points.split(' ').list().last()}"
-}
-
 fn as_plotted(place: Place) -> Text { "{place.x.to_fixed(1)},{(-place.y).to_fixed(1)}" }
-
-fn end_of(throw: Throw) -> Text { as_plotted(throw.flight.end()) }
 
 // The plan, Replay and the height chart's dot are all at the same moment of the notes' throw.
 fn expect_replayed(tab: BrowserTab, notes: Notes) {
   (flight, share) = (notes.throw.flight, F64(notes.percent) / 100.0)
   step = (F64(flight.path.size - 1) * share).round().to_int() else panic("no step")
-  expect plotted_end(tab, ".latest") == as_plotted(flight.path[step].position.xy())
+  expect plotted(tab, ".latest").last() == as_plotted(flight.path[step].position.xy())
   expect tab.value("Replay") == "{notes.percent}"
   expect tab.attribute("Replay", "aria-valuetext")
     == "{(flight.seconds() * share).to_fixed(1)} seconds"
@@ -196,7 +187,11 @@ fn expect_agreement(tab: BrowserTab, model: Model) {
       == List.filled_by(3, i => model.round.throws.get(i).map(outcome_of) else "Throw {i + 1}")
   }
 
-  expect plotted_end(tab, ".trial") == model.notes?.advice.map(advice => end_of(advice.trial))
+  if model.notes?.advice is some(advice) {
+    expect plotted(tab, ".trial").last() == as_plotted(advice.trial.flight.end())
+  } else {
+    expect tab.count(css(".trial")) == 0
+  }
 
   notes = model.notes else {
     expect tab.count(css(".advice")) == 0 and tab.count(css(".comment")) == 0
@@ -223,7 +218,7 @@ fn expect_agreement(tab: BrowserTab, model: Model) {
 
 // With only two days, a new set is often in the same wind.
 fn any_move(edit rng: random.Rng) -> Move {
-  setups = [setup_of(16, 66, 84, 660), setup_of(30, 70, 100, 780), setup_of(0, 42, 60, 890)]
+  setups = [good_throw(), setup_of(30, 70, 100, 780), setup_of(0, 42, 60, 890)]
   match rng.below(21) {
     0..=5 => :throw
     6..=9 => :skip
@@ -320,7 +315,7 @@ test "and through one where her advice is taken on top of the player's own chang
 // The set's latest throw lasts 7.3 s, and its first 4.3 s. The lesson's last 1.1 s and 7.7 s.
 test "however her notes come up, all of their throw is shown until Replay is moved" {
   set_time_limit(4m)
-  (short, long) = (setup_of(16, 66, 84, 380), setup_of(16, 66, 84, 660))
+  (short, long) = (setup_of(16, 66, 84, 380), good_throw())
   detours: List<List<Move>> = [
     [],
     [:practice(:yellow)],

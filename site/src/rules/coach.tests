@@ -1,6 +1,6 @@
 import random
 import ./days { Day }
-import ./setup { any_setup, setup_of }
+import ./setup { any_setup, good_throw, setup_of }
 
 test "the first throw is too flat, and the coach's one change brings it home" {
   advice = advise(Round(:first_light), Setup()) else panic("no advice")
@@ -13,9 +13,7 @@ test "the coach would rather mend a loop than send it straight up" {
   expect not advice.trial.flight.is_steep()
 }
 
-test "a caught throw gets no advice" {
-  expect advise(Round(:first_light), setup_of(16, 66, 84, 660)) is none
-}
+test "a caught throw gets no advice" { expect advise(Round(:first_light), good_throw()) is none }
 
 test "the coach tries both ends of every dial, and every coin" {
   changes = changes_to_try(Setup().after(:tape(:leading_tip)))
@@ -69,7 +67,7 @@ fn worth(trial: Throw) -> Int { trial.scored.sum(marker => marker.points) }
 test "the coach agrees with a plain one, whatever has been scored" (day: Day, seed: u32) {
   set_time_limit(120s)
   var rng = random.new(seed), round = Round(day)
-  if rng.below(2) == 0 { round.throw(setup_of(16, 66, 84, 660)) }
+  if rng.below(2) == 0 { round.throw(good_throw()) }
   chosen = any_setup(edit rng)
   expect advise(round, chosen)?.trial.setup == plain_advice(round, chosen)
 }
@@ -79,7 +77,7 @@ test "the coach prefers points to a closer catch, but only points that are still
   missed = setup_of(30, 70, 100, 780)
   first = advise(round, missed) else panic("no advice")
   expect first.trial.points() == 60 and first.trial.flight.miss() == 30
-  round.throw(setup_of(16, 66, 84, 660))
+  round.throw(good_throw())
   second = advise(round, missed) else panic("no advice")
   expect second.trial.points() == 0 and second.trial.flight.miss() == 3
 }

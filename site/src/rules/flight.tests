@@ -4,59 +4,60 @@ import ./setup { Spot, any_setup, setup_of }
 
 const breeze = Wind { bearing: 0, speed: 7 }
 
-fn good_throw() -> Setup { setup_of(16, 69, 84, 660) }
+// In the breeze, this goes out, round and home.
+fn full_loop() -> Setup { setup_of(16, 69, 84, 660) }
 
-test "a good throw goes far out, round to the left, and back to the hand" {
-  flight = fly(good_throw(), breeze)
+test "a full loop goes far out, round to the left, and back to the hand" {
+  flight = fly(full_loop(), breeze)
   expect flight.is_caught() and 20.0 < flight.range() < 30.0
   expect flight.pose_at(1.0).position.x > 5.0 and flight.pose_at(4.0).position.x < -5.0
   expect flight.last_pose().position.z > 0.5
 }
 
-test "a good throw flattens little by little, and ends in a hover" {
-  flight = fly(good_throw(), breeze)
+test "a full loop flattens little by little, and ends in a hover" {
+  flight = fly(full_loop(), breeze)
   tilts = [0.0, 1.0, 2.0, 3.0, 5.0].map(seconds => flight.pose_at(seconds).tilt())
   for i in 1..tilts.size { expect 0.0 < tilts[i] - tilts[i - 1] < 30.0 }
   expect flight.last_pose().tilt() > 70.0 and flight.last_pose().velocity.length() < 3.0
 }
 
 test "too flat a throw soars, and too little spin drops it" {
-  expect fly(good_throw().after(:turn(:tilt, 55)), breeze).height() > 15.0
-  dropped = fly(good_throw().after(:turn(:spin, 380)), breeze)
+  expect fly(full_loop().after(:turn(:tilt, 55)), breeze).height() > 15.0
+  dropped = fly(full_loop().after(:turn(:spin, 380)), breeze)
   expect dropped.seconds() < 2.0 and not dropped.is_caught()
 }
 
 test "each dial does what its hint says" {
-  good = fly(good_throw(), breeze)
-  tilted = fly(good_throw().after(:turn(:tilt, 26)), breeze)
-  expect tilted.height() > good.height() and tilted.range() < good.range()
-  harder = fly(good_throw().after(:turn(:strength, 96)), breeze)
-  expect harder.height() > good.height() and harder.seconds() > good.seconds()
-  expect fly(good_throw().after(:turn(:spin, 760)), breeze).range() > good.range()
+  usual = fly(full_loop(), breeze)
+  tilted = fly(full_loop().after(:turn(:tilt, 26)), breeze)
+  expect tilted.height() > usual.height() and tilted.range() < usual.range()
+  harder = fly(full_loop().after(:turn(:strength, 96)), breeze)
+  expect harder.height() > usual.height() and harder.seconds() > usual.seconds()
+  expect fly(full_loop().after(:turn(:spin, 760)), breeze).range() > usual.range()
 }
 
 test "a coin carries it further, the more so the nearer it is to the tip" {
-  bare = fly(good_throw(), breeze).range()
+  bare = fly(full_loop(), breeze).range()
   ranges = [Spot.leading_root, Spot.leading_middle, Spot.leading_tip].map(
-    spot => fly(good_throw().after(:tape(spot)), breeze).range()
+    spot => fly(full_loop().after(:tape(spot)), breeze).range()
   )
   expect bare < ranges[0] < ranges[1] < ranges[2]
 }
 
 test "a coin on the trailing arm flattens it sooner than one on the leading arm" {
-  leading = fly(good_throw().after(:tape(:leading_tip)), breeze)
-  trailing = fly(good_throw().after(:tape(:trailing_tip)), breeze)
+  leading = fly(full_loop().after(:tape(:leading_tip)), breeze)
+  trailing = fly(full_loop().after(:tape(:trailing_tip)), breeze)
   expect trailing.pose_at(2.0).tilt() > leading.pose_at(2.0).tilt()
 }
 
 test "direction is measured from the wind, so the whole flight swings round with it" {
-  ahead = fly(good_throw(), breeze).pose_at(3.0).position
-  swung = fly(good_throw(), Wind { ..breeze, bearing: 90 }).pose_at(3.0).position
+  ahead = fly(full_loop(), breeze).pose_at(3.0).position
+  swung = fly(full_loop(), Wind { ..breeze, bearing: 90 }).pose_at(3.0).position
   expect swung.x.is_near(ahead.y, 1e-6) and swung.y.is_near(-ahead.x, 1e-6)
 }
 
 test "a stronger wind carries it behind the player" {
-  expect fly(good_throw(), Wind { ..breeze, speed: 15 }).end().y < -10.0
+  expect fly(full_loop(), Wind { ..breeze, speed: 15 }).end().y < -10.0
 }
 
 test "in still air, no throw gains energy" (changes: List<setup.Change>) {

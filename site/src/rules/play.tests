@@ -1,39 +1,38 @@
-import ./setup { setup_of }
+import ./setup { good_throw, setup_of }
 
-// On the first day, `good` is caught for 60 points, and the coach brings `flat` home at a tilt of
-// 12°.
-fn good() -> Setup { setup_of(16, 66, 84, 660) }
+// On First light, the coach brings this home at a tilt of 12°.
+fn opening_throw() -> Setup { Setup() }
 
-fn flat() -> Setup { Setup() }
+fn Play.throw_and_land(edit self, chosen: Setup) {
+  @take_setup(chosen)
+  @throw()
+  @land()
+}
 
 fn after_throws(setups: [Setup]) -> Play {
   var play = Play()
-  for chosen in setups {
-    play.take_setup(chosen)
-    play.throw()
-    play.land()
-  }
+  for chosen in setups { play.throw_and_land(chosen) }
 
   play
 }
 
 test "a throw lands once, as it left the hand" {
   var play = Play()
-  play.take_setup(good())
+  play.take_setup(good_throw())
   play.throw()
-  play.take_setup(flat())
+  play.take_setup(opening_throw())
   play.throw()
-  expect play.round.score() == 0 and play.shown()?.setup == good()
+  expect play.round.score() == 0 and play.shown()?.setup == good_throw()
   play.land()
   play.land()
   expect play.round.throws.size == 1 and play.round.score() == 60
-  expect play.shown()?.setup == good() and play.setup == flat()
+  expect play.shown()?.setup == good_throw() and play.setup == opening_throw()
 }
 
 test "the advice that's taken is for the throw that's being looked at" {
-  var play = after_throws([flat(), good()])
+  var play = after_throws([opening_throw(), good_throw()])
   play.take_advice()
-  expect play.setup == good()
+  expect play.setup == good_throw()
   play.look_back(0)
   play.take_advice()
   expect play.setup == setup_of(12, 66, 84, 660)
@@ -41,7 +40,7 @@ test "the advice that's taken is for the throw that's being looked at" {
 
 test "advice goes on to a new set in the same wind, and to no other" {
   day = each(Day.all)
-  var play = after_throws([flat()])
+  var play = after_throws([opening_throw()])
   play.start(day)
   play.take_advice()
   expect play.setup.value(:tilt) == if day == :first_light { 12 } else { 38 }
@@ -49,19 +48,19 @@ test "advice goes on to a new set in the same wind, and to no other" {
 }
 
 test "a flight can't be interrupted by an earlier throw, and a new set abandons it" {
-  var play = after_throws([flat()])
-  play.take_setup(good())
+  var play = after_throws([opening_throw()])
+  play.take_setup(good_throw())
   play.throw()
   play.look_back(0)
   play.replay()
-  expect play.phase == :flying and play.shown()?.setup == good()
+  expect play.phase == :flying and play.shown()?.setup == good_throw()
   play.start(:first_light)
   play.land()
   expect play.round.throws.is_empty() and play.shown() is none
 }
 
 test "advice on a third throw goes for the flags of the new set, where it will be used" {
-  var play = after_throws([good(), good(), setup_of(30, 70, 100, 780)])
+  var play = after_throws([good_throw(), good_throw(), setup_of(30, 70, 100, 780)])
   play.take_advice()
   play.start(:first_light)
   play.throw()
@@ -70,7 +69,7 @@ test "advice on a third throw goes for the flags of the new set, where it will b
 }
 
 test "so does advice from a set that's abandoned" {
-  var play = after_throws([good(), setup_of(30, 70, 100, 780)])
+  var play = after_throws([good_throw(), setup_of(30, 70, 100, 780)])
   play.start(:first_light)
   play.take_advice()
   play.throw()
@@ -78,14 +77,8 @@ test "so does advice from a set that's abandoned" {
   expect play.round.score() == 60
 }
 
-fn Play.throw_and_land(edit self, chosen: Setup) {
-  @take_setup(chosen)
-  @throw()
-  @land()
-}
-
 test "after lessons, a set is as it was left, however far it had got" {
-  left = after_throws([good(), flat(), flat()][..each(0..=3)])
+  left = after_throws([good_throw(), opening_throw(), opening_throw()][..each(0..=3)])
   var play = copy left
   for marker in [Marker.yellow, :blue] {
     play.practice(marker)
@@ -119,9 +112,9 @@ test "a lesson can't begin during a flight, and choosing its own flag again chan
 
 test "a new set ends a lesson, and only the old set's advice carries over" {
   day = each(Day.first_light, Day.sea_breeze)
-  var play = after_throws([flat()])
+  var play = after_throws([opening_throw()])
   play.practice(:blue)
-  play.throw_and_land(flat())
+  play.throw_and_land(opening_throw())
   play.start(day)
   play.take_advice()
   expect play.lesson is none and play.round.throws.is_empty()
@@ -135,7 +128,7 @@ test "a lesson keeps the player's tilt only if the throw would still pass the ri
   var play = Play()
   play.start(:rain_coming)
   play.practice(:yellow)
-  play.throw_and_land(flat())
+  play.throw_and_land(opening_throw())
   play.take_setup(setup_of(mine, 63, 88, 620))
   play.take_advice()
   expect play.setup == setup_of(expected, 63, 60, 620)
@@ -145,7 +138,7 @@ test "a set keeps the player's changes only if the throw would end a tenth close
   // The throw is down 20.1 m away, so the second of these is a tie.
   (direction, strength, miss) = each((63, 65, 200), (62, 65, 201), (63, 66, 207))
   combined = setup_of(12, direction, strength, 620)
-  var play = after_throws([flat(), flat(), flat()][..each(1, 3)])
+  var play = after_throws([opening_throw(), opening_throw(), opening_throw()][..each(1, 3)])
   expect play.round.trial(combined).flight.miss() == miss
   play.take_setup(setup_of(38, direction, strength, 620))
   play.take_advice()

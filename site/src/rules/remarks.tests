@@ -1,6 +1,6 @@
 import random
 import vectors { vec2 }
-import ./setup { any_setup, setup_of }
+import ./setup { any_setup, good_throw, setup_of }
 
 expect meters(5) == "0.5 m" and meters(147) == "14.7 m"
 expect [-12, 0, 12].map(value => reading(:direction, value)) == ["12° left", "0°", "12° right"]
@@ -15,11 +15,11 @@ test "a landing is described as the player would see it" {
 fn shape(day: Day, chosen: Setup) -> Shape { shape_of(Round(day).trial(chosen), day) }
 
 test "each kind of flight is recognized" {
-  expect shape(:first_light, setup_of(16, 66, 84, 660)) == :hovered_home
+  expect shape(:first_light, good_throw()) == :hovered_home
   expect shape(:first_light, setup_of(16, 66, 84, 380)) == :dived
   expect shape(:first_light, Setup()) == :soared
   expect shape(:first_light, setup_of(20, 66, 84, 660)) == :came_close
-  expect shape(:last_light, setup_of(16, 66, 84, 660)) == :blew_past
+  expect shape(:last_light, good_throw()) == :blew_past
   expect shape(:rain_coming, setup_of(11, 49, 110, 580)) == :flew_past
   expect shape(:still_noon, setup_of(20, 66, 100, 700, coins: [:leading_tip, :trailing_tip]))
     == :fell_short

@@ -1,7 +1,4 @@
-import ./setup { setup_of }
-
-// On the first day, this passes the yellow, orange and red markers, and is caught.
-fn good_throw() -> Setup { setup_of(16, 66, 84, 660) }
+import ./setup { good_throw, setup_of }
 
 fn played(day: Day, setups: [Setup]) -> Round {
   var round = Round(day)

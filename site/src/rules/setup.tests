@@ -12,6 +12,9 @@ pub fn setup_of(tilt: Int, direction: Int, strength: Int, spin: Int, coins: [Spo
   setup
 }
 
+// On First light, this passes the 10, 20 and 30, and is caught 1.1 m away after 7.7 seconds.
+pub fn good_throw() -> Setup { setup_of(16, 66, 84, 660) }
+
 // Draws evenly from the dials' positions, with a coin on about a third of the spots.
 pub fn any_setup(edit rng: random.Rng) -> Setup {
   var setup = Setup()

@@ -18,7 +18,7 @@ fn arms(from: F64, to: F64) -> Text {
     .join(" ")
 }
 
-// What the labels say has to be so in nine of ten good throws, which bench.tests checks.
+// What the labels say has to be so in nine of ten catches that aren't steep, as bench.tests checks.
 pub view Bench() {
   live grams = game.setup.taped_spots().size * coin_grams
 

@@ -67,7 +67,7 @@ test "the panel says nothing but the labels that are tested here" {
 }
 
 // Draws setups with no coins until `count` of them have been caught and weren't steep.
-fn good_throws(day: Day, count: Int) -> List<Setup> {
+fn proper_catches(day: Day, count: Int) -> List<Setup> {
   var rng = random.new(1), found = List<Setup>()
   while found.size < count {
     var bare = any_setup(edit rng)
@@ -79,10 +79,10 @@ fn good_throws(day: Day, count: Int) -> List<Setup> {
   found
 }
 
-test "on every day, each label is true of each of its spots in nine of ten good throws" {
+test "on every day, each label is true of each of its spots in nine of ten proper catches" {
   set_time_limit(120s)
   day = each(Day.all)
-  drawn = good_throws(day, 500)
+  drawn = proper_catches(day, 500)
   for label in Label.all {
     for spot in Spot.all.filter(spot => speaks_of(label, spot)) {
       expect drawn.count(bare => is_true_of(label, spot, bare, day)) >= 450

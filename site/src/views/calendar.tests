@@ -1,6 +1,7 @@
 import test_tabs { BrowserTab, css, wait }
 import ../player {
-  bests, choose, open_field, readings, score, set_good_throw, throw_and_skip, throws,
+  bests, choose, open_field, opening_readings, readings, score, set_dials, set_good_throw,
+  throw_and_skip, throw_three, throws,
 }
 
 with test_tabs
@@ -27,27 +28,23 @@ test "the wind is the same for all three throws, and changes with the next day" 
 // The stars in a part of the page, as a screen reader has them.
 fn stars(tab: BrowserTab, part: Str) -> Text { tab.name_of(css("{part} .stars")) }
 
-fn finish_set(tab: BrowserTab) {
-  for _ in 0..3 { throw_and_skip(tab) }
-}
-
 test "the summary has the set's stars, and the list of days has the best set's" {
   tab = open_field()
   set_good_throw(tab)
-  finish_set(tab)
+  throw_three(tab)
   expect tab.texts(css(".summary h2")) == ["All three came back!"] and score(tab) == "60 of 150"
   expect stars(tab, ".summary") == "1 of 3 stars"
 
   tab.click("Three more throws")
-  player.set_dials(tab, 2, 63, 108, 620)
+  set_dials(tab, 2, 63, 108, 620)
   tab.click("Coin on the root of the trailing arm")
-  finish_set(tab)
+  throw_three(tab)
   expect score(tab) == "80 of 150" and stars(tab, ".summary") == "2 of 3 stars"
 
   tab.click("Three more throws")
-  player.set_dials(tab, 38, 63, 88, 620)
+  set_dials(tab, 38, 63, 88, 620)
   tab.click("Coin on the root of the trailing arm")
-  finish_set(tab)
+  throw_three(tab)
   expect tab.texts(css(".summary h2, .summary p"))
     == ["No catch yet.", "0 of 150 this set. Your best in this wind is 80."]
   expect stars(tab, ".summary") == "0 of 3 stars"
@@ -61,17 +58,17 @@ test "the day after the last is the first, with the dials and coins as they were
   tab = open_field()
   choose(tab, "Last light")
   tab.click("Coin on the root of the trailing arm")
-  finish_set(tab)
+  throw_three(tab)
   tab.click("Next day")
   expect today(tab) == "First light 7 km/h from ahead"
   expect throws(tab) == ["Throw 1", "Throw 2", "Throw 3"] and tab.count(css(".advice")) == 0
-  expect readings(tab) == ["38°", "63° right", "88 km/h", "620 rpm"]
+  expect readings(tab) == opening_readings
   expect tab.texts(css(".grams")) == ["3 g"]
 }
 
 test "advice on the third throw can be taken into a new set in the same wind" {
   tab = open_field()
-  for _ in 0..3 { throw_and_skip(tab) }
+  throw_three(tab)
   tab.click("Three more throws")
   tab.click("Set it up")
   throw_and_skip(tab)
@@ -94,7 +91,7 @@ test "a day's best score outlasts a worse set and a reload" {
   set_good_throw(tab)
   throw_and_skip(tab)
   tab.reload()
-  for _ in 0..3 { throw_and_skip(tab) }
+  throw_three(tab)
   expect score(tab) == "0 of 150"
     and tab.is_visible("0 of 150 this set. Your best in this wind is 60.")
   expect bests(tab) == ["Best 60", "Best 0", "Best 0", "Best 0", "Best 0", "Best 0"]
@@ -105,7 +102,7 @@ test "two tabs keep each other's best scores" {
   (first, second) = (open_field(), open_field())
   choose(second, "Sea breeze")
   set_good_throw(first)
-  player.set_dials(second, 21, 85, 83, 810)
+  set_dials(second, 21, 85, 83, 810)
   first.click("Throw")
   throw_and_skip(second)
   first.click("Skip to the landing")
@@ -153,7 +150,7 @@ test "a best score doesn't fall during a visit, even if it can't be saved" {
   throw_and_skip(tab)
   expect bests(tab)[..2] == ["Best 60", "Best 0"]
   choose(tab, "Sea breeze")
-  player.set_dials(tab, 21, 85, 83, 810)
+  set_dials(tab, 21, 85, 83, 810)
   throw_and_skip(tab)
   expect bests(tab)[..2] == ["Best 60", "Best 60"]
 }
@@ -166,7 +163,7 @@ test "a throw that lands by itself, or by the keyboard, counts toward the best s
   expect bests(tab)[0] == "Best 0"
   wait(2s)
   expect bests(tab)[0] == "Best 60"
-  player.set_dials(tab, 15, 97, 114, 880)
+  set_dials(tab, 15, 97, 114, 880)
   tab.click("Throw")
   tab.press("s")
   expect bests(tab)[0] == "Best 150"
@@ -191,7 +188,7 @@ test "scores are still saved after one save has failed and another tab has made 
   throw_and_skip(tab)
   tab.set_storage_full(false)
   tab.store(:local, "records", `{"best":{"sea_breeze":90}}`)
-  player.set_dials(tab, 15, 97, 114, 880)
+  set_dials(tab, 15, 97, 114, 880)
   throw_and_skip(tab)
   tab.reload()
   expect bests(tab)[..2] == ["Best 150", "Best 90"]

@@ -1,20 +1,18 @@
 import test_tabs { BrowserTab, css, wait }
 import ../player {
-  bests, choose, entries, open_field, practice, readings, score, set_dials, set_good_throw,
-  throw_and_skip, throws,
+  bests, choose, entries, is_in_sight, open_field, opening_readings, practice, readings, said,
+  score, set_dials, set_good_throw, throw_and_skip, throws,
 }
 import ../rules/setup { Spot }
 
 with test_tabs
 
-fn headline(tab: BrowserTab) -> Text { tab.texts(css(".notes h2")).join("") }
-
 test "she welcomes a newcomer until First light has a score, and then gives each day's outlook" {
   tab = open_field()
-  expect headline(tab) == "Never had one come back? Good."
+  expect said(tab, "h2") == "Never had one come back? Good."
   throw_and_skip(tab)
   tab.reload()
-  expect headline(tab) == "Never had one come back? Good."
+  expect said(tab, "h2") == "Never had one come back? Good."
   set_good_throw(tab)
   throw_and_skip(tab)
   tab.reload()
@@ -24,7 +22,7 @@ test "she welcomes a newcomer until First light has a score, and then gives each
     "A gentle breeze from straight ahead. There's no kinder wind to learn in.",
   ]
   choose(tab, "Still noon")
-  expect headline(tab) == "Still noon. Three throws."
+  expect said(tab, "h2") == "Still noon. Three throws."
 }
 
 test "the coach has no advice before a throw, and her trial comes true when it's taken" {
@@ -36,7 +34,7 @@ test "the coach has no advice before a throw, and her trial comes true when it's
   tab.click("Set it up")
   expect readings(tab) == ["12°", "63° right", "88 km/h", "620 rpm"] and tab.is_visible("All set")
   throw_and_skip(tab)
-  expect headline(tab) == "Caught, 0.7 m from your spot" and score(tab) == "60 of 150"
+  expect said(tab, "h2") == "Caught, 0.7 m from your spot" and score(tab) == "60 of 150"
   expect tab.count(css(".advice")) == 0
 }
 
@@ -46,9 +44,9 @@ test "an earlier throw can be looked at again, and its setup brought back" {
   throw_and_skip(tab)
   set_dials(tab, 20, 66, 84, 660)
   throw_and_skip(tab)
-  expect headline(tab) == "Down 4.0 m away, to your left"
+  expect said(tab, "h2") == "Down 4.0 m away, to your left"
   tab.click("Throw 1: Caught +60")
-  expect headline(tab) == "Caught, 1.1 m from your spot"
+  expect said(tab, "h2") == "Caught, 1.1 m from your spot"
   expect tab.has_text(css(".comment"), "That scores the 10, 20 and 30.")
   tab.click("Go back to this throw")
   expect readings(tab)[0] == "16°" and throws(tab) == ["Caught +60", "4.0 m off", "Throw 3"]
@@ -62,9 +60,9 @@ test "during a flight, the coach counts only the points that are still to be won
   set_good_throw(tab)
   tab.click("Throw")
   wait(1500ms)
-  expect headline(tab) == "Watch the shadow."
+  expect said(tab, "h2") == "Watch the shadow."
   wait(4s)
-  expect headline(tab) == "That's 20 points, if you catch it."
+  expect said(tab, "h2") == "That's 20 points, if you catch it."
 }
 
 test "after a miss that no trial improves, the coach says so, and has no advice to take" {
@@ -76,15 +74,13 @@ test "after a miss that no trial improves, the coach says so, and has no advice 
   expect tab.is_visible("Set it up") and tab.count(css(".trial")) == 1
   set_dials(tab, 0, 42, 60, 890)
   throw_and_skip(tab)
-  expect headline(tab) == "Down 13.4 m away, in front of you"
+  expect said(tab, "h2") == "Down 13.4 m away, in front of you"
   expect tab.texts(css(".advice"))
     == ["I tried one change at a time, and none came closer. So I won't suggest one."]
   expect tab.texts(css(".notes button")) == ["Start afresh"] and tab.count(css(".trial")) == 0
   tab.press("c")
   expect readings(tab) == ["0°", "42° right", "60 km/h", "890 rpm"] and score(tab) == "0 of 150"
 }
-
-fn comment(tab: BrowserTab) -> Text { tab.texts(css(".comment")).join("") }
 
 test "her notes say which throw they're on, and name a missed ring only while it's to be won" {
   tab = open_field()
@@ -98,10 +94,11 @@ test "her notes say which throw they're on, and name a missed ring only while it
   expect tab.texts(byline) == ["Coach, on throw 2"] and tab.count(near_miss) == 0
   tab.click("Throw 1: Caught +60")
   expect tab.texts(byline) == ["Coach, on throw 1"] and tab.count(near_miss) == 0
-  expect comment(tab).ends_with("That's how it's done. That scores the 10, 20 and 30.")
+  expect said(tab, ".comment").ends_with("That's how it's done. That scores the 10, 20 and 30.")
   choose(tab, "First light")
   expect tab.texts(byline) == ["Coach, on your last set"]
-  expect comment(tab) == "Out, round, flat, and down into your hands. That's how it's done."
+  expect said(tab, ".comment")
+    == "Out, round, flat, and down into your hands. That's how it's done."
   expect tab.texts(near_miss) == ["You missed the ring of the 50 by 5.8 m."]
   practice(tab, 50)
   expect tab.texts(byline) == ["Coach, on the 50"]
@@ -111,8 +108,8 @@ test "a steep catch that passes no flags is still a catch, and scores nothing" {
   tab = open_field()
   set_dials(tab, 60, 99, 77, 650)
   throw_and_skip(tab)
-  expect headline(tab) == "Caught, 0.9 m from your spot"
-  expect comment(tab) == "A steep way to do it, but it did come back. It passed no flags."
+  expect said(tab, "h2") == "Caught, 0.9 m from your spot"
+  expect said(tab, ".comment") == "A steep way to do it, but it did come back. It passed no flags."
   expect throws(tab) == ["Caught +0", "Throw 2", "Throw 3"]
 }
 
@@ -121,10 +118,10 @@ test "the wind isn't blamed for a throw that would fly past in still air too" {
   choose(tab, "Rain coming")
   set_dials(tab, 11, 49, 110, 580)
   throw_and_skip(tab)
-  expect headline(tab) == "Down 14.0 m away, behind on your right"
+  expect said(tab, "h2") == "Down 14.0 m away, behind on your right"
   expect tab.is_visible("Throw more gently: 70 km/h instead of 110 km/h.")
   expect tab.has_text(css(".advice"), "ended 6.0 m away")
-  expect comment(tab).starts_with("It came round, and flew on past you.")
+  expect said(tab, ".comment").starts_with("It came round, and flew on past you.")
 }
 
 test "it is blamed for one that would have ended upwind without it" {
@@ -132,12 +129,10 @@ test "it is blamed for one that would have ended upwind without it" {
   choose(tab, "Last light")
   set_good_throw(tab)
   throw_and_skip(tab)
-  expect headline(tab).starts_with("Down 15.6 m away") and tab.is_visible("Set it up")
-  expect comment(tab).starts_with("It came round, and then the wind carried it past you.")
+  expect said(tab, "h2").starts_with("Down 15.6 m away") and tab.is_visible("Set it up")
+  expect said(tab, ".comment").starts_with("It came round, and then the wind carried it past you.")
   expect not tab.is_visible("Start afresh")
 }
-
-const opening_throw: List<Text> = ["38°", "63° right", "88 km/h", "620 rpm"]
 
 test "starting afresh spends no throw, and leads out of a dead end to a catch" {
   tab = open_field()
@@ -149,14 +144,14 @@ test "starting afresh spends no throw, and leads out of a dead end to a catch" {
   expect readings(tab) == ["0°", "42° right", "60 km/h", "890 rpm"]
   expect tab.texts(css(".afresh p")) == ["This goes back to the opening throw."]
   tab.click("Start afresh")
-  expect readings(tab) == opening_throw and throws(tab) == ["13.4 m off", "Throw 2", "Throw 3"]
+  expect readings(tab) == opening_readings and throws(tab) == ["13.4 m off", "Throw 2", "Throw 3"]
   expect tab.texts(css(".notes")) == notes and tab.has_text(css(".today"), "Last light")
   throw_and_skip(tab)
-  expect headline(tab).starts_with("Down 27.6 m away") and not tab.is_visible("Start afresh")
+  expect said(tab, "h2").starts_with("Down 27.6 m away") and not tab.is_visible("Start afresh")
   expect tab.is_visible("Hold it more upright: 8° instead of 38°.")
   tab.click("Set it up")
   throw_and_skip(tab)
-  expect headline(tab) == "Caught, 0.1 m from your spot"
+  expect said(tab, "h2") == "Caught, 0.1 m from your spot"
 }
 
 test "starting afresh takes off the coins, and a set that's over stays over" {
@@ -170,7 +165,7 @@ test "starting afresh takes off the coins, and a set that's over stays over" {
   }
 
   tab.click("Start afresh")
-  expect readings(tab) == opening_throw and tab.texts(css(".grams")) == ["none"]
+  expect readings(tab) == opening_readings and tab.texts(css(".grams")) == ["none"]
   expect throws(tab) == ["13.6 m off", "13.6 m off", "13.6 m off"] and score(tab) == "0 of 150"
   expect tab.is_visible("Next day") and tab.texts(css(".throw")) == ["Three more throws"]
 }
@@ -179,31 +174,23 @@ test "starting afresh is offered with the notes on a dead end, and not with thos
   tab = open_field()
   set_dials(tab, 12, 63, 88, 620)
   throw_and_skip(tab)
-  expect headline(tab).starts_with("Caught") and not tab.is_visible("Start afresh")
+  expect said(tab, "h2").starts_with("Caught") and not tab.is_visible("Start afresh")
 
   choose(tab, "Last light")
   set_dials(tab, 0, 42, 60, 890)
   throw_and_skip(tab)
   set_dials(tab, 8, 63, 88, 620)
   throw_and_skip(tab)
-  expect headline(tab).starts_with("Caught") and not tab.is_visible("Start afresh")
+  expect said(tab, "h2").starts_with("Caught") and not tab.is_visible("Start afresh")
   tab.click("Throw 1: 13.4 m off")
   expect tab.is_visible("Start afresh")
 
   // The notes carry over to a new set in the same wind, and to no other.
   choose(tab, "Last light")
   tab.click("Start afresh")
-  expect readings(tab) == opening_throw
+  expect readings(tab) == opening_readings
   choose(tab, "Sea breeze")
   expect not tab.is_visible("Start afresh")
-}
-
-// Whether all of a part is in the window, with neither the field nor the Throw button over it.
-fn is_in_sight(tab: BrowserTab, part: Str, height: Int) -> Bool {
-  box = tab.bounding_box(css(part))
-  box.y >= 0.0
-    and box.y + box.height <= F64(height)
-    and not tab.bounding_boxes(css(".stage, .throw")).any(cover => cover.overlaps(box))
 }
 
 test "on a phone, a landing brings her notes back into sight" {
@@ -217,7 +204,7 @@ test "on a phone, a landing brings her notes back into sight" {
   expect not is_in_sight(tab, ".notes h2", 844)
   if each(false, true) { tab.click("Skip to the landing") } else { wait(10s) }
   wait(1s)
-  expect headline(tab).starts_with("Down 13.4 m away")
+  expect said(tab, "h2").starts_with("Down 13.4 m away")
   expect is_in_sight(tab, ".notes h2", 844) and is_in_sight(tab, ".advice", 844)
 }
 
@@ -268,7 +255,7 @@ test "on a phone on its side, a throw brings back the field that a landing scrol
   wait(1s)
   expect is_field_in_sight(tab, 390) and tab.is_visible("In the air…")
   wait(9s)
-  expect headline(tab).starts_with("Caught") and is_in_sight(tab, ".notes", 390)
+  expect said(tab, "h2").starts_with("Caught") and is_in_sight(tab, ".notes", 390)
 }
 
 test "so it does on a small phone that was scrolled down to the spin dial" {
@@ -308,7 +295,7 @@ test "taking her advice keeps a dial that was turned since, and spends no throw"
   expect throws(tab) == ["20.1 m off", "Throw 2", "Throw 3"] and score(tab) == "0 of 150"
   expect entries(tab) == List.filled(5, "Not won yet") and bests(tab)[0] == "Best 0"
   throw_and_skip(tab)
-  expect headline(tab) == "Caught, 0.5 m from your spot" and score(tab) == "30 of 150"
+  expect said(tab, "h2") == "Caught, 0.5 m from your spot" and score(tab) == "30 of 150"
 }
 
 test "C keeps a coin that was taped on since" {
@@ -321,7 +308,7 @@ test "C keeps a coin that was taped on since" {
   expect readings(tab) == ["12°", "63° right", "88 km/h", "620 rpm"]
     and coins(tab) == [leading_root]
   throw_and_skip(tab)
-  expect headline(tab) == "Caught, 1.0 m from your spot" and score(tab) == "60 of 150"
+  expect said(tab, "h2") == "Caught, 1.0 m from your spot" and score(tab) == "60 of 150"
 }
 
 test "her value replaces the player's on the dial that she names" {
@@ -338,7 +325,7 @@ test "a coin that she wants off stays off" {
   tab.type("Tilt", "12")
   tab.click(leading_tip)
   throw_and_skip(tab)
-  expect headline(tab).starts_with("Down 11.8 m away")
+  expect said(tab, "h2").starts_with("Down 11.8 m away")
   expect tab.is_visible("Take the coin off the tip of the leading arm.")
   tab.click(leading_tip)
   tab.type("Strength", "84")
@@ -346,7 +333,7 @@ test "a coin that she wants off stays off" {
   expect tab.is_visible("All set") and tab.is_visible(still_on)
   expect readings(tab) == ["12°", "63° right", "84 km/h", "620 rpm"] and coins(tab).is_empty()
   throw_and_skip(tab)
-  expect headline(tab) == "Caught, 0.7 m from your spot" and score(tab) == "60 of 150"
+  expect said(tab, "h2") == "Caught, 0.7 m from your spot" and score(tab) == "60 of 150"
 }
 
 test "advice on an earlier throw keeps the dials of a later one" {
@@ -373,7 +360,7 @@ test "in a set, she undoes changes that would end further away, and says so firs
   expect readings(tab) == her_trial and tab.is_visible("All set")
   expect not speaks_of_other_changes(tab)
   throw_and_skip(tab)
-  expect headline(tab) == "Caught, 0.7 m from your spot" and score(tab) == "60 of 150"
+  expect said(tab, "h2") == "Caught, 0.7 m from your spot" and score(tab) == "60 of 150"
 }
 
 test "a tenth closer is enough to keep them, though it's no catch" {
@@ -437,8 +424,8 @@ test "a lesson's advice keeps other changes too, and a coin that she wants on st
     and coins(tab) == [trailing_tip]
   expect tab.is_visible("All set") and tab.is_visible(still_on) and entries(tab) == notebook
   throw_and_skip(tab)
-  expect headline(tab).starts_with("Down 5.0 m away")
-  expect comment(tab).ends_with("It passed the ring with no gap.")
+  expect said(tab, "h2").starts_with("Down 5.0 m away")
+  expect said(tab, ".comment").ends_with("It passed the ring with no gap.")
 }
 
 test "but it undoes changes that would widen the gap, and she says so first" {
@@ -463,7 +450,7 @@ test "Start afresh, Show me, Go back and Use this throw still set every dial and
   expect tab.texts(css(".notes button")) == ["Show me", "Start afresh"]
   tab.click(leading_root)
   tab.click("Start afresh")
-  expect readings(tab) == opening_throw and coins(tab).is_empty()
+  expect readings(tab) == opening_readings and coins(tab).is_empty()
 
   tab.click("Show me")
   shown = (readings(tab), coins(tab))

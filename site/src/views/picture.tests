@@ -2,21 +2,17 @@ import random
 import test_tabs { BrowserTab, TestColor, becomes_true, css, wait }
 import vectors { vec2, vec3 }
 import ../paint/camera { Pixel }
-import ../player { open_field, practice, readings, set_dials, set_good_throw, throw_and_skip }
+import ../player {
+  choose, open_field, open_still_field, practice, readings, set_dials, set_good_throw,
+  throw_and_skip,
+}
 import ../rules/days { Day }
 import ../rules/field { Vector, on_ground }
 import ../rules/remarks
 import ../rules/round { Round, Throw }
-import ../rules/setup { setup_of }
+import ../rules/setup { good_throw, setup_of }
 
 with test_tabs
-
-// With reduced motion the scenery stands still, and the camera goes straight to where it's wanted.
-fn open_still_field() -> BrowserTab {
-  tab = open_field()
-  tab.set_reduced_motion(true)
-  tab
-}
 
 // The camera that frames the first day while `flown` is on show.
 fn camera_for(tab: BrowserTab, flown: Throw?) -> Camera {
@@ -80,7 +76,7 @@ test "in a lesson, its flag stands out and has no tick, though the set has score
 test "the shadow's track is drawn straight below the flight" {
   tab = open_still_field()
   set_good_throw(tab)
-  flight = Round(:first_light).trial(setup_of(16, 66, 84, 660)).flight
+  flight = Round(:first_light).trial(good_throw()).flight
   below = on_ground(flight.pose_at(0.36).position.xy())
   tab.click("Throw")
   wait(3s)
@@ -121,7 +117,7 @@ test "the shadow is under the boomerang, and moves with it in a replay" {
   tab = open_still_field()
   set_good_throw(tab)
   throw_and_skip(tab)
-  flight = Round(:first_light).trial(setup_of(16, 66, 84, 660)).flight
+  flight = Round(:first_light).trial(good_throw()).flight
 
   // This is inside the shadow, and to one side of its track and of the thread that hangs to it.
   shaded = on_ground(flight.pose_at(0.7 * flight.seconds()).position.xy()) + vec3(-0.3, -0.1, 0.0)
@@ -135,8 +131,7 @@ test "the shadow is under the boomerang, and moves with it in a replay" {
 
 test "aiming at a place allows for where the wind is coming from" {
   tab = open_still_field()
-  tab.click(css(".today"))
-  tab.click("Sea breeze")
+  choose(tab, "Sea breeze")
   wait(1s)
   box = tab.bounding_box(css("canvas"))
   camera = Camera { width: box.width.round(), height: box.height.round() }

@@ -1,11 +1,9 @@
-import test_tabs { BrowserTab, css, wait }
-import ../player { choose, open_field, practice, set_dials, set_good_throw, throw_and_skip }
+import test_tabs { css, wait }
+import ../player {
+  choose, open_field, plotted, practice, set_dials, set_good_throw, throw_and_skip,
+}
 
 with test_tabs
-
-fn plotted(tab: BrowserTab, line: Str) -> List<Text> {
-  (tab.attribute(css(line), "points") else "").split(' ').list().map(point => "{point}")
-}
 
 test "the plan plots where a throw went, and where the coach's trial did" {
   tab = open_field()

@@ -1,15 +1,12 @@
 import test_tabs { BrowserTab, css, wait }
 import ../player {
-  bests, choose, entries, open_field, practice, readings, score, set_dials, set_good_throw,
-  throw_and_skip, throws,
+  bests, choose, entries, open_field, opening_readings, practice, readings, said, score, set_dials,
+  set_dials_to, set_good_throw, throw_and_skip, throw_three, throws,
 }
 import ../rules/days { Day }
-import ../rules/setup { Dial }
 import ../rules/winners { winner }
 
 with test_tabs
-
-fn said(tab: BrowserTab, part: Str) -> Text { tab.texts(css(".notes {part}")).join(" ") }
 
 fn won(tab: BrowserTab) -> List<Bool> { entries(tab).map(entry => entry != "Not won yet") }
 
@@ -79,7 +76,7 @@ fn speaks_of_scoring(tab: BrowserTab) -> Bool {
 test "a lesson shows nothing of a set that's over, and never speaks of scoring" {
   tab = open_field()
   set_good_throw(tab)
-  for _ in 0..3 { throw_and_skip(tab) }
+  throw_three(tab)
   left = tab.screen()
   expect speaks_of_scoring(tab) and tab.count(css(".earlier")) == 3
   practice(tab, 20)
@@ -138,7 +135,7 @@ test "at a dead end, Show me sets up a throw that wins, and C doesn't press it" 
   tab.press("c")
   expect readings(tab) == ["38°", "63° right", "106 km/h", "380 rpm"]
   tab.click("Start afresh")
-  expect readings(tab) == ["38°", "63° right", "88 km/h", "620 rpm"]
+  expect readings(tab) == opening_readings
   tab.click("Coin on the tip of the leading arm")
   tab.click("Show me")
   expect tab.texts(css(".grams")) == ["none"] and tab.has_text(css(".advice"), "You're all set")
@@ -169,7 +166,7 @@ test "each of Show me's throws wins when it's the page that flies it" {
   for marker in Marker.all {
     shown = winner(day, marker)
     practice(tab, marker.points)
-    for dial in Dial.all { tab.type(dial.label, "{shown.value(dial)}") }
+    set_dials_to(tab, shown)
     for spot in shown.taped_spots() { tab.click("Coin on the {spot.label}") }
     throw_and_skip(tab)
     expect said(tab, ".comment").ends_with("That wins the {marker.points}!")

@@ -3,7 +3,9 @@ import test_tabs { BoundingBox, BrowserTab, TestColor, becomes_true, css, wait }
 import ../paint/boomerang { Disc }
 import ../paint/camera { Camera }
 import ../paint/scene
-import ../player { open_field, practice, score, set_dials, throw_and_skip, throws }
+import ../player {
+  open_still_field, practice, score, set_dials, set_good_throw, throw_and_skip, throw_three, throws,
+}
 import ../rules/days { Day }
 import ../rules/field { Vector, on_ground, up }
 import ../rules/flight { Flight, seconds_per_step }
@@ -11,14 +13,6 @@ import ../rules/round { Round, Throw }
 import ../rules/setup { Setup, Spot, any_setup, setup_of }
 
 with test_tabs
-
-// With reduced motion the scenery stands still, and the camera settles at once.
-fn open_window(width: Int, height: Int) -> BrowserTab {
-  tab = open_field()
-  tab.set_reduced_motion(true)
-  tab.resize(width, height)
-  tab
-}
 
 // A row of the canvas, with a share of the flight replayed.
 fn row_at(tab: BrowserTab, y: F64, percent: Int) -> List<TestColor> {
@@ -34,9 +28,10 @@ fn is_crossed(tab: BrowserTab, y: F64) -> Bool { row_at(tab, y, 0) != row_at(tab
 
 test "on a phone, the top of a steep third throw isn't behind the summary" {
   set_time_limit(120s)
-  tab = open_window(390, 844)
+  tab = open_still_field()
+  tab.resize(390, 844)
   set_dials(tab, 56, 10, 110, 620)
-  for _ in 0..3 { throw_and_skip(tab) }
+  throw_three(tab)
   expect throws(tab) == ["18.3 m off", "18.3 m off", "18.3 m off"]
   expect score(tab) == "0 of 150" and tab.is_visible("Next day")
   summary = tab.bounding_box(css(".summary"))
@@ -63,7 +58,7 @@ fn box_around(camera: Camera, center: Vector, radius: F64) -> BoundingBox {
   BoundingBox { x: pixel.x - reach, y: pixel.y - reach, width: 2.0 * reach, height: 2.0 * reach }
 }
 
-fn is_in_sight(flight: Flight, camera: Camera, covers: [BoundingBox]) -> Bool {
+fn is_clear_of_panels(flight: Flight, camera: Camera, covers: [BoundingBox]) -> Bool {
   for step in 0..flight.path.size {
     disc = Disc.in_flight(flight, F64(step) * seconds_per_step, camera)
     for center in [disc.center, on_ground(disc.center.xy())] {
@@ -103,7 +98,8 @@ test "in any window, no panel covers any part of any flight or its shadow" {
   set_time_limit(4m)
   (width, height) = each(windows)
   var rng = random.new(u64(width * height))
-  tab = open_window(width, height)
+  tab = open_still_field()
+  tab.resize(width, height)
   set_dials(tab, 56, 10, 110, 620)
   for thrown_so_far in 1..=4 {
     if thrown_so_far == 4 { practice(tab, 50) }
@@ -126,7 +122,7 @@ test "in any window, no panel covers any part of any flight or its shadow" {
       for chosen in many_setups(edit rng) {
         thrown = Round(day).trial(chosen)
         framed = canvas.framing(scene.points_of_interest(Round(day), thrown), covered: covered)
-        expect is_in_sight(thrown.flight, framed, covers)
+        expect is_clear_of_panels(thrown.flight, framed, covers)
       }
     }
   }
@@ -134,8 +130,9 @@ test "in any window, no panel covers any part of any flight or its shadow" {
 
 test "in any window, the score, the stars and Next day are in sight when a set ends" {
   set_time_limit(120s)
-  tab = open_window(360, 640)
-  set_dials(tab, 16, 66, 84, 660)
+  tab = open_still_field()
+  tab.resize(360, 640)
+  set_good_throw(tab)
   throw_and_skip(tab)
   set_dials(tab, 15, 97, 114, 880)
   for _ in 0..2 { throw_and_skip(tab) }
@@ -166,7 +163,8 @@ test "from anywhere on the page, a throw scrolls just far enough to show the fie
   set_time_limit(4m)
   (width, height) = each(scrolling_windows)
   var rng = random.new(u64(width * height))
-  tab = open_window(width, height)
+  tab = open_still_field()
+  tab.resize(width, height)
   for thrown_so_far in 0..4 {
     if thrown_so_far == 3 { practice(tab, 10) }
     tab.scroll_by(css("html"), 0.0, -3000.0)
@@ -198,7 +196,8 @@ test "from anywhere on the page, a throw scrolls just far enough to show the fie
 }
 
 test "so it does when the page is zoomed in on her notes" {
-  tab = open_window(390, each(553, 844))
+  tab = open_still_field()
+  tab.resize(390, each(553, 844))
   notes = css(".notes")
   for finger in 1..=2 {
     tab.finger_down(notes, 130.0 + 40.0 * F64(finger), 120.0, finger: finger)
