@@ -3,7 +3,7 @@ import ./player { open_field, opening_readings, readings, throw_and_skip, throws
 
 with test_tabs
 
-test "a whole lesson can be played from the keyboard" {
+test "a set can be played from the keyboard, from the opening throw to a catch" {
   tab = open_field()
   for key in ["s", "c", "t", "s", "s", "c", "t", "t", "s"] { tab.press(key) }
   expect throws(tab) == ["20.1 m off", "Caught +60", "Throw 3"]

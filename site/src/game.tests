@@ -285,7 +285,7 @@ test "through a long visit, the page shows what a plain model of the game does" 
   expect_same_visit(List.filled_by(50, _ => any_move(edit rng)) + dead_end())
 }
 
-test "so it does through a visit with lessons" {
+test "through a visit with lessons, the page shows what a plain model of the game does" {
   set_time_limit(4m)
   var rng = random.new(each(1, 2, 3))
   expect_same_visit(
@@ -295,7 +295,7 @@ test "so it does through a visit with lessons" {
   )
 }
 
-test "and through one where her advice is taken on top of the player's own changes" {
+test "the page agrees with a plain model when advice is taken on top of the player's own changes" {
   set_time_limit(4m)
   var moves: List<Move> = [:choose(:rain_coming), :throw, :skip, :practice(:yellow), :throw, :skip]
 

@@ -89,10 +89,10 @@ test "there are misses that no single change improves" {
 }
 
 // How many times the player has to take the coach's advice to get a catch, if it ever comes.
-fn lessons_needed(day: Day, start: Setup) -> Int? {
+fn changes_needed(day: Day, start: Setup) -> Int? {
   var chosen = start
-  for lessons in 0..10 {
-    if fly(chosen, day.wind).is_caught() { return lessons }
+  for changes in 0..10 {
+    if fly(chosen, day.wind).is_caught() { return changes }
     chosen = (try advise(Round(day), chosen)).trial.setup
   }
 
@@ -100,8 +100,8 @@ fn lessons_needed(day: Day, start: Setup) -> Int? {
 }
 
 test "on every day, a beginner who does as the coach says has a catch within the set" {
-  lessons = lessons_needed(each(Day.all), Setup()) else panic("the advice ran out")
-  expect lessons <= 2
+  changes = changes_needed(each(Day.all), Setup()) else panic("the advice ran out")
+  expect changes <= 2
 }
 
 test "from most wild throws, the coach's advice leads to a catch" {
@@ -113,7 +113,7 @@ test "from most wild throws, the coach's advice leads to a catch" {
       wild = wild.after(:turn(dial, rng.between(dial.low, dial.high)))
     }
 
-    if lessons_needed(Day.all[i % Day.all.size], wild) is not none { catches += 1 }
+    if changes_needed(Day.all[i % Day.all.size], wild) is not none { catches += 1 }
   }
 
   expect catches >= 59
@@ -124,7 +124,7 @@ test "of 600 other wild throws, the coach's advice brings at least nine in ten h
   set_time_limit(120s)
   var rng = random.new(2), catches = 0
   for i in 0..600 {
-    if lessons_needed(Day.all[i % Day.all.size], any_setup(edit rng)) is not none { catches += 1 }
+    if changes_needed(Day.all[i % Day.all.size], any_setup(edit rng)) is not none { catches += 1 }
   }
 
   expect catches >= 540

@@ -36,7 +36,7 @@ test "each dial does what its hint says" {
   expect fly(full_loop().after(:turn(:spin, 760)), breeze).range() > usual.range()
 }
 
-test "a coin carries it further, the more so the nearer it is to the tip" {
+test "a coin carries a throw further, the more so the nearer it is to the tip" {
   bare = fly(full_loop(), breeze).range()
   ranges = [Spot.leading_root, Spot.leading_middle, Spot.leading_tip].map(
     spot => fly(full_loop().after(:tape(spot)), breeze).range()
@@ -44,7 +44,7 @@ test "a coin carries it further, the more so the nearer it is to the tip" {
   expect bare < ranges[0] < ranges[1] < ranges[2]
 }
 
-test "a coin on the trailing arm flattens it sooner than one on the leading arm" {
+test "a coin on the trailing arm flattens the wing sooner than one on the leading arm" {
   leading = fly(full_loop().after(:tape(:leading_tip)), breeze)
   trailing = fly(full_loop().after(:tape(:trailing_tip)), breeze)
   expect trailing.pose_at(2.0).tilt() > leading.pose_at(2.0).tilt()
@@ -56,7 +56,7 @@ test "direction is measured from the wind, so the whole flight swings round with
   expect swung.x.is_near(ahead.y, 1e-6) and swung.y.is_near(-ahead.x, 1e-6)
 }
 
-test "a stronger wind carries it behind the player" {
+test "a stronger wind carries a throw behind the player" {
   expect fly(full_loop(), Wind { ..breeze, speed: 15 }).end().y < -10.0
 }
 
@@ -115,7 +115,7 @@ test "any throw on any day ends on the grass or in the hand" (seed: u32) {
   for day in Day.all { expect_proper_end(fly(any_setup(edit rng), day.wind)) }
 }
 
-test "so does a throw with every dial at one end or the other" {
+test "a throw with every dial at one end or the other ends on the grass or in the hand" {
   coins = Spot.all.filter(spot => spot.arm == :leading)
   extreme = setup_of(each(0, 60), each(-30, 120), each(60, 116), each(380, 900), coins: coins)
   for day in Day.all { expect_proper_end(fly(extreme, day.wind)) }

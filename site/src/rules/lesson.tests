@@ -9,7 +9,7 @@ fn figures(day: Day, marker: Marker, chosen: Setup) -> (Int, Int) {
   (day.gap(flight, marker), flight.miss())
 }
 
-test "she leads the opening throw to the 50, by the ring first and the catch second" {
+test "a lesson leads the opening throw to the 50, by the ring first and the catch second" {
   var chosen = Setup()
   expect figures(:first_light, :blue, chosen) == (136, 201)
   steps: List<(setup.Change, Int, Int)> = [
@@ -24,7 +24,7 @@ test "she leads the opening throw to the 50, by the ring first and the catch sec
   expect advise_on(:first_light, :blue, chosen) is none
 }
 
-test "she gives up a catch to reach the ring" {
+test "in a lesson, the coach gives up a catch to reach the ring" {
   caught = setup_of(12, 63, 88, 620)
   expect figures(:first_light, :blue, caught) == (59, 7)
   advice = advise_on(:first_light, :blue, caught) else panic("no advice")
@@ -32,7 +32,7 @@ test "she gives up a catch to reach the ring" {
   expect figures(:first_light, :blue, advice.trial.setup) == (0, 53)
 }
 
-test "she keeps a ring that her advice in a set would give up" {
+test "in a lesson, the coach keeps a ring that her advice in a set would give up" {
   expect figures(:rain_coming, :yellow, Setup()) == (0, 247)
   advice = advise_on(:rain_coming, :yellow, Setup()) else panic("no advice")
   expect advice.change == :turn(:strength, 60)
@@ -40,7 +40,7 @@ test "she keeps a ring that her advice in a set would give up" {
   expect advise(Round(:rain_coming), Setup())?.change == some(:turn(:tilt, 8))
 }
 
-test "she has no advice if every closer trial loses the ring" {
+test "in a lesson, the coach has no advice if every closer trial loses the ring" {
   stuck = setup_of(38, 63, 106, 380)
   expect figures(:sea_breeze, :yellow, stuck) == (0, 144)
   expect advise_on(:sea_breeze, :yellow, stuck) is none
@@ -79,7 +79,7 @@ fn plain_advice(day: Day, marker: Marker, chosen: Setup) -> Setup? {
     .min_by(trial => trial.flight.miss())?.setup
 }
 
-test "from a drawn throw until her advice ends, she agrees with a plain coach" (seed: u32) {
+test "in a lesson, the coach agrees with a plain one until her advice ends" (seed: u32) {
   set_time_limit(120s)
   var rng = random.new(seed)
   (day, marker) = (Day.all[rng.below(6)], Marker.all[rng.below(5)])

@@ -68,7 +68,7 @@ test "advice on a third throw goes for the flags of the new set, where it will b
   expect play.round.score() == 60
 }
 
-test "so does advice from a set that's abandoned" {
+test "advice from a set that's abandoned goes for the flags of the new set" {
   var play = after_throws([good_throw(), setup_of(30, 70, 100, 780)])
   play.start(:first_light)
   play.take_advice()

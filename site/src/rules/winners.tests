@@ -1,7 +1,7 @@
 import ./coach { climbs_steeply }
 import ./round { Round }
 
-test "each of the 30 throws wins its flag with room to spare, and isn't steep" {
+test "each of Show me's 30 throws wins its flag with room to spare, and isn't steep" {
   (day, marker) = (each(Day.all), each(Marker.all))
   thrown = Round(day).trial(winner(day, marker))
   expect thrown.scored.has(marker) and not climbs_steeply(thrown)

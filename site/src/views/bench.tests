@@ -54,7 +54,7 @@ fn is_true_of(label: Label, spot: Spot, bare: Setup, day: Day) -> Bool {
   }
 }
 
-test "the panel says nothing but the labels that are tested here" {
+test "the weights' panel says nothing but the labels that are tested here" {
   tab = open_field()
   var rest = tab.texts(css(".bench")).join("")
   for words in Label.all.map(label => label.words)

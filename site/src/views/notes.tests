@@ -7,7 +7,7 @@ import ../rules/setup { Spot }
 
 with test_tabs
 
-test "she welcomes a newcomer until First light has a score, and then gives each day's outlook" {
+test "the coach welcomes a newcomer until First light has a score, and then gives the outlook" {
   tab = open_field()
   expect said(tab, "h2") == "Never had one come back? Good."
   throw_and_skip(tab)
@@ -124,7 +124,7 @@ test "the wind isn't blamed for a throw that would fly past in still air too" {
   expect said(tab, ".comment").starts_with("It came round, and flew on past you.")
 }
 
-test "it is blamed for one that would have ended upwind without it" {
+test "the wind is blamed for a throw that would have ended upwind without it" {
   tab = open_field()
   choose(tab, "Last light")
   set_good_throw(tab)
@@ -208,7 +208,7 @@ test "on a phone, a landing brings her notes back into sight" {
   expect is_in_sight(tab, ".notes h2", 844) and is_in_sight(tab, ".advice", 844)
 }
 
-test "so does every landing, in a set or a lesson, on a small phone or one that's on its side" {
+test "in a small window, every landing brings her notes into sight, in a set or a lesson" {
   set_time_limit(120s)
   tab = open_field()
   (width, height) = each((360, 640), (375, 553), (844, 390), (820, 700))
@@ -258,7 +258,7 @@ test "on a phone on its side, a throw brings back the field that a landing scrol
   expect said(tab, "h2").starts_with("Caught") and is_in_sight(tab, ".notes", 390)
 }
 
-test "so it does on a small phone that was scrolled down to the spin dial" {
+test "on a small phone that was scrolled down to the spin dial, a throw brings back the field" {
   tab = open_field()
   tab.resize(375, 553)
   tab.scroll_by(css("html"), 0.0, 500.0)
@@ -363,7 +363,7 @@ test "in a set, she undoes changes that would end further away, and says so firs
   expect said(tab, "h2") == "Caught, 0.7 m from your spot" and score(tab) == "60 of 150"
 }
 
-test "a tenth closer is enough to keep them, though it's no catch" {
+test "a tenth closer is enough to keep the player's changes, though it's no catch" {
   tab = open_field()
   throw_and_skip(tab)
 
@@ -377,7 +377,7 @@ test "a tenth closer is enough to keep them, though it's no catch" {
   expect readings(tab) == her_trial
 }
 
-test "notes on the last set undo them too, and spend none of the new one" {
+test "advice from the last set undoes changes that would spoil it, and spends no throw" {
   tab = open_field()
   throw_and_skip(tab)
   choose(tab, "First light")
@@ -387,7 +387,7 @@ test "notes on the last set undo them too, and spend none of the new one" {
   expect readings(tab) == her_trial and throws(tab) == ["Throw 1", "Throw 2", "Throw 3"]
 }
 
-test "notes on an earlier throw measure them against that throw, and not the latest" {
+test "advice on an earlier throw measures the player's changes against it, and not the latest" {
   tab = open_field()
   throw_and_skip(tab)
   set_dials(tab, 12, 63, 88, 900)
@@ -409,7 +409,7 @@ fn lesson_on_the_50() -> BrowserTab {
   tab
 }
 
-test "a lesson's advice keeps other changes too, and a coin that she wants on stays on" {
+test "a lesson's advice keeps the player's changes, and a coin that she wants on stays on" {
   tab = lesson_on_the_50()
   notebook = entries(tab)
   tab.type("Strength", "92")
@@ -428,7 +428,7 @@ test "a lesson's advice keeps other changes too, and a coin that she wants on st
   expect said(tab, ".comment").ends_with("It passed the ring with no gap.")
 }
 
-test "but it undoes changes that would widen the gap, and she says so first" {
+test "a lesson's advice undoes changes that would widen the gap, and she says so first" {
   tab = lesson_on_the_50()
 
   // With her coin, this would miss the ring by 8.4 m.
@@ -441,7 +441,7 @@ test "but it undoes changes that would widen the gap, and she says so first" {
     and coins(tab) == [trailing_tip]
 }
 
-test "Start afresh, Show me, Go back and Use this throw still set every dial and coin" {
+test "Start afresh, Show me, Go back and Use this throw each set every dial and coin" {
   tab = open_field()
   choose(tab, "Sea breeze")
   practice(tab, 10)

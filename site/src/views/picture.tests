@@ -151,7 +151,7 @@ test "a double click on Skip to the landing doesn't aim at the grass under it" {
   expect readings(tab)[1] == "63° right" and tab.has_text(css(".close-up"), "Landed")
 }
 
-test "nor does a double tap" {
+test "a double tap on Skip to the landing doesn't aim at the grass under it" {
   tab = open_field()
   tab.resize(390, 700)
   tab.click("Throw")
@@ -188,7 +188,7 @@ fn lift_two(tab: BrowserTab) {
   for finger in 1..=2 { tab.finger_up(finger: finger) }
 }
 
-test "nor does a swipe with two fingers, or a pinch" {
+test "neither a swipe with two fingers nor a pinch aims" {
   tab = open_still_field()
   tab.resize(390, 844)
   throw_and_skip(tab)

@@ -44,7 +44,7 @@ test "choosing today from a lesson plots all of the set's throw" {
   expect plotted(tab, ".latest") == whole and whole.size == 366
 }
 
-test "and Replay doesn't run past its end, if the lesson's throw was the longer" {
+test "choosing today from a lesson with a longer throw doesn't leave Replay past its end" {
   tab = open_field()
   set_dials(tab, 16, 66, 84, 380)
   throw_and_skip(tab)

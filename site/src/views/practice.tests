@@ -42,7 +42,7 @@ test "a lesson leads to the 50, and the set is then as it was left" {
   expect tab.value("Replay") == "100" and bests(tab)[0] == "Best 0"
 }
 
-test "a catch that misses the ring gets advice, and is no best score" {
+test "a lesson's catch that misses the ring gets advice, and is no best score" {
   tab = open_field()
   practice(tab, 50)
   set_dials(tab, 12, 63, 88, 620)

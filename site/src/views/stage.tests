@@ -195,7 +195,7 @@ test "from anywhere on the page, a throw scrolls just far enough to show the fie
   }
 }
 
-test "so it does when the page is zoomed in on her notes" {
+test "a throw scrolls to the top of the field when the page is zoomed in on her notes" {
   tab = open_still_field()
   tab.resize(390, each(553, 844))
   notes = css(".notes")
