@@ -85,111 +85,3 @@ test "changing the day during a flight abandons it" {
   expect throws(tab) == ["Throw 1", "Throw 2", "Throw 3"] and readings(tab)[0] == "16°"
   expect bests(tab).all(best => best == "Best 0")
 }
-
-test "a day's best score outlasts a worse set and a reload" {
-  tab = open_field()
-  set_good_throw(tab)
-  throw_and_skip(tab)
-  tab.reload()
-  throw_three(tab)
-  expect score(tab) == "0 of 150"
-    and tab.is_visible("0 of 150 this set. Your best in this wind is 60.")
-  expect bests(tab) == ["Best 60", "Best 0", "Best 0", "Best 0", "Best 0", "Best 0"]
-}
-
-test "two tabs keep each other's best scores" {
-  set_time_limit(120s)
-  (first, second) = (open_field(), open_field())
-  choose(second, "Sea breeze")
-  set_good_throw(first)
-  set_dials(second, 21, 85, 83, 810)
-  first.click("Throw")
-  throw_and_skip(second)
-  first.click("Skip to the landing")
-  expect bests(first)[..2] == ["Best 60", "Best 60"] and bests(second) == bests(first)
-}
-
-test "damaged or full storage doesn't stop play" {
-  tab = open_field()
-  tab.store(:local, "records", "\{oops")
-  tab.reload()
-  tab.set_storage_full(true)
-  set_good_throw(tab)
-  throw_and_skip(tab)
-  expect score(tab) == "60 of 150" and tab.is_visible("Caught, 1.1 m from your spot")
-}
-
-test "scores that were saved before are read, and a better one replaces only its own day's" {
-  tab = open_field()
-  tab.store(
-    :local,
-    "records",
-    `{"best":{"first_light":40,"sea_breeze":90,"still_noon":-5,"last_light":999}}`,
-  )
-  tab.reload()
-  expect bests(tab) == ["Best 40", "Best 90", "Best 0", "Best 0", "Best 0", "Best 150"]
-  set_good_throw(tab)
-  throw_and_skip(tab)
-  tab.reload()
-  expect bests(tab) == ["Best 60", "Best 90", "Best 0", "Best 0", "Best 0", "Best 150"]
-}
-
-test "a tab that hasn't heard of a better score doesn't write over it" {
-  tab = open_field()
-  tab.store(:local, "records", `{"best":{"first_light":110,"sea_breeze":90}}`, is_heard: false)
-  set_good_throw(tab)
-  throw_and_skip(tab)
-  tab.reload()
-  expect bests(tab)[..2] == ["Best 110", "Best 90"]
-}
-
-test "a best score doesn't fall during a visit, even if it can't be saved" {
-  tab = open_field()
-  tab.set_storage_full(true)
-  set_good_throw(tab)
-  throw_and_skip(tab)
-  expect bests(tab)[..2] == ["Best 60", "Best 0"]
-  choose(tab, "Sea breeze")
-  set_dials(tab, 21, 85, 83, 810)
-  throw_and_skip(tab)
-  expect bests(tab)[..2] == ["Best 60", "Best 60"]
-}
-
-test "a throw that lands by itself, or by the keyboard, counts toward the best score" {
-  tab = open_field()
-  set_good_throw(tab)
-  tab.click("Throw")
-  wait(7s)
-  expect bests(tab)[0] == "Best 0"
-  wait(2s)
-  expect bests(tab)[0] == "Best 60"
-  set_dials(tab, 15, 97, 114, 880)
-  tab.click("Throw")
-  tab.press("s")
-  expect bests(tab)[0] == "Best 150"
-}
-
-test "a score that couldn't be saved is saved when it's made again" {
-  tab = open_field()
-  tab.set_storage_full(true)
-  set_good_throw(tab)
-  throw_and_skip(tab)
-  tab.set_storage_full(false)
-  choose(tab, "First light")
-  throw_and_skip(tab)
-  tab.reload()
-  expect bests(tab)[0] == "Best 60"
-}
-
-test "scores are still saved after one save has failed and another tab has made one" {
-  tab = open_field()
-  tab.set_storage_full(true)
-  set_good_throw(tab)
-  throw_and_skip(tab)
-  tab.set_storage_full(false)
-  tab.store(:local, "records", `{"best":{"sea_breeze":90}}`)
-  set_dials(tab, 15, 97, 114, 880)
-  throw_and_skip(tab)
-  tab.reload()
-  expect bests(tab)[..2] == ["Best 150", "Best 90"]
-}

@@ -5,14 +5,14 @@ import ../player {
 
 with test_tabs
 
-const empty: Text = "Not won yet"
-const eighty: Text = "Tilt 2°, 63° right, 108 km/h, 620 rpm. A coin on the root of the trailing arm. Passes the 10, 20 and 50."
+pub const empty: Text = "Not won yet"
+pub const eighty: Text = "Tilt 2°, 63° right, 108 km/h, 620 rpm. A coin on the root of the trailing arm. Passes the 10, 20 and 50."
 
-fn sixty(tilt: Int) -> Text {
+pub fn sixty(tilt: Int) -> Text {
   "Tilt {tilt}°, 63° right, 88 km/h, 620 rpm. No coins. Passes the 10, 20 and 30."
 }
 
-fn throw_sixty(tab: BrowserTab, tilt: Int) {
+pub fn throw_sixty(tab: BrowserTab, tilt: Int) {
   set_dials(tab, tilt, 63, 88, 620)
   throw_and_skip(tab)
 }
@@ -94,61 +94,6 @@ test "a throw that's abandoned for the set is never entered" {
   tab.click("Back to the set")
   wait(10s)
   expect throws(tab) == ["Throw 1", "Throw 2", "Throw 3"] and entries(tab) == List.filled(5, empty)
-}
-
-test "two tabs with throws in the air together keep each other's entries" {
-  set_time_limit(120s)
-  (first, second) = (open_field(), open_field())
-  set_dials(first, 12, 63, 88, 620)
-  set_dials(second, 2, 63, 108, 620)
-  second.click("Coin on the root of the trailing arm")
-  first.click("Throw")
-  throw_and_skip(second)
-  first.click("Skip to the landing")
-  expect entries(first) == [eighty, eighty, sixty(12), empty, eighty]
-  expect entries(second) == entries(first)
-}
-
-// An entry of the first day, as it's stored.
-fn stored(marker: Str, dials: Str) -> Text {
-  coins = "[false,false,false,false,false,false]"
-  "[[\"first_light\",\"{marker}\"],\{\"dials\":[{dials}],\"coins\":{coins}}]"
-}
-
-fn store(tab: BrowserTab, items: [Text], is_heard: Bool = true) {
-  tab.store(:local, "notebook", "\{\"throws\":[{items.join(",")}]}", is_heard: is_heard)
-}
-
-test "another tab's better entry is kept, heard of or not, and so are entries that weren't saved" {
-  tab = open_field()
-  (is_heard, is_full) = (each(false, true), each(false, true))
-  tab.set_storage_full(is_full)
-  throw_sixty(tab, 12)
-  tab.set_storage_full(false)
-  expect entries(tab) == [sixty(12), sixty(12), sixty(12), empty, empty]
-  theirs = [stored("yellow", "11,63,88,620"), stored("orange", "13,63,88,620")]
-  store(tab, theirs, is_heard: is_heard)
-
-  // A tab that has saved its entries leaves them to the other tab's care, once it hears from it.
-  throw_sixty(tab, if is_heard and not is_full { 12 } else { 38 })
-  tab.reload()
-  expect entries(tab) == [sixty(11), sixty(12), sixty(12), empty, empty]
-}
-
-test "bad entries count as empty, and best scores from before the notebook are kept" {
-  tab = open_field()
-  tab.store(:local, "records", `{"best":{"first_light":40,"sea_breeze":90}}`)
-  is_readable = each(false, true)
-  bad = [stored("yellow", "12,63"), stored("red", "38,63,88,620"), stored("blue", "11,63,88,620")]
-  store(tab, bad + [stored("orange", "11,63,88,620"), if is_readable { "null" } else { "oops" }])
-  tab.reload()
-  expect entries(tab) == [empty, if is_readable { sixty(11) } else { empty }, empty, empty, empty]
-  practice(tab, 10)
-  throw_sixty(tab, 13)
-  tab.reload()
-  expect entries(tab)
-    == [sixty(13), sixty(if is_readable { 11 } else { 13 }), sixty(13), empty, empty]
-  expect bests(tab)[..2] == ["Best 40", "Best 90"]
 }
 
 test "on a phone, a double click on Use this throw sets up just that throw" {

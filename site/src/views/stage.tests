@@ -4,7 +4,8 @@ import ../paint/boomerang { Disc }
 import ../paint/camera { Camera }
 import ../paint/scene
 import ../player {
-  open_still_field, practice, score, set_dials, set_good_throw, throw_and_skip, throw_three, throws,
+  is_in_sight, open_field, open_still_field, practice, said, score, set_dials, set_good_throw,
+  throw_and_skip, throw_three, throws,
 }
 import ../rules/days { Day }
 import ../rules/field { Vector, on_ground, up }
@@ -209,4 +210,38 @@ test "a throw scrolls to the top of the field when the page is zoomed in on her 
   tab.press("t")
   wait(500ms)
   expect tab.bounding_box(css(".stage")).y.abs() < 1.0
+}
+
+// Whether all of the field is in the window, and clear of the Throw button.
+fn is_field_in_sight(tab: BrowserTab, height: Int) -> Bool {
+  stage = tab.bounding_box(css(".stage"))
+  stage.y == 0.0
+    and stage.height <= F64(height)
+    and not stage.overlaps(tab.bounding_box(css(".throw")))
+}
+
+test "on a phone on its side, a throw brings back the field that a landing scrolled away" {
+  set_time_limit(120s)
+  tab = open_field()
+  tab.resize(844, 390)
+  tab.click("Throw")
+  wait(9s)
+  expect not is_field_in_sight(tab, 390)
+  tab.click("Set it up")
+  tab.click("Throw")
+  wait(1s)
+  expect is_field_in_sight(tab, 390) and tab.is_visible("In the air…")
+  wait(9s)
+  expect said(tab, "h2").starts_with("Caught") and is_in_sight(tab, ".notes", 390)
+}
+
+test "on a small phone that was scrolled down to the spin dial, a throw brings back the field" {
+  tab = open_field()
+  tab.resize(375, 553)
+  tab.scroll_by(css("html"), 0.0, 500.0)
+  wait(1s)
+  expect is_in_sight(tab, "#dial-spin", 553) and not is_field_in_sight(tab, 553)
+  tab.click("Throw")
+  wait(1s)
+  expect is_field_in_sight(tab, 553)
 }
