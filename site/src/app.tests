@@ -23,7 +23,7 @@ test "a throw scores when it's caught, and not while it's in the air" {
   expect score(tab) == "60 of 150" and throws(tab) == ["Caught +60", "Throw 2", "Throw 3"]
 }
 
-test "a drop scores nothing, markers score once, and there are three throws" {
+test "a drop scores nothing, flags score once, and there are three throws" {
   tab = open_field()
   set_dials(tab, 20, 66, 84, 660)
   throw_and_skip(tab)

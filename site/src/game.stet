@@ -1,7 +1,7 @@
 // The game on this page: its state of play, and how much of a flight has been shown. The rules of
 // each move are in rules/play.stet.
 import ./records
-import ./rules/days { Day, Marker }
+import ./rules/days { Day, Flag }
 import ./rules/field { Place }
 import ./rules/play { Play }
 import ./rules/round { Round, Throw }
@@ -16,9 +16,9 @@ pub live phase = @play.phase
 pub live review = @play.review
 pub live advised_setup = @play.advised_setup()
 
-// The marker that's being practiced. Meanwhile, nothing is shown of the set.
-pub live lesson: Marker? = @play.lesson?.marker
-pub live shown_round = if @lesson is none { @round } else { Round(@round.day) }
+// The flag that's being practiced. Meanwhile, nothing is shown of the set.
+pub live lesson_flag: Flag? = @play.lesson?.flag
+pub live shown_round = if @lesson_flag is none { @round } else { Round(@round.day) }
 
 // How many throws have landed during this visit, in sets and lessons alike.
 pub var landings = 0
@@ -33,13 +33,13 @@ pub live can_throw = @play.can_throw()
 pub live can_start_afresh = @play.can_start_afresh()
 pub live can_show_me = @play.can_show_me()
 
-// The throw whose flight is drawn on the field, and the markers that it has passed so far.
+// The throw whose flight is drawn on the field, and the flags that it has passed so far.
 pub live on_field: Throw? = if @phase == :aiming { none } else { @shown }
-pub live passed = Marker.all.filter(has_passed)
+pub live passed = Flag.all.filter(has_passed)
 
-fn has_passed(marker: Marker) -> Bool {
+fn has_passed(flag: Flag) -> Bool {
   thrown = @on_field else return false
-  @round.day.seconds_to_pass(thrown.flight, marker) is some(seconds) and seconds <= @playhead
+  @round.day.seconds_to_pass(thrown.flight, flag) is some(seconds) and seconds <= @playhead
 }
 
 pub fn adjust(change: Change) { take_setup(@setup.after(change)) }
@@ -114,10 +114,10 @@ pub fn start_afresh() { @play.start_afresh() }
 
 pub fn show_me() { @play.show_me() }
 
-pub fn practice(marker: Marker) { @play.practice(marker) }
+pub fn practice(flag: Flag) { @play.practice(flag) }
 
 pub fn back_to_set() {
-  if @lesson is none { return }
+  if @lesson_flag is none { return }
   @play.back_to_set()
   @playhead = @duration
 }

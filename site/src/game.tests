@@ -23,10 +23,10 @@ type Move =
   | take_advice
   | start_afresh
   | choose(Day)
-  | practice(Marker)
+  | practice(Flag)
   | back_to_set
   | show_me
-  | use_throw(Marker)
+  | use_throw(Flag)
   | replay(percent: Int)
 
 // Notes come up with all of their throw replayed.
@@ -38,21 +38,21 @@ data Model {
   flying: Setup? = none,
   notes: Notes? = none,
   bests: List<Int> = List.filled(6, 0),
-  lesson: Marker? = none,
+  lesson: Flag? = none,
   set_notes: Notes? = none,
   // Every throw that has landed, as it would score in a new set.
   landed: List<(Day, Throw)> = [],
 }
 
-fn Model.entry(self, marker: Marker) -> Setup? {
+fn Model.entry(self, flag: Flag) -> Setup? {
   @landed
-    .filter(((day, throw)) => day == @round.day and throw.scored.has(marker))
+    .filter(((day, throw)) => day == @round.day and throw.scored.has(flag))
     .min_by(((_, throw)) => (-throw.points(), throw.flight.miss()))?.1.setup
 }
 
 fn Model.needs_showing(self) -> Bool {
-  marker = @lesson else return false
-  @notes is some(notes) and not notes.throw.scored.has(marker) and notes.advice is none
+  flag = @lesson else return false
+  @notes is some(notes) and not notes.throw.scored.has(flag) and notes.advice is none
 }
 
 fn Model.is_stuck(self) -> Bool {
@@ -65,9 +65,9 @@ fn Model.spoils_advice(self) -> Bool {
   advice = notes.advice else return false
   day = @round.day
   (last, next) = (notes.throw.flight, Round(day).trial(@dials.after(advice.change)).flight)
-  marker = @lesson else return last.miss() - next.miss() < 1
-  if not day.is_passed(last, marker) { return day.gap(next, marker) >= day.gap(last, marker) }
-  not day.is_passed(next, marker) or next.miss() >= last.miss()
+  flag = @lesson else return last.miss() - next.miss() < 1
+  if not day.is_passed(last, flag) { return day.gap(next, flag) >= day.gap(last, flag) }
+  not day.is_passed(next, flag) or next.miss() >= last.miss()
 }
 
 fn Model.follow(edit self, move: Move) {
@@ -80,8 +80,8 @@ fn Model.follow(edit self, move: Move) {
     :skip | :watch => if @flying.take() is some(thrown) {
       throw = Round(@round.day).trial(thrown)
       @landed.push((@round.day, throw))
-      if @lesson is some(marker) {
-        @notes = Notes { throw, advice: advise_on(@round.day, marker, thrown) }
+      if @lesson is some(flag) {
+        @notes = Notes { throw, advice: advise_on(@round.day, flag, thrown) }
         return
       }
 
@@ -98,22 +98,20 @@ fn Model.follow(edit self, move: Move) {
       @dials = if @spoils_advice() { advice.trial.setup } else { @dials.after(advice.change) }
     }
     :start_afresh => if @is_stuck() { @dials = setup_of(38, 63, 88, 620) }
-    :practice(marker) => if @flying is none and @lesson != some(marker) {
+    :practice(flag) => if @flying is none and @lesson != some(flag) {
       if @lesson is none {
         @set_notes = @notes.map(notes => Notes { ..notes, percent: 100 })
       }
 
-      @lesson = marker
+      @lesson = flag
       @notes = none
     }
     :back_to_set => if @lesson.take() is not none {
       @notes = @set_notes
       @flying = none
     }
-    :show_me => if @needs_showing() and @lesson is some(marker) {
-      @dials = winner(@round.day, marker)
-    }
-    :use_throw(marker) => if @entry(marker) is some(entry) { @dials = entry }
+    :show_me => if @needs_showing() and @lesson is some(flag) { @dials = winner(@round.day, flag) }
+    :use_throw(flag) => if @entry(flag) is some(entry) { @dials = entry }
     :replay(percent) => if edit @notes is some(notes) { notes.percent = percent }
     :choose(day) => {
       @follow(:back_to_set)
@@ -139,12 +137,12 @@ fn make(tab: BrowserTab, move: Move) {
     :take_advice => tab.press("c")
     :start_afresh => if tab.is_visible("Start afresh") { tab.click("Start afresh") }
     :choose(day) => choose(tab, day.title)
-    :practice(marker) => if tab.is_enabled("Practice") { player.practice(tab, marker.points) }
+    :practice(flag) => if tab.is_enabled("Practice") { player.practice(tab, flag.points) }
     :back_to_set => if tab.is_visible("Back to the set") { tab.click("Back to the set") }
     :show_me => if tab.is_visible("Show me") { tab.click("Show me") }
     :replay(percent) => if tab.count(css(".comment")) == 1 { tab.type("Replay", "{percent}") }
-    :use_throw(marker) => {
-      button = "Use this throw for the {marker.points}"
+    :use_throw(flag) => {
+      button = "Use this throw for the {flag.points}"
       tab.click("Notebook")
       tab.click(if tab.is_visible(button) { button } else { "Close" })
     }
@@ -177,9 +175,8 @@ fn expect_agreement(tab: BrowserTab, model: Model) {
   expect tab.is_visible("Start afresh") == model.is_stuck()
   expect tab.is_visible("Show me") == model.needs_showing()
   expect tab.count(css(".coin[aria-pressed=true]")) == model.dials.taped_spots().size
-  if model.lesson is some(marker) {
-    expect tab.texts(css(".lesson p, .chosen"))
-      == ["Practicing the {marker.points}", "{marker.points}"]
+  if model.lesson is some(flag) {
+    expect tab.texts(css(".lesson p, .chosen")) == ["Practicing the {flag.points}", "{flag.points}"]
     expect tab.count(css(".scoreboard, .summary, .earlier, .scored")) == 0
   } else {
     expect score(tab) == "{model.round.score()} of 150"
@@ -201,7 +198,7 @@ fn expect_agreement(tab: BrowserTab, model: Model) {
   expect tab.texts(css(".notes h2")) == [remarks.headline(notes.throw.flight)]
   expect_replayed(tab, notes)
   if notes.advice is some(advice) {
-    evidence = model.lesson.map(marker => remarks.lesson_evidence(advice, model.round.day, marker))
+    evidence = model.lesson.map(flag => remarks.lesson_evidence(advice, model.round.day, flag))
       else remarks.evidence(advice)
     words = "{remarks.recommendation(advice, notes.throw.setup)} {evidence}"
     expect tab.texts(css(".advice p")) == [words]
@@ -239,9 +236,9 @@ fn dead_end() -> List<Move> {
 
 fn any_move_with_lessons(edit rng: random.Rng) -> Move {
   match rng.below(12) {
-    0..=1 => :practice(Marker.all[rng.below(5)])
+    0..=1 => :practice(Flag.all[rng.below(5)])
     2 => :back_to_set
-    3 => :use_throw(Marker.all[rng.below(5)])
+    3 => :use_throw(Flag.all[rng.below(5)])
     4 => :throw
     5 => :skip
     else => any_move(edit rng)
@@ -270,7 +267,7 @@ fn expect_same_visit(moves: [Move]) {
   for day in [Day.first_light, :sea_breeze, :last_light] {
     make(tab, :choose(day))
     model.follow(:choose(day))
-    expect entries(tab) == Marker.all.map(marker => written(model.entry(marker), day))
+    expect entries(tab) == Flag.all.map(flag => written(model.entry(flag), day))
   }
 }
 

@@ -181,9 +181,9 @@ test "two tabs with throws in the air together keep each other's entries" {
 }
 
 // An entry of the first day, as it's stored.
-fn stored_entry(marker: Str, dials: Str) -> Text {
+fn stored_entry(flag: Str, dials: Str) -> Text {
   coins = "[false,false,false,false,false,false]"
-  "[[\"first_light\",\"{marker}\"],\{\"dials\":[{dials}],\"coins\":{coins}}]"
+  "[[\"first_light\",\"{flag}\"],\{\"dials\":[{dials}],\"coins\":{coins}}]"
 }
 
 fn store_notebook(tab: BrowserTab, items: [Text], is_heard: Bool = true) {

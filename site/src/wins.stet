@@ -1,6 +1,6 @@
 // The notebook of winning throws, which the browser keeps between visits.
 import storage
-import ./rules/days { Day, Marker }
+import ./rules/days { Day, Flag }
 import ./rules/notebook { Notebook }
 import ./rules/setup { Setup }
 
@@ -8,7 +8,7 @@ const storage_key = "notebook"
 
 live saved = storage.slot(storage_key, Notebook(), from_text: Notebook.read)
 
-pub fn entry(day: Day, marker: Marker) -> Setup? { @saved.value.entry(day, marker) }
+pub fn entry(day: Day, flag: Flag) -> Setup? { @saved.value.entry(day, flag) }
 
 // This merges with what's stored for the same reasons as records.record does.
 pub fn record(day: Day, setup: Setup) {

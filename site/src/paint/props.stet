@@ -1,13 +1,13 @@
-// What's set out on the field: the chalk lines, the markers and the windsock.
+// What's set out on the field: the chalk lines, the flags and the windsock.
 import browser
 import vectors { vec2, vec3 }
-import ../rules/days { Marker, ring_radius }
+import ../rules/days { Flag, ring_radius }
 import ../rules/field { Place, Wind, catching_distance, in_meters, on_ground, toward, up }
 import ./brush { Brush }
 
 const pole_height = 3.0
 
-pub table color(marker: Marker) -> Literal {
+pub table color(flag: Flag) -> Literal {
   :yellow => "#f7cf3d"
   :orange => "#f79438"
   :red    => "#f2605a"
@@ -15,7 +15,7 @@ pub table color(marker: Marker) -> Literal {
   :blue   => "#5cb8f5"
 }
 
-// A marker that's `passed` will be won if the flight that's in the air is caught.
+// A flag that's `passed` will be won if the flight that's in the air is caught.
 pub type Standing = open | passed | scored
 
 pub fn paint_chalk(brush: Brush) {
@@ -52,15 +52,15 @@ fn paint_arrow(brush: Brush, tail: Place, tip: Place, shade: Str) {
   brush.fill(shade)
 }
 
-pub fn paint_ring(brush: Brush, marker: Marker, place: Place, standing: Standing) {
+pub fn paint_ring(brush: Brush, flag: Flag, place: Place, standing: Standing) {
   brush.trace_ring(place, ring_radius)
   match standing {
     :open => {
-      brush.faded(0.22, () => brush.fill(color(marker)))
-      brush.stroke(color(marker), 1.5)
+      brush.faded(0.22, () => brush.fill(color(flag)))
+      brush.stroke(color(flag), 1.5)
     }
     :passed => {
-      brush.faded(0.85, () => brush.fill(color(marker)))
+      brush.faded(0.85, () => brush.fill(color(flag)))
       brush.stroke("#fff", 2.5)
     }
     :scored => brush.dash("rgb(255 255 255 / 0.45)", 1.0, 3.0)
@@ -89,7 +89,7 @@ fn paint_pole(brush: Brush, place: Place, height: F64) {
 }
 
 // A flag always faces the camera, and is never too small for its number to be read.
-pub fn paint_flag(brush: Brush, marker: Marker, place: Place, standing: Standing, clock: F64) {
+pub fn paint_flag(brush: Brush, flag: Flag, place: Place, standing: Standing, clock: F64) {
   paint_pole(brush, place, pole_height)
   top = on_ground(place) + up * pole_height
   size = max(brush.camera.scale_at(top) * 1.05, 15.0)
@@ -102,13 +102,13 @@ pub fn paint_flag(brush: Brush, marker: Marker, place: Place, standing: Standing
   }
 
   is_scored = standing == :scored
-  brush.fill(if is_scored { "#25703f" } else { color(marker) })
+  brush.fill(if is_scored { "#25703f" } else { color(flag) })
   if standing != :open {
     brush.pen.close_path()
     brush.stroke("#fff", 1.5)
   }
 
-  (text, ink) = if is_scored { ("✓", "#fff") } else { ("{marker.points}", "#2c2720") }
+  (text, ink) = if is_scored { ("✓", "#fff") } else { ("{flag.points}", "#2c2720") }
   brush.label(text, corner + vec2(size * 0.72, size * 0.54), size * 0.72, ink)
 }
 

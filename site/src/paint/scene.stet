@@ -1,7 +1,7 @@
 // One picture of the field.
 import vectors { vec2 }
 import ../game
-import ../rules/days { Marker }
+import ../rules/days { Flag }
 import ../rules/field { Vector, on_ground, up }
 import ../rules/round { Round, Throw }
 import ../rules/setup { Setup }
@@ -21,9 +21,9 @@ pub fn points_of_interest(round: Round, flown: Throw?) -> List<Vector> {
     on_ground(vec2(-4.5, -1.0)),
     on_ground(windsock_place + vec2(1.0, 0.0)),
   ]
-  for marker in Marker.all {
+  for flag in Flag.all {
     for side in [-2.0, 2.0] {
-      points.push(on_ground(round.day.place_of(marker) + vec2(side, 0.0)))
+      points.push(on_ground(round.day.place_of(flag) + vec2(side, 0.0)))
     }
   }
 
@@ -40,10 +40,10 @@ pub fn paint(brush: Brush, clock: F64) {
   day = game.round.day
   landscape.paint(brush, light.of(day), day.wind, clock)
   props.paint_chalk(brush)
-  if game.lesson is some(marker) { props.paint_halo(brush, day.place_of(marker)) }
-  for marker in Marker.all {
-    brush.faded(opacity(marker), () => {
-      props.paint_ring(brush, marker, day.place_of(marker), standing(marker))
+  if game.lesson_flag is some(flag) { props.paint_halo(brush, day.place_of(flag)) }
+  for flag in Flag.all {
+    brush.faded(opacity(flag), () => {
+      props.paint_ring(brush, flag, day.place_of(flag), standing(flag))
     })
   }
 
@@ -52,9 +52,9 @@ pub fn paint(brush: Brush, clock: F64) {
   }
 
   if game.on_field is some(throw) { paint_under_flight(brush, throw) }
-  for marker in Marker.all.sorted_by(marker => -day.place_of(marker).y) {
-    brush.faded(opacity(marker), () => {
-      props.paint_flag(brush, marker, day.place_of(marker), standing(marker), clock)
+  for flag in Flag.all.sorted_by(flag => -day.place_of(flag).y) {
+    brush.faded(opacity(flag), () => {
+      props.paint_flag(brush, flag, day.place_of(flag), standing(flag), clock)
     })
   }
 
@@ -63,22 +63,22 @@ pub fn paint(brush: Brush, clock: F64) {
   landscape.paint_thistledown(brush, day.wind, clock)
 }
 
-// In a lesson, the other markers fade.
-fn opacity(marker: Marker) -> F64 {
-  if game.lesson is some(chosen) and chosen != marker { 0.45 } else { 1.0 }
+// In a lesson, the other flags fade.
+fn opacity(flag: Flag) -> F64 {
+  if game.lesson_flag is some(chosen) and chosen != flag { 0.45 } else { 1.0 }
 }
 
-fn standing(marker: Marker) -> Standing {
-  if game.shown_round.has_scored(marker) { return :scored }
-  if game.is_flying and game.passed.has(marker) { :passed } else { :open }
+fn standing(flag: Flag) -> Standing {
+  if game.shown_round.has_scored(flag) { return :scored }
+  if game.is_flying and game.passed.has(flag) { :passed } else { :open }
 }
 
 fn paint_under_flight(brush: Brush, throw: Throw) {
   day = game.round.day
-  for marker in game.passed {
-    age = game.playhead - (day.seconds_to_pass(throw.flight, marker) else continue)
+  for flag in game.passed {
+    age = game.playhead - (day.seconds_to_pass(throw.flight, flag) else continue)
     if game.is_flying {
-      props.paint_ripple(brush, day.place_of(marker), age, props.color(marker))
+      props.paint_ripple(brush, day.place_of(flag), age, props.color(flag))
     }
   }
 

@@ -23,7 +23,7 @@ test "the picture holds the player, the flags, and all of any flight and its sha
     canvas = Camera { width: F64(rng.between(320, 1600)), height: F64(rng.between(290, 900)) }
     camera = canvas.framing(points_of_interest(round, thrown))
     expect is_on_canvas(camera, up)
-    for marker in Marker.all { expect is_on_canvas(camera, on_ground(day.place_of(marker))) }
+    for flag in Flag.all { expect is_on_canvas(camera, on_ground(day.place_of(flag))) }
     for pose in thrown.flight.path {
       expect is_on_canvas(camera, pose.position)
       expect is_on_canvas(camera, on_ground(pose.position.xy()))

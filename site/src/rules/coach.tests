@@ -62,7 +62,7 @@ pub fn climbs_steeply(trial: Throw) -> Bool {
   places.all(place => highest > 0.6 * place.x.hypot(place.y))
 }
 
-fn worth(trial: Throw) -> Int { trial.scored.sum(marker => marker.points) }
+fn worth(trial: Throw) -> Int { trial.scored.sum(flag => flag.points) }
 
 test "the coach agrees with a plain one, whatever has been scored" (day: Day, seed: u32) {
   set_time_limit(120s)

@@ -1,7 +1,7 @@
-// The coach in a lesson on one marker. She flies the same trials as in a set, but works on the ring
+// The coach in a lesson on one flag. She flies the same trials as in a set, but works on the ring
 // first and the catch second.
 import ./coach { Advice, changes_to_try, differences }
-import ./days { Day, Marker }
+import ./days { Day, Flag }
 import ./flight { Flight, fly }
 import ./round { Throw }
 import ./setup { Setup }
@@ -15,26 +15,26 @@ pub fn practice_throw(day: Day, setup: Setup) -> Throw {
 }
 
 // README.md's rule for which trials count.
-pub spec fn counts(trial: Flight, thrown: Flight, day: Day, marker: Marker) -> Bool {
-  if not day.is_passed(thrown, marker) { return day.gap(trial, marker) < day.gap(thrown, marker) }
-  not thrown.is_caught() and day.is_passed(trial, marker) and trial.miss() < thrown.miss()
+pub spec fn counts(trial: Flight, thrown: Flight, day: Day, flag: Flag) -> Bool {
+  if not day.is_passed(thrown, flag) { return day.gap(trial, flag) < day.gap(thrown, flag) }
+  not thrown.is_caught() and day.is_passed(trial, flag) and trial.miss() < thrown.miss()
 }
 
 // Whether `next` narrows the gap that `last` left, or keeps the ring and ends closer.
-pub fn is_progress(next: Flight, last: Flight, day: Day, marker: Marker) -> Bool {
-  gap = day.gap(next, marker)
-  gap < day.gap(last, marker) or (gap == 0 and next.miss() < last.miss())
+pub fn is_progress(next: Flight, last: Flight, day: Day, flag: Flag) -> Bool {
+  gap = day.gap(next, flag)
+  gap < day.gap(last, flag) or (gap == 0 and next.miss() < last.miss())
 }
 
 // README.md's order: a flight that isn't steep, then the smallest gap, then the closest.
-spec fn is_preferred(a: Flight, b: Flight, day: Day, marker: Marker) -> Bool {
+spec fn is_preferred(a: Flight, b: Flight, day: Day, flag: Flag) -> Bool {
   if a.is_steep() != b.is_steep() { return b.is_steep() }
-  if day.gap(a, marker) != day.gap(b, marker) { return day.gap(a, marker) < day.gap(b, marker) }
+  if day.gap(a, flag) != day.gap(b, flag) { return day.gap(a, flag) < day.gap(b, flag) }
   a.miss() < b.miss()
 }
 
-// What to change after a throw with `setup`. A throw that won the marker needs no advice.
-pub fn advise_on(day: Day, marker: Marker, setup: Setup) -> Advice? {
+// What to change after a throw with `setup`. A throw that won the flag needs no advice.
+pub fn advise_on(day: Day, flag: Flag, setup: Setup) -> Advice? {
   spec thrown = fly(setup, day.wind)
 
   // The advice is one change from her list, and its trial is the flight of that change.
@@ -44,32 +44,30 @@ pub fn advise_on(day: Day, marker: Marker, setup: Setup) -> Advice? {
       and differences(advice.trial.setup, setup) == 1
   }
 
-  claim if result is some(advice) { counts(advice.trial.flight, thrown, day, marker) }
+  claim if result is some(advice) { counts(advice.trial.flight, thrown, day, flag) }
 
   // She's without advice only if no trial counts, and otherwise prefers none of those to hers.
   claim every change in changes_to_try(setup) {
     other = fly(setup.after(change), day.wind)
-    if counts(other, thrown, day, marker) {
-      result is some(advice) and not is_preferred(other, advice.trial.flight, day, marker)
+    if counts(other, thrown, day, flag) {
+      result is some(advice) and not is_preferred(other, advice.trial.flight, day, flag)
     }
   }
 
   // She never talks the player out of a win, or out of a ring that they've reached.
-  claim if day.is_won(thrown, marker) { result is none }
-  claim if result is some(advice) and day.is_passed(thrown, marker) {
-    day.is_passed(advice.trial.flight, marker)
+  claim if day.is_won(thrown, flag) { result is none }
+  claim if result is some(advice) and day.is_passed(thrown, flag) {
+    day.is_passed(advice.trial.flight, flag)
   }
 
   flight = fly(setup, day.wind)
-  if day.is_won(flight, marker) { return none }
+  if day.is_won(flight, flag) { return none }
   changes = changes_to_try(setup)
   var best: Advice? = none
   for change in changes {
     trial = practice_throw(day, setup.after(change))
-    if not is_progress(trial.flight, flight, day, marker) { continue }
-    if best is some(leader) and rank(leader.trial, day, marker) <= rank(trial, day, marker) {
-      continue
-    }
+    if not is_progress(trial.flight, flight, day, flag) { continue }
+    if best is some(leader) and rank(leader.trial, day, flag) <= rank(trial, day, flag) { continue }
 
     best = Advice { change, trial }
   }
@@ -77,6 +75,6 @@ pub fn advise_on(day: Day, marker: Marker, setup: Setup) -> Advice? {
   best
 }
 
-fn rank(trial: Throw, day: Day, marker: Marker) -> (Bool, Int, Int) {
-  (trial.flight.is_steep(), day.gap(trial.flight, marker), trial.flight.miss())
+fn rank(trial: Throw, day: Day, flag: Flag) -> (Bool, Int, Int) {
+  (trial.flight.is_steep(), day.gap(trial.flight, flag), trial.flight.miss())
 }

@@ -4,9 +4,9 @@ import ./round { Round }
 import ./setup { any_setup, setup_of }
 
 // The gap, and how far away the throw ends.
-fn figures(day: Day, marker: Marker, chosen: Setup) -> (Int, Int) {
+fn figures(day: Day, flag: Flag, chosen: Setup) -> (Int, Int) {
   flight = fly(chosen, day.wind)
-  (day.gap(flight, marker), flight.miss())
+  (day.gap(flight, flag), flight.miss())
 }
 
 test "a lesson leads the opening throw to the 50, by the ring first and the catch second" {
@@ -48,8 +48,8 @@ test "in a lesson, the coach has no advice if every closer trial loses the ring"
 }
 
 // Widens the ring by a tenth at a time, until the shadow is inside it.
-fn plain_gap(trial: Throw, day: Day, marker: Marker) -> Int {
-  pole = day.place_of(marker)
+fn plain_gap(trial: Throw, day: Day, flag: Flag) -> Int {
+  pole = day.place_of(flag)
   distances =
     trial.flight.path.map(pose => (pose.position.x - pole.x).hypot(pose.position.y - pole.y))
   nearest = distances.min() else panic("no path")
@@ -60,35 +60,35 @@ fn plain_gap(trial: Throw, day: Day, marker: Marker) -> Int {
 }
 
 // A plain coach, who measures gaps and judges steepness for herself.
-fn plain_advice(day: Day, marker: Marker, chosen: Setup) -> Setup? {
+fn plain_advice(day: Day, flag: Flag, chosen: Setup) -> Setup? {
   mine = Round(day).trial(chosen)
-  (gap, miss) = (plain_gap(mine, day, marker), mine.flight.miss())
+  (gap, miss) = (plain_gap(mine, day, flag), mine.flight.miss())
   if gap == 0 and miss <= 30 { return none }
   trials = listed_trials(chosen).map(tried => Round(day).trial(tried))
   counted = if gap > 0 {
-    trials.filter(trial => plain_gap(trial, day, marker) < gap)
+    trials.filter(trial => plain_gap(trial, day, flag) < gap)
   } else {
-    trials.filter(trial => plain_gap(trial, day, marker) == 0 and trial.flight.miss() < miss)
+    trials.filter(trial => plain_gap(trial, day, flag) == 0 and trial.flight.miss() < miss)
   }
 
   gentle = counted.filter(trial => not climbs_steeply(trial))
   pool = if gentle.is_empty() { counted } else { gentle }
-  least = try pool.map(trial => plain_gap(trial, day, marker)).min()
+  least = try pool.map(trial => plain_gap(trial, day, flag)).min()
   pool
-    .filter(trial => plain_gap(trial, day, marker) == least)
+    .filter(trial => plain_gap(trial, day, flag) == least)
     .min_by(trial => trial.flight.miss())?.setup
 }
 
 test "in a lesson, the coach agrees with a plain one until her advice ends" (seed: u32) {
   set_time_limit(120s)
   var rng = random.new(seed)
-  (day, marker) = (Day.all[rng.below(6)], Marker.all[rng.below(5)])
+  (day, flag) = (Day.all[rng.below(6)], Flag.all[rng.below(5)])
   var chosen = any_setup(edit rng)
   loop {
     thrown = practice_throw(day, chosen)
-    expect day.gap(thrown.flight, marker) == plain_gap(thrown, day, marker)
-    advised = advise_on(day, marker, chosen)?.trial.setup
-    expect advised == plain_advice(day, marker, chosen)
+    expect day.gap(thrown.flight, flag) == plain_gap(thrown, day, flag)
+    advised = advise_on(day, flag, chosen)?.trial.setup
+    expect advised == plain_advice(day, flag, chosen)
     chosen = advised else break
   }
 }

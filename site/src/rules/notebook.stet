@@ -1,13 +1,13 @@
-// For each marker of each day, one of the player's throws that won it.
+// For each flag of each day, one of the player's throws that won it.
 import json { Json, RawJson }
-import ./days { Day, Marker }
+import ./days { Day, Flag }
 import ./field { Tenths }
 import ./flight { fly, meters_at_end }
 import ./setup { Dial, Setup }
 
 // What's saved may have been edited by hand, so only the setups are, and they're flown again
 // whenever they're read.
-pub type Notebook { throws: Map<(Day, Marker), Setup> = Map() }
+pub type Notebook { throws: Map<(Day, Flag), Setup> = Map() }
 pub Notebook is Json
 
 pub fn Notebook.new() -> Notebook { Notebook {} }
@@ -19,29 +19,29 @@ Unread is Json
 pub fn Notebook.read(text: Str) -> Notebook? {
   var notebook = Notebook()
   for raw in (try json.try_decode<Unread>(text)).throws {
-    (flag, setup) = json.try_decode<((Day, Marker), Setup)>(raw.text()) else continue
+    (day_and_flag, setup) = json.try_decode<((Day, Flag), Setup)>(raw.text()) else continue
     if Dial.all.all(dial => (setup.value(dial) - dial.low) % dial.step == 0) {
-      notebook.throws[flag] = setup
+      notebook.throws[day_and_flag] = setup
     }
   }
 
   notebook
 }
 
-// The throw that's kept for a marker. One that wouldn't win it counts as none.
-pub fn Notebook.entry(self, day: Day, marker: Marker) -> Setup? {
+// The throw that's kept for a flag. One that wouldn't win it counts as none.
+pub fn Notebook.entry(self, day: Day, flag: Flag) -> Setup? {
   claim if result is some(setup) {
-    meters_at_end(fly(setup, day.wind)) <= 3.0 and day.is_passed(fly(setup, day.wind), marker)
+    meters_at_end(fly(setup, day.wind)) <= 3.0 and day.is_passed(fly(setup, day.wind), flag)
   }
 
-  setup = try @throws.get((day, marker))
-  if day.is_won(fly(setup, day.wind), marker) { setup } else { none }
+  setup = try @throws.get((day, flag))
+  if day.is_won(fly(setup, day.wind), flag) { setup } else { none }
 }
 
-// README.md's rule: what a marker has after a throw is offered for it.
-spec fn kept(entry: Setup?, offered: Setup?, day: Day, marker: Marker) -> Setup? {
+// README.md's rule: what a flag has after a throw is offered for it.
+spec fn kept(entry: Setup?, offered: Setup?, day: Day, flag: Flag) -> Setup? {
   new = offered else return entry
-  if not day.is_won(fly(new, day.wind), marker) { return entry }
+  if not day.is_won(fly(new, day.wind), flag) { return entry }
   standing = entry else return offered
   if worth(new, day) != worth(standing, day) {
     return if worth(new, day) > worth(standing, day) { offered } else { entry }
@@ -51,88 +51,78 @@ spec fn kept(entry: Setup?, offered: Setup?, day: Day, marker: Marker) -> Setup?
 }
 
 spec fn worth(setup: Setup, day: Day) -> Int {
-  Marker.all.sum(marker => if day.is_passed(fly(setup, day.wind), marker) {
-    marker.points
-  } else {
-    0
-  })
+  Flag.all.sum(flag => if day.is_passed(fly(setup, day.wind), flag) { flag.points } else { 0 })
 }
 
-// Enters a throw that has landed under each marker that it won, unless that has one as good.
+// Enters a throw that has landed under each flag that it won, unless that has one as good.
 pub fn Notebook.note(edit self, day: Day, setup: Setup) {
-  claim every marker: Marker {
-    @entry(day, marker) == kept(old @entry(day, marker), setup, day, marker)
+  claim every flag: Flag {
+    @entry(day, flag) == kept(old @entry(day, flag), setup, day, flag)
   }
 
-  claim every other: Day, marker: Marker {
-    other == day or @entry(other, marker) == old @entry(other, marker)
+  claim every other: Day, flag: Flag {
+    other == day or @entry(other, flag) == old @entry(other, flag)
   }
 
-  // A marker that has been won, now or before, is never left empty.
-  claim every marker: Marker {
-    (@entry(day, marker) is not none)
-      == (old @entry(day, marker) is not none or day.is_won(fly(setup, day.wind), marker))
+  // A flag that has been won, now or before, is never left empty.
+  claim every flag: Flag {
+    (@entry(day, flag) is not none)
+      == (old @entry(day, flag) is not none or day.is_won(fly(setup, day.wind), flag))
   }
 
-  for done, marker in Marker.all {
-    invariant every any_day: Day, any_marker: Marker {
-      was = old @entry(any_day, any_marker)
-      is_done = any_day == day and Int(any_marker) < done
-      @entry(any_day, any_marker) == if is_done { kept(was, setup, day, any_marker) } else { was }
+  for done, flag in Flag.all {
+    invariant every any_day: Day, any_flag: Flag {
+      was = old @entry(any_day, any_flag)
+      is_done = any_day == day and Int(any_flag) < done
+      @entry(any_day, any_flag) == if is_done { kept(was, setup, day, any_flag) } else { was }
     }
 
-    @offer(day, marker, setup)
+    @offer(day, flag, setup)
   }
 }
 
 // Takes each of the other's entries that's better.
 pub fn Notebook.absorb(edit self, other: Notebook) {
-  claim every day: Day, marker: Marker {
-    @entry(day, marker) == kept(old @entry(day, marker), other.entry(day, marker), day, marker)
+  claim every day: Day, flag: Flag {
+    @entry(day, flag) == kept(old @entry(day, flag), other.entry(day, flag), day, flag)
   }
 
   for days_done, day in Day.all {
-    for done, marker in Marker.all {
+    for done, flag in Flag.all {
       invariant has_absorbed(self, old self, other, days_done, done)
 
       // Every landing merges two notebooks that are mostly the same, and those entries need no
       // flight.
-      if other.throws.get((day, marker)) == @throws.get((day, marker)) { continue }
-      if other.entry(day, marker) is some(setup) { @offer(day, marker, setup) }
+      if other.throws.get((day, flag)) == @throws.get((day, flag)) { continue }
+      if other.entry(day, flag) is some(setup) { @offer(day, flag, setup) }
     }
   }
 }
 
-// `now` has taken the other's better entries for some whole days, and some markers of the next.
-spec fn has_absorbed(
-  now: Notebook,
-  was: Notebook,
-  other: Notebook,
-  days: Int,
-  markers: Int,
-) -> Bool {
-  every day: Day, marker: Marker {
-    is_done = Int(day) < days or (Int(day) == days and Int(marker) < markers)
-    offered = if is_done { other.entry(day, marker) } else { none }
-    now.entry(day, marker) == kept(was.entry(day, marker), offered, day, marker)
+// `now` has taken the other's better entries for some whole days, and some flags of the next.
+spec fn has_absorbed(now: Notebook, was: Notebook, other: Notebook, days: Int, flags: Int) -> Bool {
+  every day: Day, flag: Flag {
+    is_done = Int(day) < days or (Int(day) == days and Int(flag) < flags)
+    offered = if is_done { other.entry(day, flag) } else { none }
+    now.entry(day, flag) == kept(was.entry(day, flag), offered, day, flag)
   }
 }
 
-fn Notebook.offer(edit self, day: Day, marker: Marker, setup: Setup) {
-  claim @entry(day, marker) == kept(old @entry(day, marker), setup, day, marker)
-  claim every any_day: Day, any_marker: Marker {
-    (any_day == day and any_marker == marker)
-      or @entry(any_day, any_marker) == old @entry(any_day, any_marker)
+fn Notebook.offer(edit self, day: Day, flag: Flag, setup: Setup) {
+  claim @entry(day, flag) == kept(old @entry(day, flag), setup, day, flag)
+  claim every any_day: Day, any_flag: Flag {
+    (any_day == day and any_flag == flag)
+      or @entry(any_day, any_flag) == old @entry(any_day, any_flag)
   }
 
-  if not day.is_won(fly(setup, day.wind), marker) { return }
-  if @entry(day, marker) is some(standing) and rank(standing, day) <= rank(setup, day) { return }
-  @throws[(day, marker)] = setup
+  if not day.is_won(fly(setup, day.wind), flag) { return }
+  if @entry(day, flag) is some(standing) and rank(standing, day) <= rank(setup, day) { return }
+  @throws[(day, flag)] = setup
 }
 
 fn rank(setup: Setup, day: Day) -> (Int, Tenths) {
   claim result.0 == -worth(setup, day) and result.1 == fly(setup, day.wind).miss()
 
   flight = fly(setup, day.wind)
-  (-day.markers_passed(flight).sum(marker => marker.points), flight.miss())
+  (-day.flags_passed(flight).sum(flag => flag.points), flight.miss())
 }

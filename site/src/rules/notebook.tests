@@ -17,7 +17,7 @@ fn after(setups: [Setup]) -> Notebook {
 }
 
 fn Notebook.page(self, day: Day = :first_light) -> List<Setup?> {
-  Marker.all.map(marker => @entry(day, marker))
+  Flag.all.map(flag => @entry(day, flag))
 }
 
 test "a throw that's worth more keeps its flags from one that ends closer, in either order" {
@@ -79,7 +79,7 @@ test "text that's no notebook isn't read" {
 
 // Most throws near one of Show me's are caught, and they pass different flags.
 fn likely_catch(day: Day, edit rng: random.Rng) -> Setup {
-  var chosen = winner(day, Marker.all[rng.below(5)])
+  var chosen = winner(day, Flag.all[rng.below(5)])
   for dial in Dial.all {
     chosen = chosen.after(:turn(dial, chosen.value(dial) + rng.between(-3, 3) * dial.step))
   }
@@ -106,6 +106,6 @@ test "two notebooks, saved and merged, have the first of the best of all their t
     trials = made.filter(throw => throw.0 == day).map(throw => Round(day).trial(throw.1))
     ranked = trials.sorted_by(trial => (-trial.points(), trial.flight.miss()))
     expect merged.page(day: day)
-      == Marker.all.map(marker => ranked.first_where(trial => trial.scored.has(marker))?.setup)
+      == Flag.all.map(flag => ranked.first_where(trial => trial.scored.has(flag))?.setup)
   }
 }

@@ -1,7 +1,7 @@
 // The state of play, and everything that the player can do to it. Other files can't write its
 // fields, so its claims hold whatever is pressed, in any order.
 import ./coach { Advice, advise, changes_to_try, differences }
-import ./days { Day, Marker }
+import ./days { Day, Flag }
 import ./field { Wind }
 import ./flight { fly }
 import ./lesson { advise_on, counts, is_progress, practice_throw }
@@ -16,8 +16,8 @@ pub type Phase = aiming | flying | landed
 // is left over from the set before.
 pub data Review { throw: Throw, index: Int?, advice: Advice? }
 
-// A lesson on `marker`, and how the player left the set for it.
-pub data Lesson { marker: Marker, set_phase: Phase, set_review: Review? }
+// A lesson on `flag`, and how the player left the set for it.
+pub data Lesson { flag: Flag, set_phase: Phase, set_review: Review? }
 
 // The throw flew in this wind, and what the coach says of it is so in this wind.
 spec fn is_true_in(review: Review, wind: Wind) -> Bool {
@@ -45,7 +45,7 @@ spec fn suits_set(notes: Review?, round: Round) -> Bool {
   is_true_in(review, round.day.wind)
     // Whenever the advice can be thrown, it's her best for the set that it would be thrown in.
     and if not round.is_over() { identical(review.advice, advise(round, review.throw.setup)) }
-    // Once the set is over, that's a new one, with every marker still to be won.
+    // Once the set is over, that's a new one, with every flag still to be won.
     and if round.is_over() {
       identical(review.advice, advise(Round(round.day), review.throw.setup))
     }
@@ -88,14 +88,14 @@ pub type Play {
     }
   }
 
-  // A lesson's throws fly in today's wind and score nothing, and her advice is for its marker.
+  // A lesson's throws fly in today's wind and score nothing, and her advice is for its flag.
   claim if @in_air is some(thrown) and @lesson is not none {
     identical(thrown, practice_throw(@round.day, thrown.setup))
   }
 
   claim if @review is some(review) and @lesson is some(lesson) {
     identical(review.throw, practice_throw(@round.day, review.throw.setup))
-      and identical(review.advice, advise_on(@round.day, lesson.marker, review.throw.setup))
+      and identical(review.advice, advise_on(@round.day, lesson.flag, review.throw.setup))
       and review.index is none
   }
 
@@ -159,7 +159,7 @@ pub fn Play.land(edit self) {
 
   thrown = @in_air.take() else return
   if @lesson is some(lesson) {
-    advice = advise_on(@round.day, lesson.marker, thrown.setup)
+    advice = advise_on(@round.day, lesson.flag, thrown.setup)
     @review = Review { throw: thrown, index: none, advice }
   } else {
     @round.throw(thrown.setup)
@@ -224,7 +224,7 @@ pub fn Play.advised_setup(self) -> Setup? {
   combined = @setup.after(advice.change)
   (last, next) = (review.throw.flight, fly(combined, @round.day.wind))
   helps = if @lesson is some(lesson) {
-    is_progress(next, last, @round.day, lesson.marker)
+    is_progress(next, last, @round.day, lesson.flag)
   } else {
     next.miss() < last.miss()
   }
@@ -242,7 +242,7 @@ pub fn Play.take_advice(edit self) {
     (day, combined) = (@round.day, (old @setup).after(advice.change))
     (last, next) = (review.throw.flight, fly(combined, day.wind))
     are_kept = if @lesson is some(lesson) {
-      counts(next, last, day, lesson.marker)
+      counts(next, last, day, lesson.flag)
     } else {
       next.miss() < last.miss()
     }
@@ -273,9 +273,9 @@ pub fn Play.take_advice(edit self) {
   // In a lesson, the next throw always narrows the gap, or keeps the ring and ends closer.
   claim if @lesson is some(lesson) and @review is some(review) and review.advice is not none {
     (day, last, next) = (@round.day, review.throw.flight, fly(@setup, @round.day.wind))
-    day.gap(next, lesson.marker) < day.gap(last, lesson.marker)
-      or (day.is_passed(last, lesson.marker)
-        and day.is_passed(next, lesson.marker)
+    day.gap(next, lesson.flag) < day.gap(last, lesson.flag)
+      or (day.is_passed(last, lesson.flag)
+        and day.is_passed(next, lesson.flag)
         and next.miss() < last.miss())
   }
 
@@ -322,26 +322,26 @@ pub fn Play.can_show_me(self) -> Bool {
   claim result
     == (@lesson is some(lesson)
       and @review is some(review)
-      and not @round.day.is_won(review.throw.flight, lesson.marker)
+      and not @round.day.is_won(review.throw.flight, lesson.flag)
       and review.advice is none)
 
-  marker = @lesson?.marker else return false
+  flag = @lesson?.flag else return false
   notes = @review else return false
-  notes.advice is none and not @round.day.is_won(notes.throw.flight, marker)
+  notes.advice is none and not @round.day.is_won(notes.throw.flight, flag)
 }
 
-// Sets up a throw that wins the lesson's marker. That's many changes, so it's never her advice.
+// Sets up a throw that wins the lesson's flag. That's many changes, so it's never her advice.
 pub fn Play.show_me(edit self) {
   claim identical(@lesson, old @lesson) and identical(@round, old @round)
   claim identical(@in_air, old @in_air) and identical(@review, old @review)
   claim if old @can_show_me() {
-    @lesson is some(lesson) and @setup == winner(@round.day, lesson.marker)
+    @lesson is some(lesson) and @setup == winner(@round.day, lesson.flag)
   } else {
     identical(self, old self)
   }
 
-  marker = @lesson?.marker else return
-  if @can_show_me() { @take_setup(winner(@round.day, marker)) }
+  flag = @lesson?.flag else return
+  if @can_show_me() { @take_setup(winner(@round.day, flag)) }
 }
 
 // The set's phase and notes, whether or not it's waiting for a lesson to end.
@@ -353,19 +353,19 @@ spec fn set_review(play: Play) -> Review? {
   if play.lesson is some(lesson) { lesson.set_review } else { play.review }
 }
 
-// Begins a lesson, unless a throw is in the air or the lesson on that marker has already begun.
-pub fn Play.practice(edit self, marker: Marker) {
+// Begins a lesson, unless a throw is in the air or the lesson on that flag has already begun.
+pub fn Play.practice(edit self, flag: Flag) {
   claim identical(@round, old @round) and @setup == old @setup
   claim set_phase(self) == set_phase(old self) and identical(set_review(self), set_review(old self))
-  claim if old @in_air is none and old @lesson?.marker != some(marker) {
-    @lesson?.marker == some(marker) and @review is none and @can_throw()
+  claim if old @in_air is none and old @lesson?.flag != some(flag) {
+    @lesson?.flag == some(flag) and @review is none and @can_throw()
   } else {
     identical(self, old self)
   }
 
-  if @in_air is not none or @lesson?.marker == some(marker) { return }
+  if @in_air is not none or @lesson?.flag == some(flag) { return }
   @back_to_set()
-  @lesson = Lesson { marker, set_phase: @phase, set_review: @review.take() }
+  @lesson = Lesson { flag, set_phase: @phase, set_review: @review.take() }
   @phase = :aiming
 }
 
@@ -383,7 +383,7 @@ pub fn Play.back_to_set(edit self) {
 
 // Begins a new set. The dials and the coins stay as they are. So do the old set's notes if the wind
 // is the same, but in any other wind her trial would mean nothing. If the old set is abandoned, she
-// thinks again, since its markers are back to be won.
+// thinks again, since its flags are back to be won.
 pub fn Play.start(edit self, day: Day) {
   claim @round.day == day and @round.throws.is_empty() and @can_throw() and @setup == old @setup
   claim @lesson is none

@@ -80,8 +80,8 @@ test "advice from a set that's abandoned goes for the flags of the new set" {
 test "after lessons, a set is as it was left, however far it had got" {
   left = after_throws([good_throw(), opening_throw(), opening_throw()][..each(0..=3)])
   var play = copy left
-  for marker in [Marker.yellow, :blue] {
-    play.practice(marker)
+  for flag in [Flag.yellow, :blue] {
+    play.practice(flag)
     expect play.review is none and play.phase == :aiming
     for _ in 0..4 { play.throw_and_land(setup_of(15, 97, 114, 880)) }
     expect play.review is some(review) and review.throw.flight.is_caught()

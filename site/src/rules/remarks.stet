@@ -1,7 +1,7 @@
 // What the coach says. Her comments only describe a flight. A recommendation can only be worded
 // from an Advice, which comes with its trial.
 import ./coach { Advice }
-import ./days { Day, Marker }
+import ./days { Day, Flag }
 import ./field { Place, Tenths, Wind }
 import ./flight { Flight, fly, meters_at_end }
 import ./round { Round, Throw }
@@ -107,9 +107,9 @@ pub fn shape_of(throw: Throw, day: Day) -> Shape {
   if calm.is_caught() or calm.end().dot(into_wind) > 0.0 { :blew_past } else { :flew_past }
 }
 
-// Names markers by their points, as in "the 10, 20 and 40".
-fn listed(markers: [Marker]) -> Text {
-  names = markers.map(marker => "{marker.points}")
+// Names flags by their points, as in "the 10, 20 and 40".
+fn listed(flags: [Flag]) -> Text {
+  names = flags.map(flag => "{flag.points}")
   last = names.last() else return "nothing"
   if names.size == 1 { "the {last}" } else { "the {names[..names.size - 1].join(", ")} and {last}" }
 }
@@ -126,12 +126,12 @@ pub fn coins(setup: Setup) -> Text {
 }
 
 pub fn flags_passed(setup: Setup, day: Day) -> Text {
-  "Passes {listed(day.markers_passed(fly(setup, day.wind)))}."
+  "Passes {listed(day.flags_passed(fly(setup, day.wind)))}."
 }
 
-// What a throw did about the markers. `round` is the set that it's in.
-pub fn about_markers(throw: Throw, round: Round) -> Text {
-  passed = round.day.markers_passed(throw.flight)
+// What a throw did about the flags. `round` is the set that it's in.
+pub fn about_flags(throw: Throw, round: Round) -> Text {
+  passed = round.day.flags_passed(throw.flight)
   if passed.is_empty() { return "It passed no flags." }
   if not throw.flight.is_caught() {
     return "It passed {listed(passed)}, but only a catch scores."
@@ -141,24 +141,24 @@ pub fn about_markers(throw: Throw, round: Round) -> Text {
   "That scores {listed(throw.scored)}."
 }
 
-// What a lesson's throw did about its marker.
-pub fn about_gap(flight: Flight, day: Day, marker: Marker) -> Text {
-  ending = if day.is_won(flight, marker) { " That wins the {marker.points}!" } else { "" }
-  "It {at_ring(flight, day, marker)}.{ending}"
+// What a lesson's throw did about its flag.
+pub fn about_gap(flight: Flight, day: Day, flag: Flag) -> Text {
+  ending = if day.is_won(flight, flag) { " That wins the {flag.points}!" } else { "" }
+  "It {at_ring(flight, day, flag)}.{ending}"
 }
 
-fn at_ring(flight: Flight, day: Day, marker: Marker) -> Text {
-  gap = day.gap(flight, marker)
+fn at_ring(flight: Flight, day: Day, flag: Flag) -> Text {
+  gap = day.gap(flight, flag)
   if gap == 0 { "passed the ring with no gap" } else { "missed the ring by a gap of {meters(gap)}" }
 }
 
 // How near a flight came to the nearest ring that it missed and that's still to be won.
 pub fn nearest_miss(flight: Flight, round: Round) -> Text? {
-  gaps = Marker.all
-    .filter(marker => not round.has_scored(marker) and not round.day.is_passed(flight, marker))
-    .map(marker => (marker, round.day.gap(flight, marker)))
-  (marker, gap) = try gaps.min_by(((_, distance)) => distance)
-  "You missed the ring of the {marker.points} by {meters(gap)}."
+  gaps = Flag.all
+    .filter(flag => not round.has_scored(flag) and not round.day.is_passed(flight, flag))
+    .map(flag => (flag, round.day.gap(flight, flag)))
+  (flag, gap) = try gaps.min_by(((_, distance)) => distance)
+  "You missed the ring of the {flag.points} by {meters(gap)}."
 }
 
 table nudge(dial: Dial, is_raised: Bool) -> Str {
@@ -190,8 +190,8 @@ pub fn evidence(advice: Advice) -> Text {
   "My trial with just that change ended {meters(flight.miss())} away, {verdict}."
 }
 
-pub fn lesson_evidence(advice: Advice, day: Day, marker: Marker) -> Text {
+pub fn lesson_evidence(advice: Advice, day: Day, flag: Flag) -> Text {
   flight = advice.trial.flight
   ending = if flight.is_caught() { "was caught" } else { "ended" }
-  "My trial {at_ring(flight, day, marker)}, and {ending} {meters(flight.miss())} away."
+  "My trial {at_ring(flight, day, flag)}, and {ending} {meters(flight.miss())} away."
 }

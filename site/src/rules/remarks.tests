@@ -26,10 +26,10 @@ test "each kind of flight is recognized" {
   expect shape(:first_light, setup_of(16, 110, 84, 660)) == :went_wide
 }
 
-test "the coach says which markers scored, and why the others didn't" {
+test "the coach says which flags scored, and why the others didn't" {
   var round = Round(:first_light)
   for tilt in [20, 14, 14] { round.throw(setup_of(tilt, 66, 84, 660)) }
-  expect round.throws.map(throw => about_markers(throw, round)) == [
+  expect round.throws.map(throw => about_flags(throw, round)) == [
     "It passed the 10, 20 and 30, but only a catch scores.",
     "That scores the 10 and 30.",
     "It passed the 10 and 30, which you already had.",

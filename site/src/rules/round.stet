@@ -1,33 +1,33 @@
 // A set of three throws in one wind, and what they score.
-import ./days { Day, Marker, most_points }
+import ./days { Day, Flag, most_points }
 import ./flight { Flight, fly }
 import ./setup { Setup }
 
 pub const throws_in_a_set = 3
 
-// `scored` has the markers that this throw won, which may be fewer than it passed.
-pub data Throw { setup: Setup, flight: Flight, scored: List<Marker> }
+// `scored` has the flags that this throw won, which may be fewer than it passed.
+pub data Throw { setup: Setup, flight: Flight, scored: List<Flag> }
 
 pub fn Throw.points(self) -> Int {
   claim result >= 0
-  claim result == Marker.all.filter(marker => @scored.has(marker)).sum(marker => marker.points)
+  claim result == Flag.all.filter(flag => @scored.has(flag)).sum(flag => flag.points)
 
-  Marker.all.sum(marker => if @scored.has(marker) { marker.points } else { 0 })
+  Flag.all.sum(flag => if @scored.has(flag) { flag.points } else { 0 })
 }
 
-// A marker is scored only by a throw that passed it and was caught.
+// A flag is scored only by a throw that passed it and was caught.
 spec fn is_fair(throw: Throw, day: Day) -> Bool {
   opaque
 
-  every marker: Marker {
-    if throw.scored.has(marker) {
-      throw.flight.is_caught() and day.is_passed(throw.flight, marker)
+  every flag: Flag {
+    if throw.scored.has(flag) {
+      throw.flight.is_caught() and day.is_passed(throw.flight, flag)
     }
   }
 }
 
-fn times_scored(throws: [Throw], marker: Marker) -> Int {
-  throws.count(throw => throw.scored.has(marker))
+fn times_scored(throws: [Throw], flag: Flag) -> Int {
+  throws.count(throw => throw.scored.has(flag))
 }
 
 pub type Round { pub readonly day: Day, pub readonly throws: List<Throw> }
@@ -38,8 +38,8 @@ pub type Round { pub readonly day: Day, pub readonly throws: List<Throw> }
 
   claim every throw in @throws { is_fair(throw, @day) }
 
-  // No marker is scored twice.
-  claim every marker: Marker { times_scored(@throws, marker) <= 1 }
+  // No flag is scored twice.
+  claim every flag: Flag { times_scored(@throws, flag) <= 1 }
 
 pub fn Round.new(day: Day) -> Round {
   claim result.day == day and result.throws.is_empty() and result.score() == 0
@@ -53,34 +53,34 @@ pub fn Round.is_over(self) -> Bool {
   @throws.size == throws_in_a_set
 }
 
-pub fn Round.has_scored(self, marker: Marker) -> Bool {
-  claim result == any throw in @throws { throw.scored.has(marker) }
+pub fn Round.has_scored(self, flag: Flag) -> Bool {
+  claim result == any throw in @throws { throw.scored.has(flag) }
 
-  times_scored(@throws, marker) > 0
+  times_scored(@throws, flag) > 0
 }
 
 pub fn Round.score(self) -> Int {
   claim 0 <= result <= most_points
-  claim result == Marker.all.filter(marker => @has_scored(marker)).sum(marker => marker.points)
+  claim result == Flag.all.filter(flag => @has_scored(flag)).sum(flag => flag.points)
 
-  Marker.all.sum(marker => if @has_scored(marker) { marker.points } else { 0 })
+  Flag.all.sum(flag => if @has_scored(flag) { flag.points } else { 0 })
 }
 
 // What a throw would do, without using it up.
 pub fn Round.trial(self, setup: Setup) -> Throw {
   claim result.setup == setup and identical(result.flight, fly(setup, @day.wind))
-  claim every marker: Marker {
-    result.scored.has(marker)
+  claim every flag: Flag {
+    result.scored.has(flag)
       == (result.flight.is_caught()
-        and @day.is_passed(result.flight, marker)
-        and not @has_scored(marker))
+        and @day.is_passed(result.flight, flag)
+        and not @has_scored(flag))
   }
 
   claim if not result.flight.is_caught() { result.points() == 0 }
 
   flight = fly(setup, @day.wind)
   if not flight.is_caught() { return Throw { setup, flight, scored: [] } }
-  scored = Marker.all.filter(marker => @day.is_passed(flight, marker) and not @has_scored(marker))
+  scored = Flag.all.filter(flag => @day.is_passed(flight, flag) and not @has_scored(flag))
   Throw { setup, flight, scored }
 }
 
@@ -99,18 +99,18 @@ pub fn Round.throw(edit self, setup: Setup) {
   prove is_fair(throw, @day)
   spec won = throw.scored
   @throws.push(throw)
-  prove every marker: Marker {
-    times_scored(@throws, marker)
-      == times_scored(old @throws, marker) + if won.has(marker) { 1 } else { 0 }
+  prove every flag: Flag {
+    times_scored(@throws, flag)
+      == times_scored(old @throws, flag) + if won.has(flag) { 1 } else { 0 }
   }
 
   proof scores_add_up(old self, self, old @trial(setup))
 }
 
 proof fn scores_add_up(earlier: Round, later: Round, throw: Throw) {
-  require every marker: Marker {
-    later.has_scored(marker) == (earlier.has_scored(marker) or throw.scored.has(marker))
-      and not (earlier.has_scored(marker) and throw.scored.has(marker))
+  require every flag: Flag {
+    later.has_scored(flag) == (earlier.has_scored(flag) or throw.scored.has(flag))
+      and not (earlier.has_scored(flag) and throw.scored.has(flag))
   }
 
   claim later.score() == earlier.score() + throw.points()

@@ -7,23 +7,23 @@ fn played(day: Day, setups: [Setup]) -> Round {
   round
 }
 
-test "a caught throw scores the markers that it passed" {
+test "a caught throw scores the flags that it passed" {
   round = played(:first_light, [good_throw()])
   expect round.throws[0].scored == [:yellow, :orange, :red] and round.score() == 60
 }
 
-test "a marker scores only once" {
+test "a flag scores only once" {
   round = played(:first_light, [good_throw(), good_throw()])
   expect round.throws.map(throw => throw.points()) == [60, 0] and round.score() == 60
 }
 
-test "a dropped throw scores nothing, and leaves its markers for a later throw" {
+test "a dropped throw scores nothing, and leaves its flags for a later throw" {
   round = played(:first_light, [setup_of(20, 66, 84, 660), good_throw()])
   expect round.day.is_passed(round.throws[0].flight, :yellow)
   expect round.throws.map(throw => throw.points()) == [0, 60]
 }
 
-test "a later catch doesn't score the markers that a dropped throw passed" {
+test "a later catch doesn't score the flags that a dropped throw passed" {
   round = played(:first_light, [setup_of(20, 66, 84, 660), setup_of(15, 97, 114, 880)])
   expect round.day.is_passed(round.throws[0].flight, :red)
   expect round.throws[1].flight.is_caught() and not round.has_scored(:red)
@@ -67,7 +67,7 @@ fn perfect_set(day: Day) -> List<Setup> {
   }
 }
 
-test "every day's markers can all be scored in one set" {
+test "every day's flags can all be scored in one set" {
   day = each(Day.all)
   expect played(day, perfect_set(day)).score() == most_points
 }

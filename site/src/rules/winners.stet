@@ -1,10 +1,10 @@
 // The throws that "Show me" sets up. Each came from a search for one that wins with room to spare,
 // so that a browser which rounds a little differently still flies a winner.
-import ./days { Day, Marker }
+import ./days { Day, Flag }
 import ./setup { Dial, Setup, Spot }
 
 // The tilt, direction, strength and spin, and where a coin goes.
-table settings(day: Day, marker: Marker) -> ([Int; 4], Spot?) {
+table settings(day: Day, flag: Flag) -> ([Int; 4], Spot?) {
   :first_light | :yellow => ([22, 77, 81, 650], none)
   :first_light | :orange => ([22, 77, 81, 650], none)
   :first_light | :red    => ([35, 86, 87, 890], none)
@@ -37,9 +37,9 @@ table settings(day: Day, marker: Marker) -> ([Int; 4], Spot?) {
   :last_light  | :blue   => ([2, 38, 110, 710], some(:trailing_tip))
 }
 
-// A throw that wins the marker, and isn't steep. winners.tests flies all 30.
-pub fn winner(day: Day, marker: Marker) -> Setup {
-  (values, coin) = settings(day, marker)
+// A throw that wins the flag, and isn't steep. winners.tests flies all 30.
+pub fn winner(day: Day, flag: Flag) -> Setup {
+  (values, coin) = settings(day, flag)
   var setup = Setup()
   for dial in Dial.all { setup = setup.after(:turn(dial, values[Int(dial)])) }
   if coin is some(spot) { setup.after(:tape(spot)) } else { setup }

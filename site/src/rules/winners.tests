@@ -2,10 +2,10 @@ import ./coach { climbs_steeply }
 import ./round { Round }
 
 test "each of Show me's 30 throws wins its flag with room to spare, and isn't steep" {
-  (day, marker) = (each(Day.all), each(Marker.all))
-  thrown = Round(day).trial(winner(day, marker))
-  expect thrown.scored.has(marker) and not climbs_steeply(thrown)
+  (day, flag) = (each(Day.all), each(Flag.all))
+  thrown = Round(day).trial(winner(day, flag))
+  expect thrown.scored.has(flag) and not climbs_steeply(thrown)
   expect thrown.flight.end().length() <= 2.6
-  expect thrown.flight.path.any(pose => (pose.position.xy() - day.place_of(marker)).length() <= 2.2)
+  expect thrown.flight.path.any(pose => (pose.position.xy() - day.place_of(flag)).length() <= 2.2)
   expect Dial.all.all(dial => (thrown.setup.value(dial) - dial.low) % dial.step == 0)
 }

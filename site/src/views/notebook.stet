@@ -2,10 +2,10 @@
 import icons { Icon }
 import widgets/dialog
 import ../game
-import ../rules/days { Marker }
+import ../rules/days { Flag }
 import ../rules/remarks
 import ../wins
-import ./practice { Flag }
+import ./practice { FlagBadge }
 
 pub view Notebook() {
   var is_open = false
@@ -18,26 +18,26 @@ pub view Notebook() {
       <h2>"Notebook for {game.round.day.title}"</h2>
       <p>"It keeps one of your throws for each flag that you've won."</p>
       <ul>
-        for marker in Marker.all { <Entry marker={marker} on.use={@is_open = false}/> }
+        for flag in Flag.all { <Entry flag={flag} on.use={@is_open = false}/> }
       </ul>
       <footer><button on.click={@is_open = false}>"Close"</button></footer>
     </dialog.Dialog>
   }
 }
 
-view Entry(marker: Marker, on.use) {
+view Entry(flag: Flag, on.use) {
   day = game.round.day
 
   <li>
-    <Flag marker={marker}/>
-    if wins.entry(day, marker) is some(setup) {
+    <FlagBadge flag={flag}/>
+    if wins.entry(day, flag) is some(setup) {
       <p class="entry">
         <strong>{remarks.dials(setup)}</strong>
         " {remarks.coins(setup)} {remarks.flags_passed(setup, day)}"
       </p>
       <button
         class="small"
-        aria-label="Use this throw for the {marker.points}"
+        aria-label="Use this throw for the {flag.points}"
         on.click={
           game.take_setup(setup)
           on.use()

@@ -2,7 +2,7 @@
 import ../game
 import ../records
 import ../rules/coach { Advice }
-import ../rules/days { Marker }
+import ../rules/days { Flag }
 import ../rules/play { Review }
 import ../rules/remarks
 import ../rules/winners { winner }
@@ -16,8 +16,8 @@ pub view Notes() {
   }
 
   <div id="notes" class="notes" aria-live="polite">
-    if game.lesson is some(marker) {
-      <LessonNotes marker={marker}/>
+    if game.lesson_flag is some(flag) {
+      <LessonNotes flag={flag}/>
     } else if game.review is some(review) {
       <Comments review={review}/>
     } else if game.is_flying {
@@ -44,7 +44,7 @@ view Welcome() {
 
 view Commentary() {
   live at_stake =
-    game.passed.filter(marker => not game.round.has_scored(marker)).sum(marker => marker.points)
+    game.passed.filter(flag => not game.round.has_scored(flag)).sum(flag => flag.points)
 
   <p class="byline">"Coach"</p>
   if @at_stake == 0 {
@@ -69,7 +69,7 @@ view Comments(review: Review) {
   <h2 class.caught={flight.is_caught()}>{remarks.headline(flight)}</h2>
   <p class="comment">
     {remarks.shape_of(review.throw, game.round.day).comment}
-    if review.index is not none { " {remarks.about_markers(review.throw, game.round)}" }
+    if review.index is not none { " {remarks.about_flags(review.throw, game.round)}" }
   </p>
   if review.advice is some(advice) {
     <Recommendation advice={advice} review={review} evidence={remarks.evidence(advice)}/>
@@ -84,40 +84,40 @@ view Comments(review: Review) {
   }
 }
 
-view LessonNotes(marker: Marker) {
-  <p class="byline">"Coach, on the {marker.points}"</p>
+view LessonNotes(flag: Flag) {
+  <p class="byline">"Coach, on the {flag.points}"</p>
   if game.review is some(review) {
-    <LessonComments review={review} marker={marker}/>
+    <LessonComments review={review} flag={flag}/>
   } else if not game.is_flying {
     <h2>"The ring first, then the catch."</h2>
     <p>
       "Throw as often as you like. I'll tell you the gap between its shadow and the ring of the "
-      "{marker.points}, and help you to close it."
+      "{flag.points}, and help you to close it."
     </p>
-  } else if game.passed.has(marker) {
+  } else if game.passed.has(flag) {
     <h2>"That's through the ring."</h2>
     <p>"Now it has to come down inside the white circle."</p>
   } else {
     <h2>"Watch the shadow."</h2>
-    <p>"It has to cross the ring of the {marker.points}."</p>
+    <p>"It has to cross the ring of the {flag.points}."</p>
   }
 }
 
-view LessonComments(review: Review, marker: Marker) {
+view LessonComments(review: Review, flag: Flag) {
   (day, flight) = (game.round.day, review.throw.flight)
 
   <h2 class.caught={flight.is_caught()}>{remarks.headline(flight)}</h2>
   <p class="comment">
-    "{remarks.shape_of(review.throw, day).comment} {remarks.about_gap(flight, day, marker)}"
+    "{remarks.shape_of(review.throw, day).comment} {remarks.about_gap(flight, day, flag)}"
   </p>
   if review.advice is some(advice) {
-    evidence = remarks.lesson_evidence(advice, day, marker)
+    evidence = remarks.lesson_evidence(advice, day, flag)
     <Recommendation advice={advice} review={review} evidence={evidence}/>
   } else if game.can_show_me {
     <div class="advice">
       <p>
         "No single change helped, so I have no advice. "
-        if game.setup == winner(day, marker) {
+        if game.setup == winner(day, flag) {
           "You're all set for a throw that wins it."
         } else {
           "But I know a throw that wins it."

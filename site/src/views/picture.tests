@@ -45,7 +45,7 @@ test "a ring lights up when the shadow crosses it, and goes out if the throw is 
 }
 
 // The color of the 30's flag beside its number, and of the near edge of its ring.
-fn red_marker(tab: BrowserTab) -> (TestColor, TestColor) {
+fn red_flag(tab: BrowserTab) -> (TestColor, TestColor) {
   wait(1s)
   flag = pixel_of(tab, none, vec3(-10.0, 12.0, 3.0)) + vec2(2.5, 0.0)
   edge = pixel_of(tab, none, vec3(-10.0, 9.5, 0.0)) + vec2(0.0, 1.5)
@@ -54,16 +54,16 @@ fn red_marker(tab: BrowserTab) -> (TestColor, TestColor) {
 
 test "in a lesson, its flag stands out and has no tick, though the set has scored it" {
   tab = open_still_field()
-  (open_flag, open_edge) = red_marker(tab)
+  (open_flag, open_edge) = red_flag(tab)
   set_good_throw(tab)
   throw_and_skip(tab)
   tab.type("Tilt", "17")
-  expect is_red(open_flag) and not is_red(red_marker(tab).0)
+  expect is_red(open_flag) and not is_red(red_flag(tab).0)
   practice(tab, 30)
-  (flag, edge) = red_marker(tab)
+  (flag, edge) = red_flag(tab)
   expect flag == open_flag and edge.b > 200 and open_edge.b < 150
   practice(tab, 50)
-  (other_flag, other_edge) = red_marker(tab)
+  (other_flag, other_edge) = red_flag(tab)
   expect open_flag.r > other_flag.r + 30 and other_flag.r > other_flag.g and other_edge.b < 150
 }
 

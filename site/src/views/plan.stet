@@ -2,7 +2,7 @@
 import vectors { vec2 }
 import ../game
 import ../paint/props
-import ../rules/days { Marker, ring_radius }
+import ../rules/days { Flag, ring_radius }
 import ../rules/field { Place, catching_distance, in_meters }
 import ../rules/flight { Flight }
 import ../rules/wing { Pose }
@@ -16,7 +16,7 @@ live trial: Flight? = game.review?.advice?.trial.flight
 live frame = frame_around(plotted_places())
 
 fn plotted_places() -> List<Place> {
-  var places = Marker.all.map(marker => game.round.day.place_of(marker))
+  var places = Flag.all.map(flag => game.round.day.place_of(flag))
   for throw in game.shown_round.throws { places.append(places_of(throw.flight.path)) }
   if game.shown is some(throw) { places.append(places_of(throw.flight.path)) }
   if @trial is some(flown) { places.append(places_of(flown.path)) }
@@ -52,7 +52,7 @@ pub view Plan() {
     >
       for meters in 10..=60 by 10 { <circle class="distance" r={meters}/> }
       <circle class="home" r={in_meters(catching_distance)}/>
-      for marker in Marker.all { <Ring marker={marker}/> }
+      for flag in Flag.all { <Ring flag={flag}/> }
       for index, throw in game.shown_round.throws key index {
         <polyline class="earlier" points={points_of(throw.flight.path)}/>
       }
@@ -73,14 +73,14 @@ pub view Plan() {
   </figure>
 }
 
-view Ring(marker: Marker) {
-  place = game.round.day.place_of(marker)
-  is_scored = game.shown_round.has_scored(marker)
+view Ring(flag: Flag) {
+  place = game.round.day.place_of(flag)
+  is_scored = game.shown_round.has_scored(flag)
 
-  <g class="ring" class.scored={is_scored} class.chosen={game.lesson == some(marker)}>
-    <circle cx={place.x} cy={-place.y} r={ring_radius} fill={props.color(marker)}/>
+  <g class="ring" class.scored={is_scored} class.chosen={game.lesson_flag == some(flag)}>
+    <circle cx={place.x} cy={-place.y} r={ring_radius} fill={props.color(flag)}/>
     <text x={place.x} y={-place.y}>
-      if is_scored { "✓" } else { {marker.points} }
+      if is_scored { "✓" } else { {flag.points} }
     </text>
   </g>
 }

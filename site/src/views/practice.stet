@@ -3,7 +3,7 @@ import icons { Icon }
 import widgets/dialog
 import ../game
 import ../paint/props
-import ../rules/days { Marker }
+import ../rules/days { Flag }
 
 // Like Throw, the button is never `disabled`, which would take the keyboard's focus from it.
 pub view Practice() {
@@ -17,26 +17,26 @@ pub view Practice() {
   >
     <Icon name={icons.target}/>"Practice"
   </button>
-  if @is_choosing { <Flags on.close={@is_choosing = false}/> }
+  if @is_choosing { <FlagChoice on.close={@is_choosing = false}/> }
 }
 
-view Flags(on.close) {
+view FlagChoice(on.close) {
   <dialog.Dialog class="flags" aria-label="Practice a flag" on.close={on.close()}>
     <h2>"Practice a flag"</h2>
     <p>"Throw as often as you like, and the coach will help you to win it. Your set will wait."</p>
     <ul>
-      for marker in Marker.all {
+      for flag in Flag.all {
         <li>
           <button
             class="plain"
-            aria-label="Practice the {marker.points}"
-            aria-current={game.lesson == some(marker)}
+            aria-label="Practice the {flag.points}"
+            aria-current={game.lesson_flag == some(flag)}
             on.click={
-              game.practice(marker)
+              game.practice(flag)
               on.close()
             }
           >
-            <Flag marker={marker}/>
+            <FlagBadge flag={flag}/>
           </button>
         </li>
       }
@@ -45,13 +45,13 @@ view Flags(on.close) {
   </dialog.Dialog>
 }
 
-pub view Flag(marker: Marker) {
-  <span class="flag" style.background-color={props.color(marker)}>{marker.points}</span>
+pub view FlagBadge(flag: Flag) {
+  <span class="flag" style.background-color={props.color(flag)}>{flag.points}</span>
 }
 
-pub view LessonPanel(marker: Marker) {
+pub view LessonPanel(flag: Flag) {
   <div class="lesson">
-    <p>"Practicing the " <Flag marker={marker}/></p>
+    <p>"Practicing the " <FlagBadge flag={flag}/></p>
     <button class="small" on.click={game.back_to_set()}>"Back to the set"</button>
   </div>
 }

@@ -163,13 +163,13 @@ test "each of Show me's throws wins when it's the page that flies it" {
   day = each(Day.all)
   tab = open_field()
   choose(tab, day.title)
-  for marker in Marker.all {
-    shown = winner(day, marker)
-    practice(tab, marker.points)
+  for flag in Flag.all {
+    shown = winner(day, flag)
+    practice(tab, flag.points)
     set_dials_to(tab, shown)
     for spot in shown.taped_spots() { tab.click("Coin on the {spot.label}") }
     throw_and_skip(tab)
-    expect said(tab, ".comment").ends_with("That wins the {marker.points}!")
+    expect said(tab, ".comment").ends_with("That wins the {flag.points}!")
     for spot in shown.taped_spots() { tab.click("Coin on the {spot.label}") }
   }
 }

@@ -21,7 +21,7 @@ pub view Stage() {
     <div class="panels">
       <header>
         <div class="heading"><h1>"The Long Way Back"</h1><Today/></div>
-        if game.lesson is some(marker) { <LessonPanel marker={marker}/> } else { <Scoreboard/> }
+        if game.lesson_flag is some(flag) { <LessonPanel flag={flag}/> } else { <Scoreboard/> }
       </header>
       if game.shown_round.is_over() { <Summary/> }
     </div>
