@@ -4,13 +4,13 @@ import ./records
 import ./rules/days { Day, Flag }
 import ./rules/field { Place }
 import ./rules/play { Play }
-import ./rules/round { Round, Throw }
 import ./rules/setup { Change, Setup }
+import ./rules/throw_set { Throw, ThrowSet }
 import ./wins
 
 var play = Play()
 
-pub live round = @play.round
+pub live set = @play.set
 pub live setup = @play.setup
 pub live phase = @play.phase
 pub live review = @play.review
@@ -18,7 +18,7 @@ pub live advised_setup = @play.advised_setup()
 
 // The flag that's being practiced. Meanwhile, nothing is shown of the set.
 pub live lesson_flag: Flag? = @play.lesson?.flag
-pub live shown_round = if @lesson_flag is none { @round } else { Round(@round.day) }
+pub live shown_set = if @lesson_flag is none { @set } else { ThrowSet(@set.day) }
 
 // How many throws have landed during this visit, in sets and lessons alike.
 pub var landings = 0
@@ -39,14 +39,14 @@ pub live passed = Flag.all.filter(has_passed)
 
 fn has_passed(flag: Flag) -> Bool {
   thrown = @on_field else return false
-  @round.day.seconds_to_pass(thrown.flight, flag) is some(seconds) and seconds <= @playhead
+  @set.day.seconds_to_pass(thrown.flight, flag) is some(seconds) and seconds <= @playhead
 }
 
 pub fn adjust(change: Change) { take_setup(@setup.after(change)) }
 
 // Turns the direction dial so that the throw sets off toward a place.
 pub fn aim_at(place: Place) {
-  from_wind = field.bearing_of(place) - F64(@round.day.wind.bearing)
+  from_wind = field.bearing_of(place) - F64(@set.day.wind.bearing)
   adjust(:turn(:direction, from_wind.round().to_int_clamped(-360, 360)))
 }
 
@@ -84,8 +84,8 @@ fn record(landed: Play, thrown: Setup) {
   // A lesson never changes a best score.
   claim if landed.lesson is not none { records.record never called }
 
-  if landed.lesson is none { records.record(landed.round) }
-  wins.record(landed.round.day, thrown)
+  if landed.lesson is none { records.record(landed.set) }
+  wins.record(landed.set.day, thrown)
 }
 
 pub fn look_back(index: Int) {

@@ -8,14 +8,14 @@ import ./player {
 import ./rules/coach { Advice, advise }
 import ./rules/lesson { advise_on }
 import ./rules/remarks
-import ./rules/round { Round }
 import ./rules/setup { Dial, Spot, good_throw, setup_of }
+import ./rules/throw_set { ThrowSet }
 import ./rules/winners { winner }
 
 with test_tabs
 
 type Move =
-  | set(Setup)
+  | set_dials(Setup)
   | throw
   | skip
   | watch
@@ -33,7 +33,7 @@ type Move =
 data Notes { throw: Throw, advice: Advice?, percent: Int = 100 }
 
 data Model {
-  round: Round = Round(:first_light),
+  set: ThrowSet = ThrowSet(:first_light),
   dials: Setup = Setup(),
   flying: Setup? = none,
   notes: Notes? = none,
@@ -46,7 +46,7 @@ data Model {
 
 fn Model.entry(self, flag: Flag) -> Setup? {
   @landed
-    .filter(((day, throw)) => day == @round.day and throw.scored.has(flag))
+    .filter(((day, throw)) => day == @set.day and throw.scored.has(flag))
     .min_by(((_, throw)) => (-throw.points(), throw.flight.miss()))?.1.setup
 }
 
@@ -63,8 +63,8 @@ fn Model.is_stuck(self) -> Bool {
 fn Model.spoils_advice(self) -> Bool {
   notes = @notes else return false
   advice = notes.advice else return false
-  day = @round.day
-  (last, next) = (notes.throw.flight, Round(day).trial(@dials.after(advice.change)).flight)
+  day = @set.day
+  (last, next) = (notes.throw.flight, ThrowSet(day).trial(@dials.after(advice.change)).flight)
   flag = @lesson else return last.miss() - next.miss() < 1
   if not day.is_passed(last, flag) { return day.gap(next, flag) >= day.gap(last, flag) }
   not day.is_passed(next, flag) or next.miss() >= last.miss()
@@ -72,26 +72,28 @@ fn Model.spoils_advice(self) -> Bool {
 
 fn Model.follow(edit self, move: Move) {
   match move {
-    :set(chosen) => for dial in Dial.all { @dials = @dials.after(:turn(dial, chosen.value(dial))) }
-    :throw => if @flying is none and (@round.throws.size < 3 or @lesson is not none) {
+    :set_dials(chosen) => for dial in Dial.all {
+      @dials = @dials.after(:turn(dial, chosen.value(dial)))
+    }
+    :throw => if @flying is none and (@set.throws.size < 3 or @lesson is not none) {
       @flying = @dials
       @notes = none
     }
     :skip | :watch => if @flying.take() is some(thrown) {
-      throw = Round(@round.day).trial(thrown)
-      @landed.push((@round.day, throw))
+      throw = ThrowSet(@set.day).trial(thrown)
+      @landed.push((@set.day, throw))
       if @lesson is some(flag) {
-        @notes = Notes { throw, advice: advise_on(@round.day, flag, thrown) }
+        @notes = Notes { throw, advice: advise_on(@set.day, flag, thrown) }
         return
       }
 
-      @round.throw(thrown)
-      @bests[Int(@round.day)] = max(@bests[Int(@round.day)], @round.score())
-      @follow(:look_back(@round.throws.size - 1))
+      @set.throw(thrown)
+      @bests[Int(@set.day)] = max(@bests[Int(@set.day)], @set.score())
+      @follow(:look_back(@set.throws.size - 1))
     }
-    :look_back(index) => if @flying is none and @round.throws.get(index) is some(throw) {
+    :look_back(index) => if @flying is none and @set.throws.get(index) is some(throw) {
       if @lesson is not none { return }
-      next = if @round.throws.size == 3 { Round(@round.day) } else { @round }
+      next = if @set.throws.size == 3 { ThrowSet(@set.day) } else { @set }
       @notes = Notes { throw, advice: advise(next, throw.setup) }
     }
     :take_advice => if @notes?.advice is some(advice) {
@@ -110,15 +112,15 @@ fn Model.follow(edit self, move: Move) {
       @notes = @set_notes
       @flying = none
     }
-    :show_me => if @needs_showing() and @lesson is some(flag) { @dials = winner(@round.day, flag) }
+    :show_me => if @needs_showing() and @lesson is some(flag) { @dials = winner(@set.day, flag) }
     :use_throw(flag) => if @entry(flag) is some(entry) { @dials = entry }
     :replay(percent) => if edit @notes is some(notes) { notes.percent = percent }
     :choose(day) => {
       @follow(:back_to_set)
-      if day != @round.day { @notes = none }
-      @round = Round(day)
+      if day != @set.day { @notes = none }
+      @set = ThrowSet(day)
       @notes =
-        @notes.map(notes => Notes { throw: notes.throw, advice: advise(@round, notes.throw.setup) })
+        @notes.map(notes => Notes { throw: notes.throw, advice: advise(@set, notes.throw.setup) })
       @flying = none
     }
   }
@@ -126,7 +128,7 @@ fn Model.follow(edit self, move: Move) {
 
 fn make(tab: BrowserTab, move: Move) {
   match move {
-    :set(chosen) => set_dials_to(tab, chosen)
+    :set_dials(chosen) => set_dials_to(tab, chosen)
     :throw => tab.press("t")
     :skip => tab.press("s")
     :watch => if tab.is_visible("In the air…") { wait(20s) }
@@ -170,7 +172,7 @@ fn outcome_of(throw: Throw) -> Text {
 
 fn expect_agreement(tab: BrowserTab, model: Model) {
   expect readings(tab) == Dial.all.map(dial => remarks.reading(dial, model.dials.value(dial)))
-  expect tab.has_text(css(".today"), model.round.day.title)
+  expect tab.has_text(css(".today"), model.set.day.title)
   expect tab.is_visible("In the air…") == (model.flying is not none)
   expect tab.is_visible("Start afresh") == model.is_stuck()
   expect tab.is_visible("Show me") == model.needs_showing()
@@ -179,9 +181,9 @@ fn expect_agreement(tab: BrowserTab, model: Model) {
     expect tab.texts(css(".lesson p, .chosen")) == ["Practicing the {flag.points}", "{flag.points}"]
     expect tab.count(css(".scoreboard, .summary, .earlier, .scored")) == 0
   } else {
-    expect score(tab) == "{model.round.score()} of 150"
+    expect score(tab) == "{model.set.score()} of 150"
     expect throws(tab)
-      == List.filled_by(3, i => model.round.throws.get(i).map(outcome_of) else "Throw {i + 1}")
+      == List.filled_by(3, i => model.set.throws.get(i).map(outcome_of) else "Throw {i + 1}")
   }
 
   if model.notes?.advice is some(advice) {
@@ -198,7 +200,7 @@ fn expect_agreement(tab: BrowserTab, model: Model) {
   expect tab.texts(css(".notes h2")) == [remarks.headline(notes.throw.flight)]
   expect_replayed(tab, notes)
   if notes.advice is some(advice) {
-    evidence = model.lesson.map(flag => remarks.lesson_evidence(advice, model.round.day, flag))
+    evidence = model.lesson.map(flag => remarks.lesson_evidence(advice, model.set.day, flag))
       else remarks.evidence(advice)
     words = "{remarks.recommendation(advice, notes.throw.setup)} {evidence}"
     expect tab.texts(css(".advice p")) == [words]
@@ -220,7 +222,7 @@ fn any_move(edit rng: random.Rng) -> Move {
     0..=5 => :throw
     6..=9 => :skip
     10 => :watch
-    11..=12 => :set(setups[rng.below(setups.size)])
+    11..=12 => :set_dials(setups[rng.below(setups.size)])
     13..=15 => :look_back(rng.below(3))
     16..=17 => :take_advice
     18 => :start_afresh
@@ -231,7 +233,10 @@ fn any_move(edit rng: random.Rng) -> Move {
 
 // Chance seldom leads to a miss with no advice, so every visit ends with one.
 fn dead_end() -> List<Move> {
-  [:choose(:last_light), :set(setup_of(0, 42, 60, 890)), :throw, :skip, :take_advice, :start_afresh]
+  [
+    :choose(:last_light), :set_dials(setup_of(0, 42, 60, 890)), :throw, :skip, :take_advice,
+    :start_afresh,
+  ]
 }
 
 fn any_move_with_lessons(edit rng: random.Rng) -> Move {
@@ -248,7 +253,7 @@ fn any_move_with_lessons(edit rng: random.Rng) -> Move {
 // Nor does it often lead to Show me, so every visit with lessons begins there.
 fn lesson_with_dead_end() -> List<Move> {
   [
-    :choose(:sea_breeze), :throw, :skip, :practice(:yellow), :set(setup_of(38, 63, 106, 380)),
+    :choose(:sea_breeze), :throw, :skip, :practice(:yellow), :set_dials(setup_of(38, 63, 106, 380)),
     :throw, :skip, :show_me, :throw, :watch, :back_to_set, :start_afresh, :use_throw(:orange),
     :throw, :skip,
   ]
@@ -299,14 +304,14 @@ test "the page agrees with a plain model when advice is taken on top of the play
   // The first round of these is in the lesson, and the second in the set.
   for _ in 0..2 {
     for tilt in [20, 30, 38, 60] {
-      moves.extend([:set(setup_of(tilt, 63, 70, 620)), :take_advice])
+      moves.extend([:set_dials(setup_of(tilt, 63, 70, 620)), :take_advice])
     }
 
     moves.push(:back_to_set)
   }
 
   // Her tilt doesn't make up for this direction.
-  expect_same_visit(moves + [:set(setup_of(38, -30, 116, 900)), :take_advice])
+  expect_same_visit(moves + [:set_dials(setup_of(38, -30, 116, 900)), :take_advice])
 }
 
 // The set's latest throw lasts 7.3 s, and its first 4.3 s. The lesson's last 1.1 s and 7.7 s.
@@ -317,14 +322,14 @@ test "however her notes come up, all of their throw is shown until Replay is mov
     [],
     [:practice(:yellow)],
     [:practice(:yellow), :throw],
-    [:practice(:yellow), :set(short), :throw, :skip],
-    [:practice(:yellow), :set(long), :throw, :skip],
+    [:practice(:yellow), :set_dials(short), :throw, :skip],
+    [:practice(:yellow), :set_dials(long), :throw, :skip],
     [:practice(:yellow), :throw, :skip, :replay(60), :practice(:yellow)],
   ]
   way_back = each(Move.back_to_set, Move.choose(:first_light))
   var moves: List<Move> = [
-    :set(setup_of(34, 42, 115, 700)), :throw, :skip, :set(Setup()), :throw, :skip, :replay(40),
-    :look_back(0), :replay(20), :take_advice, :look_back(1),
+    :set_dials(setup_of(34, 42, 115, 700)), :throw, :skip, :set_dials(Setup()), :throw, :skip,
+    :replay(40), :look_back(0), :replay(20), :take_advice, :look_back(1),
   ]
   for detour in detours { moves.extend([Move.replay(40)] + detour + [way_back]) }
 

@@ -3,7 +3,7 @@ import json
 import storage
 import ./rules/bests { Records }
 import ./rules/days { Day }
-import ./rules/round { Round }
+import ./rules/throw_set { ThrowSet }
 
 const storage_key = "records"
 
@@ -14,11 +14,11 @@ pub fn best_on(day: Day) -> Int { @saved.value.best_on(day) }
 // Another tab may have raised what's stored, and this one may have bests that it couldn't save, so
 // the two are merged. The slot's own `change` won't do: after a failed save, it stops saving once
 // another tab has written.
-pub fn record(round: Round) {
+pub fn record(set: ThrowSet) {
   stored = read_stored() else Records()
   var merged = copy stored
   merged.absorb(@saved.value)
-  merged.note(round)
+  merged.note(set)
   if merged != stored or merged != @saved.value { @saved.set(merged) }
 }
 

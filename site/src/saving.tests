@@ -8,8 +8,8 @@ import ./player {
   throw_three,
 }
 import ./rules/days { Day }
-import ./rules/round { Round }
 import ./rules/setup { setup_of }
+import ./rules/throw_set { ThrowSet }
 import ./views/notebook { eighty, empty, sixty, throw_sixty }
 
 with test_tabs
@@ -137,7 +137,7 @@ fn play_on(tab: BrowserTab, day: Day, edit rng: random.Rng) -> Int {
   choose(tab, day.title)
   set_dials(tab, tilt, direction, strength, spin)
   throw_and_skip(tab)
-  Round(day).trial(setup_of(tilt, direction, strength, spin)).points()
+  ThrowSet(day).trial(setup_of(tilt, direction, strength, spin)).points()
 }
 
 test "after any landing with room to save, every best from this tab or another is saved" {

@@ -3,27 +3,27 @@ import vectors { vec2 }
 import ../game
 import ../rules/days { Flag }
 import ../rules/field { Vector, on_ground, up }
-import ../rules/round { Round, Throw }
+import ../rules/flight
 import ../rules/setup { Setup }
+import ../rules/throw_set { Throw, ThrowSet }
 import ./boomerang { Disc }
 import ./brush { Brush }
 import ./landscape
 import ./light
 import ./people
 import ./props { Standing }
-import ../rules/flight
 
 const windsock_place = vec2(12.0, -1.0)
 
 // The camera has to keep these points in view. `flown` is the throw that's being shown, if any.
-pub fn points_of_interest(round: Round, flown: Throw?) -> List<Vector> {
+pub fn points_of_interest(set: ThrowSet, flown: Throw?) -> List<Vector> {
   var points: List<Vector> = [
     on_ground(vec2(-4.5, -1.0)),
     on_ground(windsock_place + vec2(1.0, 0.0)),
   ]
   for flag in Flag.all {
     for side in [-2.0, 2.0] {
-      points.push(on_ground(round.day.place_of(flag) + vec2(side, 0.0)))
+      points.push(on_ground(set.day.place_of(flag) + vec2(side, 0.0)))
     }
   }
 
@@ -37,7 +37,7 @@ pub fn points_of_interest(round: Round, flown: Throw?) -> List<Vector> {
 
 // `clock` is in seconds, and moves whatever the wind moves.
 pub fn paint(brush: Brush, clock: F64) {
-  day = game.round.day
+  day = game.set.day
   landscape.paint(brush, light.of(day), day.wind, clock)
   props.paint_chalk(brush)
   if game.lesson_flag is some(flag) { props.paint_halo(brush, day.place_of(flag)) }
@@ -69,12 +69,12 @@ fn opacity(flag: Flag) -> F64 {
 }
 
 fn standing(flag: Flag) -> Standing {
-  if game.shown_round.has_scored(flag) { return :scored }
+  if game.shown_set.has_scored(flag) { return :scored }
   if game.is_flying and game.passed.has(flag) { :passed } else { :open }
 }
 
 fn paint_under_flight(brush: Brush, throw: Throw) {
-  day = game.round.day
+  day = game.set.day
   for flag in game.passed {
     age = game.playhead - (day.seconds_to_pass(throw.flight, flag) else continue)
     if game.is_flying {
@@ -95,11 +95,7 @@ fn paint_wind_up(brush: Brush) {
 
 // The player holds the boomerang by its trailing tip, at the tilt that it's set to.
 fn paint_held(brush: Brush, stance: people.Stance, setup: Setup) {
-  boomerang.paint(
-    brush,
-    Disc.held(flight.in_hand(setup, game.round.day.wind), stance.grip()),
-    setup,
-  )
+  boomerang.paint(brush, Disc.held(flight.in_hand(setup, game.set.day.wind), stance.grip()), setup)
   people.paint(brush, stance, people.player)
 }
 

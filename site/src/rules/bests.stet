@@ -1,7 +1,7 @@
 // The best score on each day.
 import json { Json }
 import ./days { Day, most_points }
-import ./round { Round }
+import ./throw_set { ThrowSet }
 
 // The keys are the days' names.
 pub type Records { best: Map<Text, Int> = Map() }
@@ -16,15 +16,15 @@ pub fn Records.best_on(self, day: Day) -> Int {
   (@best.get(day.name) else 0).clamp(0, most_points)
 }
 
-pub fn Records.note(edit self, round: Round) {
+pub fn Records.note(edit self, set: ThrowSet) {
   // A best score never falls.
   claim every day: Day { @best_on(day) >= old @best_on(day) }
 
   // It rises only to what was scored, and only on the day that was played.
-  claim @best_on(round.day) == max(old @best_on(round.day), round.score())
-  claim every day: Day { day == round.day or @best_on(day) == old @best_on(day) }
+  claim @best_on(set.day) == max(old @best_on(set.day), set.score())
+  claim every day: Day { day == set.day or @best_on(day) == old @best_on(day) }
 
-  if round.score() > @best_on(round.day) { @best[round.day.name] = round.score() }
+  if set.score() > @best_on(set.day) { @best[set.day.name] = set.score() }
 }
 
 // Takes each of the other's best scores that's higher.

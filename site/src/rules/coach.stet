@@ -1,8 +1,8 @@
 // The coach has no rules of thumb. She flies every single change that she can think of, in the
 // same wind, and recommends one only if its trial ended closer than the player's throw did.
 import ./flight { fly, less_miss_is_nearer, meters_at_end }
-import ./round { Round, Throw }
 import ./setup { Change, Dial, Setup, Spot }
+import ./throw_set { Throw, ThrowSet }
 
 pub data Advice { change: Change, trial: Throw }
 
@@ -34,8 +34,8 @@ spec fn is_preferred(a: Throw, b: Throw) -> Bool {
 }
 
 // What to change after a throw with `setup`. A throw that was caught needs no advice.
-pub fn advise(round: Round, setup: Setup) -> Advice? {
-  spec wind = round.day.wind
+pub fn advise(set: ThrowSet, setup: Setup) -> Advice? {
+  spec wind = set.day.wind
   spec thrown = fly(setup, wind)
 
   // The advice is one change, and the trial that's shown with it is the flight of that change.
@@ -65,35 +65,35 @@ pub fn advise(round: Round, setup: Setup) -> Advice? {
   // She picks from her list, and prefers no other trial that came closer.
   claim if result is some(advice) {
     changes_to_try(setup).has(advice.change)
-      and identical(advice.trial, round.trial(setup.after(advice.change)))
+      and identical(advice.trial, set.trial(setup.after(advice.change)))
   }
 
   claim if result is some(advice) {
     every change in changes_to_try(setup) {
-      other = round.trial(setup.after(change))
+      other = set.trial(setup.after(change))
       if other.flight.miss() < thrown.miss() { not is_preferred(other, advice.trial) }
     }
   }
 
-  flight = fly(setup, round.day.wind)
+  flight = fly(setup, set.day.wind)
   if flight.is_caught() { return none }
   changes = changes_to_try(setup)
   var best: Advice? = none
   for tried, change in changes {
     invariant if best is some(advice) {
       changes.has(advice.change)
-        and identical(advice.trial, round.trial(setup.after(advice.change)))
+        and identical(advice.trial, set.trial(setup.after(advice.change)))
         and advice.trial.flight.miss() < flight.miss()
     }
 
     invariant every earlier in changes[..tried] {
-      other = round.trial(setup.after(earlier))
+      other = set.trial(setup.after(earlier))
       if other.flight.miss() < flight.miss() {
         best is some(advice) and not is_preferred(other, advice.trial)
       }
     }
 
-    trial = round.trial(setup.after(change))
+    trial = set.trial(setup.after(change))
     if trial.flight.miss() >= flight.miss() { continue }
     if best is some(leader) and rank(leader.trial) <= rank(trial) { continue }
     best = Advice { change, trial }
@@ -113,11 +113,11 @@ fn rank(trial: Throw) -> (Bool, Int, Int) {
 }
 
 // She never sends the player to a drop when she has seen a proper loop come home.
-pub proof fn never_overlooks_a_catch(round: Round, setup: Setup, change: Change) {
-  spec trial = round.trial(setup.after(change))
+pub proof fn never_overlooks_a_catch(set: ThrowSet, setup: Setup, change: Change) {
+  spec trial = set.trial(setup.after(change))
 
-  require changes_to_try(setup).has(change), not fly(setup, round.day.wind).is_caught()
+  require changes_to_try(setup).has(change), not fly(setup, set.day.wind).is_caught()
   require trial.flight.is_caught(), not trial.flight.is_steep()
 
-  claim advise(round, setup) is some(advice) and advice.trial.flight.is_caught()
+  claim advise(set, setup) is some(advice) and advice.trial.flight.is_caught()
 }

@@ -3,17 +3,17 @@ import ./days { Day }
 import ./setup { any_setup, good_throw, setup_of }
 
 test "the first throw is too flat, and the coach's one change brings it home" {
-  advice = advise(Round(:first_light), Setup()) else panic("no advice")
+  advice = advise(ThrowSet(:first_light), Setup()) else panic("no advice")
   expect advice.change == :turn(:tilt, 12)
   expect advice.trial.flight.is_caught() and advice.trial.points() == 60
 }
 
 test "the coach would rather mend a loop than send it straight up" {
-  advice = advise(Round(:last_light), setup_of(30, 70, 110, 700)) else panic("no advice")
+  advice = advise(ThrowSet(:last_light), setup_of(30, 70, 110, 700)) else panic("no advice")
   expect not advice.trial.flight.is_steep()
 }
 
-test "a caught throw gets no advice" { expect advise(Round(:first_light), good_throw()) is none }
+test "a caught throw gets no advice" { expect advise(ThrowSet(:first_light), good_throw()) is none }
 
 test "the coach tries both ends of every dial, and every coin" {
   changes = changes_to_try(Setup().after(:tape(:leading_tip)))
@@ -44,12 +44,11 @@ test "the coach's 144 trials are the ones that README.md lists" (seed: u32) {
 }
 
 // A plain coach, who judges steepness and adds up points for herself.
-fn plain_advice(round: Round, chosen: Setup) -> Setup? {
-  miss = round.trial(chosen).flight.miss()
+fn plain_advice(set: ThrowSet, chosen: Setup) -> Setup? {
+  miss = set.trial(chosen).flight.miss()
   if miss <= 30 { return none }
-  closer = listed_trials(chosen)
-    .map(tried => round.trial(tried))
-    .filter(trial => trial.flight.miss() < miss)
+  closer =
+    listed_trials(chosen).map(tried => set.trial(tried)).filter(trial => trial.flight.miss() < miss)
   gentle = closer.filter(trial => not climbs_steeply(trial))
   pool = if gentle.is_empty() { closer } else { gentle }
   most = try pool.map(worth).max()
@@ -66,26 +65,26 @@ fn worth(trial: Throw) -> Int { trial.scored.sum(flag => flag.points) }
 
 test "the coach agrees with a plain one, whatever has been scored" (day: Day, seed: u32) {
   set_time_limit(120s)
-  var rng = random.new(seed), round = Round(day)
-  if rng.below(2) == 0 { round.throw(good_throw()) }
+  var rng = random.new(seed), set = ThrowSet(day)
+  if rng.below(2) == 0 { set.throw(good_throw()) }
   chosen = any_setup(edit rng)
-  expect advise(round, chosen)?.trial.setup == plain_advice(round, chosen)
+  expect advise(set, chosen)?.trial.setup == plain_advice(set, chosen)
 }
 
 test "the coach prefers points to a closer catch, but only points that are still to be won" {
-  var round = Round(:first_light)
+  var set = ThrowSet(:first_light)
   missed = setup_of(30, 70, 100, 780)
-  first = advise(round, missed) else panic("no advice")
+  first = advise(set, missed) else panic("no advice")
   expect first.trial.points() == 60 and first.trial.flight.miss() == 30
-  round.throw(good_throw())
-  second = advise(round, missed) else panic("no advice")
+  set.throw(good_throw())
+  second = advise(set, missed) else panic("no advice")
   expect second.trial.points() == 0 and second.trial.flight.miss() == 3
 }
 
 test "there are misses that no single change improves" {
   stuck = setup_of(0, 42, 60, 890)
   expect not fly(stuck, Day.last_light.wind).is_caught()
-  expect advise(Round(:last_light), stuck) is none
+  expect advise(ThrowSet(:last_light), stuck) is none
 }
 
 // How many times the player has to take the coach's advice to get a catch, if it ever comes.
@@ -93,7 +92,7 @@ fn changes_needed(day: Day, start: Setup) -> Int? {
   var chosen = start
   for changes in 0..10 {
     if fly(chosen, day.wind).is_caught() { return changes }
-    chosen = (try advise(Round(day), chosen)).trial.setup
+    chosen = (try advise(ThrowSet(day), chosen)).trial.setup
   }
 
   none

@@ -3,8 +3,8 @@
 import ./coach { Advice, changes_to_try, differences }
 import ./days { Day, Flag }
 import ./flight { Flight, fly }
-import ./round { Throw }
 import ./setup { Setup }
+import ./throw_set { Throw }
 
 // A lesson's throws score nothing.
 pub fn practice_throw(day: Day, setup: Setup) -> Throw {

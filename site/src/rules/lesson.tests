@@ -1,7 +1,7 @@
 import random
 import ./coach { advise, climbs_steeply, listed_trials }
-import ./round { Round }
 import ./setup { any_setup, setup_of }
+import ./throw_set { ThrowSet }
 
 // The gap, and how far away the throw ends.
 fn figures(day: Day, flag: Flag, chosen: Setup) -> (Int, Int) {
@@ -37,14 +37,14 @@ test "in a lesson, the coach keeps a ring that her advice in a set would give up
   advice = advise_on(:rain_coming, :yellow, Setup()) else panic("no advice")
   expect advice.change == :turn(:strength, 60)
   expect figures(:rain_coming, :yellow, advice.trial.setup) == (0, 150)
-  expect advise(Round(:rain_coming), Setup())?.change == some(:turn(:tilt, 8))
+  expect advise(ThrowSet(:rain_coming), Setup())?.change == some(:turn(:tilt, 8))
 }
 
 test "in a lesson, the coach has no advice if every closer trial loses the ring" {
   stuck = setup_of(38, 63, 106, 380)
   expect figures(:sea_breeze, :yellow, stuck) == (0, 144)
   expect advise_on(:sea_breeze, :yellow, stuck) is none
-  expect advise(Round(:sea_breeze), stuck) is not none
+  expect advise(ThrowSet(:sea_breeze), stuck) is not none
 }
 
 // Widens the ring by a tenth at a time, until the shadow is inside it.
@@ -61,10 +61,10 @@ fn plain_gap(trial: Throw, day: Day, flag: Flag) -> Int {
 
 // A plain coach, who measures gaps and judges steepness for herself.
 fn plain_advice(day: Day, flag: Flag, chosen: Setup) -> Setup? {
-  mine = Round(day).trial(chosen)
+  mine = ThrowSet(day).trial(chosen)
   (gap, miss) = (plain_gap(mine, day, flag), mine.flight.miss())
   if gap == 0 and miss <= 30 { return none }
-  trials = listed_trials(chosen).map(tried => Round(day).trial(tried))
+  trials = listed_trials(chosen).map(tried => ThrowSet(day).trial(tried))
   counted = if gap > 0 {
     trials.filter(trial => plain_gap(trial, day, flag) < gap)
   } else {

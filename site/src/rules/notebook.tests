@@ -1,6 +1,6 @@
 import random
-import ./round { Round }
 import ./setup { setup_of }
+import ./throw_set { ThrowSet }
 import ./winners { winner }
 
 // On the first day, with a tilt of 11°, 12° or 13°, this passes the 10, 20 and 30, and is caught.
@@ -33,7 +33,7 @@ test "of throws that are worth the same, the closest is kept" {
 
 test "a throw that's closer by less than the displayed tenth replaces nothing" {
   (a, b) = (sixty(12), setup_of(10, 63, 89, 620))
-  (first, second) = (Round(:first_light).trial(a), Round(:first_light).trial(b))
+  (first, second) = (ThrowSet(:first_light).trial(a), ThrowSet(:first_light).trial(b))
   expect first.flight.miss() == second.flight.miss() and first.scored == second.scored
   expect first.flight.end().length() != second.flight.end().length()
   expect after([a, b]).entry(:first_light, :red) == a
@@ -103,7 +103,7 @@ test "two notebooks, saved and merged, have the first of the best of all their t
   }
 
   for day in Day.all {
-    trials = made.filter(throw => throw.0 == day).map(throw => Round(day).trial(throw.1))
+    trials = made.filter(throw => throw.0 == day).map(throw => ThrowSet(day).trial(throw.1))
     ranked = trials.sorted_by(trial => (-trial.points(), trial.flight.miss()))
     expect merged.page(day: day)
       == Flag.all.map(flag => ranked.first_where(trial => trial.scored.has(flag))?.setup)

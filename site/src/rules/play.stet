@@ -5,8 +5,8 @@ import ./days { Day, Flag }
 import ./field { Wind }
 import ./flight { fly }
 import ./lesson { advise_on, counts, is_progress, practice_throw }
-import ./round { Round, Throw }
 import ./setup { Setup, Spot }
+import ./throw_set { Throw, ThrowSet }
 import ./winners { winner }
 
 // After a landing, the field stays as it is until the player starts on the next throw.
@@ -38,27 +38,27 @@ spec fn is_true_in(review: Review, wind: Wind) -> Bool {
 }
 
 // These notes belong with this set, whether they're up or are waiting for a lesson to end.
-spec fn suits_set(notes: Review?, round: Round) -> Bool {
+spec fn suits_set(notes: Review?, set: ThrowSet) -> Bool {
   review = notes else return true
 
   // The advice belongs to the throw that it's shown with, and to today's wind.
-  is_true_in(review, round.day.wind)
+  is_true_in(review, set.day.wind)
     // Whenever the advice can be thrown, it's her best for the set that it would be thrown in.
-    and if not round.is_over() { identical(review.advice, advise(round, review.throw.setup)) }
+    and if not set.is_over() { identical(review.advice, advise(set, review.throw.setup)) }
     // Once the set is over, that's a new one, with every flag still to be won.
-    and if round.is_over() {
-      identical(review.advice, advise(Round(round.day), review.throw.setup))
+    and if set.is_over() {
+      identical(review.advice, advise(ThrowSet(set.day), review.throw.setup))
     }
     // Notes that name a throw of this set are on that throw.
     and if review.index is some(index) {
-      0 <= index < round.throws.size and identical(review.throw, round.throws[index])
+      0 <= index < set.throws.size and identical(review.throw, set.throws[index])
     }
 }
 
-// The throw that's `in_air` joins the round only when it lands, so that the score doesn't give the
+// The throw that's `in_air` joins the set only when it lands, so that the score doesn't give the
 // ending away. During a lesson, `phase`, `in_air` and `review` are the lesson's.
 pub type Play {
-  pub readonly round: Round,
+  pub readonly set: ThrowSet,
   pub readonly setup: Setup,
   pub readonly phase: Phase,
   pub readonly in_air: Throw?,
@@ -67,22 +67,22 @@ pub type Play {
 }
   claim (@phase == :flying) == (@in_air is not none)
   claim if @phase == :landed { @review is not none }
-  claim if @phase == :aiming and @lesson is none { not @round.is_over() }
+  claim if @phase == :aiming and @lesson is none { not @set.is_over() }
 
   // A set's throw in the air has room in the set, and is just what the set will score.
   claim if @in_air is some(thrown) and @lesson is none {
-    not @round.is_over() and identical(thrown, @round.trial(thrown.setup))
+    not @set.is_over() and identical(thrown, @set.trial(thrown.setup))
   }
 
   // No notes on another throw are up during a flight.
   claim @in_air is none or @review is none
 
-  claim if @lesson is none { suits_set(@review, @round) }
+  claim if @lesson is none { suits_set(@review, @set) }
 
   // The set that's waiting can be taken up again.
   claim if @lesson is some(lesson) {
-    suits_set(lesson.set_review, @round) and match lesson.set_phase {
-      :aiming => not @round.is_over()
+    suits_set(lesson.set_review, @set) and match lesson.set_phase {
+      :aiming => not @set.is_over()
       :flying => false
       :landed => lesson.set_review is not none
     }
@@ -90,23 +90,23 @@ pub type Play {
 
   // A lesson's throws fly in today's wind and score nothing, and her advice is for its flag.
   claim if @in_air is some(thrown) and @lesson is not none {
-    identical(thrown, practice_throw(@round.day, thrown.setup))
+    identical(thrown, practice_throw(@set.day, thrown.setup))
   }
 
   claim if @review is some(review) and @lesson is some(lesson) {
-    identical(review.throw, practice_throw(@round.day, review.throw.setup))
-      and identical(review.advice, advise_on(@round.day, lesson.flag, review.throw.setup))
+    identical(review.throw, practice_throw(@set.day, review.throw.setup))
+      and identical(review.advice, advise_on(@set.day, lesson.flag, review.throw.setup))
       and review.index is none
   }
 
 pub fn Play.new() -> Play {
-  Play { round: Round(:first_light), setup: Setup(), phase: :aiming, in_air: none, review: none }
+  Play { set: ThrowSet(:first_light), setup: Setup(), phase: :aiming, in_air: none, review: none }
 }
 
 pub fn Play.can_throw(self) -> Bool {
-  claim result == (@in_air is none and (@lesson is not none or @round.throws.size < 3))
+  claim result == (@in_air is none and (@lesson is not none or @set.throws.size < 3))
 
-  @phase != :flying and (@lesson is not none or not @round.is_over())
+  @phase != :flying and (@lesson is not none or not @set.is_over())
 }
 
 // The throw that's in the air or under review.
@@ -120,7 +120,7 @@ pub fn Play.shown(self) -> Throw? {
 
 pub fn Play.throw(edit self) {
   claim identical(@lesson, old @lesson)
-  claim identical(@round, old @round) and @setup == old @setup
+  claim identical(@set, old @set) and @setup == old @setup
   claim if old @can_throw() {
     @in_air is some(thrown) and thrown.setup == @setup
   } else {
@@ -128,7 +128,7 @@ pub fn Play.throw(edit self) {
   }
 
   if not @can_throw() { return }
-  @in_air = if @lesson is none { @round.trial(@setup) } else { practice_throw(@round.day, @setup) }
+  @in_air = if @lesson is none { @set.trial(@setup) } else { practice_throw(@set.day, @setup) }
   @review = none
   @phase = :flying
 }
@@ -136,7 +136,7 @@ pub fn Play.throw(edit self) {
 // Ends the flight that's in the air, if there is one.
 pub fn Play.land(edit self) {
   claim identical(@lesson, old @lesson)
-  claim @round.day == old @round.day and @setup == old @setup
+  claim @set.day == old @set.day and @setup == old @setup
 
   // A throw lands once.
   claim @in_air is none
@@ -144,47 +144,47 @@ pub fn Play.land(edit self) {
 
   // The flight that was shown is the one that's scored, and the one that the coach talks about.
   claim if old @in_air is some(thrown) and @lesson is none {
-    identical(@round.throws, old @round.throws + [thrown])
-      and @round.score() == old @round.score() + thrown.points()
+    identical(@set.throws, old @set.throws + [thrown])
+      and @set.score() == old @set.score() + thrown.points()
       and @review is some(review)
-      and review.index == some(old @round.throws.size)
+      and review.index == some(old @set.throws.size)
       and @phase == :landed
   }
 
   // In a lesson she talks about it too, but the set never hears of it.
-  claim if @lesson is not none { identical(@round, old @round) }
+  claim if @lesson is not none { identical(@set, old @set) }
   claim if old @in_air is some(thrown) {
     @review is some(review) and identical(review.throw, thrown) and @phase == :landed
   }
 
   thrown = @in_air.take() else return
   if @lesson is some(lesson) {
-    advice = advise_on(@round.day, lesson.flag, thrown.setup)
+    advice = advise_on(@set.day, lesson.flag, thrown.setup)
     @review = Review { throw: thrown, index: none, advice }
   } else {
-    @round.throw(thrown.setup)
-    @review = review_of(@round, thrown, @round.throws.size - 1)
+    @set.throw(thrown.setup)
+    @review = review_of(@set, thrown, @set.throws.size - 1)
   }
 
   @phase = :landed
 }
 
 // The advice is for the next throw, which is in a new set if this one is over.
-fn review_of(round: Round, thrown: Throw, index: Int?) -> Review {
-  proved require identical(thrown.flight, fly(thrown.setup, round.day.wind))
+fn review_of(set: ThrowSet, thrown: Throw, index: Int?) -> Review {
+  proved require identical(thrown.flight, fly(thrown.setup, set.day.wind))
 
-  claim is_true_in(result, round.day.wind)
+  claim is_true_in(result, set.day.wind)
 
-  next = if round.is_over() { Round(round.day) } else { round }
+  next = if set.is_over() { ThrowSet(set.day) } else { set }
   Review { throw: thrown, index, advice: advise(next, thrown.setup) }
 }
 
 // Brings up one of the set's throws, with the coach's notes on it.
 pub fn Play.look_back(edit self, index: Int) {
-  require 0 <= index < @round.throws.size
+  require 0 <= index < @set.throws.size
 
   claim identical(@lesson, old @lesson)
-  claim identical(@round, old @round) and @setup == old @setup
+  claim identical(@set, old @set) and @setup == old @setup
   claim if old @in_air is none and @lesson is none {
     @review is some(review) and review.index == some(index) and @phase == :landed
   } else {
@@ -192,14 +192,14 @@ pub fn Play.look_back(edit self, index: Int) {
   }
 
   if @in_air is not none or @lesson is not none { return }
-  @review = review_of(@round, @round.throws[index], index)
+  @review = review_of(@set, @set.throws[index], index)
   @phase = :landed
 }
 
 // Puts the throw that's under review back on the field.
 pub fn Play.replay(edit self) {
   claim identical(@lesson, old @lesson)
-  claim identical(@round, old @round) and @setup == old @setup
+  claim identical(@set, old @set) and @setup == old @setup
   claim identical(@in_air, old @in_air) and identical(@review, old @review)
   claim (@phase == :landed) == (@review is not none)
 
@@ -209,7 +209,7 @@ pub fn Play.replay(edit self) {
 // Sets every dial and coin. A throw that's in the air keeps the setup that it left with.
 pub fn Play.take_setup(edit self, take chosen: Setup) {
   claim identical(@lesson, old @lesson)
-  claim @setup == chosen and identical(@round, old @round)
+  claim @setup == chosen and identical(@set, old @set)
   claim identical(@in_air, old @in_air) and identical(@review, old @review)
 
   @setup = chosen
@@ -222,9 +222,9 @@ pub fn Play.advised_setup(self) -> Setup? {
   review = try @review
   advice = try review.advice
   combined = @setup.after(advice.change)
-  (last, next) = (review.throw.flight, fly(combined, @round.day.wind))
+  (last, next) = (review.throw.flight, fly(combined, @set.day.wind))
   helps = if @lesson is some(lesson) {
-    is_progress(next, last, @round.day, lesson.flag)
+    is_progress(next, last, @set.day, lesson.flag)
   } else {
     next.miss() < last.miss()
   }
@@ -234,12 +234,12 @@ pub fn Play.advised_setup(self) -> Setup? {
 
 pub fn Play.take_advice(edit self) {
   claim identical(@lesson, old @lesson)
-  claim identical(@round, old @round) and identical(@review, old @review)
+  claim identical(@set, old @set) and identical(@review, old @review)
   claim identical(@in_air, old @in_air)
 
   // Her change is made on top of the player's own exactly when that throw would count as a trial.
   claim if old @review is some(review) and review.advice is some(advice) {
-    (day, combined) = (@round.day, (old @setup).after(advice.change))
+    (day, combined) = (@set.day, (old @setup).after(advice.change))
     (last, next) = (review.throw.flight, fly(combined, day.wind))
     are_kept = if @lesson is some(lesson) {
       counts(next, last, day, lesson.flag)
@@ -261,18 +261,18 @@ pub fn Play.take_advice(edit self) {
   // If nothing has changed since the throw, the next one will fly just as her trial did.
   claim if @review is some(review) and review.advice is some(advice) {
     if old @setup == review.throw.setup {
-      @setup == advice.trial.setup and identical(fly(@setup, @round.day.wind), advice.trial.flight)
+      @setup == advice.trial.setup and identical(fly(@setup, @set.day.wind), advice.trial.flight)
     }
   }
 
   // In a set, the next throw always ends closer than the one that her notes are on.
   claim if @lesson is none and @review is some(review) and review.advice is not none {
-    fly(@setup, @round.day.wind).miss() < review.throw.flight.miss()
+    fly(@setup, @set.day.wind).miss() < review.throw.flight.miss()
   }
 
   // In a lesson, the next throw always narrows the gap, or keeps the ring and ends closer.
   claim if @lesson is some(lesson) and @review is some(review) and review.advice is not none {
-    (day, last, next) = (@round.day, review.throw.flight, fly(@setup, @round.day.wind))
+    (day, last, next) = (@set.day, review.throw.flight, fly(@setup, @set.day.wind))
     day.gap(next, lesson.flag) < day.gap(last, lesson.flag)
       or (day.is_passed(last, lesson.flag)
         and day.is_passed(next, lesson.flag)
@@ -291,7 +291,7 @@ pub fn Play.can_start_afresh(self) -> Bool {
   claim if @review is some(review) and not review.throw.flight.is_caught() and not result {
     review.advice is some(advice)
       and if @lesson is none {
-        fly(review.throw.setup.after(advice.change), @round.day.wind).miss()
+        fly(review.throw.setup.after(advice.change), @set.day.wind).miss()
           < review.throw.flight.miss()
       }
   }
@@ -303,7 +303,7 @@ pub fn Play.can_start_afresh(self) -> Bool {
 // Goes back to the opening throw. That may end no closer, so it's never the coach's advice.
 pub fn Play.start_afresh(edit self) {
   claim identical(@lesson, old @lesson)
-  claim identical(@round, old @round)
+  claim identical(@set, old @set)
   claim identical(@in_air, old @in_air) and identical(@review, old @review)
   claim if old @can_start_afresh() {
     @setup.value(:tilt) == 38
@@ -322,26 +322,26 @@ pub fn Play.can_show_me(self) -> Bool {
   claim result
     == (@lesson is some(lesson)
       and @review is some(review)
-      and not @round.day.is_won(review.throw.flight, lesson.flag)
+      and not @set.day.is_won(review.throw.flight, lesson.flag)
       and review.advice is none)
 
   flag = @lesson?.flag else return false
   notes = @review else return false
-  notes.advice is none and not @round.day.is_won(notes.throw.flight, flag)
+  notes.advice is none and not @set.day.is_won(notes.throw.flight, flag)
 }
 
 // Sets up a throw that wins the lesson's flag. That's many changes, so it's never her advice.
 pub fn Play.show_me(edit self) {
-  claim identical(@lesson, old @lesson) and identical(@round, old @round)
+  claim identical(@lesson, old @lesson) and identical(@set, old @set)
   claim identical(@in_air, old @in_air) and identical(@review, old @review)
   claim if old @can_show_me() {
-    @lesson is some(lesson) and @setup == winner(@round.day, lesson.flag)
+    @lesson is some(lesson) and @setup == winner(@set.day, lesson.flag)
   } else {
     identical(self, old self)
   }
 
   flag = @lesson?.flag else return
-  if @can_show_me() { @take_setup(winner(@round.day, flag)) }
+  if @can_show_me() { @take_setup(winner(@set.day, flag)) }
 }
 
 // The set's phase and notes, whether or not it's waiting for a lesson to end.
@@ -355,7 +355,7 @@ spec fn set_review(play: Play) -> Review? {
 
 // Begins a lesson, unless a throw is in the air or the lesson on that flag has already begun.
 pub fn Play.practice(edit self, flag: Flag) {
-  claim identical(@round, old @round) and @setup == old @setup
+  claim identical(@set, old @set) and @setup == old @setup
   claim set_phase(self) == set_phase(old self) and identical(set_review(self), set_review(old self))
   claim if old @in_air is none and old @lesson?.flag != some(flag) {
     @lesson?.flag == some(flag) and @review is none and @can_throw()
@@ -371,7 +371,7 @@ pub fn Play.practice(edit self, flag: Flag) {
 
 // Ends the lesson, if there is one, and abandons its throw if that's in the air.
 pub fn Play.back_to_set(edit self) {
-  claim @lesson is none and identical(@round, old @round) and @setup == old @setup
+  claim @lesson is none and identical(@set, old @set) and @setup == old @setup
   claim @phase == set_phase(old self) and identical(@review, set_review(old self))
   claim if old @lesson is none { identical(self, old self) } else { @in_air is none }
 
@@ -385,20 +385,20 @@ pub fn Play.back_to_set(edit self) {
 // is the same, but in any other wind her trial would mean nothing. If the old set is abandoned, she
 // thinks again, since its flags are back to be won.
 pub fn Play.start(edit self, day: Day) {
-  claim @round.day == day and @round.throws.is_empty() and @can_throw() and @setup == old @setup
+  claim @set.day == day and @set.throws.is_empty() and @can_throw() and @setup == old @setup
   claim @lesson is none
-  claim if day == old @round.day and set_review(old self) is some(notes) {
+  claim if day == old @set.day and set_review(old self) is some(notes) {
     @review is some(kept)
       and identical(kept.throw, notes.throw)
-      and if old @round.is_over() { identical(kept.advice, notes.advice) }
+      and if old @set.is_over() { identical(kept.advice, notes.advice) }
   } else {
     @review is none
   }
 
   @back_to_set()
-  if day != @round.day { @review = none }
-  @round = Round(day)
-  if @review is some(notes) { @review = review_of(@round, notes.throw, none) }
+  if day != @set.day { @review = none }
+  @set = ThrowSet(day)
+  if @review is some(notes) { @review = review_of(@set, notes.throw, none) }
   @in_air = none
   @phase = :aiming
 }

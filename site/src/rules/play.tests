@@ -22,10 +22,10 @@ test "a throw lands once, as it left the hand" {
   play.throw()
   play.take_setup(opening_throw())
   play.throw()
-  expect play.round.score() == 0 and play.shown()?.setup == good_throw()
+  expect play.set.score() == 0 and play.shown()?.setup == good_throw()
   play.land()
   play.land()
-  expect play.round.throws.size == 1 and play.round.score() == 60
+  expect play.set.throws.size == 1 and play.set.score() == 60
   expect play.shown()?.setup == good_throw() and play.setup == opening_throw()
 }
 
@@ -56,7 +56,7 @@ test "a flight can't be interrupted by an earlier throw, and a new set abandons 
   expect play.phase == :flying and play.shown()?.setup == good_throw()
   play.start(:first_light)
   play.land()
-  expect play.round.throws.is_empty() and play.shown() is none
+  expect play.set.throws.is_empty() and play.shown() is none
 }
 
 test "advice on a third throw goes for the flags of the new set, where it will be used" {
@@ -65,7 +65,7 @@ test "advice on a third throw goes for the flags of the new set, where it will b
   play.start(:first_light)
   play.throw()
   play.land()
-  expect play.round.score() == 60
+  expect play.set.score() == 60
 }
 
 test "advice from a set that's abandoned goes for the flags of the new set" {
@@ -74,7 +74,7 @@ test "advice from a set that's abandoned goes for the flags of the new set" {
   play.take_advice()
   play.throw()
   play.land()
-  expect play.round.score() == 60
+  expect play.set.score() == 60
 }
 
 test "after lessons, a set is as it was left, however far it had got" {
@@ -117,7 +117,7 @@ test "a new set ends a lesson, and only the old set's advice carries over" {
   play.throw_and_land(opening_throw())
   play.start(day)
   play.take_advice()
-  expect play.lesson is none and play.round.throws.is_empty()
+  expect play.lesson is none and play.set.throws.is_empty()
   expect play.setup.value(:tilt) == if day == :first_light { 12 } else { 38 }
 }
 
@@ -139,7 +139,7 @@ test "a set keeps the player's changes only if the throw would end a tenth close
   (direction, strength, miss) = each((63, 65, 200), (62, 65, 201), (63, 66, 207))
   combined = setup_of(12, direction, strength, 620)
   var play = after_throws([opening_throw(), opening_throw(), opening_throw()][..each(1, 3)])
-  expect play.round.trial(combined).flight.miss() == miss
+  expect play.set.trial(combined).flight.miss() == miss
   play.take_setup(setup_of(38, direction, strength, 620))
   play.take_advice()
   expect play.setup == if miss == 200 { combined } else { setup_of(12, 63, 88, 620) }

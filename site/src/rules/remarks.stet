@@ -4,8 +4,8 @@ import ./coach { Advice }
 import ./days { Day, Flag }
 import ./field { Place, Tenths, Wind }
 import ./flight { Flight, fly, meters_at_end }
-import ./round { Round, Throw }
 import ./setup { Dial, Setup }
+import ./throw_set { Throw, ThrowSet }
 
 pub fn meters(distance: Tenths) -> Text { "{distance / 10}.{distance % 10} m" }
 
@@ -35,9 +35,9 @@ pub table outlook(day: Day) -> Str {
 }
 
 // Sums up a set that's over.
-pub fn verdict(round: Round) -> Str {
-  if round.score() == days.most_points { return "Every flag. A perfect set!" }
-  match round.throws.count(throw => throw.flight.is_caught()) {
+pub fn verdict(set: ThrowSet) -> Str {
+  if set.score() == days.most_points { return "Every flag. A perfect set!" }
+  match set.throws.count(throw => throw.flight.is_caught()) {
     0 => "No catch yet."
     1 => "One came back!"
     2 => "Two came back!"
@@ -129,9 +129,9 @@ pub fn flags_passed(setup: Setup, day: Day) -> Text {
   "Passes {listed(day.flags_passed(fly(setup, day.wind)))}."
 }
 
-// What a throw did about the flags. `round` is the set that it's in.
-pub fn about_flags(throw: Throw, round: Round) -> Text {
-  passed = round.day.flags_passed(throw.flight)
+// What a throw did about the flags. `set` is the one that it's in.
+pub fn about_flags(throw: Throw, set: ThrowSet) -> Text {
+  passed = set.day.flags_passed(throw.flight)
   if passed.is_empty() { return "It passed no flags." }
   if not throw.flight.is_caught() {
     return "It passed {listed(passed)}, but only a catch scores."
@@ -153,10 +153,10 @@ fn at_ring(flight: Flight, day: Day, flag: Flag) -> Text {
 }
 
 // How near a flight came to the nearest ring that it missed and that's still to be won.
-pub fn nearest_miss(flight: Flight, round: Round) -> Text? {
+pub fn nearest_miss(flight: Flight, set: ThrowSet) -> Text? {
   gaps = Flag.all
-    .filter(flag => not round.has_scored(flag) and not round.day.is_passed(flight, flag))
-    .map(flag => (flag, round.day.gap(flight, flag)))
+    .filter(flag => not set.has_scored(flag) and not set.day.is_passed(flight, flag))
+    .map(flag => (flag, set.day.gap(flight, flag)))
   (flag, gap) = try gaps.min_by(((_, distance)) => distance)
   "You missed the ring of the {flag.points} by {meters(gap)}."
 }

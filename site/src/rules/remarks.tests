@@ -12,7 +12,7 @@ test "a landing is described as the player would see it" {
   expect whereabouts(vec2(each(-1.0, 1.0), -9.0)) == "behind you"
 }
 
-fn shape(day: Day, chosen: Setup) -> Shape { shape_of(Round(day).trial(chosen), day) }
+fn shape(day: Day, chosen: Setup) -> Shape { shape_of(ThrowSet(day).trial(chosen), day) }
 
 test "each kind of flight is recognized" {
   expect shape(:first_light, good_throw()) == :hovered_home
@@ -27,19 +27,19 @@ test "each kind of flight is recognized" {
 }
 
 test "the coach says which flags scored, and why the others didn't" {
-  var round = Round(:first_light)
-  for tilt in [20, 14, 14] { round.throw(setup_of(tilt, 66, 84, 660)) }
-  expect round.throws.map(throw => about_flags(throw, round)) == [
+  var set = ThrowSet(:first_light)
+  for tilt in [20, 14, 14] { set.throw(setup_of(tilt, 66, 84, 660)) }
+  expect set.throws.map(throw => about_flags(throw, set)) == [
     "It passed the 10, 20 and 30, but only a catch scores.",
     "That scores the 10 and 30.",
     "It passed the 10 and 30, which you already had.",
   ]
-  expect nearest_miss(round.throws[1].flight, round) == "You missed the ring of the 20 by 0.5 m."
+  expect nearest_miss(set.throws[1].flight, set) == "You missed the ring of the 20 by 0.5 m."
 }
 
 fn worded(change: setup.Change) -> Text {
   recommendation(
-    Advice { change, trial: Round(:first_light).trial(Setup().after(change)) },
+    Advice { change, trial: ThrowSet(:first_light).trial(Setup().after(change)) },
     Setup(),
   )
 }
@@ -58,7 +58,7 @@ test "a recommendation says which way to go, and how far" {
 }
 
 fn evidence_for(chosen: Setup) -> Text {
-  evidence(Advice { change: :turn(:tilt, 0), trial: Round(:first_light).trial(chosen) })
+  evidence(Advice { change: :turn(:tilt, 0), trial: ThrowSet(:first_light).trial(chosen) })
 }
 
 test "the coach promises a catch only if her trial was one" {
@@ -69,10 +69,10 @@ test "the coach promises a catch only if her trial was one" {
 }
 
 test "a set is summed up by its catches" {
-  var round = Round(:first_light), verdicts = List<Text>()
+  var set = ThrowSet(:first_light), verdicts = List<Text>()
   for tilt in [38, 16, 14] {
-    round.throw(setup_of(tilt, 66, 84, 660))
-    verdicts.push(verdict(round))
+    set.throw(setup_of(tilt, 66, 84, 660))
+    verdicts.push(verdict(set))
   }
 
   expect verdicts == ["No catch yet.", "One came back!", "Two came back!"]
@@ -109,7 +109,7 @@ test "whatever the throw, the coach's comment says what happened" {
   var rng = random.new(1)
   day = each(Day.all)
   for _ in 0..2000 {
-    thrown = Round(day).trial(any_setup(edit rng))
+    thrown = ThrowSet(day).trial(any_setup(edit rng))
     kind = shape_of(thrown, day)
     expect is_true_of(kind, thrown.flight, day)
   }

@@ -8,8 +8,8 @@ import ../player { choose, open_field, open_still_field, readings, throw_and_ski
 import ../rules/days { Day }
 import ../rules/field
 import ../rules/remarks
-import ../rules/round { Round }
 import ../rules/setup { setup_of }
+import ../rules/throw_set { ThrowSet }
 import ./picture { camera_for, pixel_of }
 
 with test_tabs
@@ -49,8 +49,8 @@ test "aiming at a place allows for where the wind is coming from" {
   wait(1s)
   box = tab.bounding_box(css("canvas"))
   camera = Camera { width: box.width.round(), height: box.height.round() }
-  pixel =
-    camera.framing(scene.points_of_interest(Round(:sea_breeze), none)).project(vec3(6.0, 6.0, 0.0))
+  pixel = camera.framing(scene.points_of_interest(ThrowSet(:sea_breeze), none))
+    .project(vec3(6.0, 6.0, 0.0))
   tab.point_at(css("canvas"), pixel.x, pixel.y)
   tab.pointer_down()
 
@@ -146,7 +146,8 @@ test "a click after a landing aims at the place that was pressed, though the cam
   tab = open_still_field()
   throw_and_skip(tab)
   wait(1s)
-  pixel = pixel_of(tab, Round(:first_light).trial(setup_of(38, 63, 88, 620)), vec3(12.0, 12.0, 0.0))
+  pixel =
+    pixel_of(tab, ThrowSet(:first_light).trial(setup_of(38, 63, 88, 620)), vec3(12.0, 12.0, 0.0))
   tab.point_at(css("canvas"), pixel.x, pixel.y)
   tab.pointer_down()
   wait(500ms)
@@ -169,7 +170,7 @@ test "wherever it's made, a gesture aims at what it pointed to, and a scroll doe
   tab.resize(390, 700)
   throw_and_skip(tab)
   canvas = css("canvas")
-  landed = camera_for(tab, Round(:first_light).trial(setup_of(38, 63, 88, 620)))
+  landed = camera_for(tab, ThrowSet(:first_light).trial(setup_of(38, 63, 88, 620)))
   aiming = camera_for(tab, none)
   for _ in 0..5 {
     // The camera moves off the landing as soon as the aim is turned, so a slide begins without it.

@@ -12,7 +12,7 @@ pub view Today() {
 
   <button class="today small" aria-haspopup="dialog" on.click={@is_choosing = true}>
     <Icon name={icons.wind}/>
-    <span><strong>{game.round.day.title}</strong>" {remarks.forecast(game.round.day.wind)}"</span>
+    <span><strong>{game.set.day.title}</strong>" {remarks.forecast(game.set.day.wind)}"</span>
     <Icon name={icons.chevron_down}/>
   </button>
   if @is_choosing { <Days on.close={@is_choosing = false}/> }
@@ -28,7 +28,7 @@ view Days(on.close) {
           <button
             class="plain"
             aria-label={day.title}
-            aria-current={day == game.round.day}
+            aria-current={day == game.set.day}
             on.click={
               game.start(day)
               on.close()
@@ -79,12 +79,12 @@ view Stars(score: Int) {
 }
 
 pub view Summary() {
-  (day, score) = (game.round.day, game.round.score())
+  (day, score) = (game.set.day, game.set.score())
 
   <div class="summary" role="status">
     <Stars score={score}/>
     <div>
-      <h2>{remarks.verdict(game.round)}</h2>
+      <h2>{remarks.verdict(game.set)}</h2>
       <p>"{score} of {most_points} this set. Your best in this wind is {records.best_on(day)}."</p>
     </div>
     <button class="small" on.click={game.start(day.next())}>

@@ -57,7 +57,7 @@ view ThrowButton() {
   <button class="primary throw" aria-disabled={game.is_flying} on.click={press(event)}>
     if game.is_flying {
       "In the air…"
-    } else if game.shown_round.is_over() {
+    } else if game.shown_set.is_over() {
       "Three more throws"
     } else {
       "Throw"
@@ -68,5 +68,5 @@ view ThrowButton() {
 // A double click on "Three more throws" mustn't also spend the first of them.
 fn press(event: PointerEvent) {
   if event.click_count > 1 { return }
-  if game.shown_round.is_over() { game.start(game.round.day) } else { game.throw() }
+  if game.shown_set.is_over() { game.start(game.set.day) } else { game.throw() }
 }

@@ -15,7 +15,7 @@ pub view Notebook() {
   </button>
   if @is_open {
     <dialog.Dialog class="entries" aria-label="Notebook" on.close={@is_open = false}>
-      <h2>"Notebook for {game.round.day.title}"</h2>
+      <h2>"Notebook for {game.set.day.title}"</h2>
       <p>"It keeps one of your throws for each flag that you've won."</p>
       <ul>
         for flag in Flag.all { <Entry flag={flag} on.use={@is_open = false}/> }
@@ -26,7 +26,7 @@ pub view Notebook() {
 }
 
 view Entry(flag: Flag, on.use) {
-  day = game.round.day
+  day = game.set.day
 
   <li>
     <FlagBadge flag={flag}/>

@@ -22,12 +22,12 @@ pub view Notes() {
       <Comments review={review}/>
     } else if game.is_flying {
       <Commentary/>
-    } else if game.round.day == :first_light and records.best_on(:first_light) == 0 {
+    } else if game.set.day == :first_light and records.best_on(:first_light) == 0 {
       <Welcome/>
     } else {
       <p class="byline">"Coach"</p>
-      <h2>"{game.round.day.title}. Three throws."</h2>
-      <p>{remarks.outlook(game.round.day)}</p>
+      <h2>"{game.set.day.title}. Three throws."</h2>
+      <p>{remarks.outlook(game.set.day)}</p>
     }
   </div>
 }
@@ -43,8 +43,7 @@ view Welcome() {
 }
 
 view Commentary() {
-  live at_stake =
-    game.passed.filter(flag => not game.round.has_scored(flag)).sum(flag => flag.points)
+  live at_stake = game.passed.filter(flag => not game.set.has_scored(flag)).sum(flag => flag.points)
 
   <p class="byline">"Coach"</p>
   if @at_stake == 0 {
@@ -68,8 +67,8 @@ view Comments(review: Review) {
   </p>
   <h2 class.caught={flight.is_caught()}>{remarks.headline(flight)}</h2>
   <p class="comment">
-    {remarks.shape_of(review.throw, game.round.day).comment}
-    if review.index is not none { " {remarks.about_flags(review.throw, game.round)}" }
+    {remarks.shape_of(review.throw, game.set.day).comment}
+    if review.index is not none { " {remarks.about_flags(review.throw, game.set)}" }
   </p>
   if review.advice is some(advice) {
     <Recommendation advice={advice} review={review} evidence={remarks.evidence(advice)}/>
@@ -79,7 +78,7 @@ view Comments(review: Review) {
     </p>
     <StartAfresh/>
   } else {
-    if remarks.nearest_miss(flight, game.round) is some(miss) { <p class="near-miss">{miss}</p> }
+    if remarks.nearest_miss(flight, game.set) is some(miss) { <p class="near-miss">{miss}</p> }
     <GoBack review={review}/>
   }
 }
@@ -104,7 +103,7 @@ view LessonNotes(flag: Flag) {
 }
 
 view LessonComments(review: Review, flag: Flag) {
-  (day, flight) = (game.round.day, review.throw.flight)
+  (day, flight) = (game.set.day, review.throw.flight)
 
   <h2 class.caught={flight.is_caught()}>{remarks.headline(flight)}</h2>
   <p class="comment">

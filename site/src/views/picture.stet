@@ -19,7 +19,7 @@ var height = 1.0
 var covered = 0.0
 var viewpoint = Camera { width: 1.0, height: 1.0 }
 
-live subjects = scene.points_of_interest(game.round, game.on_field)
+live subjects = scene.points_of_interest(game.set, game.on_field)
 live framed = Camera { width: @width, height: @height }.framing(@subjects, covered: @covered)
 
 type Press = lifted | held | dragging

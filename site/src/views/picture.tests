@@ -3,8 +3,8 @@ import vectors { vec2, vec3 }
 import ../paint/camera { Pixel }
 import ../player { open_still_field, practice, set_dials, set_good_throw, throw_and_skip }
 import ../rules/field { Vector, on_ground }
-import ../rules/round { Round, Throw }
 import ../rules/setup { good_throw, setup_of }
+import ../rules/throw_set { Throw, ThrowSet }
 
 with test_tabs
 
@@ -13,7 +13,7 @@ pub fn camera_for(tab: BrowserTab, flown: Throw?) -> Camera {
   box = tab.bounding_box(css("canvas"))
   camera = Camera { width: box.width.round(), height: box.height.round() }
   depth = tab.bounding_box(css(".panels")).height
-  camera.framing(scene.points_of_interest(Round(:first_light), flown), covered: depth)
+  camera.framing(scene.points_of_interest(ThrowSet(:first_light), flown), covered: depth)
 }
 
 // Where a point of the field is drawn then.
@@ -23,7 +23,7 @@ pub fn pixel_of(tab: BrowserTab, flown: Throw?, point: Vector) -> Pixel {
 
 // The color at a point of the field, during the good throw with another tilt.
 fn color_at(tab: BrowserTab, tilt: Int, point: Vector) -> TestColor {
-  pixel = pixel_of(tab, Round(:first_light).trial(setup_of(tilt, 66, 84, 660)), point)
+  pixel = pixel_of(tab, ThrowSet(:first_light).trial(setup_of(tilt, 66, 84, 660)), point)
   tab.color_at(css("canvas"), pixel.x, pixel.y)
 }
 
@@ -70,7 +70,7 @@ test "in a lesson, its flag stands out and has no tick, though the set has score
 test "the shadow's track is drawn straight below the flight" {
   tab = open_still_field()
   set_good_throw(tab)
-  flight = Round(:first_light).trial(good_throw()).flight
+  flight = ThrowSet(:first_light).trial(good_throw()).flight
   below = on_ground(flight.pose_at(0.36).position.xy())
   tab.click("Throw")
   wait(3s)
@@ -82,7 +82,7 @@ test "the shadow is under the boomerang, and moves with it in a replay" {
   tab = open_still_field()
   set_good_throw(tab)
   throw_and_skip(tab)
-  flight = Round(:first_light).trial(good_throw()).flight
+  flight = ThrowSet(:first_light).trial(good_throw()).flight
 
   // This is inside the shadow, and to one side of its track and of the thread that hangs to it.
   shaded = on_ground(flight.pose_at(0.7 * flight.seconds()).position.xy()) + vec3(-0.3, -0.1, 0.0)

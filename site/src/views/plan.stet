@@ -16,8 +16,8 @@ live trial: Flight? = game.review?.advice?.trial.flight
 live frame = frame_around(plotted_places())
 
 fn plotted_places() -> List<Place> {
-  var places = Flag.all.map(flag => game.round.day.place_of(flag))
-  for throw in game.shown_round.throws { places.append(places_of(throw.flight.path)) }
+  var places = Flag.all.map(flag => game.set.day.place_of(flag))
+  for throw in game.shown_set.throws { places.append(places_of(throw.flight.path)) }
   if game.shown is some(throw) { places.append(places_of(throw.flight.path)) }
   if @trial is some(flown) { places.append(places_of(flown.path)) }
   places
@@ -53,7 +53,7 @@ pub view Plan() {
       for meters in 10..=60 by 10 { <circle class="distance" r={meters}/> }
       <circle class="home" r={in_meters(catching_distance)}/>
       for flag in Flag.all { <Ring flag={flag}/> }
-      for index, throw in game.shown_round.throws key index {
+      for index, throw in game.shown_set.throws key index {
         <polyline class="earlier" points={points_of(throw.flight.path)}/>
       }
       if @trial is some(flown) {
@@ -62,7 +62,7 @@ pub view Plan() {
       }
       if game.shown is some(throw) { <Latest flight={throw.flight}/> }
       if game.phase == :aiming {
-        aim = field.toward(flight.heading(game.setup, game.round.day.wind)) * 9.0
+        aim = field.toward(flight.heading(game.setup, game.set.day.wind)) * 9.0
         <line class="aim" x2={aim.x} y2={-aim.y}/>
       }
     </svg>
@@ -74,8 +74,8 @@ pub view Plan() {
 }
 
 view Ring(flag: Flag) {
-  place = game.round.day.place_of(flag)
-  is_scored = game.shown_round.has_scored(flag)
+  place = game.set.day.place_of(flag)
+  is_scored = game.shown_set.has_scored(flag)
 
   <g class="ring" class.scored={is_scored} class.chosen={game.lesson_flag == some(flag)}>
     <circle cx={place.x} cy={-place.y} r={ring_radius} fill={props.color(flag)}/>

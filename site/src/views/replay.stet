@@ -62,7 +62,7 @@ fn bend(earlier: Pose, later: Pose) -> F64 {
 }
 
 pub view Replay() {
-  wind = game.round.day.wind
+  wind = game.set.day.wind
 
   <div class="replay">
     if game.on_field is some(throw) {

@@ -2,14 +2,14 @@
 import ../game
 import ../rules/days { most_points }
 import ../rules/remarks
-import ../rules/round { Throw, throws_in_a_set }
+import ../rules/throw_set { Throw, throws_in_a_set }
 
 pub view Scoreboard() {
   <div class="scoreboard">
     <ol aria-label="Throws">
       for index in 0..throws_in_a_set {
-        <li class.next={index == game.round.throws.size}>
-          if game.round.throws.get(index) is some(throw) {
+        <li class.next={index == game.set.throws.size}>
+          if game.set.throws.get(index) is some(throw) {
             <button
               class="plain"
               class.caught={throw.flight.is_caught()}
@@ -26,7 +26,7 @@ pub view Scoreboard() {
         </li>
       }
     </ol>
-    <p class="score"><strong>{game.round.score()}</strong>" of {most_points}"</p>
+    <p class="score"><strong>{game.set.score()}</strong>" of {most_points}"</p>
   </div>
 }
 

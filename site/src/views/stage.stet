@@ -23,7 +23,7 @@ pub view Stage() {
         <div class="heading"><h1>"The Long Way Back"</h1><Today/></div>
         if game.lesson_flag is some(flag) { <LessonPanel flag={flag}/> } else { <Scoreboard/> }
       </header>
-      if game.shown_round.is_over() { <Summary/> }
+      if game.shown_set.is_over() { <Summary/> }
     </div>
     if game.is_flying {
       <button class="skip small" on.click={game.land()}>

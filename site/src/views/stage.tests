@@ -10,8 +10,8 @@ import ../player {
 import ../rules/days { Day }
 import ../rules/field { Vector, on_ground, up }
 import ../rules/flight { Flight, seconds_per_step }
-import ../rules/round { Round, Throw }
 import ../rules/setup { Setup, Spot, any_setup, setup_of }
+import ../rules/throw_set { Throw, ThrowSet }
 
 with test_tabs
 
@@ -113,16 +113,17 @@ test "in any window, no panel covers any part of any flight or its shadow" {
     covered = tab.bounding_box(css(".panels")).height
 
     // The page draws the top of its flight just where this test's camera has it.
-    steep = Round(:first_light).trial(setup_of(56, 10, 110, 620))
-    settled = canvas.framing(scene.points_of_interest(Round(:first_light), steep), covered: covered)
+    steep = ThrowSet(:first_light).trial(setup_of(56, 10, 110, 620))
+    settled =
+      canvas.framing(scene.points_of_interest(ThrowSet(:first_light), steep), covered: covered)
     top = steep.flight.path.map(pose => settled.project(pose.position)).min_by(pixel => pixel.y)
       else panic("no path")
     expect color_after(tab, 0, top) != color_after(tab, 100, top)
 
     for day in Day.all {
       for chosen in many_setups(edit rng) {
-        thrown = Round(day).trial(chosen)
-        framed = canvas.framing(scene.points_of_interest(Round(day), thrown), covered: covered)
+        thrown = ThrowSet(day).trial(chosen)
+        framed = canvas.framing(scene.points_of_interest(ThrowSet(day), thrown), covered: covered)
         expect is_clear_of_panels(thrown.flight, framed, covers)
       }
     }

@@ -1,32 +1,32 @@
 import ./setup { good_throw, setup_of }
 
-fn played(day: Day, setups: [Setup]) -> Round {
-  var round = Round(day)
-  for chosen in setups { round.throw(chosen) }
+fn played(day: Day, setups: [Setup]) -> ThrowSet {
+  var set = ThrowSet(day)
+  for chosen in setups { set.throw(chosen) }
 
-  round
+  set
 }
 
 test "a caught throw scores the flags that it passed" {
-  round = played(:first_light, [good_throw()])
-  expect round.throws[0].scored == [:yellow, :orange, :red] and round.score() == 60
+  set = played(:first_light, [good_throw()])
+  expect set.throws[0].scored == [:yellow, :orange, :red] and set.score() == 60
 }
 
 test "a flag scores only once" {
-  round = played(:first_light, [good_throw(), good_throw()])
-  expect round.throws.map(throw => throw.points()) == [60, 0] and round.score() == 60
+  set = played(:first_light, [good_throw(), good_throw()])
+  expect set.throws.map(throw => throw.points()) == [60, 0] and set.score() == 60
 }
 
 test "a dropped throw scores nothing, and leaves its flags for a later throw" {
-  round = played(:first_light, [setup_of(20, 66, 84, 660), good_throw()])
-  expect round.day.is_passed(round.throws[0].flight, :yellow)
-  expect round.throws.map(throw => throw.points()) == [0, 60]
+  set = played(:first_light, [setup_of(20, 66, 84, 660), good_throw()])
+  expect set.day.is_passed(set.throws[0].flight, :yellow)
+  expect set.throws.map(throw => throw.points()) == [0, 60]
 }
 
 test "a later catch doesn't score the flags that a dropped throw passed" {
-  round = played(:first_light, [setup_of(20, 66, 84, 660), setup_of(15, 97, 114, 880)])
-  expect round.day.is_passed(round.throws[0].flight, :red)
-  expect round.throws[1].flight.is_caught() and not round.has_scored(:red)
+  set = played(:first_light, [setup_of(20, 66, 84, 660), setup_of(15, 97, 114, 880)])
+  expect set.day.is_passed(set.throws[0].flight, :red)
+  expect set.throws[1].flight.is_caught() and not set.has_scored(:red)
 }
 
 test "a throw that ends just inside 3 m scores, and one that ends just outside doesn't" {
@@ -40,8 +40,8 @@ test "a throw that ends just inside 3 m scores, and one that ends just outside d
 }
 
 test "there's no fourth throw" {
-  round = played(:first_light, [Setup(), Setup(), Setup(), good_throw()])
-  expect round.is_over() and round.throws.size == 3 and round.score() == 0
+  set = played(:first_light, [Setup(), Setup(), Setup(), good_throw()])
+  expect set.is_over() and set.throws.size == 3 and set.score() == 0
 }
 
 fn perfect_set(day: Day) -> List<Setup> {

@@ -30,7 +30,8 @@ fn times_scored(throws: [Throw], flag: Flag) -> Int {
   throws.count(throw => throw.scored.has(flag))
 }
 
-pub type Round { pub readonly day: Day, pub readonly throws: List<Throw> }
+// The name Set is taken by the prelude.
+pub type ThrowSet { pub readonly day: Day, pub readonly throws: List<Throw> }
   claim @throws.size <= 3
 
   // Every throw of the set flew in the same wind.
@@ -41,25 +42,25 @@ pub type Round { pub readonly day: Day, pub readonly throws: List<Throw> }
   // No flag is scored twice.
   claim every flag: Flag { times_scored(@throws, flag) <= 1 }
 
-pub fn Round.new(day: Day) -> Round {
+pub fn ThrowSet.new(day: Day) -> ThrowSet {
   claim result.day == day and result.throws.is_empty() and result.score() == 0
 
-  Round { day, throws: [] }
+  ThrowSet { day, throws: [] }
 }
 
-pub fn Round.is_over(self) -> Bool {
+pub fn ThrowSet.is_over(self) -> Bool {
   claim result == (@throws.size == 3)
 
   @throws.size == throws_in_a_set
 }
 
-pub fn Round.has_scored(self, flag: Flag) -> Bool {
+pub fn ThrowSet.has_scored(self, flag: Flag) -> Bool {
   claim result == any throw in @throws { throw.scored.has(flag) }
 
   times_scored(@throws, flag) > 0
 }
 
-pub fn Round.score(self) -> Int {
+pub fn ThrowSet.score(self) -> Int {
   claim 0 <= result <= most_points
   claim result == Flag.all.filter(flag => @has_scored(flag)).sum(flag => flag.points)
 
@@ -67,7 +68,7 @@ pub fn Round.score(self) -> Int {
 }
 
 // What a throw would do, without using it up.
-pub fn Round.trial(self, setup: Setup) -> Throw {
+pub fn ThrowSet.trial(self, setup: Setup) -> Throw {
   claim result.setup == setup and identical(result.flight, fly(setup, @day.wind))
   claim every flag: Flag {
     result.scored.has(flag)
@@ -85,7 +86,7 @@ pub fn Round.trial(self, setup: Setup) -> Throw {
 }
 
 // Once the set is over, this does nothing.
-pub fn Round.throw(edit self, setup: Setup) {
+pub fn ThrowSet.throw(edit self, setup: Setup) {
   claim @day == old @day
   claim if old @is_over() { identical(self, old self) }
   claim if not old @is_over() { identical(@throws, old @throws + [old @trial(setup)]) }
@@ -107,7 +108,7 @@ pub fn Round.throw(edit self, setup: Setup) {
   proof scores_add_up(old self, self, old @trial(setup))
 }
 
-proof fn scores_add_up(earlier: Round, later: Round, throw: Throw) {
+proof fn scores_add_up(earlier: ThrowSet, later: ThrowSet, throw: Throw) {
   require every flag: Flag {
     later.has_scored(flag) == (earlier.has_scored(flag) or throw.scored.has(flag))
       and not (earlier.has_scored(flag) and throw.scored.has(flag))
