@@ -3,7 +3,7 @@ import ./commands
 import ./records
 import ./sound
 import ./views/controls { Controls }
-import ./views/notes { Notes }
+import ./views/notes { CoachNotes }
 import ./views/plan { Plan }
 import ./views/replay { Replay }
 import ./views/stage { Stage }
@@ -19,7 +19,7 @@ view Page() {
     <Controls/>
     <section class="coaching" aria-label="The coach's notes">
       <Plan/>
-      <Notes/>
+      <CoachNotes/>
       <Replay/>
     </section>
   </main>

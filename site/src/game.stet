@@ -13,7 +13,7 @@ var play = Play()
 pub live set = @play.set
 pub live setup = @play.setup
 pub live phase = @play.phase
-pub live review = @play.review
+pub live notes = @play.notes
 pub live advised_setup = @play.advised_setup()
 
 // The flag that's being practiced. Meanwhile, nothing is shown of the set.
@@ -23,7 +23,7 @@ pub live shown_set = if @lesson_flag is none { @set } else { ThrowSet(@set.day) 
 // How many throws have landed during this visit, in sets and lessons alike.
 pub var landings = 0
 
-// The throw that's in the air or under review, and how many seconds of it are shown.
+// The throw that's in the air or that her notes are on, and how many seconds of it are shown.
 pub live shown = @play.shown()
 pub live duration = @shown?.flight.seconds() else 0.0
 pub var playhead = 0.0
@@ -94,9 +94,9 @@ pub fn look_back(index: Int) {
   @playhead = @duration
 }
 
-// Shows the throw that's under review at a share of the way through its flight.
+// Shows the throw that her notes are on at a share of the way through its flight.
 pub fn rewind_to(share: F64) {
-  if @review is none { return }
+  if @notes is none { return }
   @play.replay()
   @playhead = @duration * share
 }

@@ -30,16 +30,16 @@ type Move =
   | replay(percent: Int)
 
 // Notes come up with all of their throw replayed.
-data Notes { throw: Throw, advice: Advice?, percent: Int = 100 }
+data ModelNotes { throw: Throw, advice: Advice?, percent: Int = 100 }
 
 data Model {
   set: ThrowSet = ThrowSet(:first_light),
   dials: Setup = Setup(),
   flying: Setup? = none,
-  notes: Notes? = none,
+  notes: ModelNotes? = none,
   bests: List<Int> = List.filled(6, 0),
   lesson: Flag? = none,
-  set_notes: Notes? = none,
+  set_notes: ModelNotes? = none,
   // Every throw that has landed, as it would score in a new set.
   landed: List<(Day, Throw)> = [],
 }
@@ -61,10 +61,10 @@ fn Model.is_stuck(self) -> Bool {
 
 // Whether the player's own changes would keep her advice from helping.
 fn Model.spoils_advice(self) -> Bool {
-  notes = @notes else return false
-  advice = notes.advice else return false
+  latest = @notes else return false
+  advice = latest.advice else return false
   day = @set.day
-  (last, next) = (notes.throw.flight, ThrowSet(day).trial(@dials.after(advice.change)).flight)
+  (last, next) = (latest.throw.flight, ThrowSet(day).trial(@dials.after(advice.change)).flight)
   flag = @lesson else return last.miss() - next.miss() < 1
   if not day.is_passed(last, flag) { return day.gap(next, flag) >= day.gap(last, flag) }
   not day.is_passed(next, flag) or next.miss() >= last.miss()
@@ -83,7 +83,7 @@ fn Model.follow(edit self, move: Move) {
       throw = ThrowSet(@set.day).trial(thrown)
       @landed.push((@set.day, throw))
       if @lesson is some(flag) {
-        @notes = Notes { throw, advice: advise_on(@set.day, flag, thrown) }
+        @notes = ModelNotes { throw, advice: advise_on(@set.day, flag, thrown) }
         return
       }
 
@@ -94,7 +94,7 @@ fn Model.follow(edit self, move: Move) {
     :look_back(index) => if @flying is none and @set.throws.get(index) is some(throw) {
       if @lesson is not none { return }
       next = if @set.throws.size == 3 { ThrowSet(@set.day) } else { @set }
-      @notes = Notes { throw, advice: advise(next, throw.setup) }
+      @notes = ModelNotes { throw, advice: advise(next, throw.setup) }
     }
     :take_advice => if @notes?.advice is some(advice) {
       @dials = if @spoils_advice() { advice.trial.setup } else { @dials.after(advice.change) }
@@ -102,7 +102,7 @@ fn Model.follow(edit self, move: Move) {
     :start_afresh => if @is_stuck() { @dials = setup_of(38, 63, 88, 620) }
     :practice(flag) => if @flying is none and @lesson != some(flag) {
       if @lesson is none {
-        @set_notes = @notes.map(notes => Notes { ..notes, percent: 100 })
+        @set_notes = @notes.map(notes => ModelNotes { ..notes, percent: 100 })
       }
 
       @lesson = flag
@@ -119,8 +119,11 @@ fn Model.follow(edit self, move: Move) {
       @follow(:back_to_set)
       if day != @set.day { @notes = none }
       @set = ThrowSet(day)
-      @notes =
-        @notes.map(notes => Notes { throw: notes.throw, advice: advise(@set, notes.throw.setup) })
+      @notes = @notes.map(notes => ModelNotes {
+        throw: notes.throw,
+        advice: advise(@set, notes.throw.setup),
+      })
+
       @flying = none
     }
   }
@@ -154,7 +157,7 @@ fn make(tab: BrowserTab, move: Move) {
 fn as_plotted(place: Place) -> Text { "{place.x.to_fixed(1)},{(-place.y).to_fixed(1)}" }
 
 // The plan, Replay and the height chart's dot are all at the same moment of the notes' throw.
-fn expect_replayed(tab: BrowserTab, notes: Notes) {
+fn expect_replayed(tab: BrowserTab, notes: ModelNotes) {
   (flight, share) = (notes.throw.flight, F64(notes.percent) / 100.0)
   step = (F64(flight.path.size - 1) * share).round().to_int() else panic("no step")
   expect plotted(tab, ".latest").last() == as_plotted(flight.path[step].position.xy())
@@ -192,22 +195,22 @@ fn expect_agreement(tab: BrowserTab, model: Model) {
     expect tab.count(css(".trial")) == 0
   }
 
-  notes = model.notes else {
+  latest = model.notes else {
     expect tab.count(css(".advice")) == 0 and tab.count(css(".comment")) == 0
     return
   }
 
-  expect tab.texts(css(".notes h2")) == [remarks.headline(notes.throw.flight)]
-  expect_replayed(tab, notes)
-  if notes.advice is some(advice) {
+  expect tab.texts(css(".notes h2")) == [remarks.headline(latest.throw.flight)]
+  expect_replayed(tab, latest)
+  if latest.advice is some(advice) {
     evidence = model.lesson.map(flag => remarks.lesson_evidence(advice, model.set.day, flag))
       else remarks.evidence(advice)
-    words = "{remarks.recommendation(advice, notes.throw.setup)} {evidence}"
+    words = "{remarks.recommendation(advice, latest.throw.setup)} {evidence}"
     expect tab.texts(css(".advice p")) == [words]
     is_taken = model.dials == model.dials.after(advice.change) and not model.spoils_advice()
     expect tab.texts(css(".advice button")) == [if is_taken { "All set" } else { "Set it up" }]
     expect tab.is_visible("Your other changes are still on.")
-      == (is_taken and model.dials != notes.throw.setup.after(advice.change))
+      == (is_taken and model.dials != latest.throw.setup.after(advice.change))
     expect tab.is_visible("To help, I have to undo your other changes.") == model.spoils_advice()
   } else {
     expect tab.count(css(".advice"))

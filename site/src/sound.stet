@@ -88,7 +88,7 @@ task chime_for_rings {
 task mark_landing {
   restart on game.landings
 
-  thrown = game.review?.throw else return
+  thrown = game.notes?.throw else return
   if not thrown.flight.is_caught() { return puff(130.0, 0.9, 0.005) }
   puff(1400.0, 0.6, 0.003)
   for i, frequency in [523.25, 659.25, 783.99, 1046.5] { chime(frequency, 0.1 + 0.09 * F64(i)) }

@@ -14,18 +14,18 @@ pub type Phase = aiming | flying | landed
 
 // The coach's notes on one throw. `index` is its place in the set, or none if it's a lesson's or
 // is left over from the set before.
-pub data Review { throw: Throw, index: Int?, advice: Advice? }
+pub data Notes { throw: Throw, index: Int?, advice: Advice? }
 
 // A lesson on `flag`, and how the player left the set for it.
-pub data Lesson { flag: Flag, set_phase: Phase, set_review: Review? }
+pub data Lesson { flag: Flag, set_phase: Phase, set_notes: Notes? }
 
 // The throw flew in this wind, and what the coach says of it is so in this wind.
-spec fn is_true_in(review: Review, wind: Wind) -> Bool {
+spec fn is_true_in(notes: Notes, wind: Wind) -> Bool {
   opaque
 
-  (setup, flight) = (review.throw.setup, review.throw.flight)
+  (setup, flight) = (notes.throw.setup, notes.throw.flight)
   identical(flight, fly(setup, wind))
-    and if review.advice is some(advice) {
+    and if notes.advice is some(advice) {
       advice.trial.setup == setup.after(advice.change)
         and identical(advice.trial.flight, fly(advice.trial.setup, wind))
         and advice.trial.flight.miss() < flight.miss()
@@ -38,35 +38,35 @@ spec fn is_true_in(review: Review, wind: Wind) -> Bool {
 }
 
 // These notes belong with this set, whether they're up or are waiting for a lesson to end.
-spec fn suits_set(notes: Review?, set: ThrowSet) -> Bool {
-  review = notes else return true
+spec fn suits_set(latest: Notes?, set: ThrowSet) -> Bool {
+  notes = latest else return true
 
   // The advice belongs to the throw that it's shown with, and to today's wind.
-  is_true_in(review, set.day.wind)
+  is_true_in(notes, set.day.wind)
     // Whenever the advice can be thrown, it's her best for the set that it would be thrown in.
-    and if not set.is_over() { identical(review.advice, advise(set, review.throw.setup)) }
+    and if not set.is_over() { identical(notes.advice, advise(set, notes.throw.setup)) }
     // Once the set is over, that's a new one, with every flag still to be won.
     and if set.is_over() {
-      identical(review.advice, advise(ThrowSet(set.day), review.throw.setup))
+      identical(notes.advice, advise(ThrowSet(set.day), notes.throw.setup))
     }
     // Notes that name a throw of this set are on that throw.
-    and if review.index is some(index) {
-      0 <= index < set.throws.size and identical(review.throw, set.throws[index])
+    and if notes.index is some(index) {
+      0 <= index < set.throws.size and identical(notes.throw, set.throws[index])
     }
 }
 
 // The throw that's `in_air` joins the set only when it lands, so that the score doesn't give the
-// ending away. During a lesson, `phase`, `in_air` and `review` are the lesson's.
+// ending away. During a lesson, `phase`, `in_air` and `notes` are the lesson's.
 pub type Play {
   pub readonly set: ThrowSet,
   pub readonly setup: Setup,
   pub readonly phase: Phase,
   pub readonly in_air: Throw?,
-  pub readonly review: Review?,
+  pub readonly notes: Notes?,
   pub readonly lesson: Lesson? = none,
 }
   claim (@phase == :flying) == (@in_air is not none)
-  claim if @phase == :landed { @review is not none }
+  claim if @phase == :landed { @notes is not none }
   claim if @phase == :aiming and @lesson is none { not @set.is_over() }
 
   // A set's throw in the air has room in the set, and is just what the set will score.
@@ -75,16 +75,16 @@ pub type Play {
   }
 
   // No notes on another throw are up during a flight.
-  claim @in_air is none or @review is none
+  claim @in_air is none or @notes is none
 
-  claim if @lesson is none { suits_set(@review, @set) }
+  claim if @lesson is none { suits_set(@notes, @set) }
 
   // The set that's waiting can be taken up again.
   claim if @lesson is some(lesson) {
-    suits_set(lesson.set_review, @set) and match lesson.set_phase {
+    suits_set(lesson.set_notes, @set) and match lesson.set_phase {
       :aiming => not @set.is_over()
       :flying => false
-      :landed => lesson.set_review is not none
+      :landed => lesson.set_notes is not none
     }
   }
 
@@ -93,14 +93,14 @@ pub type Play {
     identical(thrown, practice_throw(@set.day, thrown.setup))
   }
 
-  claim if @review is some(review) and @lesson is some(lesson) {
-    identical(review.throw, practice_throw(@set.day, review.throw.setup))
-      and identical(review.advice, advise_on(@set.day, lesson.flag, review.throw.setup))
-      and review.index is none
+  claim if @notes is some(notes) and @lesson is some(lesson) {
+    identical(notes.throw, practice_throw(@set.day, notes.throw.setup))
+      and identical(notes.advice, advise_on(@set.day, lesson.flag, notes.throw.setup))
+      and notes.index is none
   }
 
 pub fn Play.new() -> Play {
-  Play { set: ThrowSet(:first_light), setup: Setup(), phase: :aiming, in_air: none, review: none }
+  Play { set: ThrowSet(:first_light), setup: Setup(), phase: :aiming, in_air: none, notes: none }
 }
 
 pub fn Play.can_throw(self) -> Bool {
@@ -109,13 +109,13 @@ pub fn Play.can_throw(self) -> Bool {
   @phase != :flying and (@lesson is not none or not @set.is_over())
 }
 
-// The throw that's in the air or under review.
+// The throw that's in the air, or that her notes are on.
 pub fn Play.shown(self) -> Throw? {
   claim if @in_air is not none { identical(result, @in_air) }
-  claim if @review is some(review) { identical(result, some(review.throw)) }
-  claim if @in_air is none and @review is none { result is none }
+  claim if @notes is some(notes) { identical(result, some(notes.throw)) }
+  claim if @in_air is none and @notes is none { result is none }
 
-  if @in_air is some(thrown) { thrown } else { @review?.throw }
+  if @in_air is some(thrown) { thrown } else { @notes?.throw }
 }
 
 pub fn Play.throw(edit self) {
@@ -129,7 +129,7 @@ pub fn Play.throw(edit self) {
 
   if not @can_throw() { return }
   @in_air = if @lesson is none { @set.trial(@setup) } else { practice_throw(@set.day, @setup) }
-  @review = none
+  @notes = none
   @phase = :flying
 }
 
@@ -146,37 +146,37 @@ pub fn Play.land(edit self) {
   claim if old @in_air is some(thrown) and @lesson is none {
     identical(@set.throws, old @set.throws + [thrown])
       and @set.score() == old @set.score() + thrown.points()
-      and @review is some(review)
-      and review.index == some(old @set.throws.size)
+      and @notes is some(notes)
+      and notes.index == some(old @set.throws.size)
       and @phase == :landed
   }
 
   // In a lesson she talks about it too, but the set never hears of it.
   claim if @lesson is not none { identical(@set, old @set) }
   claim if old @in_air is some(thrown) {
-    @review is some(review) and identical(review.throw, thrown) and @phase == :landed
+    @notes is some(notes) and identical(notes.throw, thrown) and @phase == :landed
   }
 
   thrown = @in_air.take() else return
   if @lesson is some(lesson) {
     advice = advise_on(@set.day, lesson.flag, thrown.setup)
-    @review = Review { throw: thrown, index: none, advice }
+    @notes = Notes { throw: thrown, index: none, advice }
   } else {
     @set.throw(thrown.setup)
-    @review = review_of(@set, thrown, @set.throws.size - 1)
+    @notes = notes_on(@set, thrown, @set.throws.size - 1)
   }
 
   @phase = :landed
 }
 
 // The advice is for the next throw, which is in a new set if this one is over.
-fn review_of(set: ThrowSet, thrown: Throw, index: Int?) -> Review {
+fn notes_on(set: ThrowSet, thrown: Throw, index: Int?) -> Notes {
   proved require identical(thrown.flight, fly(thrown.setup, set.day.wind))
 
   claim is_true_in(result, set.day.wind)
 
   next = if set.is_over() { ThrowSet(set.day) } else { set }
-  Review { throw: thrown, index, advice: advise(next, thrown.setup) }
+  Notes { throw: thrown, index, advice: advise(next, thrown.setup) }
 }
 
 // Brings up one of the set's throws, with the coach's notes on it.
@@ -186,31 +186,31 @@ pub fn Play.look_back(edit self, index: Int) {
   claim identical(@lesson, old @lesson)
   claim identical(@set, old @set) and @setup == old @setup
   claim if old @in_air is none and @lesson is none {
-    @review is some(review) and review.index == some(index) and @phase == :landed
+    @notes is some(notes) and notes.index == some(index) and @phase == :landed
   } else {
     identical(self, old self)
   }
 
   if @in_air is not none or @lesson is not none { return }
-  @review = review_of(@set, @set.throws[index], index)
+  @notes = notes_on(@set, @set.throws[index], index)
   @phase = :landed
 }
 
-// Puts the throw that's under review back on the field.
+// Puts the throw that her notes are on back on the field.
 pub fn Play.replay(edit self) {
   claim identical(@lesson, old @lesson)
   claim identical(@set, old @set) and @setup == old @setup
-  claim identical(@in_air, old @in_air) and identical(@review, old @review)
-  claim (@phase == :landed) == (@review is not none)
+  claim identical(@in_air, old @in_air) and identical(@notes, old @notes)
+  claim (@phase == :landed) == (@notes is not none)
 
-  if @review is not none { @phase = :landed }
+  if @notes is not none { @phase = :landed }
 }
 
 // Sets every dial and coin. A throw that's in the air keeps the setup that it left with.
 pub fn Play.take_setup(edit self, take chosen: Setup) {
   claim identical(@lesson, old @lesson)
   claim @setup == chosen and identical(@set, old @set)
-  claim identical(@in_air, old @in_air) and identical(@review, old @review)
+  claim identical(@in_air, old @in_air) and identical(@notes, old @notes)
 
   @setup = chosen
   if @can_throw() { @phase = :aiming }
@@ -219,10 +219,10 @@ pub fn Play.take_setup(edit self, take chosen: Setup) {
 // What taking her advice would set up: her change, on top of the player's own. But her advice
 // always helps, so it's just her trial if the player's changes would spoil that.
 pub fn Play.advised_setup(self) -> Setup? {
-  review = try @review
-  advice = try review.advice
+  notes = try @notes
+  advice = try notes.advice
   combined = @setup.after(advice.change)
-  (last, next) = (review.throw.flight, fly(combined, @set.day.wind))
+  (last, next) = (notes.throw.flight, fly(combined, @set.day.wind))
   helps = if @lesson is some(lesson) {
     is_progress(next, last, @set.day, lesson.flag)
   } else {
@@ -234,13 +234,13 @@ pub fn Play.advised_setup(self) -> Setup? {
 
 pub fn Play.take_advice(edit self) {
   claim identical(@lesson, old @lesson)
-  claim identical(@set, old @set) and identical(@review, old @review)
+  claim identical(@set, old @set) and identical(@notes, old @notes)
   claim identical(@in_air, old @in_air)
 
   // Her change is made on top of the player's own exactly when that throw would count as a trial.
-  claim if old @review is some(review) and review.advice is some(advice) {
+  claim if old @notes is some(notes) and notes.advice is some(advice) {
     (day, combined) = (@set.day, (old @setup).after(advice.change))
-    (last, next) = (review.throw.flight, fly(combined, day.wind))
+    (last, next) = (notes.throw.flight, fly(combined, day.wind))
     are_kept = if @lesson is some(lesson) {
       counts(next, last, day, lesson.flag)
     } else {
@@ -253,26 +253,26 @@ pub fn Play.take_advice(edit self) {
   }
 
   // No more than one thing moves, unless she sets up her trial.
-  claim differences(@setup, old @setup) <= 1 or @review?.advice?.trial.setup == some(@setup)
+  claim differences(@setup, old @setup) <= 1 or @notes?.advice?.trial.setup == some(@setup)
 
   // Once it's taken, there's nothing left to set up.
-  claim if @review?.advice is not none { @advised_setup() == some(@setup) }
+  claim if @notes?.advice is not none { @advised_setup() == some(@setup) }
 
   // If nothing has changed since the throw, the next one will fly just as her trial did.
-  claim if @review is some(review) and review.advice is some(advice) {
-    if old @setup == review.throw.setup {
+  claim if @notes is some(notes) and notes.advice is some(advice) {
+    if old @setup == notes.throw.setup {
       @setup == advice.trial.setup and identical(fly(@setup, @set.day.wind), advice.trial.flight)
     }
   }
 
   // In a set, the next throw always ends closer than the one that her notes are on.
-  claim if @lesson is none and @review is some(review) and review.advice is not none {
-    fly(@setup, @set.day.wind).miss() < review.throw.flight.miss()
+  claim if @lesson is none and @notes is some(notes) and notes.advice is not none {
+    fly(@setup, @set.day.wind).miss() < notes.throw.flight.miss()
   }
 
   // In a lesson, the next throw always narrows the gap, or keeps the ring and ends closer.
-  claim if @lesson is some(lesson) and @review is some(review) and review.advice is not none {
-    (day, last, next) = (@set.day, review.throw.flight, fly(@setup, @set.day.wind))
+  claim if @lesson is some(lesson) and @notes is some(notes) and notes.advice is not none {
+    (day, last, next) = (@set.day, notes.throw.flight, fly(@setup, @set.day.wind))
     day.gap(next, lesson.flag) < day.gap(last, lesson.flag)
       or (day.is_passed(last, lesson.flag)
         and day.is_passed(next, lesson.flag)
@@ -285,18 +285,18 @@ pub fn Play.take_advice(edit self) {
 
 pub fn Play.can_start_afresh(self) -> Bool {
   claim result
-    == (@review is some(review) and not review.throw.flight.is_caught() and review.advice is none)
+    == (@notes is some(notes) and not notes.throw.flight.is_caught() and notes.advice is none)
 
   // A miss never leaves the player with nothing to try.
-  claim if @review is some(review) and not review.throw.flight.is_caught() and not result {
-    review.advice is some(advice)
+  claim if @notes is some(notes) and not notes.throw.flight.is_caught() and not result {
+    notes.advice is some(advice)
       and if @lesson is none {
-        fly(review.throw.setup.after(advice.change), @set.day.wind).miss()
-          < review.throw.flight.miss()
+        fly(notes.throw.setup.after(advice.change), @set.day.wind).miss()
+          < notes.throw.flight.miss()
       }
   }
 
-  notes = @review else return false
+  notes = @notes else return false
   notes.advice is none and not notes.throw.flight.is_caught()
 }
 
@@ -304,7 +304,7 @@ pub fn Play.can_start_afresh(self) -> Bool {
 pub fn Play.start_afresh(edit self) {
   claim identical(@lesson, old @lesson)
   claim identical(@set, old @set)
-  claim identical(@in_air, old @in_air) and identical(@review, old @review)
+  claim identical(@in_air, old @in_air) and identical(@notes, old @notes)
   claim if old @can_start_afresh() {
     @setup.value(:tilt) == 38
       and @setup.value(:direction) == 63
@@ -321,19 +321,19 @@ pub fn Play.start_afresh(edit self) {
 pub fn Play.can_show_me(self) -> Bool {
   claim result
     == (@lesson is some(lesson)
-      and @review is some(review)
-      and not @set.day.is_won(review.throw.flight, lesson.flag)
-      and review.advice is none)
+      and @notes is some(notes)
+      and not @set.day.is_won(notes.throw.flight, lesson.flag)
+      and notes.advice is none)
 
   flag = @lesson?.flag else return false
-  notes = @review else return false
+  notes = @notes else return false
   notes.advice is none and not @set.day.is_won(notes.throw.flight, flag)
 }
 
 // Sets up a throw that wins the lesson's flag. That's many changes, so it's never her advice.
 pub fn Play.show_me(edit self) {
   claim identical(@lesson, old @lesson) and identical(@set, old @set)
-  claim identical(@in_air, old @in_air) and identical(@review, old @review)
+  claim identical(@in_air, old @in_air) and identical(@notes, old @notes)
   claim if old @can_show_me() {
     @lesson is some(lesson) and @setup == winner(@set.day, lesson.flag)
   } else {
@@ -349,36 +349,36 @@ spec fn set_phase(play: Play) -> Phase {
   if play.lesson is some(lesson) { lesson.set_phase } else { play.phase }
 }
 
-spec fn set_review(play: Play) -> Review? {
-  if play.lesson is some(lesson) { lesson.set_review } else { play.review }
+spec fn set_notes(play: Play) -> Notes? {
+  if play.lesson is some(lesson) { lesson.set_notes } else { play.notes }
 }
 
 // Begins a lesson, unless a throw is in the air or the lesson on that flag has already begun.
 pub fn Play.practice(edit self, flag: Flag) {
   claim identical(@set, old @set) and @setup == old @setup
-  claim set_phase(self) == set_phase(old self) and identical(set_review(self), set_review(old self))
+  claim set_phase(self) == set_phase(old self) and identical(set_notes(self), set_notes(old self))
   claim if old @in_air is none and old @lesson?.flag != some(flag) {
-    @lesson?.flag == some(flag) and @review is none and @can_throw()
+    @lesson?.flag == some(flag) and @notes is none and @can_throw()
   } else {
     identical(self, old self)
   }
 
   if @in_air is not none or @lesson?.flag == some(flag) { return }
   @back_to_set()
-  @lesson = Lesson { flag, set_phase: @phase, set_review: @review.take() }
+  @lesson = Lesson { flag, set_phase: @phase, set_notes: @notes.take() }
   @phase = :aiming
 }
 
 // Ends the lesson, if there is one, and abandons its throw if that's in the air.
 pub fn Play.back_to_set(edit self) {
   claim @lesson is none and identical(@set, old @set) and @setup == old @setup
-  claim @phase == set_phase(old self) and identical(@review, set_review(old self))
+  claim @phase == set_phase(old self) and identical(@notes, set_notes(old self))
   claim if old @lesson is none { identical(self, old self) } else { @in_air is none }
 
   left = @lesson.take() else return
   @in_air = none
   @phase = left.set_phase
-  @review = left.set_review
+  @notes = left.set_notes
 }
 
 // Begins a new set. The dials and the coins stay as they are. So do the old set's notes if the wind
@@ -387,18 +387,18 @@ pub fn Play.back_to_set(edit self) {
 pub fn Play.start(edit self, day: Day) {
   claim @set.day == day and @set.throws.is_empty() and @can_throw() and @setup == old @setup
   claim @lesson is none
-  claim if day == old @set.day and set_review(old self) is some(notes) {
-    @review is some(kept)
+  claim if day == old @set.day and set_notes(old self) is some(notes) {
+    @notes is some(kept)
       and identical(kept.throw, notes.throw)
       and if old @set.is_over() { identical(kept.advice, notes.advice) }
   } else {
-    @review is none
+    @notes is none
   }
 
   @back_to_set()
-  if day != @set.day { @review = none }
+  if day != @set.day { @notes = none }
   @set = ThrowSet(day)
-  if @review is some(notes) { @review = review_of(@set, notes.throw, none) }
+  if @notes is some(notes) { @notes = notes_on(@set, notes.throw, none) }
   @in_air = none
   @phase = :aiming
 }

@@ -44,7 +44,7 @@ test "advice goes on to a new set in the same wind, and to no other" {
   play.start(day)
   play.take_advice()
   expect play.setup.value(:tilt) == if day == :first_light { 12 } else { 38 }
-  expect play.review?.index is none
+  expect play.notes?.index is none
 }
 
 test "a flight can't be interrupted by an earlier throw, and a new set abandons it" {
@@ -82,9 +82,9 @@ test "after lessons, a set is as it was left, however far it had got" {
   var play = copy left
   for flag in [Flag.yellow, :blue] {
     play.practice(flag)
-    expect play.review is none and play.phase == :aiming
+    expect play.notes is none and play.phase == :aiming
     for _ in 0..4 { play.throw_and_land(setup_of(15, 97, 114, 880)) }
-    expect play.review is some(review) and review.throw.flight.is_caught()
+    expect play.notes is some(notes) and notes.throw.flight.is_caught()
     expect play.shown()?.points() == 0
   }
 
@@ -107,7 +107,7 @@ test "a lesson can't begin during a flight, and choosing its own flag again chan
   before = copy play
   play.practice(:blue)
   play.look_back(0)
-  expect play == before and play.review?.advice?.change == some(:turn(:tilt, 2))
+  expect play == before and play.notes?.advice?.change == some(:turn(:tilt, 2))
 }
 
 test "a new set ends a lesson, and only the old set's advice carries over" {

@@ -3,11 +3,11 @@ import ../game
 import ../records
 import ../rules/coach { Advice }
 import ../rules/days { Flag }
-import ../rules/play { Review }
+import ../rules/play { Notes }
 import ../rules/remarks
 import ../rules/winners { winner }
 
-pub view Notes() {
+pub view CoachNotes() {
   // On a phone, the player may have scrolled down to the dials.
   task come_into_sight {
     restart on game.landings
@@ -18,8 +18,8 @@ pub view Notes() {
   <div id="notes" class="notes" aria-live="polite">
     if game.lesson_flag is some(flag) {
       <LessonNotes flag={flag}/>
-    } else if game.review is some(review) {
-      <Comments review={review}/>
+    } else if game.notes is some(notes) {
+      <Comments notes={notes}/>
     } else if game.is_flying {
       <Commentary/>
     } else if game.set.day == :first_light and records.best_on(:first_light) == 0 {
@@ -55,11 +55,11 @@ view Commentary() {
   }
 }
 
-view Comments(review: Review) {
-  flight = review.throw.flight
+view Comments(notes: Notes) {
+  flight = notes.throw.flight
 
   <p class="byline">
-    if review.index is some(index) {
+    if notes.index is some(index) {
       "Coach, on throw {index + 1}"
     } else {
       "Coach, on your last set"
@@ -67,11 +67,11 @@ view Comments(review: Review) {
   </p>
   <h2 class.caught={flight.is_caught()}>{remarks.headline(flight)}</h2>
   <p class="comment">
-    {remarks.shape_of(review.throw, game.set.day).comment}
-    if review.index is not none { " {remarks.about_flags(review.throw, game.set)}" }
+    {remarks.shape_of(notes.throw, game.set.day).comment}
+    if notes.index is not none { " {remarks.about_flags(notes.throw, game.set)}" }
   </p>
-  if review.advice is some(advice) {
-    <Recommendation advice={advice} review={review} evidence={remarks.evidence(advice)}/>
+  if notes.advice is some(advice) {
+    <Recommendation advice={advice} notes={notes} evidence={remarks.evidence(advice)}/>
   } else if game.can_start_afresh {
     <p class="advice">
       "I tried one change at a time, and none came closer. So I won't suggest one."
@@ -79,14 +79,14 @@ view Comments(review: Review) {
     <StartAfresh/>
   } else {
     if remarks.nearest_miss(flight, game.set) is some(miss) { <p class="near-miss">{miss}</p> }
-    <GoBack review={review}/>
+    <GoBack notes={notes}/>
   }
 }
 
 view LessonNotes(flag: Flag) {
   <p class="byline">"Coach, on the {flag.points}"</p>
-  if game.review is some(review) {
-    <LessonComments review={review} flag={flag}/>
+  if game.notes is some(notes) {
+    <LessonComments notes={notes} flag={flag}/>
   } else if not game.is_flying {
     <h2>"The ring first, then the catch."</h2>
     <p>
@@ -102,16 +102,16 @@ view LessonNotes(flag: Flag) {
   }
 }
 
-view LessonComments(review: Review, flag: Flag) {
-  (day, flight) = (game.set.day, review.throw.flight)
+view LessonComments(notes: Notes, flag: Flag) {
+  (day, flight) = (game.set.day, notes.throw.flight)
 
   <h2 class.caught={flight.is_caught()}>{remarks.headline(flight)}</h2>
   <p class="comment">
-    "{remarks.shape_of(review.throw, day).comment} {remarks.about_gap(flight, day, flag)}"
+    "{remarks.shape_of(notes.throw, day).comment} {remarks.about_gap(flight, day, flag)}"
   </p>
-  if review.advice is some(advice) {
+  if notes.advice is some(advice) {
     evidence = remarks.lesson_evidence(advice, day, flag)
-    <Recommendation advice={advice} review={review} evidence={evidence}/>
+    <Recommendation advice={advice} notes={notes} evidence={evidence}/>
   } else if game.can_show_me {
     <div class="advice">
       <p>
@@ -126,7 +126,7 @@ view LessonComments(review: Review, flag: Flag) {
     </div>
     if game.can_start_afresh { <StartAfresh/> }
   } else {
-    <GoBack review={review}/>
+    <GoBack notes={notes}/>
   }
 }
 
@@ -137,21 +137,21 @@ view StartAfresh() {
   </div>
 }
 
-view GoBack(review: Review) {
-  if game.setup != review.throw.setup {
-    <button class="small" on.click={game.take_setup(review.throw.setup)}>
+view GoBack(notes: Notes) {
+  if game.setup != notes.throw.setup {
+    <button class="small" on.click={game.take_setup(notes.throw.setup)}>
       "Go back to this throw"
     </button>
   }
 }
 
-view Recommendation(advice: Advice, review: Review, evidence: Str) {
+view Recommendation(advice: Advice, notes: Notes, evidence: Str) {
   is_taken = game.advised_setup == some(game.setup)
   would_undo = game.advised_setup != some(game.setup.after(advice.change))
 
   <div class="advice">
     <p>
-      <strong>{remarks.recommendation(advice, review.throw.setup)}</strong>
+      <strong>{remarks.recommendation(advice, notes.throw.setup)}</strong>
       " {evidence}"
     </p>
     <button class="small" aria-disabled={is_taken} on.click={game.take_advice()}>

@@ -12,7 +12,7 @@ const margin = 4.5
 // The square of the field that's shown, in meters.
 data Frame { center: Place, side: F64 }
 
-live trial: Flight? = game.review?.advice?.trial.flight
+live trial: Flight? = game.notes?.advice?.trial.flight
 live frame = frame_around(plotted_places())
 
 fn plotted_places() -> List<Place> {
