@@ -11,6 +11,7 @@ import ./rules/remarks
 import ./rules/setup { Dial, Spot, good_throw, setup_of }
 import ./rules/throw_set { ThrowSet }
 import ./rules/winners { winner }
+import ./rules/wording
 
 with test_tabs
 
@@ -174,7 +175,7 @@ fn outcome_of(throw: Throw) -> Text {
 }
 
 fn expect_agreement(tab: BrowserTab, model: Model) {
-  expect readings(tab) == Dial.all.map(dial => remarks.reading(dial, model.dials.value(dial)))
+  expect readings(tab) == Dial.all.map(dial => wording.reading(dial, model.dials.value(dial)))
   expect tab.has_text(css(".today"), model.set.day.title)
   expect tab.is_visible("In the air…") == (model.flying is not none)
   expect tab.is_visible("Start afresh") == model.is_stuck()
@@ -281,7 +282,7 @@ fn expect_same_visit(moves: [Move]) {
 
 fn written(entry: Setup?, day: Day) -> Text {
   chosen = entry else return "Not won yet"
-  "{remarks.dials(chosen)} {remarks.coins(chosen)} {remarks.flags_passed(chosen, day)}"
+  "{wording.dials(chosen)} {wording.coins(chosen)} {wording.flags_passed(chosen, day)}"
 }
 
 test "through a long visit, the page shows what a plain model of the game does" {

@@ -2,28 +2,11 @@
 // from an Advice, which comes with its trial.
 import ./coach { Advice }
 import ./days { Day, Flag }
-import ./field { Place, Tenths, Wind }
+import ./field { Place, Wind }
 import ./flight { Flight, fly, meters_at_end }
 import ./setup { Dial, Setup }
 import ./throw_set { Throw, ThrowSet }
-
-pub fn meters(distance: Tenths) -> Text { "{distance / 10}.{distance % 10} m" }
-
-pub fn reading(dial: Dial, value: Int) -> Text {
-  match dial {
-    :tilt => "{value}°"
-    :direction if value < 0 => "{-value}° left"
-    :direction if value > 0 => "{value}° right"
-    :direction => "0°"
-    :strength => "{value} km/h"
-    :spin => "{value} rpm"
-  }
-}
-
-pub fn forecast(wind: Wind) -> Text {
-  side = if wind.bearing == 0 { "ahead" } else { reading(:direction, wind.bearing) }
-  "{wind.speed} km/h from {side}"
-}
+import ./wording { listed, meters, reading }
 
 pub table outlook(day: Day) -> Str {
   :first_light => "A gentle breeze from straight ahead. There's no kinder wind to learn in."
@@ -32,17 +15,6 @@ pub table outlook(day: Day) -> Str {
   :rain_coming => "A stiff wind, which will carry a long hover straight over your head."
   :golden_hour => "A steady wind, and the best flags are a long way out."
   :last_light  => "The strongest wind of all. Any catch tonight is a good one."
-}
-
-// Sums up a set that's over.
-pub fn verdict(set: ThrowSet) -> Str {
-  if set.score() == days.most_points { return "Every flag. A perfect set!" }
-  match set.throws.count(throw => throw.flight.is_caught()) {
-    0 => "No catch yet."
-    1 => "One came back!"
-    2 => "Two came back!"
-    else => "All three came back!"
-  }
 }
 
 pub fn headline(flight: Flight) -> Text {
@@ -107,28 +79,6 @@ pub fn shape_of(throw: Throw, day: Day) -> Shape {
   if calm.is_caught() or calm.end().dot(into_wind) > 0.0 { :blew_past } else { :flew_past }
 }
 
-// Names flags by their points, as in "the 10, 20 and 40".
-fn listed(flags: [Flag]) -> Text {
-  names = flags.map(flag => "{flag.points}")
-  last = names.last() else return "nothing"
-  if names.size == 1 { "the {last}" } else { "the {names[..names.size - 1].join(", ")} and {last}" }
-}
-
-// A throw as the notebook has it.
-pub fn dials(setup: Setup) -> Text {
-  "Tilt {Dial.all.map(dial => reading(dial, setup.value(dial))).join(", ")}."
-}
-
-pub fn coins(setup: Setup) -> Text {
-  places = setup.taped_spots().map(spot => "the {spot.label}")
-  if places.is_empty() { return "No coins." }
-  "{if places.size == 1 { "A coin" } else { "Coins" }} on {places.join(" and ")}."
-}
-
-pub fn flags_passed(setup: Setup, day: Day) -> Text {
-  "Passes {listed(day.flags_passed(fly(setup, day.wind)))}."
-}
-
 // What a throw did about the flags. `set` is the one that it's in.
 pub fn about_flags(throw: Throw, set: ThrowSet) -> Text {
   passed = set.day.flags_passed(throw.flight)
@@ -186,8 +136,8 @@ pub fn recommendation(advice: Advice, setup: Setup) -> Text {
 
 pub fn evidence(advice: Advice) -> Text {
   flight = advice.trial.flight
-  verdict = if flight.is_caught() { "near enough to catch" } else { "closer but not a catch yet" }
-  "My trial with just that change ended {meters(flight.miss())} away, {verdict}."
+  outcome = if flight.is_caught() { "near enough to catch" } else { "closer but not a catch yet" }
+  "My trial with just that change ended {meters(flight.miss())} away, {outcome}."
 }
 
 pub fn lesson_evidence(advice: Advice, day: Day, flag: Flag) -> Text {

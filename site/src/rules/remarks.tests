@@ -2,9 +2,6 @@ import random
 import vectors { vec2 }
 import ./setup { any_setup, good_throw, setup_of }
 
-expect meters(5) == "0.5 m" and meters(147) == "14.7 m"
-expect [-12, 0, 12].map(value => reading(:direction, value)) == ["12° left", "0°", "12° right"]
-
 test "a landing is described as the player would see it" {
   expect whereabouts(vec2(1.0, 9.0)) == "in front of you"
   expect whereabouts(vec2(-9.0, 1.0)) == "to your left"
@@ -66,16 +63,6 @@ test "the coach promises a catch only if her trial was one" {
     == "My trial with just that change ended 3.0 m away, near enough to catch."
   expect evidence_for(setup_of(39, 93, 63, 540))
     == "My trial with just that change ended 3.1 m away, closer but not a catch yet."
-}
-
-test "a set is summed up by its catches" {
-  var set = ThrowSet(:first_light), verdicts = List<Text>()
-  for tilt in [38, 16, 14] {
-    set.throw(setup_of(tilt, 66, 84, 660))
-    verdicts.push(verdict(set))
-  }
-
-  expect verdicts == ["No catch yet.", "One came back!", "Two came back!"]
 }
 
 test "the wind isn't said to carry a throw past you if it was downwind all along" {

@@ -7,9 +7,9 @@ import ../paint/scene
 import ../player { choose, open_field, open_still_field, readings, throw_and_skip }
 import ../rules/days { Day }
 import ../rules/field
-import ../rules/remarks
 import ../rules/setup { setup_of }
 import ../rules/throw_set { ThrowSet }
+import ../rules/wording
 import ./picture { camera_for, pixel_of }
 
 with test_tabs
@@ -159,7 +159,7 @@ type Gesture = click | shaky_click | tap | drag | slide | scroll
 
 fn direction_to(camera: Camera, pixel: Pixel) -> Text {
   bearing = field.bearing_of(camera.place_under(pixel))
-  remarks.reading(:direction, bearing.round().to_int_clamped(-30, 120))
+  wording.reading(:direction, bearing.round().to_int_clamped(-30, 120))
 }
 
 test "wherever it's made, a gesture aims at what it pointed to, and a scroll doesn't aim" {

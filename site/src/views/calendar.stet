@@ -5,14 +5,14 @@ import ../game
 import ../paint/light
 import ../records
 import ../rules/days { Day, most_points }
-import ../rules/remarks
+import ../rules/wording
 
 pub view Today() {
   var is_choosing = false
 
   <button class="today small" aria-haspopup="dialog" on.click={@is_choosing = true}>
     <Icon name={icons.wind}/>
-    <span><strong>{game.set.day.title}</strong>" {remarks.forecast(game.set.day.wind)}"</span>
+    <span><strong>{game.set.day.title}</strong>" {wording.forecast(game.set.day.wind)}"</span>
     <Icon name={icons.chevron_down}/>
   </button>
   if @is_choosing { <Days on.close={@is_choosing = false}/> }
@@ -36,7 +36,7 @@ view Days(on.close) {
           >
             <Postcard day={day}/>
             <strong>{day.title}</strong>
-            <small>{remarks.forecast(day.wind)}</small>
+            <small>{wording.forecast(day.wind)}</small>
             <span class="best">
               <Stars score={records.best_on(day)}/>"Best {records.best_on(day)}"
             </span>
@@ -84,7 +84,7 @@ pub view Summary() {
   <div class="summary" role="status">
     <Stars score={score}/>
     <div>
-      <h2>{remarks.verdict(game.set)}</h2>
+      <h2>{wording.verdict(game.set)}</h2>
       <p>"{score} of {most_points} this set. Your best in this wind is {records.best_on(day)}."</p>
     </div>
     <button class="small" on.click={game.start(day.next())}>

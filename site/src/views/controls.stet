@@ -1,8 +1,8 @@
 // The dials, the weights, and the button that throws.
 import page
 import ../game
-import ../rules/remarks
 import ../rules/setup { Dial }
+import ../rules/wording
 import ./bench { Bench }
 import ./help { Extras }
 import ./notebook { Notebook }
@@ -27,7 +27,7 @@ pub view Controls() {
 
 view Slider(dial: Dial) {
   live setting = game.setup.value(dial)
-  live reading = remarks.reading(dial, @setting)
+  live reading = wording.reading(dial, @setting)
 
   <div class="dial dial-{dial.name}">
     <label for="dial-{dial.name}">{dial.label}</label>

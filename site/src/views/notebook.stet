@@ -3,7 +3,7 @@ import icons { Icon }
 import widgets/dialog
 import ../game
 import ../rules/days { Flag }
-import ../rules/remarks
+import ../rules/wording
 import ../wins
 import ./practice { FlagBadge }
 
@@ -32,8 +32,8 @@ view Entry(flag: Flag, on.use) {
     <FlagBadge flag={flag}/>
     if wins.entry(day, flag) is some(setup) {
       <p class="entry">
-        <strong>{remarks.dials(setup)}</strong>
-        " {remarks.coins(setup)} {remarks.flags_passed(setup, day)}"
+        <strong>{wording.dials(setup)}</strong>
+        " {wording.coins(setup)} {wording.flags_passed(setup, day)}"
       </p>
       <button
         class="small"

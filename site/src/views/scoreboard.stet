@@ -1,8 +1,8 @@
 // The three throws of the set, and its score.
 import ../game
 import ../rules/days { most_points }
-import ../rules/remarks
 import ../rules/throw_set { Throw, throws_in_a_set }
+import ../rules/wording
 
 pub view Scoreboard() {
   <div class="scoreboard">
@@ -32,5 +32,5 @@ pub view Scoreboard() {
 
 fn outcome(throw: Throw) -> Text {
   if throw.flight.is_caught() { return "Caught +{throw.points()}" }
-  "{remarks.meters(throw.flight.miss())} off"
+  "{wording.meters(throw.flight.miss())} off"
 }
