@@ -1,6 +1,6 @@
 // The coach has no rules of thumb. She flies every single change that she can think of, in the
 // same wind, and recommends one only if its trial ended closer than the player's throw did.
-import ./flight { fly, less_miss_is_nearer, meters_at_end }
+import ./flight { Flight, fly, less_miss_is_nearer, meters_at_end }
 import ./setup { Change, Dial, Setup, Spot }
 import ./throw_set { Throw, ThrowSet }
 
@@ -25,6 +25,10 @@ pub spec fn differences(a: Setup, b: Setup) -> Int {
   Dial.all.count(dial => a.value(dial) != b.value(dial))
     + Spot.all.count(spot => a.has_coin(spot) != b.has_coin(spot))
 }
+
+// In a set, a change helps if its flight ends closer than the last, by a displayed tenth or more.
+// A lesson has is_progress.
+pub fn is_closer(next: Flight, last: Flight) -> Bool { next.miss() < last.miss() }
 
 // README.md's order: a flight that isn't steep, then the most points, then the closest.
 spec fn is_preferred(a: Throw, b: Throw) -> Bool {
@@ -94,7 +98,7 @@ pub fn advise(set: ThrowSet, setup: Setup) -> Advice? {
     }
 
     trial = set.trial(setup.after(change))
-    if trial.flight.miss() >= flight.miss() { continue }
+    if not is_closer(trial.flight, flight) { continue }
     if best is some(leader) and rank(leader.trial) <= rank(trial) { continue }
     best = Advice { change, trial }
   }

@@ -1,6 +1,6 @@
 // The state of play, and everything that the player can do to it. Other files can't write its
 // fields, so its claims hold whatever is pressed, in any order.
-import ./coach { Advice, advise, changes_to_try, differences }
+import ./coach { Advice, advise, changes_to_try, differences, is_closer }
 import ./days { Day, Flag }
 import ./field { Wind }
 import ./flight { fly }
@@ -226,7 +226,7 @@ pub fn Play.advised_setup(self) -> Setup? {
   helps = if @lesson is some(lesson) {
     is_progress(next, last, @set.day, lesson.flag)
   } else {
-    next.miss() < last.miss()
+    is_closer(next, last)
   }
 
   if helps { combined } else { advice.trial.setup }
