@@ -1,5 +1,5 @@
-// The game on this page: its state of play, and how much of a flight has been shown. The rules of
-// each move are in rules/play.stet.
+// The game on this page: its state of play, and the clock of the flight that's in the air. The
+// rules of each move are in rules/play.stet.
 import ./records
 import ./rules/days { Day, Flag }
 import ./rules/field { Place }
@@ -10,14 +10,16 @@ import ./wins
 
 var play = Play()
 
+// This changes at every frame, so it's kept apart from all that's worked out from `play`.
+var seconds_flown = 0.0
+
 pub live set = @play.set
 pub live setup = @play.setup
-pub live phase = @play.phase
-pub live notes = @play.notes
+pub live notes = @play.notes()
 pub live advised_setup = @play.advised_setup()
 
 // The flag that's being practiced. Meanwhile, nothing is shown of the set.
-pub live lesson_flag: Flag? = @play.lesson?.flag
+pub live lesson_flag = @play.lesson_flag()
 pub live shown_set = if @lesson_flag is none { @set } else { ThrowSet(@set.day) }
 
 // How many throws have landed during this visit, in sets and lessons alike.
@@ -26,15 +28,16 @@ pub var landings = 0
 // The throw that's in the air or that her notes are on, and how many seconds of it are shown.
 pub live shown = @play.shown()
 pub live duration = @shown?.flight.seconds() else 0.0
-pub var playhead = 0.0
+pub live playhead = if @is_flying { @seconds_flown } else { @duration * @play.phases.replayed }
 
-pub live is_flying = @phase == :flying
+pub live is_aiming = @play.phases.current() is :aiming(_)
+pub live is_flying = @play.in_air() is not none
 pub live can_throw = @play.can_throw()
 pub live can_start_afresh = @play.can_start_afresh()
 pub live can_show_me = @play.can_show_me()
 
 // The throw whose flight is drawn on the field, and the flags that it has passed so far.
-pub live on_field: Throw? = if @phase == :aiming { none } else { @shown }
+pub live on_field: Throw? = if @is_aiming { none } else { @shown }
 pub live passed = Flag.all.filter(has_passed)
 
 fn has_passed(flag: Flag) -> Bool {
@@ -53,18 +56,18 @@ pub fn aim_at(place: Place) {
 pub fn throw() {
   if not @can_throw { return }
   @play.throw()
-  @playhead = 0.0
+  @seconds_flown = 0.0
 }
 
 task fly {
   run while @is_flying
 
   var last_frame = await Window.next_frame()
-  while @playhead < @duration {
+  while @seconds_flown < @duration {
     now = await Window.next_frame()
 
     // A hidden tab gets no frames, so the flight waits for the player to come back.
-    @playhead += min(now - last_frame, 250.0) / 1000.0
+    @seconds_flown += min(now - last_frame, 250.0) / 1000.0
     last_frame = now
   }
 
@@ -73,33 +76,23 @@ task fly {
 
 // Ends the flight that's in the air, whether or not it has all been shown.
 pub fn land() {
-  thrown = copy @play.in_air?.setup else return
+  thrown = copy @play.in_air()?.setup else return
   @play.land()
-  @playhead = @duration
   @landings += 1
   record(@play, thrown)
 }
 
 fn record(landed: Play, thrown: Setup) {
   // A lesson never changes a best score.
-  claim if landed.lesson is not none { records.record never called }
+  claim if landed.lesson_flag() is not none { records.record never called }
 
-  if landed.lesson is none { records.record(landed.set) }
+  if landed.lesson_flag() is none { records.record(landed.set) }
   wins.record(landed.set.day, thrown)
 }
 
-pub fn look_back(index: Int) {
-  if @is_flying { return }
-  @play.look_back(index)
-  @playhead = @duration
-}
+pub fn look_back(index: Int) { @play.look_back(index) }
 
-// Shows the throw that her notes are on at a share of the way through its flight.
-pub fn rewind_to(share: F64) {
-  if @notes is none { return }
-  @play.replay()
-  @playhead = @duration * share
-}
+pub fn replay(share: F64) { @play.replay(share) }
 
 pub fn take_setup(take chosen: Setup) { @play.take_setup(chosen) }
 
@@ -116,13 +109,6 @@ pub fn show_me() { @play.show_me() }
 
 pub fn practice(flag: Flag) { @play.practice(flag) }
 
-pub fn back_to_set() {
-  if @lesson_flag is none { return }
-  @play.back_to_set()
-  @playhead = @duration
-}
+pub fn back_to_set() { @play.back_to_set() }
 
-pub fn start(day: Day) {
-  @play.start(day)
-  @playhead = @duration
-}
+pub fn start(day: Day) { @play.start(day) }

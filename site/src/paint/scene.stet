@@ -47,7 +47,7 @@ pub fn paint(brush: Brush, clock: F64) {
     })
   }
 
-  if game.phase == :aiming {
+  if game.is_aiming {
     props.paint_aim(brush, day.wind, flight.heading(game.setup, day.wind))
   }
 

@@ -1,23 +1,14 @@
 // The state of play, and everything that the player can do to it. Other files can't write its
 // fields, so its claims hold whatever is pressed, in any order.
-import ./coach { Advice, advise, changes_to_try, differences, is_closer }
+import ./coach { advise, changes_to_try, differences, is_closer }
 import ./days { Day, Flag }
 import ./field { Wind }
 import ./flight { fly }
 import ./lesson { advise_on, counts, is_progress, practice_throw }
+import ./phase { Notes, Origin, Phases }
 import ./setup { Setup, Spot }
 import ./throw_set { Throw, ThrowSet }
 import ./winners { winner }
-
-// After a landing, the field stays as it is until the player starts on the next throw.
-pub type Phase = aiming | flying | landed
-
-// The coach's notes on one throw. `index` is its place in the set, or none if it's a lesson's or
-// is left over from the set before.
-pub data Notes { throw: Throw, index: Int?, advice: Advice? }
-
-// A lesson on `flag`, and how the player left the set for it.
-pub data Lesson { flag: Flag, set_phase: Phase, set_notes: Notes? }
 
 // The throw flew in this wind, and what the coach says of it is so in this wind.
 spec fn is_true_in(notes: Notes, wind: Wind) -> Bool {
@@ -38,9 +29,7 @@ spec fn is_true_in(notes: Notes, wind: Wind) -> Bool {
 }
 
 // These notes belong with this set, whether they're up or are waiting for a lesson to end.
-spec fn suits_set(latest: Notes?, set: ThrowSet) -> Bool {
-  notes = latest else return true
-
+spec fn suits_set(notes: Notes, set: ThrowSet) -> Bool {
   // The advice belongs to the throw that it's shown with, and to today's wind.
   is_true_in(notes, set.day.wind)
     // Whenever the advice can be thrown, it's her best for the set that it would be thrown in.
@@ -50,181 +39,178 @@ spec fn suits_set(latest: Notes?, set: ThrowSet) -> Bool {
       identical(notes.advice, advise(ThrowSet(set.day), notes.throw.setup))
     }
     // Notes that name a throw of this set are on that throw.
-    and if notes.index is some(index) {
-      0 <= index < set.throws.size and identical(notes.throw, set.throws[index])
+    and match notes.origin {
+      :this_set(index) => 0 <= index < set.throws.size and identical(notes.throw, set.throws[index])
+      :last_set => true
+      :lesson(_) => false
     }
 }
 
-// The throw that's `in_air` joins the set only when it lands, so that the score doesn't give the
-// ending away. During a lesson, `phase`, `in_air` and `notes` are the lesson's.
-pub type Play {
-  pub readonly set: ThrowSet,
-  pub readonly setup: Setup,
-  pub readonly phase: Phase,
-  pub readonly in_air: Throw?,
-  pub readonly notes: Notes?,
-  pub readonly lesson: Lesson? = none,
-}
-  claim (@phase == :flying) == (@in_air is not none)
-  claim if @phase == :landed { @notes is not none }
-  claim if @phase == :aiming and @lesson is none { not @set.is_over() }
+// A throw joins the set only when it lands, so that the score doesn't give the ending away.
+pub type Play { pub readonly set: ThrowSet, pub readonly setup: Setup, pub readonly phases: Phases }
+  // A throw that's being aimed or flown has room in the set.
+  claim @phases.of_set is :landed(_) or not @set.is_over()
 
-  // A set's throw in the air has room in the set, and is just what the set will score.
-  claim if @in_air is some(thrown) and @lesson is none {
-    not @set.is_over() and identical(thrown, @set.trial(thrown.setup))
+  // The set's throw in the air is just what the set will score, and no lesson is going on.
+  claim if @phases.of_set is :flying(thrown) {
+    identical(thrown, @set.trial(thrown.setup)) and @phases.lesson is none
   }
 
-  // No notes on another throw are up during a flight.
-  claim @in_air is none or @notes is none
-
-  claim if @lesson is none { suits_set(@notes, @set) }
-
-  // The set that's waiting can be taken up again.
-  claim if @lesson is some(lesson) {
-    suits_set(lesson.set_notes, @set) and match lesson.set_phase {
-      :aiming => not @set.is_over()
-      :flying => false
-      :landed => lesson.set_notes is not none
-    }
-  }
+  claim if @phases.of_set.notes() is some(notes) { suits_set(notes, @set) }
 
   // A lesson's throws fly in today's wind and score nothing, and her advice is for its flag.
-  claim if @in_air is some(thrown) and @lesson is not none {
+  claim if @phases.lesson is some(lesson) and lesson.phase is :flying(thrown) {
     identical(thrown, practice_throw(@set.day, thrown.setup))
   }
 
-  claim if @notes is some(notes) and @lesson is some(lesson) {
+  claim if @phases.lesson is some(lesson) and lesson.phase.notes() is some(notes) {
     identical(notes.throw, practice_throw(@set.day, notes.throw.setup))
       and identical(notes.advice, advise_on(@set.day, lesson.flag, notes.throw.setup))
-      and notes.index is none
+      and notes.origin == :lesson(lesson.flag)
   }
 
 pub fn Play.new() -> Play {
-  Play { set: ThrowSet(:first_light), setup: Setup(), phase: :aiming, in_air: none, notes: none }
+  Play { set: ThrowSet(:first_light), setup: Setup(), phases: Phases() }
+}
+
+pub fn Play.in_air(self) -> read Throw? { @phases.current().in_air() }
+
+pub fn Play.notes(self) -> read Notes? { @phases.current().notes() }
+
+// The flag that's being practiced.
+pub fn Play.lesson_flag(self) -> Flag? { @phases.lesson?.flag }
+
+// No lesson began or ended, and if there is one, the set is still waiting as it was.
+spec fn keeps_lesson(now: Play, was: Play) -> Bool {
+  now.lesson_flag() == was.lesson_flag()
+    and (now.lesson_flag() is none or identical(now.phases.of_set, was.phases.of_set))
 }
 
 pub fn Play.can_throw(self) -> Bool {
-  claim result == (@in_air is none and (@lesson is not none or @set.throws.size < 3))
+  claim result == (@in_air() is none and (@lesson_flag() is not none or @set.throws.size < 3))
 
-  @phase != :flying and (@lesson is not none or not @set.is_over())
+  @in_air() is none and (@lesson_flag() is not none or not @set.is_over())
 }
 
 // The throw that's in the air, or that her notes are on.
 pub fn Play.shown(self) -> Throw? {
-  claim if @in_air is not none { identical(result, @in_air) }
-  claim if @notes is some(notes) { identical(result, some(notes.throw)) }
-  claim if @in_air is none and @notes is none { result is none }
+  claim if @in_air() is not none { identical(result, @in_air()) }
+  claim if @notes() is some(notes) { identical(result, some(notes.throw)) }
+  claim if @in_air() is none and @notes() is none { result is none }
 
-  if @in_air is some(thrown) { thrown } else { @notes?.throw }
+  if @in_air() is some(thrown) { thrown } else { @notes()?.throw }
 }
 
 pub fn Play.throw(edit self) {
-  claim identical(@lesson, old @lesson)
+  claim keeps_lesson(self, old self)
   claim identical(@set, old @set) and @setup == old @setup
   claim if old @can_throw() {
-    @in_air is some(thrown) and thrown.setup == @setup
+    @in_air() is some(thrown) and thrown.setup == @setup
   } else {
     identical(self, old self)
   }
 
   if not @can_throw() { return }
-  @in_air = if @lesson is none { @set.trial(@setup) } else { practice_throw(@set.day, @setup) }
-  @notes = none
-  @phase = :flying
+  thrown = if @lesson_flag() is none {
+    @set.trial(@setup)
+  } else {
+    practice_throw(@set.day, @setup)
+  }
+
+  @phases.enter(:flying(thrown))
 }
 
 // Ends the flight that's in the air, if there is one.
 pub fn Play.land(edit self) {
-  claim identical(@lesson, old @lesson)
+  claim keeps_lesson(self, old self)
   claim @set.day == old @set.day and @setup == old @setup
 
   // A throw lands once.
-  claim @in_air is none
-  claim if old @in_air is none { identical(self, old self) }
+  claim @in_air() is none
+  claim if old @in_air() is none { identical(self, old self) }
 
   // The flight that was shown is the one that's scored, and the one that the coach talks about.
-  claim if old @in_air is some(thrown) and @lesson is none {
+  claim if old @in_air() is some(thrown) and @lesson_flag() is none {
     identical(@set.throws, old @set.throws + [thrown])
       and @set.score() == old @set.score() + thrown.points()
-      and @notes is some(notes)
-      and notes.index == some(old @set.throws.size)
-      and @phase == :landed
+      and @phases.current() is :landed(notes)
+      and notes.origin == :this_set(old @set.throws.size)
   }
 
   // In a lesson she talks about it too, but the set never hears of it.
-  claim if @lesson is not none { identical(@set, old @set) }
-  claim if old @in_air is some(thrown) {
-    @notes is some(notes) and identical(notes.throw, thrown) and @phase == :landed
+  claim if @lesson_flag() is not none { identical(@set, old @set) }
+  claim if old @in_air() is some(thrown) {
+    @phases.current() is :landed(notes) and identical(notes.throw, thrown)
   }
 
-  thrown = @in_air.take() else return
-  if @lesson is some(lesson) {
-    advice = advise_on(@set.day, lesson.flag, thrown.setup)
-    @notes = Notes { throw: thrown, index: none, advice }
+  thrown = copy @in_air() else return
+  notes = if @lesson_flag() is some(flag) {
+    Notes { throw: thrown, origin: :lesson(flag), advice: advise_on(@set.day, flag, thrown.setup) }
   } else {
     @set.throw(thrown.setup)
-    @notes = notes_on(@set, thrown, @set.throws.size - 1)
+    notes_on(@set, thrown, :this_set(@set.throws.size - 1))
   }
 
-  @phase = :landed
+  @phases.enter(:landed(notes))
 }
 
 // The advice is for the next throw, which is in a new set if this one is over.
-fn notes_on(set: ThrowSet, thrown: Throw, index: Int?) -> Notes {
+fn notes_on(set: ThrowSet, thrown: Throw, origin: Origin) -> Notes {
   proved require identical(thrown.flight, fly(thrown.setup, set.day.wind))
 
   claim is_true_in(result, set.day.wind)
 
   next = if set.is_over() { ThrowSet(set.day) } else { set }
-  Notes { throw: thrown, index, advice: advise(next, thrown.setup) }
+  Notes { throw: thrown, origin, advice: advise(next, thrown.setup) }
 }
 
 // Brings up one of the set's throws, with the coach's notes on it.
 pub fn Play.look_back(edit self, index: Int) {
   require 0 <= index < @set.throws.size
 
-  claim identical(@lesson, old @lesson)
+  claim keeps_lesson(self, old self)
   claim identical(@set, old @set) and @setup == old @setup
-  claim if old @in_air is none and @lesson is none {
-    @notes is some(notes) and notes.index == some(index) and @phase == :landed
+  claim if old @in_air() is none and @lesson_flag() is none {
+    @phases.current() is :landed(notes) and notes.origin == :this_set(index)
   } else {
     identical(self, old self)
   }
 
-  if @in_air is not none or @lesson is not none { return }
-  @notes = notes_on(@set, @set.throws[index], index)
-  @phase = :landed
+  if @in_air() is not none or @lesson_flag() is not none { return }
+  @phases.enter(:landed(notes_on(@set, @set.throws[index], :this_set(index))))
 }
 
-// Puts the throw that her notes are on back on the field.
-pub fn Play.replay(edit self) {
-  claim identical(@lesson, old @lesson)
+// Puts the throw that her notes are on back on the field, at a share of the way through it.
+pub fn Play.replay(edit self, share: F64) {
+  claim keeps_lesson(self, old self)
   claim identical(@set, old @set) and @setup == old @setup
-  claim identical(@in_air, old @in_air) and identical(@notes, old @notes)
-  claim (@phase == :landed) == (@notes is not none)
+  claim identical(@in_air(), old @in_air()) and identical(@notes(), old @notes())
+  claim (@phases.current() is :landed(_)) == (@notes() is not none)
 
-  if @notes is not none { @phase = :landed }
+  if @notes() is some(notes) { @phases.enter(:landed(notes), replayed: share) }
 }
 
 // Sets every dial and coin. A throw that's in the air keeps the setup that it left with.
 pub fn Play.take_setup(edit self, take chosen: Setup) {
-  claim identical(@lesson, old @lesson)
+  claim keeps_lesson(self, old self)
   claim @setup == chosen and identical(@set, old @set)
-  claim identical(@in_air, old @in_air) and identical(@notes, old @notes)
+  claim identical(@in_air(), old @in_air()) and identical(@notes(), old @notes())
 
   @setup = chosen
-  if @can_throw() { @phase = :aiming }
+  if @can_throw() and @phases.current() is :landed(notes) {
+    @phases.enter(:aiming(notes), replayed: @phases.replayed)
+  }
 }
 
 // What taking her advice would set up: her change, on top of the player's own. But her advice
 // always helps, so it's just her trial if the player's changes would spoil that.
 pub fn Play.advised_setup(self) -> Setup? {
-  notes = try @notes
+  notes = try @notes()
   advice = try notes.advice
   combined = @setup.after(advice.change)
   (last, next) = (notes.throw.flight, fly(combined, @set.day.wind))
-  helps = if @lesson is some(lesson) {
-    is_progress(next, last, @set.day, lesson.flag)
+  helps = if notes.origin is :lesson(flag) {
+    is_progress(next, last, @set.day, flag)
   } else {
     is_closer(next, last)
   }
@@ -233,16 +219,16 @@ pub fn Play.advised_setup(self) -> Setup? {
 }
 
 pub fn Play.take_advice(edit self) {
-  claim identical(@lesson, old @lesson)
-  claim identical(@set, old @set) and identical(@notes, old @notes)
-  claim identical(@in_air, old @in_air)
+  claim keeps_lesson(self, old self)
+  claim identical(@set, old @set) and identical(@notes(), old @notes())
+  claim identical(@in_air(), old @in_air())
 
   // Her change is made on top of the player's own exactly when that throw would count as a trial.
-  claim if old @notes is some(notes) and notes.advice is some(advice) {
+  claim if old @notes() is some(notes) and notes.advice is some(advice) {
     (day, combined) = (@set.day, (old @setup).after(advice.change))
     (last, next) = (notes.throw.flight, fly(combined, day.wind))
-    are_kept = if @lesson is some(lesson) {
-      counts(next, last, day, lesson.flag)
+    are_kept = if @lesson_flag() is some(flag) {
+      counts(next, last, day, flag)
     } else {
       next.miss() < last.miss()
     }
@@ -253,30 +239,28 @@ pub fn Play.take_advice(edit self) {
   }
 
   // No more than one thing moves, unless she sets up her trial.
-  claim differences(@setup, old @setup) <= 1 or @notes?.advice?.trial.setup == some(@setup)
+  claim differences(@setup, old @setup) <= 1 or @notes()?.advice?.trial.setup == some(@setup)
 
   // Once it's taken, there's nothing left to set up.
-  claim if @notes?.advice is not none { @advised_setup() == some(@setup) }
+  claim if @notes()?.advice is not none { @advised_setup() == some(@setup) }
 
   // If nothing has changed since the throw, the next one will fly just as her trial did.
-  claim if @notes is some(notes) and notes.advice is some(advice) {
+  claim if @notes() is some(notes) and notes.advice is some(advice) {
     if old @setup == notes.throw.setup {
       @setup == advice.trial.setup and identical(fly(@setup, @set.day.wind), advice.trial.flight)
     }
   }
 
   // In a set, the next throw always ends closer than the one that her notes are on.
-  claim if @lesson is none and @notes is some(notes) and notes.advice is not none {
+  claim if @lesson_flag() is none and @notes() is some(notes) and notes.advice is not none {
     fly(@setup, @set.day.wind).miss() < notes.throw.flight.miss()
   }
 
   // In a lesson, the next throw always narrows the gap, or keeps the ring and ends closer.
-  claim if @lesson is some(lesson) and @notes is some(notes) and notes.advice is not none {
+  claim if @lesson_flag() is some(flag) and @notes() is some(notes) and notes.advice is not none {
     (day, last, next) = (@set.day, notes.throw.flight, fly(@setup, @set.day.wind))
-    day.gap(next, lesson.flag) < day.gap(last, lesson.flag)
-      or (day.is_passed(last, lesson.flag)
-        and day.is_passed(next, lesson.flag)
-        and next.miss() < last.miss())
+    day.gap(next, flag) < day.gap(last, flag)
+      or (day.is_passed(last, flag) and day.is_passed(next, flag) and next.miss() < last.miss())
   }
 
   chosen = @advised_setup() else return
@@ -285,26 +269,26 @@ pub fn Play.take_advice(edit self) {
 
 pub fn Play.can_start_afresh(self) -> Bool {
   claim result
-    == (@notes is some(notes) and not notes.throw.flight.is_caught() and notes.advice is none)
+    == (@notes() is some(notes) and not notes.throw.flight.is_caught() and notes.advice is none)
 
   // A miss never leaves the player with nothing to try.
-  claim if @notes is some(notes) and not notes.throw.flight.is_caught() and not result {
+  claim if @notes() is some(notes) and not notes.throw.flight.is_caught() and not result {
     notes.advice is some(advice)
-      and if @lesson is none {
+      and if @lesson_flag() is none {
         fly(notes.throw.setup.after(advice.change), @set.day.wind).miss()
           < notes.throw.flight.miss()
       }
   }
 
-  notes = @notes else return false
+  notes = @notes() else return false
   notes.advice is none and not notes.throw.flight.is_caught()
 }
 
 // Goes back to the opening throw. That may end no closer, so it's never the coach's advice.
 pub fn Play.start_afresh(edit self) {
-  claim identical(@lesson, old @lesson)
+  claim keeps_lesson(self, old self)
   claim identical(@set, old @set)
-  claim identical(@in_air, old @in_air) and identical(@notes, old @notes)
+  claim identical(@in_air(), old @in_air()) and identical(@notes(), old @notes())
   claim if old @can_start_afresh() {
     @setup.value(:tilt) == 38
       and @setup.value(:direction) == 63
@@ -320,65 +304,51 @@ pub fn Play.start_afresh(edit self) {
 
 pub fn Play.can_show_me(self) -> Bool {
   claim result
-    == (@lesson is some(lesson)
-      and @notes is some(notes)
-      and not @set.day.is_won(notes.throw.flight, lesson.flag)
+    == (@lesson_flag() is some(flag)
+      and @notes() is some(notes)
+      and not @set.day.is_won(notes.throw.flight, flag)
       and notes.advice is none)
 
-  flag = @lesson?.flag else return false
-  notes = @notes else return false
-  notes.advice is none and not @set.day.is_won(notes.throw.flight, flag)
+  notes = @notes() else return false
+  notes.origin is :lesson(flag)
+    and notes.advice is none
+    and not @set.day.is_won(notes.throw.flight, flag)
 }
 
 // Sets up a throw that wins the lesson's flag. That's many changes, so it's never her advice.
 pub fn Play.show_me(edit self) {
-  claim identical(@lesson, old @lesson) and identical(@set, old @set)
-  claim identical(@in_air, old @in_air) and identical(@notes, old @notes)
+  claim keeps_lesson(self, old self) and identical(@set, old @set)
+  claim identical(@in_air(), old @in_air()) and identical(@notes(), old @notes())
   claim if old @can_show_me() {
-    @lesson is some(lesson) and @setup == winner(@set.day, lesson.flag)
+    @lesson_flag() is some(flag) and @setup == winner(@set.day, flag)
   } else {
     identical(self, old self)
   }
 
-  flag = @lesson?.flag else return
+  flag = @lesson_flag() else return
   if @can_show_me() { @take_setup(winner(@set.day, flag)) }
-}
-
-// The set's phase and notes, whether or not it's waiting for a lesson to end.
-spec fn set_phase(play: Play) -> Phase {
-  if play.lesson is some(lesson) { lesson.set_phase } else { play.phase }
-}
-
-spec fn set_notes(play: Play) -> Notes? {
-  if play.lesson is some(lesson) { lesson.set_notes } else { play.notes }
 }
 
 // Begins a lesson, unless a throw is in the air or the lesson on that flag has already begun.
 pub fn Play.practice(edit self, flag: Flag) {
   claim identical(@set, old @set) and @setup == old @setup
-  claim set_phase(self) == set_phase(old self) and identical(set_notes(self), set_notes(old self))
-  claim if old @in_air is none and old @lesson?.flag != some(flag) {
-    @lesson?.flag == some(flag) and @notes is none and @can_throw()
+  claim identical(@phases.of_set, old @phases.of_set)
+  claim if old @in_air() is none and old @lesson_flag() != some(flag) {
+    @lesson_flag() == some(flag) and @notes() is none and @can_throw()
   } else {
     identical(self, old self)
   }
 
-  if @in_air is not none or @lesson?.flag == some(flag) { return }
-  @back_to_set()
-  @lesson = Lesson { flag, set_phase: @phase, set_notes: @notes.take() }
-  @phase = :aiming
+  if @in_air() is none and @lesson_flag() != some(flag) { @phases.begin_lesson(flag) }
 }
 
 // Ends the lesson, if there is one, and abandons its throw if that's in the air.
 pub fn Play.back_to_set(edit self) {
-  claim @lesson is none and identical(@set, old @set) and @setup == old @setup
-  claim @phase == set_phase(old self) and identical(@notes, set_notes(old self))
-  claim if old @lesson is none { identical(self, old self) } else { @in_air is none }
+  claim @lesson_flag() is none and identical(@set, old @set) and @setup == old @setup
+  claim identical(@phases.current(), old @phases.of_set)
+  claim if old @lesson_flag() is none { identical(self, old self) } else { @in_air() is none }
 
-  left = @lesson.take() else return
-  @in_air = none
-  @phase = left.set_phase
-  @notes = left.set_notes
+  @phases.end_lesson()
 }
 
 // Begins a new set. The dials and the coins stay as they are. So do the old set's notes if the wind
@@ -386,19 +356,17 @@ pub fn Play.back_to_set(edit self) {
 // thinks again, since its flags are back to be won.
 pub fn Play.start(edit self, day: Day) {
   claim @set.day == day and @set.throws.is_empty() and @can_throw() and @setup == old @setup
-  claim @lesson is none
-  claim if day == old @set.day and set_notes(old self) is some(notes) {
-    @notes is some(kept)
+  claim @lesson_flag() is none
+  claim if day == old @set.day and (old @phases.of_set).notes() is some(notes) {
+    @notes() is some(kept)
       and identical(kept.throw, notes.throw)
       and if old @set.is_over() { identical(kept.advice, notes.advice) }
   } else {
-    @notes is none
+    @notes() is none
   }
 
   @back_to_set()
-  if day != @set.day { @notes = none }
+  carried = if day == @set.day { @notes()?.throw } else { none }
   @set = ThrowSet(day)
-  if @notes is some(notes) { @notes = notes_on(@set, notes.throw, none) }
-  @in_air = none
-  @phase = :aiming
+  @phases.enter(:aiming(carried.map(thrown => notes_on(@set, thrown, :last_set))))
 }

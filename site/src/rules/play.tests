@@ -44,7 +44,7 @@ test "advice goes on to a new set in the same wind, and to no other" {
   play.start(day)
   play.take_advice()
   expect play.setup.value(:tilt) == if day == :first_light { 12 } else { 38 }
-  expect play.notes?.index is none
+  expect play.notes()?.origin == if day == :first_light { some(Origin.last_set) } else { none }
 }
 
 test "a flight can't be interrupted by an earlier throw, and a new set abandons it" {
@@ -52,8 +52,8 @@ test "a flight can't be interrupted by an earlier throw, and a new set abandons 
   play.take_setup(good_throw())
   play.throw()
   play.look_back(0)
-  play.replay()
-  expect play.phase == :flying and play.shown()?.setup == good_throw()
+  play.replay(0.5)
+  expect play.phases.current() is :flying(_) and play.shown()?.setup == good_throw()
   play.start(:first_light)
   play.land()
   expect play.set.throws.is_empty() and play.shown() is none
@@ -82,9 +82,9 @@ test "after lessons, a set is as it was left, however far it had got" {
   var play = copy left
   for flag in [Flag.yellow, :blue] {
     play.practice(flag)
-    expect play.notes is none and play.phase == :aiming
+    expect play.phases.current() == :aiming(none)
     for _ in 0..4 { play.throw_and_land(setup_of(15, 97, 114, 880)) }
-    expect play.notes is some(notes) and notes.throw.flight.is_caught()
+    expect play.notes() is some(notes) and notes.throw.flight.is_caught()
     expect play.shown()?.points() == 0
   }
 
@@ -98,7 +98,7 @@ test "a lesson can't begin during a flight, and choosing its own flag again chan
   var play = Play()
   play.throw()
   play.practice(:blue)
-  expect play.lesson is none and play.phase == :flying
+  expect play.lesson_flag() is none and play.phases.current() is :flying(_)
   play.land()
   play.practice(:blue)
   play.throw()
@@ -107,7 +107,7 @@ test "a lesson can't begin during a flight, and choosing its own flag again chan
   before = copy play
   play.practice(:blue)
   play.look_back(0)
-  expect play == before and play.notes?.advice?.change == some(:turn(:tilt, 2))
+  expect play == before and play.notes()?.advice?.change == some(:turn(:tilt, 2))
 }
 
 test "a new set ends a lesson, and only the old set's advice carries over" {
@@ -117,7 +117,7 @@ test "a new set ends a lesson, and only the old set's advice carries over" {
   play.throw_and_land(opening_throw())
   play.start(day)
   play.take_advice()
-  expect play.lesson is none and play.set.throws.is_empty()
+  expect play.lesson_flag() is none and play.set.throws.is_empty()
   expect play.setup.value(:tilt) == if day == :first_light { 12 } else { 38 }
 }
 

@@ -3,7 +3,7 @@ import ../game
 import ../records
 import ../rules/coach { Advice }
 import ../rules/days { Flag }
-import ../rules/play { Notes }
+import ../rules/phase { Notes }
 import ../rules/remarks
 import ../rules/winners { winner }
 
@@ -59,7 +59,7 @@ view Comments(notes: Notes) {
   flight = notes.throw.flight
 
   <p class="byline">
-    if notes.index is some(index) {
+    if notes.origin is :this_set(index) {
       "Coach, on throw {index + 1}"
     } else {
       "Coach, on your last set"
@@ -68,7 +68,7 @@ view Comments(notes: Notes) {
   <h2 class.caught={flight.is_caught()}>{remarks.headline(flight)}</h2>
   <p class="comment">
     {remarks.shape_of(notes.throw, game.set.day).comment}
-    if notes.index is not none { " {remarks.about_flags(notes.throw, game.set)}" }
+    if notes.origin is :this_set(_) { " {remarks.about_flags(notes.throw, game.set)}" }
   </p>
   if notes.advice is some(advice) {
     <Recommendation advice={advice} notes={notes} evidence={remarks.evidence(advice)}/>

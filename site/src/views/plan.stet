@@ -61,7 +61,7 @@ pub view Plan() {
         <circle class="trial-end" cx={flown.end().x} cy={-flown.end().y} r={@frame.side / 80.0}/>
       }
       if game.shown is some(throw) { <Latest flight={throw.flight}/> }
-      if game.phase == :aiming {
+      if game.is_aiming {
         aim = field.toward(flight.heading(game.setup, game.set.day.wind)) * 9.0
         <line class="aim" x2={aim.x} y2={-aim.y}/>
       }

@@ -146,7 +146,7 @@ view Heights(flight: Flight) {
     max="100"
     disabled={game.is_flying}
     value={(100.0 * game.playhead / flight.seconds()).round().to_int_clamped(0, 100)}
-    on.input={game.rewind_to(F64(value) / 100.0)}
+    on.input={game.replay(F64(value) / 100.0)}
   />
   <p class="figures">
     if game.is_flying {

@@ -14,7 +14,7 @@ pub view Scoreboard() {
               class="plain"
               class.caught={throw.flight.is_caught()}
               aria-label="Throw {index + 1}: {outcome(throw)}"
-              aria-pressed={game.notes?.index == some(index)}
+              aria-pressed={game.notes?.origin == some(:this_set(index))}
               disabled={game.is_flying}
               on.click={game.look_back(index)}
             >
