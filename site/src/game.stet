@@ -16,7 +16,7 @@ var seconds_flown = 0.0
 pub live set = @play.set
 pub live setup = @play.setup
 pub live notes = @play.notes()
-pub live advised_setup = @play.advised_setup()
+pub live advice_status = @play.advice_status()
 
 // The flag that's being practiced. Meanwhile, nothing is shown of the set.
 pub live lesson_flag = @play.lesson_flag()

@@ -204,7 +204,7 @@ pub fn Play.take_setup(edit self, take chosen: Setup) {
 
 // What taking her advice would set up: her change, on top of the player's own. But her advice
 // always helps, so it's just her trial if the player's changes would spoil that.
-pub fn Play.advised_setup(self) -> Setup? {
+fn Play.advised_setup(self) -> Setup? {
   notes = try @notes()
   advice = try notes.advice
   combined = @setup.after(advice.change)
@@ -216,6 +216,21 @@ pub fn Play.advised_setup(self) -> Setup? {
   }
 
   if helps { combined } else { advice.trial.setup }
+}
+
+// How the dials and coins stand with her advice. The changes in question are the player's own,
+// made since the throw.
+pub type AdviceStatus = would_keep_changes | would_undo_changes | taken | taken_with_changes
+
+pub fn Play.advice_status(self) -> AdviceStatus? {
+  claim (result is none) == (@notes()?.advice is none)
+  claim (result == some(:taken)) == (@notes()?.advice?.trial.setup == some(@setup))
+
+  advice = try @notes()?.advice
+  advised = try @advised_setup()
+  if advised != @setup.after(advice.change) { return :would_undo_changes }
+  if advised != @setup { return :would_keep_changes }
+  if @setup == advice.trial.setup { :taken } else { :taken_with_changes }
 }
 
 pub fn Play.take_advice(edit self) {
@@ -236,6 +251,13 @@ pub fn Play.take_advice(edit self) {
     @setup == if are_kept { combined } else { advice.trial.setup }
   } else {
     identical(self, old self)
+  }
+
+  // The player is told beforehand whether it will move anything, and whether it will undo anything.
+  claim if @notes()?.advice is some(advice) {
+    status = old @advice_status()
+    (status is some(:taken | :taken_with_changes)) == (@setup == old @setup)
+      and (status == some(:would_undo_changes)) == (@setup != (old @setup).after(advice.change))
   }
 
   // No more than one thing moves, unless she sets up her trial.

@@ -144,3 +144,20 @@ test "a set keeps the player's changes only if the throw would end a tenth close
   play.take_advice()
   expect play.setup == if miss == 200 { combined } else { setup_of(12, 63, 88, 620) }
 }
+
+test "her advice's status says whether it's taken, and what becomes of the player's changes" {
+  // She wants a tilt of 12°. A strength of 65 still lets that help, and one of 66 doesn't.
+  (tilt, strength, status) = each(
+    (38, 88, AdviceStatus.would_keep_changes),
+    (38, 65, AdviceStatus.would_keep_changes),
+    (38, 66, AdviceStatus.would_undo_changes),
+    (12, 66, AdviceStatus.would_undo_changes),
+    (12, 88, AdviceStatus.taken),
+    (12, 65, AdviceStatus.taken_with_changes),
+  )
+  var play = after_throws([opening_throw()])
+  play.take_setup(setup_of(tilt, 63, strength, 620))
+  expect play.advice_status() == status
+  play.throw()
+  expect play.advice_status() is none
+}

@@ -146,8 +146,7 @@ view GoBack(notes: Notes) {
 }
 
 view Recommendation(advice: Advice, notes: Notes, evidence: Str) {
-  is_taken = game.advised_setup == some(game.setup)
-  would_undo = game.advised_setup != some(game.setup.after(advice.change))
+  is_taken = game.advice_status is some(:taken | :taken_with_changes)
 
   <div class="advice">
     <p>
@@ -158,9 +157,9 @@ view Recommendation(advice: Advice, notes: Notes, evidence: Str) {
       if is_taken { "All set" } else { "Set it up" }
     </button>
   </div>
-  if would_undo {
+  if game.advice_status == some(:would_undo_changes) {
     <p class="other-changes">"To help, I have to undo your other changes."</p>
-  } else if is_taken and game.setup != advice.trial.setup {
+  } else if game.advice_status == some(:taken_with_changes) {
     <p class="other-changes">"Your other changes are still on."</p>
   }
 }
