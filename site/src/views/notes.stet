@@ -16,118 +16,114 @@ pub view CoachNotes() {
   }
 
   <div id="notes" class="notes" aria-live="polite">
-    if game.lesson_flag is some(flag) {
-      <LessonNotes flag={flag}/>
-    } else if game.notes is some(notes) {
+    <p class="byline">{byline()}</p>
+    if game.notes is some(notes) {
       <Comments notes={notes}/>
     } else if game.is_flying {
       <Commentary/>
-    } else if game.set.day == :first_light and records.best_on(:first_light) == 0 {
-      <Welcome/>
     } else {
-      <p class="byline">"Coach"</p>
-      <h2>"{game.set.day.title}. Three throws."</h2>
-      <p>{remarks.outlook(game.set.day)}</p>
+      <Introduction/>
     }
   </div>
 }
 
-view Welcome() {
-  <p class="byline">"Coach"</p>
-  <h2>"Never had one come back? Good."</h2>
-  <p>
-    "Send its shadow through the rings round the flags, and bring it down inside the white circle. "
-    "Each flag scores once, and only if you catch that same throw."
-  </p>
-  <p>"You have three throws in this wind. Just press Throw, and I'll tell you what I saw."</p>
-}
-
-view Commentary() {
-  live at_stake = game.passed.filter(flag => not game.set.has_scored(flag)).sum(flag => flag.points)
-
-  <p class="byline">"Coach"</p>
-  if @at_stake == 0 {
-    <h2>"Watch the shadow."</h2>
-    <p>"It's always straight below the boomerang, and it's what has to cross a flag's ring."</p>
+fn byline() -> Text {
+  if game.lesson_flag is some(flag) { return "Coach, on the {flag.points}" }
+  notes = game.notes else return "Coach"
+  if notes.origin is :this_set(index) {
+    "Coach, on throw {index + 1}"
   } else {
-    <h2>"That's {@at_stake} points, if you catch it."</h2>
-    <p>"Now it has to come down inside the white circle."</p>
+    "Coach, on your last set"
   }
 }
 
-view Comments(notes: Notes) {
-  flight = notes.throw.flight
+// What she says before there's a throw to talk about.
+view Introduction() {
+  day = game.set.day
 
-  <p class="byline">
-    if notes.origin is :this_set(index) {
-      "Coach, on throw {index + 1}"
-    } else {
-      "Coach, on your last set"
-    }
-  </p>
-  <h2 class.caught={flight.is_caught()}>{remarks.headline(flight)}</h2>
-  <p class="comment">
-    {remarks.shape_of(notes.throw, game.set.day).comment}
-    if notes.origin is :this_set(_) { " {remarks.about_flags(notes.throw, game.set)}" }
-  </p>
-  if notes.advice is some(advice) {
-    <Recommendation advice={advice} notes={notes} evidence={remarks.evidence(advice)}/>
-  } else if game.can_start_afresh {
-    <p class="advice">
-      "I tried one change at a time, and none came closer. So I won't suggest one."
-    </p>
-    <StartAfresh/>
-  } else {
-    if remarks.nearest_miss(flight, game.set) is some(miss) { <p class="near-miss">{miss}</p> }
-    <GoBack notes={notes}/>
-  }
-}
-
-view LessonNotes(flag: Flag) {
-  <p class="byline">"Coach, on the {flag.points}"</p>
-  if game.notes is some(notes) {
-    <LessonComments notes={notes} flag={flag}/>
-  } else if not game.is_flying {
+  if game.lesson_flag is some(flag) {
     <h2>"The ring first, then the catch."</h2>
     <p>
       "Throw as often as you like. I'll tell you the gap between its shadow and the ring of the "
       "{flag.points}, and help you to close it."
     </p>
-  } else if game.passed.has(flag) {
-    <h2>"That's through the ring."</h2>
-    <p>"Now it has to come down inside the white circle."</p>
+  } else if day == :first_light and records.best_on(day) == 0 {
+    <h2>"Never had one come back? Good."</h2>
+    <p>
+      "Send its shadow through the rings round the flags, and bring it down inside the white circle. "
+      "Each flag scores once, and only if you catch that same throw."
+    </p>
+    <p>"You have three throws in this wind. Just press Throw, and I'll tell you what I saw."</p>
   } else {
-    <h2>"Watch the shadow."</h2>
-    <p>"It has to cross the ring of the {flag.points}."</p>
+    <h2>"{day.title}. Three throws."</h2>
+    <p>{remarks.outlook(day)}</p>
   }
 }
 
-view LessonComments(notes: Notes, flag: Flag) {
+// What she says while a throw is in the air.
+view Commentary() {
+  if good_news() is some(news) {
+    <h2>{news}</h2>
+    <p>"Now it has to come down inside the white circle."</p>
+  } else {
+    <h2>"Watch the shadow."</h2>
+    if game.lesson_flag is some(flag) {
+      <p>"It has to cross the ring of the {flag.points}."</p>
+    } else {
+      <p>"It's always straight below the boomerang, and it's what has to cross a flag's ring."</p>
+    }
+  }
+}
+
+// This is none until the flight has passed a flag that the player wants.
+fn good_news() -> Text? {
+  if game.lesson_flag is some(flag) {
+    return if game.passed.has(flag) { "That's through the ring." } else { none }
+  }
+
+  at_stake = game.passed.filter(flag => not game.set.has_scored(flag)).sum(flag => flag.points)
+  if at_stake > 0 { "That's {at_stake} points, if you catch it." } else { none }
+}
+
+// What she says of a throw that has landed, and what the player can do next.
+view Comments(notes: Notes) {
   (day, flight) = (game.set.day, notes.throw.flight)
 
   <h2 class.caught={flight.is_caught()}>{remarks.headline(flight)}</h2>
   <p class="comment">
-    "{remarks.shape_of(notes.throw, day).comment} {remarks.about_gap(flight, day, flag)}"
+    {remarks.shape_of(notes.throw, day).comment}
+    if notes.origin is :this_set(_) { " {remarks.about_flags(notes.throw, game.set)}" }
+    if notes.origin is :lesson(flag) { " {remarks.about_gap(flight, day, flag)}" }
   </p>
   if notes.advice is some(advice) {
-    evidence = remarks.lesson_evidence(advice, day, flag)
-    <Recommendation advice={advice} notes={notes} evidence={evidence}/>
-  } else if game.can_show_me {
-    <div class="advice">
-      <p>
-        "No single change helped, so I have no advice. "
-        if game.setup == winner(day, flag) {
-          "You're all set for a throw that wins it."
-        } else {
-          "But I know a throw that wins it."
-        }
-      </p>
-      <button class="small" on.click={game.show_me()}>"Show me"</button>
-    </div>
-    if game.can_start_afresh { <StartAfresh/> }
+    <Recommendation advice={advice} notes={notes}/>
+  } else if game.can_show_me and notes.origin is :lesson(flag) {
+    <ShowMe flag={flag}/>
+  } else if game.can_start_afresh {
+    <p class="advice">
+      "I tried one change at a time, and none came closer. So I won't suggest one."
+    </p>
   } else {
+    if notes.origin is not :lesson(_) and remarks.nearest_miss(flight, game.set) is some(miss) {
+      <p class="near-miss">{miss}</p>
+    }
     <GoBack notes={notes}/>
   }
+  if game.can_start_afresh { <StartAfresh/> }
+}
+
+view ShowMe(flag: Flag) {
+  <div class="advice">
+    <p>
+      "No single change helped, so I have no advice. "
+      if game.setup == winner(game.set.day, flag) {
+        "You're all set for a throw that wins it."
+      } else {
+        "But I know a throw that wins it."
+      }
+    </p>
+    <button class="small" on.click={game.show_me()}>"Show me"</button>
+  </div>
 }
 
 view StartAfresh() {
@@ -145,7 +141,13 @@ view GoBack(notes: Notes) {
   }
 }
 
-view Recommendation(advice: Advice, notes: Notes, evidence: Str) {
+view Recommendation(advice: Advice, notes: Notes) {
+  evidence = if notes.origin is :lesson(flag) {
+    remarks.lesson_evidence(advice, game.set.day, flag)
+  } else {
+    remarks.evidence(advice)
+  }
+
   is_taken = game.advice_status is some(:taken | :taken_with_changes)
 
   <div class="advice">
