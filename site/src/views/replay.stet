@@ -1,65 +1,14 @@
 // A flight taken apart: the wing at one moment, and the height and tilt at every moment.
 import ../game
+import ../rules/act { Act, act_at }
 import ../rules/field { Wind }
-import ../rules/flight { Flight, seconds_per_step }
+import ../rules/flight { Flight }
 import ../rules/wing { Pose }
 
 // The chart's size in its own units, and the height in meters that it has room for at the least.
 const chart_width = 260.0
 const chart_height = 76.0
 const least_ceiling = 8.0
-
-// What the boomerang is doing. A good throw begins with the first five, in this order.
-table Act    | title: Str     | explanation: Str {
-  ready      | "In your hand" | "The top arm swings into the air, so it will lift more than the bottom one."
-  turning    | "Turning"      | "The top arm lifts more. A spinning wing answers that by turning left."
-  flattening | "Flattening"   | "The front lifts more than the back, which lays the wing down."
-  gliding    | "Gliding"      | "It's nearly flat now, so its lift points up more than sideways."
-  hovering   | "Hovering"     | "Flat and slow, it hangs on its spin and drifts like a sycamore seed."
-  climbing   | "Climbing"     | "It's gaining height, and drawing away from its shadow."
-  level      | "Flying level" | "For the moment, it's hardly rising or sinking."
-  falling    | "Falling"      | "Its lift isn't holding it up."
-  caught     | "Caught"       | "Slide back through the flight to see how it got here."
-  grounded   | "Landed"       | "Slide back through the flight to see what happened."
-}
-
-// In a tight turn, the tilt can rise and fall within a step, so its rate is taken over less time.
-const instant = 0.001
-
-fn act_at(flight: Flight, seconds: F64) -> Act {
-  if seconds >= flight.seconds() {
-    return if flight.is_caught() { :caught } else { :grounded }
-  }
-
-  pose = flight.pose_at(seconds)
-  tilt = pose.tilt()
-
-  // A pose has the velocity that brought it there, so this step's is that of its end.
-  step = flight.step_at(seconds)
-  start = flight.path[step]
-  end = flight.path.get(step + 1) else start
-  next = flight.path.get(step + 2) else end
-  climb = end.velocity.z
-
-  // These are in degrees a second. One that's near 0 may be about to reverse, so it isn't named.
-  flattening = (flight.pose_at(seconds + instant).tilt() - tilt) / instant
-  leftward = min(bend(start, end), bend(end, next)) / seconds_per_step
-
-  if climb < -5.0 { return :falling }
-  if -5.0 <= tilt < 35.0 and leftward > 5.0 { return :turning }
-  if tilt > 60.0 and climb.abs() < 2.5 {
-    return if pose.velocity.length() < 5.0 { :hovering } else { :gliding }
-  }
-
-  if 35.0 <= tilt <= 60.0 and flattening > 2.0 { return :flattening }
-  if climb > 0.5 { :climbing } else if climb < -0.5 { :falling } else { :level }
-}
-
-// The degrees by which the shadow's track bends to the left, from one step to the next.
-fn bend(earlier: Pose, later: Pose) -> F64 {
-  (from, to) = (earlier.velocity.xy(), later.velocity.xy())
-  from.cross(to).atan2(from.dot(to)).to_degrees()
-}
 
 pub view Replay() {
   wind = game.set.day.wind
