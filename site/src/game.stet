@@ -1,12 +1,11 @@
 // The game on this page: its state of play, and the clock of the flight that's in the air. The
 // rules of each move are in rules/play.stet.
-import ./records
 import ./rules/days { Day, Flag }
 import ./rules/field { Place }
 import ./rules/play { Play }
 import ./rules/setup { Change, Setup }
 import ./rules/throw_set { Throw, ThrowSet }
-import ./wins
+import ./saving
 
 var play = Play()
 
@@ -84,10 +83,10 @@ pub fn land() {
 
 fn record(landed: Play, thrown: Setup) {
   // A lesson never changes a best score.
-  claim if landed.lesson_flag() is not none { records.record never called }
+  claim if landed.lesson_flag() is not none { saving.record_score never called }
 
-  if landed.lesson_flag() is none { records.record(landed.set) }
-  wins.record(landed.set.day, thrown)
+  if landed.lesson_flag() is none { saving.record_score(landed.set) }
+  saving.enter_in_notebook(landed.set.day, thrown)
 }
 
 pub fn look_back(index: Int) { @play.look_back(index) }
@@ -98,7 +97,7 @@ pub fn take_setup(take chosen: Setup) { @play.take_setup(chosen) }
 
 pub fn take_advice() {
   // Her advice changes no best score or notebook entry.
-  claim records.record never called and wins.record never called
+  claim saving.record_score never called and saving.enter_in_notebook never called
 
   @play.take_advice()
 }

@@ -10,7 +10,7 @@ import ./rules/lesson { advise_on }
 import ./rules/remarks
 import ./rules/setup { Dial, Spot, good_throw, setup_of }
 import ./rules/throw_set { ThrowSet }
-import ./rules/winners { winner }
+import ./rules/show_me as winners { winner }
 import ./rules/wording
 
 with test_tabs

@@ -10,7 +10,7 @@ import ./player {
 import ./rules/days { Day }
 import ./rules/setup { setup_of }
 import ./rules/throw_set { ThrowSet }
-import ./views/notebook { eighty, empty, sixty, throw_sixty }
+import ./views/notebook as notebook_view { eighty, empty, sixty, throw_sixty }
 
 with test_tabs
 

@@ -4,19 +4,19 @@ import ./days { Day, most_points }
 import ./throw_set { ThrowSet }
 
 // The keys are the days' names.
-pub type Records { best: Map<Text, Int> = Map() }
-pub Records is Json
+pub type Bests { best: Map<Text, Int> = Map() }
+pub Bests is Json
 
-pub fn Records.new() -> Records { Records {} }
+pub fn Bests.new() -> Bests { Bests {} }
 
 // What's saved may have been edited by hand, so it's kept within what a set can score.
-pub fn Records.best_on(self, day: Day) -> Int {
+pub fn Bests.best_on(self, day: Day) -> Int {
   claim 0 <= result <= 150
 
   (@best.get(day.name) else 0).clamp(0, most_points)
 }
 
-pub fn Records.note(edit self, set: ThrowSet) {
+pub fn Bests.record(edit self, set: ThrowSet) {
   // A best score never falls.
   claim every day: Day { @best_on(day) >= old @best_on(day) }
 
@@ -28,7 +28,7 @@ pub fn Records.note(edit self, set: ThrowSet) {
 }
 
 // Takes each of the other's best scores that's higher.
-pub fn Records.absorb(edit self, other: Records) {
+pub fn Bests.absorb(edit self, other: Bests) {
   claim every day: Day { @best_on(day) == max(old @best_on(day), other.best_on(day)) }
 
   for done, day in Day.all {

@@ -55,7 +55,7 @@ spec fn worth(setup: Setup, day: Day) -> Int {
 }
 
 // Enters a throw that has landed under each flag that it won, unless that has one as good.
-pub fn Notebook.note(edit self, day: Day, setup: Setup) {
+pub fn Notebook.enter(edit self, day: Day, setup: Setup) {
   claim every flag: Flag {
     @entry(day, flag) == kept(old @entry(day, flag), setup, day, flag)
   }

@@ -1,7 +1,7 @@
 import random
 import ./setup { setup_of }
+import ./show_me { winner }
 import ./throw_set { ThrowSet }
-import ./winners { winner }
 
 // On the first day, with a tilt of 11°, 12° or 13°, this passes the 10, 20 and 30, and is caught.
 fn sixty(tilt: Int) -> Setup { setup_of(tilt, 63, 88, 620) }
@@ -11,7 +11,7 @@ fn eighty() -> Setup { setup_of(2, 63, 108, 620, coins: [:trailing_root]) }
 
 fn after(setups: [Setup]) -> Notebook {
   var notebook = Notebook()
-  for chosen in setups { notebook.note(:first_light, chosen) }
+  for chosen in setups { notebook.enter(:first_light, chosen) }
 
   notebook
 }
@@ -62,13 +62,13 @@ test "an entry that's damaged, or wouldn't win, counts as empty and leaves the o
   var notebook = Notebook.read("{before}{now}{rest else panic("not there")}") else panic("unread")
   expect notebook.page() == [none, sixty(12), sixty(12), none, none]
   expect notebook.page(day: :last_light) == [none, none, none, none, none]
-  notebook.note(:first_light, sixty(13))
+  notebook.enter(:first_light, sixty(13))
   expect notebook.page() == [sixty(13), sixty(12), sixty(12), none, none]
 }
 
 test "an entry that's beyond the end of a dial counts as empty, though it might win" {
   var notebook = Notebook()
-  notebook.note(:sea_breeze, setup_of(6, 79, 116, 860))
+  notebook.enter(:sea_breeze, setup_of(6, 79, 116, 860))
   expect notebook.entry(:sea_breeze, :blue) is not none
   expect Notebook.read(json.encode(notebook).replace("116", "117")) == Notebook()
 }
@@ -96,7 +96,7 @@ test "two notebooks, saved and merged, have the first of the best of all their t
       day = Day.all[rng.below(6)]
       chosen = likely_catch(day, edit rng)
       made.push((day, chosen))
-      notebook.note(day, chosen)
+      notebook.enter(day, chosen)
     }
 
     merged.absorb(Notebook.read(json.encode(notebook)) else panic("unread"))

@@ -7,8 +7,8 @@ import ./flight { fly }
 import ./lesson { advise_on, counts, is_progress, practice_throw }
 import ./phase { Notes, Origin, Phases }
 import ./setup { Setup, Spot }
+import ./show_me { winner }
 import ./throw_set { Throw, ThrowSet }
-import ./winners { winner }
 
 // The throw flew in this wind, and what the coach says of it is so in this wind.
 spec fn is_true_in(notes: Notes, wind: Wind) -> Bool {

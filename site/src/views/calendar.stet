@@ -3,9 +3,9 @@ import icons { Icon }
 import widgets/dialog
 import ../game
 import ../paint/light
-import ../records
 import ../rules/days { Day, most_points }
 import ../rules/wording
+import ../saving
 
 pub view Today() {
   var is_choosing = false
@@ -38,7 +38,7 @@ view Days(on.close) {
             <strong>{day.title}</strong>
             <small>{wording.forecast(day.wind)}</small>
             <span class="best">
-              <Stars score={records.best_on(day)}/>"Best {records.best_on(day)}"
+              <Stars score={saving.best_on(day)}/>"Best {saving.best_on(day)}"
             </span>
           </button>
         </li>
@@ -85,7 +85,7 @@ pub view Summary() {
     <Stars score={score}/>
     <div>
       <h2>{wording.verdict(game.set)}</h2>
-      <p>"{score} of {most_points} this set. Your best in this wind is {records.best_on(day)}."</p>
+      <p>"{score} of {most_points} this set. Your best in this wind is {saving.best_on(day)}."</p>
     </div>
     <button class="small" on.click={game.start(day.next())}>
       "Next day"<Icon name={icons.arrow_right}/>

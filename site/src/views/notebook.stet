@@ -4,7 +4,7 @@ import widgets/dialog
 import ../game
 import ../rules/days { Flag }
 import ../rules/wording
-import ../wins
+import ../saving
 import ./practice { FlagBadge }
 
 pub view Notebook() {
@@ -30,7 +30,7 @@ view Entry(flag: Flag, on.use) {
 
   <li>
     <FlagBadge flag={flag}/>
-    if wins.entry(day, flag) is some(setup) {
+    if saving.notebook_entry(day, flag) is some(setup) {
       <p class="entry">
         <strong>{wording.dials(setup)}</strong>
         " {wording.coins(setup)} {wording.flags_passed(setup, day)}"

@@ -1,11 +1,11 @@
 // What the coach has to say.
 import ../game
-import ../records
 import ../rules/coach { Advice }
 import ../rules/days { Flag }
 import ../rules/phase { Notes }
 import ../rules/remarks
-import ../rules/winners { winner }
+import ../rules/show_me { winner }
+import ../saving
 
 pub view CoachNotes() {
   // On a phone, the player may have scrolled down to the dials.
@@ -47,7 +47,7 @@ view Introduction() {
       "Throw as often as you like. I'll tell you the gap between its shadow and the ring of the "
       "{flag.points}, and help you to close it."
     </p>
-  } else if day == :first_light and records.best_on(day) == 0 {
+  } else if day == :first_light and saving.best_on(day) == 0 {
     <h2>"Never had one come back? Good."</h2>
     <p>
       "Send its shadow through the rings round the flags, and bring it down inside the white circle. "

@@ -4,7 +4,7 @@ import ../player {
   set_dials_to, set_good_throw, throw_and_skip, throw_three, throws,
 }
 import ../rules/days { Day }
-import ../rules/winners { winner }
+import ../rules/show_me { winner }
 
 with test_tabs
 

@@ -37,7 +37,7 @@ table settings(day: Day, flag: Flag) -> ([Int; 4], Spot?) {
   :last_light  | :blue   => ([2, 38, 110, 710], some(:trailing_tip))
 }
 
-// A throw that wins the flag, and isn't steep. winners.tests flies all 30.
+// A throw that wins the flag, and isn't steep. show_me.tests flies all 30.
 pub fn winner(day: Day, flag: Flag) -> Setup {
   (values, coin) = settings(day, flag)
   var setup = Setup()
