@@ -1,8 +1,8 @@
 // Which clicks, taps, drags and pinches on the field aim, and at what.
 import random
 import test_tabs { BrowserTab, becomes_true, css, wait }
-import vectors { vec2, vec3 }
-import ../paint/camera { Camera, Pixel }
+import vectors { vec3 }
+import ../paint/camera { Camera }
 import ../paint/scene
 import ../player { choose, open_field, open_still_field, readings, throw_and_skip }
 import ../rules/days { Day }
@@ -155,7 +155,7 @@ test "a click after a landing aims at the place that was pressed, though the cam
   expect readings(tab)[1] == "45° right"
 }
 
-type Gesture = click | shaky_click | tap | drag | slide | scroll
+type Motion = click | shaky_click | tap | drag | slide | scroll
 
 fn direction_to(camera: Camera, pixel: Pixel) -> Text {
   bearing = field.bearing_of(camera.place_under(pixel))
@@ -164,8 +164,8 @@ fn direction_to(camera: Camera, pixel: Pixel) -> Text {
 
 test "wherever it's made, a gesture aims at what it pointed to, and a scroll doesn't aim" {
   set_time_limit(120s)
-  gesture = each(Gesture.all)
-  var rng = random.new(u64(Int(gesture)))
+  motion = each(Motion.all)
+  var rng = random.new(u64(Int(motion)))
   tab = open_still_field()
   tab.resize(390, 700)
   throw_and_skip(tab)
@@ -175,23 +175,23 @@ test "wherever it's made, a gesture aims at what it pointed to, and a scroll doe
   for _ in 0..5 {
     // The camera moves off the landing as soon as the aim is turned, so a slide begins without it.
     tab.type("Direction", "0")
-    if gesture != :slide { tab.click(css(".scoreboard button")) }
+    if motion != :slide { tab.click(css(".scoreboard button")) }
     wait(500ms)
     from = vec2(F64(rng.between(200, 380)), F64(rng.between(160, 230)))
     to = from + vec2(F64(rng.between(-150, -60)), F64(rng.between(-40, 40)))
-    match gesture {
+    match motion {
       :click | :shaky_click | :drag => {
         tab.point_at(canvas, from.x, from.y)
         tab.pointer_down()
         wait(500ms)
-        if gesture == :shaky_click { tab.point_at(canvas, from.x + 2.0, from.y - 1.0) }
-        if gesture == :drag { tab.point_at(canvas, to.x, to.y) }
+        if motion == :shaky_click { tab.point_at(canvas, from.x + 2.0, from.y - 1.0) }
+        if motion == :drag { tab.point_at(canvas, to.x, to.y) }
         tab.pointer_up()
       }
       :tap | :slide | :scroll => {
         tab.finger_down(canvas, from.x, from.y)
-        if gesture == :slide { tab.finger_move(canvas, to.x, to.y) }
-        if gesture == :scroll {
+        if motion == :slide { tab.finger_move(canvas, to.x, to.y) }
+        if motion == :scroll {
           tab.finger_move(canvas, from.x + to.y - from.y, from.y + to.x - from.x)
         }
 
@@ -199,7 +199,7 @@ test "wherever it's made, a gesture aims at what it pointed to, and a scroll doe
       }
     }
 
-    expect readings(tab)[1] == match gesture {
+    expect readings(tab)[1] == match motion {
       :click | :shaky_click | :tap => direction_to(landed, from)
       :drag | :slide => direction_to(aiming, to)
       :scroll => "0°"

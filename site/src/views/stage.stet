@@ -1,8 +1,8 @@
 // The field, and what's laid over it.
 import icons { Icon }
 import ../game
+import ./aiming { AimablePicture }
 import ./calendar { Summary, Today }
-import ./picture { Picture }
 import ./practice { LessonPanel }
 import ./scoreboard { Scoreboard }
 
@@ -16,7 +16,7 @@ pub view Stage() {
   }
 
   <section id="field" class="stage" aria-label="The field">
-    <Picture/>
+    <AimablePicture/>
     // The camera keeps the flight below everything in here.
     <div class="panels">
       <header>
