@@ -1,10 +1,25 @@
 import test_tabs { css, wait }
 import ./player {
-  open_field, opening_readings, readings, score, set_dials, set_good_throw, throw_and_skip,
+  open_field, opening_readings, readings, said, score, set_dials, set_good_throw, throw_and_skip,
   throw_three, throws,
 }
 
 with test_tabs
+
+test "README.md's first catch goes as it says" {
+  tab = open_field()
+  expect readings(tab) == ["38°", "63° right", "88 km/h", "620 rpm"]
+  throw_and_skip(tab)
+  expect said(tab, "h2") == "Down 20.1 m away, behind on your left"
+  expect said(tab, ".advice p")
+    == "Hold it more upright: 12° instead of 38°. My trial with just that change ended 0.7 m away, near enough to catch."
+  tab.click("Set it up")
+  expect readings(tab)[0] == "12°" and tab.is_visible("All set")
+  throw_and_skip(tab)
+  expect said(tab, "h2") == "Caught, 0.7 m from your spot"
+  expect said(tab, ".comment").ends_with("That scores the 10, 20 and 30.")
+  expect score(tab) == "60 of 150" and throws(tab) == ["20.1 m off", "Caught +60", "Throw 3"]
+}
 
 test "each dial shows its own value" {
   tab = open_field()
